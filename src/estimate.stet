@@ -1,0 +1,50 @@
+// The SIMD loops that go over every hour of the weather.
+import ./model { Exposure }
+import ./units { Degrees, Setting, Speed }
+
+// The weather, with an item in each list for each hour, so that a vector loads adjacent hours.
+pub data Hours { outdoor: List<Degrees>, wind: List<Speed> } where outdoor.size == wind.size
+
+pub fn Hours.size(self) -> Size { @outdoor.size }
+
+// Four AVX2 vectors, so that each step needn't wait for the one before it.
+const lanes = 32
+
+// Returns a spot's temperature in each hour.
+pub simd fn temperatures(hours: Hours, exposure: Exposure, setting: Setting) -> List<F32> {
+  var estimates = List.filled(hours.size(), F32(0))
+  for at in 0..hours.size() {
+    estimates[at] = exposure.temperature(setting, hours.outdoor[at], hours.wind[at])
+  }
+
+  estimates
+}
+
+// The hour in which a spot is coldest, as a position in Hours, and its temperature then.
+pub data Low { at: Size, temperature: F32 }
+
+// If several hours tie, this returns the first.
+pub fn coldest(hours: Hours, exposure: Exposure, setting: Setting) -> Low {
+  require hours.size() > 0
+
+  estimates = temperatures(hours, exposure, setting)
+  temperature = minimum(estimates)
+  at = estimates.find(temperature) else panic("the minimum is one of the estimates")
+  Low { at, temperature }
+}
+
+simd fn minimum(values: [F32]) -> F32 {
+  var lows = [F32.infinity(); lanes], at: Size = 0
+  while at + lanes <= values.size {
+    for lane in 0..lanes {
+      lows[lane] = if values[at + lane] < lows[lane] { values[at + lane] } else { lows[lane] }
+    }
+
+    at += lanes
+  }
+
+  var low = F32.infinity()
+  for value in lows { low = min(low, value) }
+  for value in values[at..] { low = min(low, value) }
+  low
+}

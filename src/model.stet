@@ -1,0 +1,32 @@
+// The temperature beside a pipe in one hour. This is the arithmetic of one SIMD lane.
+//
+// A spot lies somewhere between the indoor air and the outdoor air. Its exposure says where: at 0
+// it follows the indoor temperature alone, and at 1 the outdoor one. Wind adds to the exposure.
+import ./units { Degrees, Setting, Speed }
+
+// The most that an estimate differs from plain F64 arithmetic, in degrees.
+pub const tolerance = 0.001
+
+pub type Share = F32 where 0.0 <= it <= 1.0
+
+// `calm` is the exposure in still air, and `per_wind` is what each mph or km/h adds to it.
+pub data Exposure { calm: Share, per_wind: Share }
+
+// How far the heating lifts the house above the outdoor air. It never cools the house.
+pub inline fn lift(setting: Setting, outdoor: Degrees) -> F32 {
+  gap = F32(setting) - outdoor
+  if gap > 0.0 { gap } else { 0.0 }
+}
+
+pub inline fn Exposure.temperature(self, setting: Setting, outdoor: Degrees, wind: Speed) -> F32 {
+  // No wind makes a pipe colder than the outdoor air.
+  shelter = 1.0 - (@calm + @per_wind * wind)
+  outdoor + (if shelter > 0.0 { shelter } else { 0.0 }) * lift(setting, outdoor)
+}
+
+const wall = Exposure { calm: 0.25, per_wind: 0.0625 }
+
+expect wall.temperature(50, 10.0, 0.0) == 40.0
+expect wall.temperature(50, 10.0, 4.0) == 30.0
+expect wall.temperature(50, 10.0, 100.0) == 10.0
+expect wall.temperature(50, 70.0, 4.0) == 70.0

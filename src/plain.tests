@@ -1,0 +1,9 @@
+// The plain version: the model in F64, an hour at a time. It shares no arithmetic with the program.
+import ./model { Exposure }
+
+pub fn temperature(exposure: Exposure, setting: Int, outdoor: F32, wind: F32) -> F64 {
+  outside = F64(outdoor)
+  inside = max(F64(setting), outside)
+  exposed = min(F64(exposure.calm) + F64(exposure.per_wind) * F64(wind), 1.0)
+  inside - exposed * (inside - outside)
+}
