@@ -20,6 +20,38 @@ pub simd fn temperatures(hours: Hours, exposure: Exposure, setting: Setting) -> 
   estimates
 }
 
+pub inline fn Hours.is_safe(
+  self,
+  at: Size,
+  exposure: Exposure,
+  setting: Setting,
+  limit: Degrees,
+) -> Bool {
+  require at < @outdoor.size
+
+  model.is_above(exposure.temperature(setting, @outdoor[at], @wind[at]), limit)
+}
+
+// Returns the position of the first hour in which a spot isn't above the limit.
+pub simd fn first_unsafe_hour(
+  hours: Hours,
+  exposure: Exposure,
+  setting: Setting,
+  limit: Degrees,
+) -> Size? {
+  claim if result is some(found) {
+    found < hours.size() and not hours.is_safe(found, exposure, setting, limit)
+  } else {
+    every at in 0..hours.size() { hours.is_safe(at, exposure, setting, limit) }
+  }
+
+  for at in 0..hours.size() {
+    if not hours.is_safe(at, exposure, setting, limit) { return at }
+  }
+
+  none
+}
+
 // The hour in which a spot is coldest, as a position in Hours, and its temperature then.
 pub data Low { at: Size, temperature: F32 }
 

@@ -24,9 +24,15 @@ pub inline fn Exposure.temperature(self, setting: Setting, outdoor: Degrees, win
   outdoor + (if shelter > 0.0 { shelter } else { 0.0 }) * lift(setting, outdoor)
 }
 
+// An estimate within the tolerance of the limit counts as being on it, so rounding never passes a
+// pipe that exact arithmetic would fail.
+pub inline fn is_above(estimate: F32, limit: Degrees) -> Bool { estimate - limit > F32(tolerance) }
+
 const wall = Exposure { calm: 0.25, per_wind: 0.0625 }
 
 expect wall.temperature(50, 10.0, 0.0) == 40.0
 expect wall.temperature(50, 10.0, 4.0) == 30.0
 expect wall.temperature(50, 10.0, 100.0) == 10.0
 expect wall.temperature(50, 70.0, 4.0) == 70.0
+expect is_above(37.002, 37.0)
+expect not is_above(37.0005, 37.0)
