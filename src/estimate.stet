@@ -12,6 +12,11 @@ const lanes = 32
 
 // Returns a spot's temperature in each hour.
 pub simd fn temperatures(hours: Hours, exposure: Exposure, setting: Setting) -> List<F32> {
+  claim result.size == hours.size()
+  claim every at in 0..hours.size() {
+    (F64(result[at]) - exposure.plain(setting, hours.outdoor[at], hours.wind[at])).abs() <= 0.001
+  }
+
   var estimates = List.filled(hours.size(), F32(0))
   for at in 0..hours.size() {
     estimates[at] = exposure.temperature(setting, hours.outdoor[at], hours.wind[at])
@@ -28,6 +33,13 @@ pub inline fn Hours.is_safe(
   limit: Degrees,
 ) -> Bool {
   require at < @outdoor.size
+
+  // Rounding never passes a pipe that's too cold, or fails one that's clear of the limit.
+  claim if result {
+    exposure.plain(setting, @outdoor[at], @wind[at]) > F64(limit)
+  } else {
+    exposure.plain(setting, @outdoor[at], @wind[at]) <= F64(limit) + 0.002
+  }
 
   model.is_above(exposure.temperature(setting, @outdoor[at], @wind[at]), limit)
 }

@@ -12,6 +12,12 @@ pub type Share = F32 where 0.0 <= it <= 1.0
 // `calm` is the exposure in still air, and `per_wind` is what each mph or km/h adds to it.
 pub data Exposure { calm: Share, per_wind: Share }
 
+// What the estimates are held to: the same model, worked out from the indoor side in F64.
+pub spec fn Exposure.plain(self, setting: Setting, outdoor: Degrees, wind: Speed) -> F64 {
+  inside = max(F64(setting), F64(outdoor))
+  inside - min(F64(@calm) + F64(@per_wind) * F64(wind), 1.0) * (inside - F64(outdoor))
+}
+
 // How far the heating lifts the house above the outdoor air. It never cools the house.
 pub inline fn lift(setting: Setting, outdoor: Degrees) -> F32 {
   gap = F32(setting) - outdoor
@@ -19,6 +25,8 @@ pub inline fn lift(setting: Setting, outdoor: Degrees) -> F32 {
 }
 
 pub inline fn Exposure.temperature(self, setting: Setting, outdoor: Degrees, wind: Speed) -> F32 {
+  claim (F64(result) - @plain(setting, outdoor, wind)).abs() <= 0.0005
+
   // No wind makes a pipe colder than the outdoor air.
   shelter = 1.0 - (@calm + @per_wind * wind)
   outdoor + (if shelter > 0.0 { shelter } else { 0.0 }) * lift(setting, outdoor)
