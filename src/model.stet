@@ -12,6 +12,15 @@ pub type Share = F32 where 0.0 <= it <= 1.0
 // `calm` is the exposure in still air, and `per_wind` is what each mph or km/h adds to it.
 pub data Exposure { calm: Share, per_wind: Share }
 
+// No wind makes a pipe colder than the outdoor air, so this stops at 1.
+pub inline fn Exposure.in_wind(self, wind: Speed) -> F32 {
+  claim 0.0 <= result <= 1.0
+  claim (F64(result) - min(F64(@calm) + F64(@per_wind) * F64(wind), 1.0)).abs() <= 3e-7
+
+  exposure = @calm + @per_wind * wind
+  if exposure < 1.0 { exposure } else { 1.0 }
+}
+
 // What the estimates are held to: the same model, worked out from the indoor side in F64.
 pub spec fn Exposure.plain(self, setting: Setting, outdoor: Degrees, wind: Speed) -> F64 {
   inside = max(F64(setting), F64(outdoor))
@@ -20,6 +29,9 @@ pub spec fn Exposure.plain(self, setting: Setting, outdoor: Degrees, wind: Speed
 
 // How far the heating lifts the house above the outdoor air. It never cools the house.
 pub inline fn lift(setting: Setting, outdoor: Degrees) -> F32 {
+  claim 0.0 <= result <= 291.0
+  claim (F64(result) - (max(F64(setting), F64(outdoor)) - F64(outdoor))).abs() <= 4e-5
+
   gap = F32(setting) - outdoor
   if gap > 0.0 { gap } else { 0.0 }
 }
@@ -27,9 +39,11 @@ pub inline fn lift(setting: Setting, outdoor: Degrees) -> F32 {
 pub inline fn Exposure.temperature(self, setting: Setting, outdoor: Degrees, wind: Speed) -> F32 {
   claim (F64(result) - @plain(setting, outdoor, wind)).abs() <= 0.0005
 
-  // No wind makes a pipe colder than the outdoor air.
-  shelter = 1.0 - (@calm + @per_wind * wind)
-  outdoor + (if shelter > 0.0 { shelter } else { 0.0 }) * lift(setting, outdoor)
+  exposure = @in_wind(wind)
+  gap = lift(setting, outdoor)
+  estimate = outdoor + (1.0 - exposure) * gap
+  prove (F64(estimate) - (F64(outdoor) + (1.0 - F64(exposure)) * F64(gap))).abs() <= 0.0001
+  estimate
 }
 
 // An estimate within the tolerance of the limit counts as being on it, so rounding never passes a
