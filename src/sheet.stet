@@ -1,0 +1,89 @@
+// Reads the cells of a CSV file as times, temperatures and wind speeds.
+import csv
+import ./clock { Zone }
+import ./units { Degrees, Speed, Units }
+import ./weather { Hour }
+
+// What's wrong with an input file, in words for its owner.
+pub data BadInput { message: Text }
+
+pub fn bad_line(line: Int, message: Str) -> BadInput {
+  BadInput { message: "line {line}: {message}" }
+}
+
+pub type Sheet {
+  reader: csv.Reader,
+  pub readonly zone: Zone?,  // That of the times so far, which all have to be of one kind.
+}
+
+// A column of numbers. Its name says what they're measured in, so that nobody has to guess.
+pub data Measure { column: Size, units: Units }
+
+pub fn Sheet.new(text: Str, zone: Zone?) -> Sheet {
+  var reader = csv.named_reader(text, ',') catch e { fail bad_csv(e) }
+  reader.rename_columns(name => name.trim().lower_ascii()) catch e { fail bad_csv(e) }
+  Sheet { reader, zone }
+}
+
+fn bad_csv(e: csv.ParseError) -> BadInput { bad_line(e.line, "{e.kind.message()}") }
+
+pub fn Sheet.column(self, name: Str) -> Size {
+  @reader.names.find_where(each => each == name)
+    else fail BadInput { message: "it needs a column named {name}" }
+}
+
+// Finds the column that has one of these two names.
+pub fn Sheet.measure(self, us: Str, metric: Str) -> Measure {
+  names = @reader.names
+  match (names.find_where(name => name == us), names.find_where(name => name == metric)) {
+    (some(column), none) => Measure { column, units: :us }
+    (none, some(column)) => Measure { column, units: :metric }
+    else => fail BadInput { message: "it needs exactly one of the columns {us} and {metric}" }
+  }
+}
+
+// Moves to the next row, and returns false if there's none.
+pub fn Sheet.next(edit self) -> Bool {
+  @reader.next() catch e { fail bad_csv(e) }
+}
+
+pub fn Sheet.line(self) -> Int { @reader.line }
+
+pub fn Sheet.cell(self, column: Size) -> Str { @reader.row[column].trim() }
+
+pub fn Sheet.bad_cell(self, column: Size, problem: Str) -> BadInput {
+  bad_line(@line(), "{@reader.names[column]} \"{@cell(column)}\" {problem}")
+}
+
+pub fn Sheet.hour(edit self, column: Size) -> Hour {
+  stamp =
+    clock.parse(@cell(column)) else fail @bad_cell(column, "isn't a time such as 2024-01-15 06:00")
+  if @zone is some(zone) and zone != stamp.zone {
+    fail @bad_cell(column, "can't be compared with the others: give every time an offset, or none")
+  }
+
+  @zone = stamp.zone
+  stamp.hour
+}
+
+// Returns none for a cell that's blank, or has one of the marks that archives use for that.
+fn Sheet.number(self, column: Size) -> F64? {
+  cell = @cell(column)
+  if cell.to_float() is some(number) { return number }
+  if cell is "" | "M" | "NA" | "NaN" { return none }
+  fail @bad_cell(column, "isn't a number")
+}
+
+pub fn Sheet.degrees(self, measure: Measure, units: Units) -> Degrees? {
+  value = try @number(measure.column)
+  degrees = units.to_degrees(value, measure.units)
+    else fail @bad_cell(measure.column, "isn't a possible air temperature")
+  degrees
+}
+
+pub fn Sheet.speed(self, measure: Measure, units: Units) -> Speed? {
+  value = try @number(measure.column)
+  speed = units.to_speed(value, measure.units)
+    else fail @bad_cell(measure.column, "isn't a possible wind speed")
+  speed
+}

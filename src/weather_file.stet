@@ -1,0 +1,26 @@
+// Reads the weather file, whose columns are time, outdoor_f or outdoor_c, and wind_mph or wind_kmh.
+import ./clock { Zone }
+import ./sheet { BadInput, Sheet }
+import ./units { Units }
+import ./weather { Observation, Span, Weather }
+
+// Converts the weather to `units`. Its times have to be of the kind that `zone` says.
+pub fn parse(text: Str, units: Units, zone: Zone) -> Weather {
+  var rows = Sheet(text, zone)
+  time_column = rows.column("time")
+  outdoor_column = rows.measure("outdoor_f", "outdoor_c")
+  wind_column = rows.measure("wind_mph", "wind_kmh")
+
+  var observations = List<Observation>(), first = Int.max_value(), last = Int.min_value()
+  while rows.next() {
+    hour = rows.hour(time_column)
+    (first, last) = (min(first, hour), max(last, hour))
+    wind = rows.speed(wind_column, units)
+    if rows.degrees(outdoor_column, units) is some(outdoor) {
+      observations.push(Observation { hour, outdoor, wind })
+    }
+  }
+
+  if observations.is_empty() { fail BadInput { message: "it has no temperatures" } }
+  Weather(observations, Span { first, last })
+}
