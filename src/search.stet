@@ -12,6 +12,20 @@ pub spec fn keeps_safe(hours: Hours, spots: [Exposure], setting: Setting, limit:
   }
 }
 
+// The answer keeps every spot safe in every hour, and no lower setting does. If the answer is none,
+// no setting up to the highest does.
+pub spec fn is_lowest_safe(answer: Setting?, hours: Hours, spots: [Exposure], goal: Goal) -> Bool {
+  is_safe = if answer is some(setting) {
+    setting <= goal.highest and keeps_safe(hours, spots, setting, goal.limit)
+  } else {
+    true
+  }
+
+  is_safe and every lower in heating_off..(answer else goal.highest + 1) {
+    not keeps_safe(hours, spots, lower, goal.limit)
+  }
+}
+
 // A spot and an hour, by position, that show a setting to be too low.
 data Danger { spot: Size, at: Size }
 
@@ -35,15 +49,7 @@ fn find_danger(hours: Hours, spots: [Exposure], setting: Setting, limit: Degrees
 
 // Returns `heating_off` if the spots need no heat, and none if even the highest setting is too low.
 pub fn lowest_safe_setting(hours: Hours, spots: [Exposure], goal: Goal) -> Setting? {
-  // Every spot is safe in every hour.
-  claim if result is some(setting) {
-    setting <= goal.highest and keeps_safe(hours, spots, setting, goal.limit)
-  }
-
-  // No lower setting is safe. If there's no result, none up to the highest is.
-  claim every lower in heating_off..(result else goal.highest + 1) {
-    not keeps_safe(hours, spots, lower, goal.limit)
-  }
+  claim is_lowest_safe(result, hours, spots, goal)
 
   // The hour that ruled out one setting usually rules out the next, which saves a pass over them
   // all.
