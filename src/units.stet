@@ -11,9 +11,10 @@ pub type Setting = Int where -130 <= it <= 160
 // No weather is colder than this setting, so the heating never runs.
 pub const heating_off: Setting = -130
 
-pub table Units | degree: Str | speed: Str | freezing: F64 {
-  us            | "°F"        | "mph"      | 32.0
-  metric        | "°C"        | "km/h"     | 0.0
+pub table Units | degree: Str | speed: Str | freezing: F32 | usual_margin: F32
+    | usual_highest: Setting {
+  us     | "°F" | "mph"  | 32.0 | 5.0 | 90
+  metric | "°C" | "km/h" | 0.0  | 3.0 | 32
 }
 
 const km_per_mile = 1.609344

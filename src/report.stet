@@ -1,0 +1,101 @@
+// Puts the advice into words. Each section is a paragraph or a table that ends with a newline.
+import unicode
+import ./advice { Advice, Blame }
+import ./estimate
+import ./house { House }
+import ./search
+import ./units { Setting, heating_off }
+import ./words { counted, one_place, percent }
+
+pub fn report(house: House, advice: Advice) -> Text {
+  var sections: List<Text> = [recommendation(house, advice.setting)]
+  if advice.blame is some(blame) { sections.push(culprit(house, blame)) }
+  sections.push(spot_table(house, advice.setting else house.goal.highest))
+  sections.push(coverage(house))
+  sections.join("\n")
+}
+
+fn recommendation(house: House, answer: Setting?) -> Text {
+  limit = house.degrees(house.goal.limit)
+  promise = "every pipe above {limit} in the {counted(house.hours.size(), "hour")} of weather"
+  match answer {
+    none => "No setting up to {house.dial(house.goal.highest)} is safe.\nNone keeps {promise}.\n"
+    some(setting) if setting == heating_off =>
+      "No heating is needed.\nThe outdoor air alone keeps {promise}.\n"
+    some(setting) => "Set the thermostat to {house.dial(setting)}.\nThat keeps {promise}.\n"
+  }
+}
+
+fn culprit(house: House, blame: Blame) -> Text {
+  spot = house.spots[blame.spot]
+  low = estimate.coldest(house.hours, spot.fit.exposure, blame.too_low)
+  hour = house.weather.observations[low.at]
+  wind = if hour.wind is some(speed) {
+    "a wind of {one_place(F64(speed))} {house.units.speed}"
+  } else {
+    "no record of the wind"
+  }
+
+  """
+    The worst spot: {spot.name}
+    At {house.dial(blame.too_low)} it falls to {house.degrees(low.temperature)} on {house.time(low.at)},
+    with {house.degrees(hour.outdoor)} outside and {wind}.
+
+    """
+}
+
+fn spot_table(house: House, setting: Setting) -> Text {
+  per_wind = "Per 10 {house.units.speed}"
+  coldest = "Coldest at {house.dial(setting)}"
+  var rows: List<List<Text>> = [
+    ["Spot", "Needs", coldest, "Indoor", "Outdoor", per_wind, "Readings", "Worst miss"],
+  ]
+  for spot in house.spots {
+    exposure = spot.fit.exposure
+    needs = search.lowest_safe_setting(house.hours, [exposure], house.goal)
+    rows.push([
+      spot.name,
+      if needs is some(lowest) {
+        house.dial(lowest)
+      } else {
+        "over {house.dial(house.goal.highest)}"
+      },
+      house.degrees(estimate.coldest(house.hours, exposure, setting).temperature),
+      percent(1.0 - F64(exposure.calm)),
+      percent(F64(exposure.calm)),
+      "+{percent(F64(exposure.per_wind) * 10.0)}",
+      "{spot.fit.readings}",
+      house.degrees(F32(spot.fit.worst_miss)),
+    ])
+  }
+
+  unicode.format_table(rows, [:left, :right, :right, :right, :right, :right, :right, :right])
+    + "In still air a spot follows the indoor and outdoor temperatures in those shares.\n"
+    + "Wind adds to the outdoor share.\n"
+}
+
+const gaps_to_list = 3
+
+fn coverage(house: House) -> Text {
+  (weather, zone) = (house.weather, house.zone)
+  missing = weather.missing_hours()
+  var text = "Weather: {zone.format(weather.span.first)} to {zone.format(weather.span.last)}\n"
+  text.add("Missing hours: {missing.with_commas()} of {weather.span.size().with_commas()}")
+
+  gaps = weather.gaps().sorted_by(gap => -gap.size())
+  if missing > 0 {
+    text.add(", in {counted(gaps.size, "gap")}. They weren't checked. The longest:")
+  }
+
+  text.add("\n")
+  for gap in gaps.first_items(gaps_to_list) {
+    text.add("  {counted(gap.size(), "hour")} from {zone.format(gap.first)}\n")
+  }
+
+  windless = weather.observations.count(observation => observation.wind is none)
+  if windless > 0 {
+    text.add("Hours with no wind speed: {windless.with_commas()}. They were checked as calm.\n")
+  }
+
+  text
+}
