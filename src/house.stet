@@ -1,5 +1,6 @@
 // All that's known about the house, once its files have been read.
 import ./clock { Zone }
+import ./cost { Bill, Price }
 import ./estimate { Hours }
 import ./model { Exposure }
 import ./readings { Spot }
@@ -15,9 +16,20 @@ pub data House {
   hours: Hours,  // The weather's observations, position for position.
   spots: List<Spot>,
   goal: Goal,
+  given_price: Price?,
 }
 
 pub fn House.exposures(self) -> List<Exposure> { @spots.map(spot => spot.fit.exposure) }
+
+pub fn House.price(self) -> Price { @given_price else assumed_price(@units) }
+
+// About $1,750 a year for a house that's lived in, in a cold climate.
+table assumed_price(units: Units) -> Price {
+  :us     => 0.25
+  :metric => 0.45
+}
+
+pub fn House.bill(self, setting: Setting) -> Bill { cost.bill(@weather, @hours, setting, @price()) }
 
 // The time of the hour at this position.
 pub fn House.time(self, at: Size) -> Text { @zone.format(@weather.observations[at].hour) }

@@ -3,6 +3,7 @@ import cli
 import io
 import system
 import ./advice
+import ./cost { Price }
 import ./house { House }
 import ./readings
 import ./report
@@ -19,13 +20,15 @@ data Options {
   readings: cli.File,  // CSV with time, spot, indoor_f or indoor_c, and pipe_f or pipe_c
   margin: Margin?,     // keep pipes more than this far above freezing (default: 5 F or 3 C)
   highest: Setting?,   // the thermostat's highest setting (default: 90 F or 32 C)
+  price: Price?,       // the cost of heating for one degree-day (default: 0.25 for F or 0.45 for C)
 }
 
 Options is cli.Cli {
   weather as "WEATHER",
   readings as "READINGS",
   margin as "--margin DEGREES",
-  highest as "--highest DEGREES"
+  highest as "--highest DEGREES",
+  price as "--price DOLLARS"
 }
 
 const exit_no_safe_setting = 1
@@ -55,7 +58,7 @@ fn read_house(options: Options) -> House {
     highest: options.highest else units.usual_highest,
   }
 
-  House { units, zone, hours: weather.hours(), weather, spots, goal }
+  House { units, zone, hours: weather.hours(), weather, spots, goal, given_price: options.price }
 }
 
 fn main() -> u8 {

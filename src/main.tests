@@ -42,6 +42,9 @@ test "the whole report" with scenarios {
     In still air a spot follows the indoor and outdoor temperatures in those shares.
     Wind adds to the outdoor share.
 
+    Heating to 65 °F costs $2.19 over all the weather.
+    That assumes $0.25 a degree-day. Give your own with --price.
+
     Weather: 2024-01-15 00:00 to 2024-01-15 06:00
     Missing hours: 3 of 7, in 2 gaps. They weren't checked. The longest:
       2 hours from 2024-01-15 04:00
@@ -56,6 +59,12 @@ test "the margin moves the setting" with scenarios {
   with_tool(() => {
     expect run_command("w r --margin 0").stdout.starts_with("Set the thermostat to 55 °F.")
     expect run_command("w r --margin 7.25").stdout.starts_with("Set the thermostat to 69 °F.")
+  })
+}
+
+test "a price that's given isn't called assumed" with scenarios {
+  with_tool(() => {
+    expect run_command("w r --price 240").stdout.contains("$2,100.00 over all the weather.\n\n")
   })
 }
 

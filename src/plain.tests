@@ -7,3 +7,8 @@ pub fn temperature(exposure: Exposure, setting: Int, outdoor: F32, wind: F32) ->
   exposed = min(F64(exposure.calm) + F64(exposure.per_wind) * F64(wind), 1.0)
   inside - exposed * (inside - outside)
 }
+
+pub fn cost(setting: Int, outdoor: F32, price: F32) -> F64 {
+  degree_days = max(F64(setting) - F64(outdoor), 0.0) / 24.0
+  degree_days * F64(price)
+}

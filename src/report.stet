@@ -5,12 +5,16 @@ import ./estimate
 import ./house { House }
 import ./search
 import ./units { Setting, heating_off }
-import ./words { counted, one_place, percent }
+import ./words { counted, dollars, one_place, percent }
 
 pub fn report(house: House, advice: Advice) -> Text {
   var sections: List<Text> = [recommendation(house, advice.setting)]
   if advice.blame is some(blame) { sections.push(culprit(house, blame)) }
   sections.push(spot_table(house, advice.setting else house.goal.highest))
+  if advice.setting is some(setting) and setting != heating_off {
+    sections.push(heating_cost(house, setting))
+  }
+
   sections.push(coverage(house))
   sections.join("\n")
 }
@@ -72,6 +76,23 @@ fn spot_table(house: House, setting: Setting) -> Text {
   unicode.format_table(rows, [:left, :right, :right, :right, :right, :right, :right, :right])
     + "In still air a spot follows the indoor and outdoor temperatures in those shares.\n"
     + "Wind adds to the outdoor share.\n"
+}
+
+fn heating_cost(house: House, setting: Setting) -> Text {
+  bill = house.bill(setting)
+  var text = "Heating to {house.dial(setting)} costs {dollars(bill.total)} over all the weather.\n"
+  if bill.average_winter() is some(average) and bill.winters.max_by(w => w.cost) is some(dearest) {
+    text.add("Over {counted(bill.winters.size, "full winter")} it averages {dollars(average)}, ")
+    text.add("and reaches {dollars(dearest.cost)} in {dearest.year}-{dearest.year + 1}.\n")
+  }
+
+  if house.given_price is none {
+    text.add(
+      "That assumes {dollars(F64(house.price()))} a degree-day. Give your own with --price.\n"
+    )
+  }
+
+  text
 }
 
 const gaps_to_list = 3

@@ -5,10 +5,13 @@ pub fn one_place(value: F64) -> Text { (value.round_to(1) + 0.0).to_fixed(1) }
 
 pub fn percent(share: F64) -> Text { "{one_place(share * 100.0)}%" }
 
+pub fn dollars(amount: F64) -> Text { "${amount.to_fixed(2).with_commas()}" }
+
 pub fn counted(count: Int, noun: Str) -> Text {
   "{count.with_commas()} {noun}{if count == 1 { "" } else { "s" }}"
 }
 
 expect one_place(-0.04) == "0.0"
+expect dollars(1234.567) == "$1,234.57"
 expect counted(1, "hour") == "1 hour"
 expect counted(8760, "hour") == "8,760 hours"

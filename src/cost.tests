@@ -1,0 +1,53 @@
+import ./plain
+import ./samples
+import ./weather { Observation, Span }
+
+fn is_close(estimate: F64, expected: F64) -> Bool {
+  (estimate - expected).abs() <= expected * 1e-5 + 1e-9
+}
+
+test "costs agree with the plain version" (seed: u16, size: u8, setting: Setting, price: Price) {
+  hours = samples.hours(seed, size)
+  costs = hourly(hours, setting, price)
+  expected = hours.outdoor.map(outdoor => plain.cost(setting, outdoor, price))
+  expect costs.size == expected.size
+  for at, cost in costs { expect is_close(F64(cost), expected[at]) }
+  expect is_close(total(costs), expected.sum())
+}
+
+// Each run of hours has one temperature. At 50 degrees, an hour costs 1 for each degree below that.
+fn bill_for(runs: [(Hour, Hour, units.Degrees)]) -> Bill {
+  var observations = List<Observation>()
+  for (start, end, outdoor) in runs {
+    for hour in start..end { observations.push(Observation { hour, outdoor, wind: 0.0 }) }
+  }
+
+  weather = Weather(observations, Span { first: runs[0].0, last: runs[runs.size - 1].1 })
+  bill(weather, weather.hours(), 50, 24.0)
+}
+
+test "a winter runs from July to June, and a partial one only counts in the total" {
+  july = month_start(2021, 7)
+  billed = bill_for([
+    (month_start(2021, 2), month_start(2021, 3), 40.0),
+    (july - 1, july + 1, 45.0),
+    (month_start(2021, 12), month_start(2022, 3), 49.0),
+    (month_start(2022, 12), month_start(2023, 3), 47.0),
+    (month_start(2023, 6), month_start(2023, 7), 70.0),
+  ])
+  expect billed.winters
+    == [Winter { year: 2021, cost: 2165.0 }, Winter { year: 2022, cost: 6480.0 }]
+  expect billed.average_winter() == 4322.5
+  expect billed.total == 6720.0 + 5.0 + 2165.0 + 6480.0
+}
+
+test "a winter needs nine tenths of its 2,160 hours" {
+  december = month_start(2021, 12)
+  expect bill_for([(december, december + 1944, 49.0)]).average_winter() == 1944.0
+  expect bill_for([(december, december + 1943, 49.0)]).average_winter() is none
+}
+
+test "the calendar's first and last years are billed" {
+  start = each(month_start(0, 1), month_start(9999, 12))
+  expect bill_for([(start, start + 2, 49.0)]) == Bill { total: 2.0, winters: [] }
+}
