@@ -1,6 +1,6 @@
 // Decides what to recommend, and which spot is to blame for it.
 import ./estimate { Hours }
-import ./model { Exposure }
+import ./model { Exposure, Percent }
 import ./search { Goal, keeps_safe }
 import ./units { Degrees, Setting, heating_off }
 
@@ -30,6 +30,29 @@ pub fn advise(hours: Hours, spots: [Exposure], goal: Goal) -> Advice {
 
   too_low = if setting is some(safe) { safe - 1 } else { goal.highest }
   Advice { setting, blame: Blame { spot: worst_spot(hours, spots, too_low, goal.limit), too_low } }
+}
+
+// Returns what the advice would be if this one spot were insulated.
+pub fn after_insulating(
+  hours: Hours,
+  spots: [Exposure],
+  goal: Goal,
+  spot: Size,
+  cut: Percent,
+) -> Advice {
+  require spot < spots.size
+
+  // The other spots, as they are today, have to be safe too.
+  claim search.is_lowest_safe(
+    result.setting,
+    hours,
+    spots.with_item_at(spot, spots[spot].insulated(cut)),
+    goal,
+  )
+
+  var changed = copy spots
+  changed[spot] = spots[spot].insulated(cut)
+  advise(hours, changed, goal)
 }
 
 // Of the spots that this setting leaves too cold, returns the coldest, or the first of a tie.

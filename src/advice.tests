@@ -29,3 +29,11 @@ test "nothing is blamed if no heat is needed" {
   expect advise(Hours { outdoor: [40.0], wind: [0.0] }, [calm(1.0)], goal)
     == Advice { setting: heating_off, blame: none }
 }
+
+test "insulating one spot only helps until another takes over" {
+  spots = [calm(0.4), calm(0.5)]
+  expect after_insulating(hours, spots, goal, 1, 10)
+    == Advice { setting: 60, blame: Blame { spot: 1, too_low: 59 } }
+  expect after_insulating(hours, spots, goal, 1, each(50, 100))
+    == Advice { setting: 56, blame: Blame { spot: 0, too_low: 55 } }
+}

@@ -5,6 +5,7 @@ import system
 import ./advice
 import ./cost { Price }
 import ./house { House }
+import ./model { Percent }
 import ./readings
 import ./report
 import ./search { Goal }
@@ -16,11 +17,12 @@ type Margin = F32 where 0.0 <= it <= 100.0, "has to be from 0 to 100 degrees"
 
 // Finds the lowest thermostat setting that keeps an empty house's pipes from freezing.
 data Options {
-  weather: cli.File,   // CSV with time, outdoor_f or outdoor_c, and wind_mph or wind_kmh
+  weather: cli.File,  // CSV with time, outdoor_f or outdoor_c, and wind_mph or wind_kmh
   readings: cli.File,  // CSV with time, spot, indoor_f or indoor_c, and pipe_f or pipe_c
-  margin: Margin?,     // keep pipes more than this far above freezing (default: 5 F or 3 C)
-  highest: Setting?,   // the thermostat's highest setting (default: 90 F or 32 C)
-  price: Price?,       // the cost of heating for one degree-day (default: 0.25 for F or 0.45 for C)
+  margin: Margin?,  // keep pipes more than this far above freezing (default: 5 F or 3 C)
+  highest: Setting?,  // the thermostat's highest setting (default: 90 F or 32 C)
+  price: Price?,  // the cost of heating for one degree-day (default: 0.25 for F or 0.45 for C)
+  insulation: Percent = 50,  // how much of the worst spot's exposure insulation would remove
 }
 
 Options is cli.Cli {
@@ -28,7 +30,8 @@ Options is cli.Cli {
   readings as "READINGS",
   margin as "--margin DEGREES",
   highest as "--highest DEGREES",
-  price as "--price DOLLARS"
+  price as "--price DOLLARS",
+  insulation as "--insulation PERCENT"
 }
 
 const exit_no_safe_setting = 1
@@ -68,7 +71,7 @@ fn main() -> u8 {
   }
 
   advised = advice.advise(house.hours, house.exposures(), house.goal)
-  io.with_stdout(add => add(report.report(house, advised))) catch e {
+  io.with_stdout(add => add(report.report(house, advised, options.insulation))) catch e {
     return io.report(exit_output_lost, "thermostat: the output is incomplete: {e}")
   }
 

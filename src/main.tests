@@ -45,6 +45,10 @@ test "the whole report" with scenarios {
     Heating to 65 °F costs $2.19 over all the weather.
     That assumes $0.25 a degree-day. Give your own with --price.
 
+    Insulating Kitchen, to cut its exposure by 50%,
+    would allow 50 °F, and save $0.63 over all the weather.
+    The worst spot would then be Bath.
+
     Weather: 2024-01-15 00:00 to 2024-01-15 06:00
     Missing hours: 3 of 7, in 2 gaps. They weren't checked. The longest:
       2 hours from 2024-01-15 04:00
@@ -76,6 +80,22 @@ test "a thermostat that doesn't go high enough gets no recommendation" with scen
     expect result.stdout.starts_with("No setting up to 64 °F is safe.")
     expect result.stdout.contains("The worst spot: Kitchen")
     expect result.stdout.contains("Kitchen  over 64 °F")
+  })
+}
+
+test "insulation can make a setting safe, or fall short" with scenarios {
+  with_tool(() => {
+    expect run_command("w r --highest 60").stdout.contains("would make 50 °F safe.")
+    expect run_command("w r --highest 60 --insulation 5").stdout
+      .contains("by 5%,\nwould still leave no safe setting.\n\n")
+  })
+}
+
+test "insulating one of two equally bad spots saves nothing" with scenarios {
+  with_tool(() => {
+    write_file("r", readings_csv + "\n2024-01-15 00:00,Attic,60,50\n2024-01-15 01:00,Attic,60,40")
+    expect run_command("w r").stdout
+      .contains("lower setting, or save anything.\nThe worst spot would then be Attic.")
   })
 }
 

@@ -21,6 +21,15 @@ pub inline fn Exposure.in_wind(self, wind: Speed) -> F32 {
   if exposure < 1.0 { exposure } else { 1.0 }
 }
 
+// How much of a spot's exposure insulation removes.
+pub type Percent = Int where 1 <= it <= 100
+
+// Insulation between the pipe and the outdoors keeps out cold and wind alike.
+pub fn Exposure.insulated(self, cut: Percent) -> Exposure {
+  kept = F32(100 - cut) / 100.0
+  Exposure { calm: @calm * kept, per_wind: @per_wind * kept }
+}
+
 // What the estimates are held to: the same model, worked out from the indoor side in F64.
 pub spec fn Exposure.plain(self, setting: Setting, outdoor: Degrees, wind: Speed) -> F64 {
   inside = max(F64(setting), F64(outdoor))
@@ -56,5 +65,6 @@ expect wall.temperature(50, 10.0, 0.0) == 40.0
 expect wall.temperature(50, 10.0, 4.0) == 30.0
 expect wall.temperature(50, 10.0, 100.0) == 10.0
 expect wall.temperature(50, 70.0, 4.0) == 70.0
+expect wall.insulated(75) == Exposure { calm: 0.0625, per_wind: 0.015625 }
 expect is_above(37.002, 37.0)
 expect not is_above(37.0005, 37.0)

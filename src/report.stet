@@ -3,16 +3,21 @@ import unicode
 import ./advice { Advice, Blame }
 import ./estimate
 import ./house { House }
+import ./model { Percent }
 import ./search
 import ./units { Setting, heating_off }
 import ./words { counted, dollars, one_place, percent }
 
-pub fn report(house: House, advice: Advice) -> Text {
-  var sections: List<Text> = [recommendation(house, advice.setting)]
-  if advice.blame is some(blame) { sections.push(culprit(house, blame)) }
-  sections.push(spot_table(house, advice.setting else house.goal.highest))
-  if advice.setting is some(setting) and setting != heating_off {
+pub fn report(house: House, advised: Advice, cut: Percent) -> Text {
+  var sections: List<Text> = [recommendation(house, advised.setting)]
+  if advised.blame is some(blame) { sections.push(culprit(house, blame)) }
+  sections.push(spot_table(house, advised.setting else house.goal.highest))
+  if advised.setting is some(setting) and setting != heating_off {
     sections.push(heating_cost(house, setting))
+  }
+
+  if advised.blame is some(blame) {
+    sections.push(insulation(house, advised.setting, blame.spot, cut))
   }
 
   sections.push(coverage(house))
@@ -93,6 +98,36 @@ fn heating_cost(house: House, setting: Setting) -> Text {
   }
 
   text
+}
+
+fn insulation(house: House, before: Setting?, worst: Size, cut: Percent) -> Text {
+  after = advice.after_insulating(house.hours, house.exposures(), house.goal, worst, cut)
+  outcome = match (before, after.setting) {
+    (_, none) => "still leave no safe setting"
+    (none, some(setting)) => "make {house.dial(setting)} safe"
+    (some(today), some(setting)) if setting == today =>
+      "not allow a lower setting, or save anything"
+    (some(today), some(setting)) =>
+      "allow {house.dial(setting)}, and save {saving(house, today, setting)}"
+  }
+
+  var text =
+    "Insulating {house.spots[worst].name}, to cut its exposure by {cut}%,\nwould {outcome}.\n"
+  if after.blame is some(next) and next.spot != worst {
+    text.add("The worst spot would then be {house.spots[next.spot].name}.\n")
+  }
+
+  text
+}
+
+fn saving(house: House, today: Setting, lowered: Setting) -> Text {
+  (before, after) = (house.bill(today), house.bill(lowered))
+  overall = "{dollars(before.total - after.total)} over all the weather"
+  if before.average_winter() is some(higher) and after.average_winter() is some(lower) {
+    "{dollars(higher - lower)} in an average winter, or {overall}"
+  } else {
+    overall
+  }
 }
 
 const gaps_to_list = 3
