@@ -17,9 +17,13 @@ pub data Reading { pipe: Degrees, indoor: Degrees, outdoor: Degrees, wind: Speed
 fn Reading.gap(self) -> F64 { F64(@indoor) - F64(@outdoor) }
 fn Reading.drop(self) -> F64 { F64(@indoor) - F64(@pipe) }
 
-// `worst_miss` is how far the fit is from its farthest reading, in degrees, and `wind_range` is the
-// strongest wind among the readings less the lightest.
-pub data Fit { exposure: Exposure, readings: Size, worst_miss: F64, wind_range: F64 }
+pub data Fit {
+  exposure: Exposure,
+  readings: Size,
+  worst_miss: F64,  // How far the fit is from its farthest reading, in degrees.
+  wind_range: F64,  // The strongest wind among the readings, less the lightest.
+  widest_gap: F64,  // The most that the house was above the outdoor air in any of them.
+}
 
 pub table Problem | message: Str {
   one_wind        | "it needs readings in at least two different winds, such as a calm day and a windy one"
@@ -37,9 +41,13 @@ pub fn fit(readings: [Reading]) -> Fit {
     per_wind: Share.of(F32(per_wind)) else fail Problem.implausible,
   }
 
-  var worst_miss = 0.0
-  for reading in readings { worst_miss = max(worst_miss, miss(exposure, reading)) }
-  Fit { exposure, readings: readings.size, worst_miss, wind_range }
+  var worst_miss = 0.0, widest_gap = 0.0
+  for reading in readings {
+    worst_miss = max(worst_miss, miss(exposure, reading))
+    widest_gap = max(widest_gap, reading.gap())
+  }
+
+  Fit { exposure, readings: readings.size, worst_miss, wind_range, widest_gap }
 }
 
 // Returns the `(calm, per_wind)` with the least squared error in degrees. Neither is negative, or

@@ -12,6 +12,7 @@ expect fit([reading(50.0, 0.0), reading(40.0, 8.0)]) == Fit {
   readings: 2,
   worst_miss: 0.0,
   wind_range: 8.0,
+  widest_gap: 40.0,
 }
 
 test "wind never warms a spot" {

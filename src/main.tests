@@ -99,6 +99,14 @@ test "insulating one of two equally bad spots saves nothing" with scenarios {
   })
 }
 
+test "thin readings get a warning beside the advice" with scenarios {
+  with_tool(() => {
+    write_file("r", readings_csv.replace("2024-01-15 03:00,Bath,60,47.5\n", ""))
+    expect run_command("w r").stdout.lines()[2]
+      == "Warning about Bath: two readings always fit, so take a third to check them."
+  })
+}
+
 test "mild weather needs no heat" with scenarios {
   with_tool(() => {
     write_file(

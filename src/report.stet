@@ -1,6 +1,7 @@
 // Puts the advice into words. Each section is a paragraph or a table that ends with a newline.
 import unicode
 import ./advice { Advice, Blame }
+import ./doubts
 import ./estimate
 import ./house { House }
 import ./model { Percent }
@@ -9,7 +10,7 @@ import ./units { Setting, heating_off }
 import ./words { counted, dollars, one_place, percent }
 
 pub fn report(house: House, advised: Advice, cut: Percent) -> Text {
-  var sections: List<Text> = [recommendation(house, advised.setting)]
+  var sections: List<Text> = [recommendation(house, advised.setting) + warnings(house)]
   if advised.blame is some(blame) { sections.push(culprit(house, blame)) }
   sections.push(spot_table(house, advised.setting else house.goal.highest))
   if advised.setting is some(setting) and setting != heating_off {
@@ -33,6 +34,17 @@ fn recommendation(house: House, answer: Setting?) -> Text {
       "No heating is needed.\nThe outdoor air alone keeps {promise}.\n"
     some(setting) => "Set the thermostat to {house.dial(setting)}.\nThat keeps {promise}.\n"
   }
+}
+
+fn warnings(house: House) -> Text {
+  var text = ""
+  for spot in house.spots {
+    for doubt in doubts.about(spot.fit, house.units, house.goal.limit) {
+      text.add("Warning about {spot.name}: {doubt.message}.\n")
+    }
+  }
+
+  text
 }
 
 fn culprit(house: House, blame: Blame) -> Text {
