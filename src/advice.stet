@@ -12,6 +12,9 @@ pub data Advice {
   blame: Blame?,      // None if no heat is needed.
 }
 
+// The setting that the tables are for, which is the highest if none is safe.
+pub fn Advice.setting_shown(self, goal: Goal) -> Setting { @setting else goal.highest }
+
 pub fn advise(hours: Hours, spots: [Exposure], goal: Goal) -> Advice {
   claim search.is_lowest_safe(result.setting, hours, spots, goal)
 

@@ -4,6 +4,7 @@ import io
 import system
 import ./advice
 import ./cost { Price }
+import ./hourly
 import ./house { House }
 import ./model { Percent }
 import ./readings
@@ -23,6 +24,7 @@ data Options {
   highest: Setting?,  // the thermostat's highest setting (default: 90 F or 32 C)
   price: Price?,  // the cost of heating for one degree-day (default: 0.25 for F or 0.45 for C)
   insulation: Percent = 50,  // how much of the worst spot's exposure insulation would remove
+  hourly: Bool,  // print every hour's estimates as CSV, and the report on standard error
 }
 
 Options is cli.Cli {
@@ -71,7 +73,13 @@ fn main() -> u8 {
   }
 
   advised = advice.advise(house.hours, house.exposures(), house.goal)
-  io.with_stdout(add => add(report.report(house, advised, options.insulation))) catch e {
+  text = report.report(house, advised, options.insulation)
+  if options.hourly { io.print_error(text.trim_end()) }
+  io.with_stdout(add => if options.hourly {
+    hourly.write(house, advised.setting_shown(house.goal), add)
+  } else {
+    add(text)
+  }) catch e {
     return io.report(exit_output_lost, "thermostat: the output is incomplete: {e}")
   }
 

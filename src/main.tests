@@ -127,6 +127,29 @@ test "a Celsius thermostat gets a whole degree Celsius" with scenarios {
   })
 }
 
+test "--hourly prints each hour at the recommended setting" with scenarios {
+  stdout = """
+    Time,Outdoor °F,Wind mph,Cost $,Bath °F,Kitchen °F
+    2024-01-15 00:00,20.00,0.00,0.4688,53.750,53.750
+    2024-01-15 01:00,20.00,8.00,0.4688,53.750,42.500
+    2024-01-15 03:00,10.00,8.00,0.5729,51.250,37.500
+    2024-01-15 06:00,0.00,,0.6771,48.750,48.750
+
+    """
+  with_tool(() => {
+    expect run_command("w r --hourly")
+      == CommandResult { stdout, stderr: run_command("w r").stdout }
+  })
+}
+
+test "--hourly uses the highest setting if none is safe" with scenarios {
+  with_tool(() => {
+    result = run_command("w r --hourly --highest 60")
+    expect result.exit_code == 1
+    expect result.stdout.contains("2024-01-15 03:00,10.00,8.00,0.5208,47.500,35.000\n")
+  })
+}
+
 fn refused(message: Str) -> CommandResult {
   CommandResult { exit_code: 2, stderr: "thermostat: {message}\n" }
 }

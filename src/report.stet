@@ -12,7 +12,7 @@ import ./words { counted, dollars, one_place, percent }
 pub fn report(house: House, advised: Advice, cut: Percent) -> Text {
   var sections: List<Text> = [recommendation(house, advised.setting) + warnings(house)]
   if advised.blame is some(blame) { sections.push(culprit(house, blame)) }
-  sections.push(spot_table(house, advised.setting else house.goal.highest))
+  sections.push(spot_table(house, advised.setting_shown(house.goal)))
   if advised.setting is some(setting) and setting != heating_off {
     sections.push(heating_cost(house, setting))
   }
