@@ -1,0 +1,115 @@
+#!/usr/bin/env python3
+"""Runs the built program on 60 years of weather, and checks it against sums worked out here."""
+import csv
+import math
+import os
+import subprocess
+import sys
+from datetime import datetime, timedelta
+from pathlib import Path
+
+LIMIT = 37
+PRICE = 0.31
+
+
+def read_csv(name):
+    with open(name) as file:
+        return list(csv.reader(file))[1:]
+
+
+def fit(readings):
+    """Solves the normal equations for (calm, per_wind), given each (gap, gap * wind, drop)."""
+    def dot(i, j):
+        return sum(reading[i] * reading[j] for reading in readings)
+
+    determinant = dot(0, 0) * dot(1, 1) - dot(0, 1) ** 2
+    calm = (dot(0, 2) * dot(1, 1) - dot(1, 2) * dot(0, 1)) / determinant
+    per_wind = (dot(1, 2) * dot(0, 0) - dot(0, 2) * dot(0, 1)) / determinant
+    if per_wind < 0:
+        return dot(0, 2) / dot(0, 0), 0
+    return calm, per_wind
+
+
+def needed_setting(weather, calm, per_wind):
+    """Solves each cold hour for the setting that puts the pipe on the limit, with no search."""
+    return 1 + math.floor(max(
+        outdoor + (LIMIT - outdoor) / (1 - calm - per_wind * wind)
+        for outdoor, wind in weather.values() if outdoor <= LIMIT
+    ))
+
+
+def cost(setting, outdoor):
+    return max(setting - outdoor, 0) * PRICE / 24
+
+
+def dollars(report, before, after):
+    """Returns the amount that ends the text between these two phrases."""
+    return float(report.split(before)[1].split(after)[0].split("$")[-1].replace(",", ""))
+
+
+subprocess.run([sys.executable, Path(__file__).parent / "../demo/make_files.py", "60"], check=True)
+weather = {time: (float(outdoor), float(wind)) for time, outdoor, wind in read_csv("weather.csv")}
+readings = {}
+for time, name, indoor, pipe in read_csv("readings.csv"):
+    outdoor, wind = weather[time]
+    gap = float(indoor) - outdoor
+    readings.setdefault(name, []).append((gap, gap * wind, float(indoor) - float(pipe)))
+spots = {name: fit(rows) for name, rows in readings.items()}
+
+command = [os.environ["PROGRAM"], "weather.csv", "readings.csv", "--price", str(PRICE), "--hourly"]
+result = subprocess.run(command, capture_output=True, encoding="utf-8", check=True)
+report = result.stderr
+
+needs = {name: needed_setting(weather, *spot) for name, spot in spots.items()}
+worst = max(needs, key=needs.get)
+setting = needs[worst]
+assert report.startswith(f"Set the thermostat to {setting} °F."), report
+assert f"The worst spot: {worst}\n" in report, report
+
+needs[worst] = needed_setting(weather, *(part / 2 for part in spots[worst]))
+lowered = max(needs.values())
+assert f"would allow {lowered} °F" in report, report
+
+winters, cold_hours = {}, {}
+for time, (outdoor, _) in weather.items():
+    year, month = int(time[:4]), int(time[5:7])
+    winter = year if month >= 7 else year - 1
+    winters.setdefault(winter, []).append(outdoor)
+    cold_hours[winter] = cold_hours.get(winter, 0) + (month in (12, 1, 2))
+full = [
+    winter for winter, count in cold_hours.items()
+    if count * 10 >= (datetime(winter + 1, 3, 1) - datetime(winter, 12, 1)).days * 24 * 9
+]
+today = {winter: sum(cost(setting, air) for air in hours) for winter, hours in winters.items()}
+saved = {
+    winter: today[winter] - sum(cost(lowered, air) for air in hours)
+    for winter, hours in winters.items()
+}
+assert f"Over {len(full)} full winters" in report, report
+for before, after, expected in [
+    ("Heating to", " over all", sum(today.values())),
+    ("it averages", ", and", sum(today[winter] for winter in full) / len(full)),
+    ("and reaches", " in ", max(today[winter] for winter in full)),
+    ("and save", " in an average", sum(saved[winter] for winter in full) / len(full)),
+    ("average winter, or", " over all", sum(saved.values())),
+]:
+    assert abs(dollars(report, before, after) - expected) <= 0.005 + expected * 1e-5, (expected, report)
+
+missing = 0
+hour, last = datetime.fromisoformat(min(weather)), datetime.fromisoformat(max(weather))
+while hour <= last:
+    missing += hour.isoformat(" ", "minutes") not in weather
+    hour += timedelta(hours=1)
+assert missing > 0 and f"Missing hours: {missing:,} of {missing + len(weather):,}," in report, report
+
+# Each tolerance here also has half a unit of the last printed digit.
+rows = list(csv.reader(result.stdout.splitlines()))[1:]
+assert [row[0] for row in rows] == list(weather)
+for time, _, _, hour_cost, *pipes in rows:
+    outdoor, wind = weather[time]
+    expected = cost(setting, outdoor)
+    assert abs(float(hour_cost) - expected) <= 0.00005 + 1e-7 + expected * 1e-5, time
+    indoor = max(setting, outdoor)
+    assert len(pipes) == len(spots), time
+    for pipe, (calm, per_wind) in zip(pipes, spots.values()):
+        assert abs(float(pipe) - indoor + (calm + per_wind * wind) * (indoor - outdoor)) <= 0.0015, time
