@@ -9,6 +9,10 @@ The spec is a short brief. These are the choices that the owner is likeliest to 
   `--insulation` says otherwise.
 - **Does a pipe lag behind the weather?** A few readings can't show that, so each hour stands alone,
   and the furnace is taken to keep up.
+- **Should the fit have a constant term, as for ground heat?** It has none, so that a few readings at
+  one thermostat setting are enough. A spot's indoor and outdoor shares add up to 100%.
+- **What about an hour with a temperature but no wind speed?** It's checked as calm, which may
+  flatter a drafty spot, and the report counts such hours apart from the missing ones.
 
 ## Rules that must always hold
 1. At the recommended setting, every pipe stays above the safety margin in every hour we supplied.
@@ -19,3 +23,26 @@ The spec is a short brief. These are the choices that the owner is likeliest to 
    insulating it is safe for all the other pipes too.
 6. A bad line in our files, or readings that can't support a fit, stop the command. They never turn
    into advice.
+
+## Other rules
+- A time counts for the hour that it falls in. Times with an offset are printed in UTC.
+- An hour is missing if it lies between the weather's earliest and latest rows and has no temperature.
+  It isn't filled in, checked or billed. The three longest gaps are listed.
+- A cell that's blank, `M`, `NA` or `NaN` has no value. The wind in a row with no temperature is unused.
+- Several rows in one hour count once, with their lowest temperature and strongest wind.
+- A temperature outside -130 to 160 °F, or a wind outside 0 to 410 km/h, is refused as a bad line.
+- Spot names that differ only in case are one spot.
+- A reading is refused unless its hour has both temperature and wind, and the house was at least a
+  degree warmer than outdoors.
+- A spot is refused if its readings' winds span less than 1 mph or km/h, or if its fit would take it
+  from sheltered to fully exposed in less than that.
+- A fit never has cold or wind warming a pipe, and never puts a pipe below the outdoor air.
+- A spot gets a warning if it has just two readings, if their winds span less than 5 mph (8 km/h), if
+  the house was never 18 °F (10 °C) above outdoors in them, or if the fit misses one by more than both
+  the margin and half a degree. A warning doesn't change the setting or the exit code.
+- The worst spot is the coldest one degree below the recommendation, or at the highest setting if
+  none is safe. A tie goes to the first in the readings.
+- If the outdoor air never reaches the margin, the advice is that no heating is needed.
+- If no setting is safe, the table and `--hourly` are for the highest setting.
+- A winter runs from July to June. It counts toward the average and the dearest only if it has nine
+  tenths of its hours from December to February.
