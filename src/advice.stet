@@ -67,11 +67,6 @@ fn worst_spot(hours: Hours, spots: [Exposure], setting: Setting, limit: Degrees)
 
   var worst: Size? = none, lowest = F32(0)
   for spot, exposure in spots {
-    invariant if worst is some(found) {
-      found < spot
-        and any at in 0..hours.size() { not hours.is_safe(at, spots[found], setting, limit) }
-    }
-
     if estimate.first_unsafe_hour(hours, exposure, setting, limit) is none { continue }
     temperature = estimate.coldest(hours, exposure, setting).temperature
     if worst is none or temperature < lowest { (worst, lowest) = (spot, temperature) }

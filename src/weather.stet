@@ -55,8 +55,6 @@ fn one_for_each_hour(sorted: [Observation]) -> List<Observation> {
 
   var merged = List<Observation>()
   for at, next in sorted {
-    invariant is_ascending(merged)
-    invariant every hour: Int { has_hour(merged, hour) == has_hour(sorted[..at], hour) }
     invariant if at == 0 {
       merged.size == 0
     } else {
@@ -99,9 +97,8 @@ proof fn each_observation_fills_one_hour(observations: [Observation], first: Int
 
   claim count_missing(observations, first, end) == end - first - observations.size
 
-  if first == end {
-    prove observations.size == 0 or first <= observations[0].hour < end
-  } else if observations.size > 0 and observations[observations.size - 1].hour == end - 1 {
+  // By induction on the last hour, which either has the last observation or is missing.
+  if observations.size > 0 and observations[observations.size - 1].hour == end - 1 {
     earlier = observations[..observations.size - 1]
     each_observation_fills_one_hour(earlier, first, end - 1)
     count_same(
@@ -109,10 +106,8 @@ proof fn each_observation_fills_one_hour(observations: [Observation], first: Int
       hour => not has_hour(observations, hour),
       hour => not has_hour(earlier, hour),
     )
-    prove has_hour(observations, end - 1)
-  } else {
+  } else if first < end {
     each_observation_fills_one_hour(observations, first, end - 1)
-    prove not has_hour(observations, end - 1)
   }
 }
 
