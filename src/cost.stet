@@ -44,7 +44,7 @@ pub fn Bill.average_winter(self) -> F64? {
 }
 
 pub fn bill(weather: Weather, hours: Hours, setting: Setting, price: Price) -> Bill {
-  require hours.size() == weather.observations.size
+  require hours.size() == weather.size()
 
   costs = hourly(hours, setting, price)
   var winters = List<Winter>()

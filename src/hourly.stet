@@ -15,8 +15,8 @@ pub fn write<E>(house: House, setting: Setting, add: fn([u8]) fails E) {
   for spot in house.spots { out.write_cell("{spot.name} {degree}") }
   add(out.take_text())
 
-  for at, observation in house.weather.observations {
-    out.write_cell(house.time(at))
+  for at, observation in house.weather.observations() {
+    out.write_cell(house.zone.format(observation.hour))
     out.write_cell(F64(observation.outdoor).to_fixed(2))
     out.write_cell(if observation.wind is some(wind) { F64(wind).to_fixed(2) } else { "" })
     out.write_cell(F64(costs[at]).to_fixed(4))

@@ -32,7 +32,7 @@ table assumed_price(units: Units) -> Price {
 pub fn House.bill(self, setting: Setting) -> Bill { cost.bill(@weather, @hours, setting, @price()) }
 
 // The time of the hour at this position.
-pub fn House.time(self, at: Size) -> Text { @zone.format(@weather.observations[at].hour) }
+pub fn House.time(self, at: Size) -> Text { @zone.format(@weather.observation(at).hour) }
 
 pub fn House.dial(self, setting: Setting) -> Text {
   if setting == heating_off { "no heat" } else { "{setting} {@units.degree}" }

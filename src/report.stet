@@ -50,7 +50,7 @@ fn warnings(house: House) -> Text {
 fn culprit(house: House, blame: Blame) -> Text {
   spot = house.spots[blame.spot]
   low = estimate.coldest(house.hours, spot.fit.exposure, blame.too_low)
-  hour = house.weather.observations[low.at]
+  hour = house.weather.observation(low.at)
   wind = if hour.wind is some(speed) {
     "a wind of {one_place(F64(speed))} {house.units.speed}"
   } else {
@@ -150,17 +150,17 @@ fn coverage(house: House) -> Text {
   var text = "Weather: {zone.format(weather.span.first)} to {zone.format(weather.span.last)}\n"
   text.add("Missing hours: {missing.with_commas()} of {weather.span.size().with_commas()}")
 
-  gaps = weather.gaps().sorted_by(gap => -gap.size())
+  gaps = weather.gaps(gaps_to_list)
   if missing > 0 {
-    text.add(", in {counted(gaps.size, "gap")}. They weren't checked. The longest:")
+    text.add(", in {counted(gaps.count, "gap")}. They weren't checked. The longest:")
   }
 
   text.add("\n")
-  for gap in gaps.first_items(gaps_to_list) {
+  for gap in gaps.longest {
     text.add("  {counted(gap.size(), "hour")} from {zone.format(gap.first)}\n")
   }
 
-  windless = weather.observations.count(observation => observation.wind is none)
+  windless = weather.windless_hours()
   if windless > 0 {
     text.add("Hours with no wind speed: {windless.with_commas()}. They were checked as calm.\n")
   }

@@ -1,4 +1,5 @@
 // Puts weather observations in order, one for each hour, and finds the hours that have none.
+import ./block { Block }
 import ./estimate { Hours }
 import ./units { Degrees, Speed }
 
@@ -8,7 +9,7 @@ pub type Hour = Int
 pub data Observation { hour: Hour, outdoor: Degrees, wind: Speed? }
 
 // An hour with no wind speed is estimated as calm. Leaving it out could hide the coldest hour.
-fn Observation.wind_or_calm(self) -> Speed { @wind else 0.0 }
+pub fn Observation.wind_or_calm(self) -> Speed { @wind else 0.0 }
 
 // A run of hours, with both ends included.
 pub data Span { first: Hour, last: Hour } where first <= last
@@ -27,23 +28,96 @@ pub spec fn has_hour(observations: [Observation], hour: Int) -> Bool {
 
 pub type Weather {
   pub readonly span: Span,  // From the file's earliest row to its latest, even if those are blank.
-  pub readonly observations: List<Observation>,
+  pub readonly blocks: List<Block>,
+  starts: List<Size>,  // How many observations come before each block, and then how many in all.
+} where are_in_order(blocks, span), starts == starts_of(blocks)
+
+fn Weather.of_ordered(take blocks: List<Block>, span: Span) -> Weather {
+  Weather { span, starts: starts_of(blocks), blocks }
 }
-  claim is_ascending(@observations)
-  claim every observation in @observations { @span.first <= observation.hour <= @span.last }
+
+fn are_in_order(blocks: [Block], span: Span) -> Bool {
+  var earliest = span.first
+  for block in blocks {
+    if block.first_hour() < earliest or block.last_hour() > span.last { return false }
+    earliest = block.last_hour() + 1
+  }
+
+  true
+}
+
+fn starts_of(blocks: [Block]) -> List<Size> {
+  var starts: List<Size> = [0]
+  for at, block in blocks { starts.push(starts[at] + block.size()) }
+  starts
+}
+
+// Copies out every observation. The estimates use the blocks, which is far quicker.
+pub fn Weather.observations(self) -> List<Observation> { all_observations(@blocks) }
+
+fn all_observations(blocks: [Block]) -> List<Observation> {
+  blocks.flat_map(block => block.observations())
+}
+
+// The number of hours that have an observation.
+pub fn Weather.size(self) -> Size { @starts[@blocks.size] }
+
+pub fn Weather.windless_hours(self) -> Int { @blocks.sum(block => block.windless_hours()) }
+
+const hours_per_block = 4096
 
 // The observations may be in any order, and several may be in one hour.
 pub fn Weather.new(take observations: List<Observation>, span: Span) -> Weather {
   require observations.all(observation => span.first <= observation.hour <= span.last)
 
   // No hour is lost, and none is made up.
-  claim result.span == span
-  claim every hour: Int {
-    has_hour(result.observations, hour) == has_hour(old observations, hour)
+  tested claim result.span == span and is_ascending(result.observations())
+  tested claim has_same_hours(result.observations(), old observations)
+
+  ordered = in_order(observations)
+  Weather.of_ordered(ordered.chunks(hours_per_block).map(chunk => Block.of(chunk)), span)
+}
+
+spec fn has_same_hours(a: [Observation], b: [Observation]) -> Bool {
+  a.all(each => has_hour(b, each.hour)) and b.all(each => has_hour(a, each.hour))
+}
+
+// The blocks may be in any order, and may overlap. This is quick if they're in order and neighbors
+// share at most an hour, as they do when a sorted file is read in pieces.
+pub fn Weather.join(take blocks: List<Block>, span: Span) -> Weather {
+  require blocks.all(block => span.first <= block.first_hour() and block.last_hour() <= span.last)
+
+  tested claim result.observations() == in_order(all_observations(old blocks))
+
+  for at in 1..blocks.size {
+    if blocks[at].first_hour() < blocks[at - 1].last_hour() {
+      return Weather(all_observations(blocks), span)
+    }
   }
 
+  var joined = List<Block>()
+  for next in take blocks {
+    if joined.last()?.last_hour() == next.first_hour() and joined.pop() is some(previous) {
+      last = previous.size() - 1
+      if previous.part(0, last) is some(before) { joined.push(before) }
+      joined.push(Block.of([harsher(previous.observation(last), next.observation(0))]))
+      if next.part(1, next.size()) is some(after) { joined.push(after) }
+    } else {
+      joined.push(next)
+    }
+  }
+
+  Weather.of_ordered(joined, span)
+}
+
+// Sorts the observations, and merges those that are in one hour.
+pub fn in_order(take observations: List<Observation>) -> List<Observation> {
+  // No hour is lost, and none is made up.
+  claim is_ascending(result)
+  claim every hour: Int { has_hour(result, hour) == has_hour(old observations, hour) }
+
   observations.sort_by_int(observation => observation.hour)
-  Weather { span, observations: one_for_each_hour(observations) }
+  one_for_each_hour(observations)
 }
 
 // An hour that's observed more than once gets its lowest temperature and its strongest wind.
@@ -80,17 +154,17 @@ fn harsher(a: Observation, b: Observation) -> Observation {
 }
 
 pub fn Weather.missing_hours(self) -> Int {
-  claim result == count_missing(@observations, @span.first, @span.last + 1)
+  tested claim result == count_missing(@observations(), @span.first, @span.last + 1)
 
-  proof each_observation_fills_one_hour(@observations, @span.first, @span.last + 1)
-  @span.size() - @observations.size
+  @span.size() - @size()
 }
 
-spec fn count_missing(observations: [Observation], first: Int, end: Int) -> Int {
+pub spec fn count_missing(observations: [Observation], first: Int, end: Int) -> Int {
   range_list(first, end).count(hour => not has_hour(observations, hour))
 }
 
-proof fn each_observation_fills_one_hour(observations: [Observation], first: Int, end: Int) {
+// This is why `missing_hours` only has to subtract.
+pub proof fn each_observation_fills_one_hour(observations: [Observation], first: Int, end: Int) {
   require first <= end, is_ascending(observations)
   require every observation in observations { first <= observation.hour < end }
   decreases end - first
@@ -111,40 +185,66 @@ proof fn each_observation_fills_one_hour(observations: [Observation], first: Int
   }
 }
 
-// Returns each run of missing hours, in order.
-pub fn Weather.gaps(self) -> List<Span> {
-  var gaps = List<Span>(), expected = @span.first
-  for observation in @observations {
-    if observation.hour > expected {
-      gaps.push(Span { first: expected, last: observation.hour - 1 })
+// Calls `visit` with each run of missing hours, in order.
+inline fn Weather.each_gap(self, visit: fn(Span)) {
+  var expected = @span.first
+  for block in @blocks {
+    for run in block.runs {
+      if run.first > expected { visit(Span { first: expected, last: run.first - 1 }) }
+      expected = run.last() + 1
     }
-
-    expected = observation.hour + 1
   }
 
-  if expected <= @span.last { gaps.push(Span { first: expected, last: @span.last }) }
-  gaps
+  if expected <= @span.last { visit(Span { first: expected, last: @span.last }) }
 }
 
-// Returns the position of the first observation that's in or after this hour.
+// How many runs of missing hours there are, and the longest few. A tie goes to the earlier.
+pub data Gaps { count: Int, longest: List<Span> }
+
+pub fn Weather.gaps(self, most_to_list: Size) -> Gaps {
+  var count = 0, longest = List<Span>(), size_to_beat = 0
+  @each_gap(gap => {
+    count += 1
+    if gap.size() > size_to_beat {
+      longest.insert(longest.partition_point(other => other.size() >= gap.size()), gap)
+      if longest.size > most_to_list { size_to_beat = longest.remove(most_to_list).size() }
+    }
+  })
+
+  Gaps { count, longest }
+}
+
+// Where an observation is: its block, and its position in that.
+data Place { block: Size, at: Size }
+
+// Returns the place of the first observation that's in or after this hour. If there's none, that's
+// the start of a block past the last.
+fn Weather.place(self, hour: Hour) -> Place {
+  block = @blocks.partition_point(each => each.last_hour() < hour)
+  Place { block, at: @blocks.get(block)?.position(hour) else 0 }
+}
+
+// Returns how many observations are before this hour.
 pub fn Weather.position(self, hour: Hour) -> Size {
-  @observations.partition_point(observation => observation.hour < hour)
+  place = @place(hour)
+  @starts[place.block] + place.at
 }
 
 pub fn Weather.find(self, hour: Hour) -> Observation? {
-  observation = try @observations.get(@position(hour))
+  place = @place(hour)
+  observation = (try @blocks.get(place.block)).observation(place.at)
   if observation.hour == hour { observation } else { none }
 }
 
-// Lays the observations out for the SIMD loops, in the same order.
-pub fn Weather.hours(self) -> Hours {
-  claim result.size() == @observations.size
-  claim every at, observation in @observations {
-    result.outdoor[at] == observation.outdoor and result.wind[at] == (observation.wind else 0.0)
-  }
+pub fn Weather.observation(self, at: Size) -> Observation {
+  block = @starts.partition_point(start => start <= at) - 1
+  @blocks[block].observation(at - @starts[block])
+}
 
+// Lays all the observations out for the SIMD loops, in the same order.
+pub fn Weather.hours(self) -> Hours {
   Hours {
-    outdoor: @observations.map(observation => observation.outdoor),
-    wind: @observations.map(observation => observation.wind_or_calm()),
+    outdoor: @blocks.flat_map(block => block.hours.outdoor),
+    wind: @blocks.flat_map(block => block.hours.wind),
   }
 }

@@ -10,14 +10,14 @@ fn row_refusal(row: Str) -> Text { refusal("time,outdoor_f,wind_mph\n{row}") }
 test "columns are found by name, and converted to the thermostat's units" {
   text =
     "\u{feff}Wind_kmh,station, TIME ,outdoor_c\r\n16.09344,\"Duluth, MN\",1970-01-01 03:00, -40\r\n"
-  expect parse(text, :us, :unstated).observations
+  expect parse(text, :us, :unstated).observations()
     == [Observation { hour: 3, outdoor: -40.0, wind: 10.0 }]
 }
 
 test "a row with no temperature is a missing hour, even at either end" {
   blank = each("", " ", "M", "NA", "NaN")
   parsed = with_rows("1970-01-01 00:00,{blank},3\n1970-01-01 01:00,5,{blank}\n1970-01-01 03:00,,")
-  expect parsed.observations == [Observation { hour: 1, outdoor: 5.0, wind: none }]
+  expect parsed.observations() == [Observation { hour: 1, outdoor: 5.0, wind: none }]
   expect parsed.missing_hours() == 3
 }
 

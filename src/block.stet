@@ -1,0 +1,92 @@
+// A few thousand observations in time order, laid out for the SIMD loops. A block is small enough
+// to stay in a core's cache, and different cores can work on different blocks.
+import ./estimate { Hours }
+import ./weather { Hour, Observation }
+
+// Consecutive hours that all have an observation. The first is at position `start` in its block.
+pub data Run { first: Hour, start: u32, size: u32 } where size > 0
+
+pub fn Run.last(self) -> Hour { @first + @size - 1 }
+
+pub fn Run.end(self) -> Size { @start + @size }
+
+// Adds `size` consecutive hours, which are later than those in `runs`.
+pub inline fn add_hours(edit runs: List<Run>, first: Hour, size: u32) {
+  if edit runs.last() is some(run) and run.last() + 1 == first {
+    run.size += size
+  } else {
+    runs.push(Run { first, start: u32(runs.last()?.end() else 0), size })
+  }
+}
+
+pub data Block { runs: List<Run>, hours: Hours, has_wind: List<Bool> }
+  where covers(runs, hours.size()), has_wind.size == hours.size()
+
+// Whether the runs give an hour to each of `size` positions, in order. A block is never empty.
+fn covers(runs: [Run], size: Size) -> Bool {
+  for at in 1..runs.size {
+    (before, run) = (runs[at - 1], runs[at])
+    if run.start != before.end() or run.first <= before.last() { return false }
+  }
+
+  runs.first()?.start == 0 and runs.last()?.end() == size
+}
+
+pub fn Block.of(observations: [Observation]) -> Block {
+  require observations.size > 0
+  require every at in 1..observations.size { observations[at - 1].hour < observations[at].hour }
+
+  tested claim result.observations() == observations
+
+  var runs = List<Run>()
+  for observation in observations { add_hours(edit runs, observation.hour, 1) }
+  hours = Hours {
+    outdoor: observations.map(observation => observation.outdoor),
+    wind: observations.map(observation => observation.wind_or_calm()),
+  }
+
+  Block { runs, hours, has_wind: observations.map(observation => observation.wind is not none) }
+}
+
+pub fn Block.size(self) -> Size { @runs[@runs.size - 1].end() }
+
+pub fn Block.first_hour(self) -> Hour { @runs[0].first }
+
+pub fn Block.last_hour(self) -> Hour { @runs[@runs.size - 1].last() }
+
+pub fn Block.windless_hours(self) -> Int { @has_wind.count(has_wind => not has_wind) }
+
+// Returns how many of the observations are before this hour.
+pub fn Block.position(self, hour: Hour) -> Size {
+  run = @runs.get(@runs.partition_point(each => each.last() < hour)) else return @size()
+  run.start + max(hour - run.first, 0)
+}
+
+pub fn Block.observation(self, at: Size) -> Observation {
+  run = @runs[@runs.partition_point(each => each.end() <= at)]
+  Observation {
+    hour: run.first + at - run.start,
+    outdoor: @hours.outdoor[at],
+    wind: if @has_wind[at] { @hours.wind[at] } else { none },
+  }
+}
+
+pub fn Block.observations(self) -> List<Observation> {
+  List.filled_by(@size(), at => @observation(at))
+}
+
+// Returns the observations from position `start` up to `end`, or none if there aren't any.
+pub fn Block.part(self, start: Size, end: Size) -> Block? {
+  if start == end { return none }
+
+  var runs = List<Run>()
+  for run in @runs {
+    (from, to) = (max(Int(run.start), start), min(run.end(), end))
+    if from < to {
+      add_hours(edit runs, run.first + from - run.start, u32(to - from))
+    }
+  }
+
+  hours = Hours { outdoor: @hours.outdoor[start..end], wind: @hours.wind[start..end] }
+  Block { runs, hours, has_wind: @has_wind[start..end] }
+}
