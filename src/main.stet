@@ -7,11 +7,13 @@ import ./cost { Price }
 import ./hourly
 import ./house { House }
 import ./model { Percent }
-import ./readings
+import ./pieces
+import ./readings { Readings }
 import ./report
 import ./search { Goal }
 import ./sheet { BadInput }
 import ./units { Setting }
+import ./weather { Weather }
 import ./weather_file
 
 type Margin = F32 where 0.0 <= it <= 100.0, "has to be from 0 to 100 degrees"
@@ -48,15 +50,37 @@ fn read_text(file: cli.File) -> Text {
   io.read_text(file.path()) catch e { fail BadInput { message: "{e.unquoted()}" } }
 }
 
-fn read_house(options: Options) -> House {
-  weather_text = read_text(options.weather)
-  readings_text = read_text(options.readings)
-  taken = readings.parse(readings_text) catch e { fail in_file(options.readings, e) }
-  (units, zone) = (taken.units, taken.zone)
-  weather = weather_file.parse(weather_text, units, zone) catch e {
-    fail in_file(options.weather, e)
+fn read_readings(file: cli.File) -> Readings {
+  text = read_text(file)
+  readings.parse(text) catch e { fail in_file(file, e) }
+}
+
+fn parse_weather(file: cli.File, text: Str, taken: Readings) -> Weather {
+  pieces.parse(text, taken.units, taken.zone)
+    else (weather_file.parse(text, taken.units, taken.zone) catch e { fail in_file(file, e) })
+}
+
+fn read_files(options: Options) -> (Weather, Readings) {
+  file = options.weather
+  if not pieces.is_large_file(file.path()) {
+    text = read_text(file)
+    taken = read_readings(options.readings)
+    return (parse_weather(file, text, taken), taken)
   }
 
+  taken = read_readings(options.readings) catch e {
+    _ = read_text(file)  // Weather that can't be read is reported first, whatever its size.
+    fail e
+  }
+
+  weather = pieces.read(file.path(), taken.units, taken.zone)
+    else parse_weather(file, read_text(file), taken)
+  (weather, taken)
+}
+
+fn read_house(options: Options) -> House {
+  (weather, taken) = read_files(options)
+  (units, zone) = (taken.units, taken.zone)
   spots = taken.fit_spots(weather) catch e { fail in_file(options.readings, e) }
   goal = Goal {
     limit: units.freezing + (options.margin else units.usual_margin),

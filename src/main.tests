@@ -192,3 +192,17 @@ test "a reader that goes away ends the tool with 141" with scenarios {
     expect process.wait_for_exit(1m) == 141
   })
 }
+
+test "a file that's read in pieces gets the same report, or the same refusal" with scenarios {
+  large = weather_csv + "\n".repeat(140_000)
+  with_tool(() => {
+    write_file("large", large)
+    expect run_command("large r") == run_command("w r")
+    write_file("large", "\n" + large)
+    expect run_command("large r") == run_command("w r")
+    write_file("large", large + "2024-01-15 07:00,cold,0")
+    expect run_command("large r") == refused(`large: line 140006: outdoor_f "cold" isn't a number`)
+    write_file("large", concat([large, [0xff]]))
+    expect run_command("large w").stderr.starts_with("thermostat: large: ")
+  })
+}

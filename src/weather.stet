@@ -59,6 +59,16 @@ fn all_observations(blocks: [Block]) -> List<Observation> {
   blocks.flat_map(block => block.observations())
 }
 
+pub fn Weather.into_blocks(take self) -> List<Block> {
+  Weather { blocks, .. } = take self
+  blocks
+}
+
+// Whether two have the same weather, however it's split into blocks.
+pub fn Weather.is_same(self, other: Weather) -> Bool {
+  @span == other.span and @observations() == other.observations()
+}
+
 // The number of hours that have an observation.
 pub fn Weather.size(self) -> Size { @starts[@blocks.size] }
 

@@ -6,6 +6,14 @@ import ./weather { Observation, Span, Weather }
 
 // Converts the weather to `units`. Its times have to be of the kind that `zone` says.
 pub fn parse(text: Str, units: Units, zone: Zone) -> Weather {
+  match take parse_rows(text, units, zone) {
+    some(weather) if weather.size() > 0 => weather
+    else => fail BadInput { message: "it has no temperatures" }
+  }
+}
+
+// The same, for a piece of the file, which needn't have a temperature. It's none if it has no rows.
+pub fn parse_rows(text: Str, units: Units, zone: Zone) -> Weather? {
   var rows = Sheet(text, zone)
   time_column = rows.column("time")
   outdoor_column = rows.measure("outdoor_f", "outdoor_c")
@@ -21,6 +29,6 @@ pub fn parse(text: Str, units: Units, zone: Zone) -> Weather {
     }
   }
 
-  if observations.is_empty() { fail BadInput { message: "it has no temperatures" } }
+  if first > last { return none }
   Weather(observations, Span { first, last })
 }
