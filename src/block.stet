@@ -1,6 +1,7 @@
 // A few thousand observations in time order, laid out for the SIMD loops. A block is small enough
 // to stay in a core's cache, and different cores can work on different blocks.
 import ./estimate { Hours }
+import ./tenths { Tenths, blank }
 import ./weather { Hour, Observation }
 
 // Consecutive hours that all have an observation. The first is at position `start` in its block.
@@ -19,8 +20,20 @@ pub inline fn add_hours(edit runs: List<Run>, first: Hour, size: u32) {
   }
 }
 
-pub data Block { runs: List<Run>, hours: Hours, has_wind: List<Bool> }
-  where covers(runs, hours.size()), has_wind.size == hours.size()
+// Weather that needn't be in whole tenths.
+pub data Floats { hours: Hours, has_wind: List<Bool> }
+  where has_wind.size == hours.size(), every at, wind in hours.wind { has_wind[at] or wind == 0.0 }
+
+pub type Values = tenths(Tenths) | floats(Floats)
+
+fn Values.size(self) -> Size {
+  match self {
+    :tenths(tenths) => tenths.outdoor.size
+    :floats(floats) => floats.hours.size()
+  }
+}
+
+pub data Block { runs: List<Run>, values: Values } where covers(runs, values.size())
 
 // Whether the runs give an hour to each of `size` positions, in order. A block is never empty.
 fn covers(runs: [Run], size: Size) -> Bool {
@@ -45,16 +58,32 @@ pub fn Block.of(observations: [Observation]) -> Block {
     wind: observations.map(observation => observation.wind_or_calm()),
   }
 
-  Block { runs, hours, has_wind: observations.map(observation => observation.wind is not none) }
+  has_wind = observations.map(observation => observation.wind is not none)
+  Block { runs, values: :floats(Floats { hours, has_wind }) }
 }
 
-pub fn Block.size(self) -> Size { @runs[@runs.size - 1].end() }
+pub fn Block.size(self) -> Size { @values.size() }
 
 pub fn Block.first_hour(self) -> Hour { @runs[0].first }
 
 pub fn Block.last_hour(self) -> Hour { @runs[@runs.size - 1].last() }
 
-pub fn Block.windless_hours(self) -> Int { @has_wind.count(has_wind => not has_wind) }
+pub fn Block.hours(self) -> Hours {
+  tested claim result.outdoor == @observations().map(observation => observation.outdoor)
+  tested claim result.wind == @observations().map(observation => observation.wind_or_calm())
+
+  match @values {
+    :tenths(tenths) => tenths.hours()
+    :floats(floats) => floats.hours
+  }
+}
+
+pub simd fn Block.windless_hours(self) -> Int {
+  match @values {
+    :tenths(tenths) => tenths.wind.count(wind => wind == blank)
+    :floats(floats) => floats.has_wind.count(has_wind => not has_wind)
+  }
+}
 
 // Returns how many of the observations are before this hour.
 pub fn Block.position(self, hour: Hour) -> Size {
@@ -64,10 +93,14 @@ pub fn Block.position(self, hour: Hour) -> Size {
 
 pub fn Block.observation(self, at: Size) -> Observation {
   run = @runs[@runs.partition_point(each => each.end() <= at)]
-  Observation {
-    hour: run.first + at - run.start,
-    outdoor: @hours.outdoor[at],
-    wind: if @has_wind[at] { @hours.wind[at] } else { none },
+  hour = run.first + at - run.start
+  match @values {
+    :tenths(tenths) => Observation { hour, outdoor: tenths.degrees(at), wind: tenths.speed(at) }
+    :floats(floats) => Observation {
+      hour,
+      outdoor: floats.hours.outdoor[at],
+      wind: if floats.has_wind[at] { floats.hours.wind[at] } else { none },
+    }
   }
 }
 
@@ -87,6 +120,15 @@ pub fn Block.part(self, start: Size, end: Size) -> Block? {
     }
   }
 
+  values: Values = match @values {
+    :tenths(tenths) => :tenths(tenths.part(start, end))
+    :floats(floats) => :floats(floats.part(start, end))
+  }
+
+  Block { runs, values }
+}
+
+fn Floats.part(self, start: Size, end: Size) -> Floats {
   hours = Hours { outdoor: @hours.outdoor[start..end], wind: @hours.wind[start..end] }
-  Block { runs, hours, has_wind: @has_wind[start..end] }
+  Floats { hours, has_wind: @has_wind[start..end] }
 }

@@ -17,7 +17,7 @@ pub table Units | degree: Str | speed: Str | freezing: F32 | usual_margin: F32
   metric | "°C" | "km/h" | 0.0  | 3.0 | 32
 }
 
-const km_per_mile = 1.609344
+pub const km_per_mile = 1.609344
 
 // Converts a temperature to these units. Returns none for one that no weather has, such as the -999
 // that archives write for a broken sensor.

@@ -254,7 +254,7 @@ pub fn Weather.observation(self, at: Size) -> Observation {
 // Lays all the observations out for the SIMD loops, in the same order.
 pub fn Weather.hours(self) -> Hours {
   Hours {
-    outdoor: @blocks.flat_map(block => block.hours.outdoor),
-    wind: @blocks.flat_map(block => block.hours.wind),
+    outdoor: @blocks.flat_map(block => block.hours().outdoor),
+    wind: @blocks.flat_map(block => block.hours().wind),
   }
 }
