@@ -8,6 +8,8 @@ import io
 import parallel
 import ./block { Block }
 import ./clock { Zone }
+import ./scanner
+import ./tenths { Conversion }
 import ./units { Units }
 import ./weather { Span, Weather }
 import ./weather_file
@@ -21,16 +23,28 @@ const overlap_bytes = 1024
 
 type Declined {}
 
-// What a piece can't see for itself. `header` is the file's first line, with its line ending.
-data Context { header: Text, units: Units, zone: Zone }
+// What a piece can't see for itself.
+data Context {
+  header: Text,  // The file's first line, with its line ending.
+  units: Units,
+  zone: Zone,
+  conversion: Conversion?,  // None if the columns don't suit the scanner.
+}
 
 fn Context.of(start: [u8], units: Units, zone: Zone) -> Context? {
   header_end = try start.find('\n')
-  Context { header: try start[..header_end + 1].utf8(), units, zone }
+  header = try start[..header_end + 1].utf8()
+  conversion = weather_file.usual_columns(header, units) catch _ { return none }
+  Context { header, units, zone, conversion }
 }
 
 // Returns none if the lines are all blank.
 fn Context.parse(self, lines: [u8]) -> Weather? {
+  if @conversion is some(conversion) {
+    scanned = scanner.scan(lines, conversion, @zone)
+    if scanned is not none { return scanned }
+  }
+
   text = @header + (lines.utf8() else fail Declined {})
   weather_file.parse_rows(text, @units, @zone) catch _ { fail Declined {} }
 }

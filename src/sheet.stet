@@ -27,6 +27,8 @@ pub fn Sheet.new(text: Str, zone: Zone?) -> Sheet {
 
 fn bad_csv(e: csv.ParseError) -> BadInput { bad_line(e.line, "{e.kind.message()}") }
 
+pub fn Sheet.width(self) -> Size { @reader.names.size }
+
 pub fn Sheet.column(self, name: Str) -> Size {
   @reader.names.find_where(each => each == name)
     else fail BadInput { message: "it needs a column named {name}" }

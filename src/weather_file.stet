@@ -1,6 +1,7 @@
 // Reads the weather file, whose columns are time, outdoor_f or outdoor_c, and wind_mph or wind_kmh.
 import ./clock { Zone }
 import ./sheet { BadInput, Sheet }
+import ./tenths { Conversion }
 import ./units { Units }
 import ./weather { Observation, Span, Weather }
 
@@ -31,4 +32,17 @@ pub fn parse_rows(text: Str, units: Units, zone: Zone) -> Weather? {
 
   if first > last { return none }
   Weather(observations, Span { first, last })
+}
+
+// Returns the columns' units, if the header has just the three, in the order that the scanner
+// needs.
+pub fn usual_columns(header: Str, thermostat: Units) -> Conversion? {
+  rows = Sheet(header, none)
+  outdoor = rows.measure("outdoor_f", "outdoor_c")
+  wind = rows.measure("wind_mph", "wind_kmh")
+  if (rows.column("time"), outdoor.column, wind.column, rows.width()) != (0, 1, 2, 3) {
+    return none
+  }
+
+  Conversion { outdoor: outdoor.units, wind: wind.units, thermostat }
 }

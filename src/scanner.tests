@@ -1,0 +1,77 @@
+import ./samples
+import ./units { Units }
+import ./weather_file
+
+const us = Conversion { outdoor: :us, wind: :us, thermostat: :us }
+
+// Returns whether the lines were scanned. If so, the plain reader has to agree about them.
+fn is_scanned(lines: [u8], zone: Zone = :unstated, conversion: Conversion = us) -> Bool {
+  scanned = scan(lines, conversion, zone) else return false
+  outdoor = if conversion.outdoor is :us { "outdoor_f" } else { "outdoor_c" }
+  wind = if conversion.wind is :us { "wind_mph" } else { "wind_kmh" }
+  text = "time,{outdoor},{wind}\n{lines.utf8() else panic("only text is scanned")}"
+  expect weather_file.parse_rows(text, conversion.thermostat, zone)?.is_same(scanned) == true
+  true
+}
+
+fn sample_lines(seed: u16, rows: Size) -> Text {
+  samples.weather_text(seed, rows).trim_prefix("time,outdoor_f,wind_mph\n")
+}
+
+test "usual rows are scanned, in any units" (seed: u16, rows: u8, given: Units, wanted: Units) {
+  conversion = Conversion { outdoor: :us, wind: given, thermostat: wanted }
+  expect is_scanned(sample_lines(seed, 1 + Int(rows) * 3), :unstated, conversion)
+}
+
+test "a batch can end anywhere" {
+  expect is_scanned(sample_lines(7, each(1, 63, 64, 65, 255, 256, 257, 512, 513)))
+}
+
+test "an unbroken run goes on over batches, a leap day and a new month" {
+  start = clock.start_of(time.Date.of(2024, 2, 20) else panic("it's a date"))
+  lines = List.filled_by(600, at => "{Zone.unstated.format(start + at)},{at % 71},{at % 9}.5\n")
+  expect is_scanned(lines.join(""), :unstated, Conversion { ..us, outdoor: each(Units.all) })
+}
+
+test "times can have seconds or be in UTC, and lines can end in CR LF" {
+  (suffix, zone) = each(("", Zone.unstated), (":30", :unstated), ("Z", :utc), (":00+00:00", :utc))
+  end = each("\n", "\r\n")
+  expect is_scanned("2024-01-15T06:00{suffix},-12.5,3{end}2024-01-15T08:00{suffix},,{end}", zone)
+}
+
+expect is_scanned("2024-01-15 06:00,1,2\n2024-01-15 07:00,1,2")
+expect is_scanned("2024-01-15 06:00,,\n".repeat(40))
+
+test "other rows are declined" {
+  expect not is_scanned("2024-01-15 06:00-06:00,1,2\n", :utc)
+  expect not is_scanned("2024-01-15 06:00,1,2\n", :utc)
+  expect not is_scanned("2024-01-15 06:00,1,2\r\n2024-01-15 07:00,1,2\r")
+  expect not is_scanned(
+    "2023-02-28 23:00,1,2\n" + each(
+      "2023-02-28 22:00,1,2",
+      "2023-02-29 00:00,1,2",
+      "2023-03-00 23:00,1,2",
+      "2023-13-01 00:00,,",
+      "2023-03-01 00:00,12",
+      "2023-03-01 00:00,1,2,3",
+      "2023-03-01 00:00,,,",
+      "2023-03-01 00:00,,-1",
+      "2023-03-01 00:00,1,254.8",
+      "\n".repeat(200),
+    )
+  )
+}
+
+test "a row with any one byte changed or removed is declined, or read as the plain reader does" {
+  (lines, zone) = each(
+    ("2024-01-31 22:00,-12.3,14.5\n2024-01-31 23:10,7,\n2024-02-01 00:00,,0.5\n", Zone.unstated),
+    ("2024-01-31T22:00:00Z,1.5,2\r\n2024-01-31T23:00:00Z,100.1,3.5\r\n", :utc),
+  )
+  at = each(0..lines.size)
+  _ = is_scanned(concat([lines.bytes[..at], lines.bytes[at + 1..]]), zone)
+  var damaged = copy lines.bytes
+  for byte in concat(["0123459/:-+.,TZMe \"\r\n", [0, 0xb1]]) {
+    damaged[at] = byte
+    _ = is_scanned(damaged, zone)
+  }
+}
