@@ -68,7 +68,7 @@ fn worst_spot(hours: Hours, spots: [Exposure], setting: Setting, limit: Degrees)
   var worst: Size? = none, lowest = F32(0)
   for spot, exposure in spots {
     if estimate.first_unsafe_hour(hours, exposure, setting, limit) is none { continue }
-    temperature = estimate.coldest(hours, exposure, setting).temperature
+    temperature = estimate.lowest(hours, exposure, setting)
     if worst is none or temperature < lowest { (worst, lowest) = (spot, temperature) }
   }
 

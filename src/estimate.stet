@@ -1,4 +1,5 @@
 // The SIMD loops that go over every hour of the weather.
+import cpu/simd512
 import ./model { Exposure }
 import ./units { Degrees, Setting, Speed }
 
@@ -6,6 +7,11 @@ import ./units { Degrees, Setting, Speed }
 pub data Hours { outdoor: List<Degrees>, wind: List<Speed> } where outdoor.size == wind.size
 
 pub fn Hours.size(self) -> Size { @outdoor.size }
+
+pub fn Hours.followed_by(take self, more: Hours) -> Hours {
+  Hours { outdoor, wind } = take self
+  Hours { outdoor: outdoor + more.outdoor, wind: wind + more.wind }
+}
 
 // Four AVX2 vectors, so that each step needn't wait for the one before it.
 const lanes = 32
@@ -71,24 +77,38 @@ pub data Low { at: Size, temperature: F32 }
 pub fn coldest(hours: Hours, exposure: Exposure, setting: Setting) -> Low {
   require hours.size() > 0
 
-  estimates = temperatures(hours, exposure, setting)
-  temperature = minimum(estimates)
-  at = estimates.find(temperature) else panic("the minimum is one of the estimates")
+  temperature = lowest(hours, exposure, setting)
+  at = temperatures(hours, exposure, setting).find(temperature)
+    else panic("the lowest is one of the estimates")
   Low { at, temperature }
 }
 
-simd fn minimum(values: [F32]) -> F32 {
+// Returns the least of `temperatures`, without storing them. It's infinite if there are no hours.
+pub simd fn lowest(hours: Hours, exposure: Exposure, setting: Setting) -> F32 {
+  tested claim result == (temperatures(hours, exposure, setting).min() else F32.infinity())
+
+  simd512.enable()
   var lows = [F32.infinity(); lanes], at: Size = 0
-  while at + lanes <= values.size {
+  while at + lanes <= hours.size() {
     for lane in 0..lanes {
-      lows[lane] = if values[at + lane] < lows[lane] { values[at + lane] } else { lows[lane] }
+      estimate = exposure.temperature(setting, hours.outdoor[at + lane], hours.wind[at + lane])
+      lows[lane] = lower(estimate, lows[lane])
     }
 
     at += lanes
   }
 
+  for lane in 0..hours.size() - at {
+    estimate = exposure.temperature(setting, hours.outdoor[at + lane], hours.wind[at + lane])
+    lows[lane] = lower(estimate, lows[lane])
+  }
+
   var low = F32.infinity()
-  for value in lows { low = min(low, value) }
-  for value in values[at..] { low = min(low, value) }
+  for value in lows { low = lower(value, low) }
   low
+}
+
+// Unlike `min`, this doesn't allow for NaN, so it's one instruction.
+inline fn lower(a: F32, b: F32) -> F32 {
+  if a < b { a } else { b }
 }

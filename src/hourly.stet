@@ -6,8 +6,9 @@ import ./house { House }
 import ./units { Setting }
 
 pub fn write<E>(house: House, setting: Setting, add: fn([u8]) fails E) {
-  costs = cost.hourly(house.hours, setting, house.price())
-  columns = house.exposures().map(exposure => estimate.temperatures(house.hours, exposure, setting))
+  hours = house.weather.hours()
+  costs = cost.hourly(hours, setting, house.price())
+  columns = house.exposures().map(exposure => estimate.temperatures(hours, exposure, setting))
 
   var out = csv.Writer.for_people(',', line_ending: :lf)
   (degree, speed) = (house.units.degree, house.units.speed)

@@ -13,7 +13,7 @@ pub data House {
   units: Units,
   zone: Zone,
   weather: Weather,
-  hours: Hours,  // The weather's observations, position for position.
+  harshest: Hours,  // A setting is safe in these hours just if it's safe in all the weather.
   spots: List<Spot>,
   goal: Goal,
   given_price: Price?,
@@ -29,10 +29,9 @@ table assumed_price(units: Units) -> Price {
   :metric => 0.45
 }
 
-pub fn House.bill(self, setting: Setting) -> Bill { cost.bill(@weather, @hours, setting, @price()) }
-
-// The time of the hour at this position.
-pub fn House.time(self, at: Size) -> Text { @zone.format(@weather.observation(at).hour) }
+pub fn House.bill(self, setting: Setting) -> Bill {
+  cost.bill(@weather, @weather.hours(), setting, @price())
+}
 
 pub fn House.dial(self, setting: Setting) -> Text {
   if setting == heating_off { "no heat" } else { "{setting} {@units.degree}" }

@@ -4,6 +4,7 @@ import io
 import system
 import ./advice
 import ./cost { Price }
+import ./harshest
 import ./hourly
 import ./house { House }
 import ./model { Percent }
@@ -87,7 +88,15 @@ fn read_house(options: Options) -> House {
     highest: options.highest else units.usual_highest,
   }
 
-  House { units, zone, hours: weather.hours(), weather, spots, goal, given_price: options.price }
+  House {
+    units,
+    zone,
+    harshest: harshest.hours(weather),
+    weather,
+    spots,
+    goal,
+    given_price: options.price,
+  }
 }
 
 fn main() -> u8 {
@@ -96,7 +105,7 @@ fn main() -> u8 {
     return io.report(exit_bad_input, "thermostat: {system.unquoted_line(e.message)}")
   }
 
-  advised = advice.advise(house.hours, house.exposures(), house.goal)
+  advised = advice.advise(house.harshest, house.exposures(), house.goal)
   text = report.report(house, advised, options.insulation)
   if options.hourly { io.print_error(text.trim_end()) }
   io.with_stdout(add => if options.hourly {

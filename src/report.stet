@@ -2,17 +2,26 @@
 import unicode
 import ./advice { Advice, Blame }
 import ./doubts
-import ./estimate
 import ./house { House }
+import ./lows { Lowest, Trial }
 import ./model { Percent }
 import ./search
 import ./units { Setting, heating_off }
 import ./words { counted, dollars, one_place, percent }
 
 pub fn report(house: House, advised: Advice, cut: Percent) -> Text {
+  shown = advised.setting_shown(house.goal)
+  var trials = house.exposures().map(exposure => Trial { exposure, setting: shown })
+  if advised.blame is some(blame) {
+    trials.push(Trial { ..trials[blame.spot], setting: blame.too_low })
+  }
+
+  found = lows.find(house.weather, trials)
+  spot_count = house.spots.size
+
   var sections: List<Text> = [recommendation(house, advised.setting) + warnings(house)]
-  if advised.blame is some(blame) { sections.push(culprit(house, blame)) }
-  sections.push(spot_table(house, advised.setting_shown(house.goal)))
+  if advised.blame is some(blame) { sections.push(culprit(house, blame, found[spot_count])) }
+  sections.push(spot_table(house, shown, found[..spot_count]))
   if advised.setting is some(setting) and setting != heating_off {
     sections.push(heating_cost(house, setting))
   }
@@ -27,7 +36,7 @@ pub fn report(house: House, advised: Advice, cut: Percent) -> Text {
 
 fn recommendation(house: House, answer: Setting?) -> Text {
   limit = house.degrees(house.goal.limit)
-  promise = "every pipe above {limit} in the {counted(house.hours.size(), "hour")} of weather"
+  promise = "every pipe above {limit} in the {counted(house.weather.size(), "hour")} of weather"
   match answer {
     none => "No setting up to {house.dial(house.goal.highest)} is safe.\nNone keeps {promise}.\n"
     some(setting) if setting == heating_off =>
@@ -47,10 +56,9 @@ fn warnings(house: House) -> Text {
   text
 }
 
-fn culprit(house: House, blame: Blame) -> Text {
+fn culprit(house: House, blame: Blame, low: Lowest) -> Text {
   spot = house.spots[blame.spot]
-  low = estimate.coldest(house.hours, spot.fit.exposure, blame.too_low)
-  hour = house.weather.observation(low.at)
+  hour = low.hour(house.weather)
   wind = if hour.wind is some(speed) {
     "a wind of {one_place(F64(speed))} {house.units.speed}"
   } else {
@@ -59,21 +67,21 @@ fn culprit(house: House, blame: Blame) -> Text {
 
   """
     The worst spot: {spot.name}
-    At {house.dial(blame.too_low)} it falls to {house.degrees(low.temperature)} on {house.time(low.at)},
+    At {house.dial(blame.too_low)} it falls to {house.degrees(low.temperature)} on {house.zone.format(hour.hour)},
     with {house.degrees(hour.outdoor)} outside and {wind}.
 
     """
 }
 
-fn spot_table(house: House, setting: Setting) -> Text {
+fn spot_table(house: House, setting: Setting, spot_lows: [Lowest]) -> Text {
   per_wind = "Per 10 {house.units.speed}"
   coldest = "Coldest at {house.dial(setting)}"
   var rows: List<List<Text>> = [
     ["Spot", "Needs", coldest, "Indoor", "Outdoor", per_wind, "Readings", "Worst miss"],
   ]
-  for spot in house.spots {
+  for at, spot in house.spots {
     exposure = spot.fit.exposure
-    needs = search.lowest_safe_setting(house.hours, [exposure], house.goal)
+    needs = search.lowest_safe_setting(house.harshest, [exposure], house.goal)
     rows.push([
       spot.name,
       if needs is some(lowest) {
@@ -81,7 +89,7 @@ fn spot_table(house: House, setting: Setting) -> Text {
       } else {
         "over {house.dial(house.goal.highest)}"
       },
-      house.degrees(estimate.coldest(house.hours, exposure, setting).temperature),
+      house.degrees(spot_lows[at].temperature),
       percent(1.0 - F64(exposure.calm)),
       percent(F64(exposure.calm)),
       "+{percent(F64(exposure.per_wind) * 10.0)}",
@@ -113,7 +121,7 @@ fn heating_cost(house: House, setting: Setting) -> Text {
 }
 
 fn insulation(house: House, before: Setting?, worst: Size, cut: Percent) -> Text {
-  after = advice.after_insulating(house.hours, house.exposures(), house.goal, worst, cut)
+  after = advice.after_insulating(house.harshest, house.exposures(), house.goal, worst, cut)
   outcome = match (before, after.setting) {
     (_, none) => "still leave no safe setting"
     (none, some(setting)) => "make {house.dial(setting)} safe"

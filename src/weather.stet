@@ -246,11 +246,6 @@ pub fn Weather.find(self, hour: Hour) -> Observation? {
   if observation.hour == hour { observation } else { none }
 }
 
-pub fn Weather.observation(self, at: Size) -> Observation {
-  block = @starts.partition_point(start => start <= at) - 1
-  @blocks[block].observation(at - @starts[block])
-}
-
 // Lays all the observations out for the SIMD loops, in the same order.
 pub fn Weather.hours(self) -> Hours {
   Hours {
