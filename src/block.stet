@@ -2,6 +2,7 @@
 // to stay in a core's cache, and different cores can work on different blocks.
 import ./estimate { Hours }
 import ./tenths { Tenths, blank }
+import ./units { Degrees }
 import ./weather { Hour, Observation }
 
 // Consecutive hours that all have an observation. The first is at position `start` in its block.
@@ -75,6 +76,13 @@ pub fn Block.hours(self) -> Hours {
   match @values {
     :tenths(tenths) => tenths.hours()
     :floats(floats) => floats.hours
+  }
+}
+
+pub fn Block.outdoor(self, start: Size, end: Size) -> List<Degrees> {
+  match @values {
+    :tenths(tenths) => tenths.all_degrees(start, end)
+    :floats(floats) => floats.hours.outdoor[start..end]
   }
 }
 

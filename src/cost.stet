@@ -1,34 +1,54 @@
 // What the heating costs: in each hour, in all of them, and in each winter.
+import parallel
 import time
+import cpu/simd512
 import ./clock
-import ./estimate { Hours }
 import ./model
-import ./units { Setting }
+import ./units { Degrees, Setting }
 import ./weather { Hour, Weather }
 
 // What it costs to keep the house one degree above the outdoor air for a day. The top of the range
 // is far beyond any house, and keeps an hour's cost inside an F32.
 pub type Price = F32 where 0.0 <= it <= 1e9, "has to be from 0 to a billion"
 
-pub simd fn hourly(hours: Hours, setting: Setting, price: Price) -> List<F32> {
+pub simd fn hourly(outdoor: [Degrees], setting: Setting, price: Price) -> List<F32> {
+  simd512.enable()
   per_degree_hour = price / 24.0
-  var costs = List.filled(hours.size(), F32(0))
-  for at, outdoor in hours.outdoor { costs[at] = model.lift(setting, outdoor) * per_degree_hour }
-  costs
+  outdoor.map(degrees => model.lift(setting, degrees) * per_degree_hour)
 }
 
 // Four AVX2 vectors of F64s.
 const lanes = 16
 
-// This adds in F64, since an F32 total of several decades would round small hours away.
-simd fn total(costs: [F32]) -> F64 {
-  var sums = [0.0; lanes], at: Size = 0
+// Adds up the cost of the observations from position `start` up to `end`, in F64, since an F32
+// total of several decades would round small hours away. The lanes take the hours in turn, whatever
+// block they're in, so the rounding doesn't depend on where the file was cut.
+fn total(weather: Weather, start: Size, end: Size, setting: Setting, price: Price) -> F64 {
+  rest_start = end - (end - start) % lanes
+  var sums = [0.0; lanes], rest = 0.0
+  weather.each_outdoor(start, rest_start, outdoor => {
+    sums = add_in_turn(sums, hourly(outdoor, setting, price))
+  })
+
+  weather.each_outdoor(rest_start, end, outdoor => {
+    for cost in hourly(outdoor, setting, price) { rest += F64(cost) }
+  })
+
+  sums.sum() + rest
+}
+
+// The sum whose turn is next comes first, both in `before` and in the result.
+simd fn add_in_turn(before: [F64; lanes], costs: [F32]) -> [F64; lanes] {
+  var sums = before, at: Size = 0
   while at + lanes <= costs.size {
     for lane in 0..lanes { sums[lane] += F64(costs[at + lane]) }
     at += lanes
   }
 
-  sums.sum() + costs[at..].sum(cost => F64(cost))
+  var after = sums
+  for lane, cost in costs[at..] { after[lane] += F64(cost) }
+  after.rotate_left(costs.size - at)
+  after
 }
 
 // A winter runs from July of `year` to the next June.
@@ -43,19 +63,25 @@ pub fn Bill.average_winter(self) -> F64? {
   @winters.sum(winter => winter.cost) / F64(@winters.size)
 }
 
-pub fn bill(weather: Weather, hours: Hours, setting: Setting, price: Price) -> Bill {
-  require hours.size() == weather.size()
+pub fn bill(weather: Weather, setting: Setting, price: Price) -> Bill {
+  (overall, winters) = parallel.both_complete(
+    () => total(weather, 0, weather.size(), setting, price),
+    () => full_winters(weather, setting, price),
+  )
 
-  costs = hourly(hours, setting, price)
+  Bill { total: overall, winters }
+}
+
+fn full_winters(weather: Weather, setting: Setting, price: Price) -> List<Winter> {
   var winters = List<Winter>()
   for year in clock.date_of(weather.span.first).year..clock.date_of(weather.span.last).year {
     if not is_full_winter(weather, year) { continue }
     start = weather.position(month_start(year, 7))
     end = weather.position(month_start(year + 1, 7))
-    winters.push(Winter { year, cost: total(costs[start..end]) })
+    winters.push(Winter { year, cost: total(weather, start, end, setting, price) })
   }
 
-  Bill { total: total(costs), winters }
+  winters
 }
 
 // A full winter has nine tenths of its hours from December to February.

@@ -1,3 +1,4 @@
+import ./pieces
 import ./plain
 import ./samples
 import ./weather { Observation, Span }
@@ -8,11 +9,30 @@ fn is_close(estimate: F64, expected: F64) -> Bool {
 
 test "costs agree with the plain version" (seed: u16, size: u8, setting: Setting, price: Price) {
   hours = samples.hours(seed, size)
-  costs = hourly(hours, setting, price)
+  costs = hourly(hours.outdoor, setting, price)
   expected = hours.outdoor.map(outdoor => plain.cost(setting, outdoor, price))
   expect costs.size == expected.size
   for at, cost in costs { expect is_close(F64(cost), expected[at]) }
-  expect is_close(total(costs), expected.sum())
+
+  observations =
+    List.filled_by(size, hour => Observation { hour, outdoor: hours.outdoor[hour], wind: none })
+  weather = Weather(observations, Span { first: 0, last: size })
+  expect is_close(total(weather, 0, size, setting, price), expected.sum())
+}
+
+test "a total doesn't depend on the blocks" (seed: u16, start: u8, setting: Setting, price: Price) {
+  text = samples.weather_text(seed, 100)
+  [whole, cut] = [10_000, 150].filter_map(bytes => pieces.parse(text, :us, :unstated, bytes))
+    else panic("the weather is good")
+  (from, to) = (Int(start) % whole.size(), whole.size())
+  expect total(cut, from, to, setting, price) == total(whole, from, to, setting, price)
+}
+
+test "the lanes go on taking turns from one block to the next" {
+  costs = List.filled_by(3 * lanes, at => F32(at))
+  cut = each(0..costs.size)
+  expect add_in_turn(add_in_turn([0.0; lanes], costs[..cut]), costs[cut..])
+    == add_in_turn([0.0; lanes], costs)
 }
 
 // Each run of hours has one temperature. At 50 degrees, an hour costs 1 for each degree below that.
@@ -23,7 +43,7 @@ fn bill_for(runs: [(Hour, Hour, units.Degrees)]) -> Bill {
   }
 
   weather = Weather(observations, Span { first: runs[0].0, last: runs[runs.size - 1].1 })
-  bill(weather, weather.hours(), 50, 24.0)
+  bill(weather, 50, 24.0)
 }
 
 test "a winter runs from July to June, and a partial one only counts in the total" {

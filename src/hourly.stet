@@ -7,7 +7,7 @@ import ./units { Setting }
 
 pub fn write<E>(house: House, setting: Setting, add: fn([u8]) fails E) {
   hours = house.weather.hours()
-  costs = cost.hourly(hours, setting, house.price())
+  costs = cost.hourly(hours.outdoor, setting, house.price())
   columns = house.exposures().map(exposure => estimate.temperatures(hours, exposure, setting))
 
   var out = csv.Writer.for_people(',', line_ending: :lf)

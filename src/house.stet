@@ -29,9 +29,7 @@ table assumed_price(units: Units) -> Price {
   :metric => 0.45
 }
 
-pub fn House.bill(self, setting: Setting) -> Bill {
-  cost.bill(@weather, @weather.hours(), setting, @price())
-}
+pub fn House.bill(self, setting: Setting) -> Bill { cost.bill(@weather, setting, @price()) }
 
 pub fn House.dial(self, setting: Setting) -> Text {
   if setting == heating_off { "no heat" } else { "{setting} {@units.degree}" }

@@ -1,6 +1,8 @@
 // Puts the advice into words. Each section is a paragraph or a table that ends with a newline.
+import parallel
 import unicode
 import ./advice { Advice, Blame }
+import ./cost { Bill }
 import ./doubts
 import ./house { House }
 import ./lows { Lowest, Trial }
@@ -22,14 +24,7 @@ pub fn report(house: House, advised: Advice, cut: Percent) -> Text {
   var sections: List<Text> = [recommendation(house, advised.setting) + warnings(house)]
   if advised.blame is some(blame) { sections.push(culprit(house, blame, found[spot_count])) }
   sections.push(spot_table(house, shown, found[..spot_count]))
-  if advised.setting is some(setting) and setting != heating_off {
-    sections.push(heating_cost(house, setting))
-  }
-
-  if advised.blame is some(blame) {
-    sections.push(insulation(house, advised.setting, blame.spot, cut))
-  }
-
+  if advised.blame is some(blame) { sections.append(costs(house, advised.setting, blame, cut)) }
   sections.push(coverage(house))
   sections.join("\n")
 }
@@ -103,8 +98,29 @@ fn spot_table(house: House, setting: Setting, spot_lows: [Lowest]) -> Text {
     + "Wind adds to the outdoor share.\n"
 }
 
-fn heating_cost(house: House, setting: Setting) -> Text {
-  bill = house.bill(setting)
+// A safe setting, and what it costs.
+data Plan { setting: Setting, bill: Bill }
+
+// The sections on what the heating costs, and what insulating the worst spot would save.
+fn costs(house: House, answer: Setting?, blame: Blame, cut: Percent) -> List<Text> {
+  after = advice.after_insulating(house.harshest, house.exposures(), house.goal, blame.spot, cut)
+  (today, insulated) =
+    parallel.both_complete(() => plan(house, answer), () => plan(house, after.setting))
+
+  var sections = List<Text>()
+  if today is some(found) {
+    sections.push(heating_cost(house, found.setting, found.bill))
+  }
+
+  sections.push(insulation(house, blame.spot, cut, outcome(house, today, insulated), after))
+  sections
+}
+
+fn plan(house: House, answer: Setting?) -> Plan? {
+  answer.map(setting => Plan { setting, bill: house.bill(setting) })
+}
+
+fn heating_cost(house: House, setting: Setting, bill: Bill) -> Text {
   var text = "Heating to {house.dial(setting)} costs {dollars(bill.total)} over all the weather.\n"
   if bill.average_winter() is some(average) and bill.winters.max_by(w => w.cost) is some(dearest) {
     text.add("Over {counted(bill.winters.size, "full winter")} it averages {dollars(average)}, ")
@@ -120,19 +136,16 @@ fn heating_cost(house: House, setting: Setting) -> Text {
   text
 }
 
-fn insulation(house: House, before: Setting?, worst: Size, cut: Percent) -> Text {
-  after = advice.after_insulating(house.harshest, house.exposures(), house.goal, worst, cut)
-  outcome = match (before, after.setting) {
-    (_, none) => "still leave no safe setting"
-    (none, some(setting)) => "make {house.dial(setting)} safe"
-    (some(today), some(setting)) if setting == today =>
-      "not allow a lower setting, or save anything"
-    (some(today), some(setting)) =>
-      "allow {house.dial(setting)}, and save {saving(house, today, setting)}"
-  }
+fn outcome(house: House, today: Plan?, insulated: Plan?) -> Text {
+  after = insulated else return "still leave no safe setting"
+  before = today else return "make {house.dial(after.setting)} safe"
+  if after.setting == before.setting { return "not allow a lower setting, or save anything" }
+  "allow {house.dial(after.setting)}, and save {saving(before.bill, after.bill)}"
+}
 
+fn insulation(house: House, worst: Size, cut: Percent, effect: Str, after: Advice) -> Text {
   var text =
-    "Insulating {house.spots[worst].name}, to cut its exposure by {cut}%,\nwould {outcome}.\n"
+    "Insulating {house.spots[worst].name}, to cut its exposure by {cut}%,\nwould {effect}.\n"
   if after.blame is some(next) and next.spot != worst {
     text.add("The worst spot would then be {house.spots[next.spot].name}.\n")
   }
@@ -140,8 +153,7 @@ fn insulation(house: House, before: Setting?, worst: Size, cut: Percent) -> Text
   text
 }
 
-fn saving(house: House, today: Setting, lowered: Setting) -> Text {
-  (before, after) = (house.bill(today), house.bill(lowered))
+fn saving(before: Bill, after: Bill) -> Text {
   overall = "{dollars(before.total - after.total)} over all the weather"
   if before.average_winter() is some(higher) and after.average_winter() is some(lower) {
     "{dollars(higher - lower)} in an average winter, or {overall}"

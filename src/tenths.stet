@@ -44,11 +44,17 @@ pub fn Tenths.speed(self, at: Size) -> Speed? {
   if @wind[at] == blank { none } else { @conversion.speed().convert(@wind[at]) }
 }
 
+pub simd fn Tenths.all_degrees(self, start: Size, end: Size) -> List<Degrees> {
+  simd512.enable()
+  degrees = @conversion.degrees()
+  @outdoor[start..end].map(tenths => degrees.convert(tenths))
+}
+
 pub simd fn Tenths.hours(self) -> Hours {
   simd512.enable()
-  (degrees, speed) = (@conversion.degrees(), @conversion.speed())
+  speed = @conversion.speed()
   Hours {
-    outdoor: @outdoor.map(tenths => degrees.convert(tenths)),
+    outdoor: @all_degrees(0, @outdoor.size),
     wind: @wind.map(tenths => speed.convert(if tenths == blank { 0 } else { tenths })),
   }
 }

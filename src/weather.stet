@@ -246,6 +246,15 @@ pub fn Weather.find(self, hour: Hour) -> Observation? {
   if observation.hour == hour { observation } else { none }
 }
 
+// Calls `visit` with the temperatures from position `start` up to `end`, a block's worth at a time.
+pub fn Weather.each_outdoor(self, start: Size, end: Size, visit: fn([Degrees])) {
+  for at in @starts.partition_point(each => each <= start) - 1..@blocks.size {
+    (from, to) = (max(start, @starts[at]), min(end, @starts[at + 1]))
+    if from >= to { break }
+    visit(@blocks[at].outdoor(from - @starts[at], to - @starts[at]))
+  }
+}
+
 // Lays all the observations out for the SIMD loops, in the same order.
 pub fn Weather.hours(self) -> Hours {
   Hours {
