@@ -86,6 +86,13 @@ pub fn Block.outdoor(self, start: Size, end: Size) -> List<Degrees> {
   }
 }
 
+pub inline fn Block.has_wind(self, at: Size) -> Bool {
+  match @values {
+    :tenths(tenths) => tenths.wind[at] != blank
+    :floats(floats) => floats.has_wind[at]
+  }
+}
+
 pub simd fn Block.windless_hours(self) -> Int {
   match @values {
     :tenths(tenths) => tenths.wind.count(wind => wind == blank)

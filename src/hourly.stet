@@ -1,27 +1,187 @@
 // Writes the estimates for every hour as CSV, for a spreadsheet.
 import csv
+import hint
+import cpu/simd512
+import ./block { Block }
+import ./clock { Zone }
 import ./cost
-import ./estimate
+import ./fixed { Cells, Places, batch, word_bytes }
 import ./house { House }
-import ./units { Setting }
+import ./units { Degrees, Setting, Speed }
+import ./weather { Hour }
 
-pub fn write<E>(house: House, setting: Setting, add: fn([u8]) fails E) {
-  hours = house.weather.hours()
-  costs = cost.hourly(hours.outdoor, setting, house.price())
-  columns = house.exposures().map(exposure => estimate.temperatures(hours, exposure, setting))
+// Other cores print this many blocks, while this one writes out those that they printed before.
+const blocks_at_once = 3
 
+pub inline fn write<E>(house: House, setting: Setting, add: nonblocking fn([u8]) fails E) {
+  add(heading(house))
+
+  blocks = house.weather.blocks
+  var groups = List.filled(2, List.filled(blocks_at_once, Page {}))
+  _ = groups.pipeline(
+    blocks.size.ceil_div(blocks_at_once),
+    (group, edit pages) => {
+      print_blocks(house, setting, blocks.chunk_up_to(group, blocks_at_once), edit pages)
+      true
+    },
+    (_, edit pages) => for page in pages { add(page.bytes[..page.size]) },
+  )
+}
+
+fn heading(house: House) -> Text {
   var out = csv.Writer.for_people(',', line_ending: :lf)
   (degree, speed) = (house.units.degree, house.units.speed)
-  for heading in ["Time", "Outdoor {degree}", "Wind {speed}", "Cost $"] { out.write_cell(heading) }
+  for title in ["Time", "Outdoor {degree}", "Wind {speed}", "Cost $"] { out.write_cell(title) }
   for spot in house.spots { out.write_cell("{spot.name} {degree}") }
-  add(out.take_text())
+  out.take_text()
+}
 
-  for at, observation in house.weather.observations() {
-    out.write_cell(house.zone.format(observation.hour))
-    out.write_cell(F64(observation.outdoor).to_fixed(2))
-    out.write_cell(if observation.wind is some(wind) { F64(wind).to_fixed(2) } else { "" })
-    out.write_cell(F64(costs[at]).to_fixed(4))
-    for column in columns { out.write_cell(F64(column[at]).to_fixed(3)) }
-    add(out.take_text())
+fn print_blocks(house: House, setting: Setting, blocks: [Block], edit pages: List<Page>) {
+  pages.truncate(blocks.size)
+  pages.parallel_each((at, edit page) => page.print(house, setting, blocks[at]))
+}
+
+// One column's numbers for a batch of rows.
+data Column { places: Places, values: [F32; batch] = [0.0; batch], cells: Cells = Cells {} }
+
+const outdoor_column = 0
+const wind_column = 1
+const cost_column = 2
+const first_spot_column = 3
+
+data Grid {
+  columns: List<Column>,
+  unusual: u64 = 0,  // Has a bit for each row with a number that's negative or long.
+}
+
+fn Grid.new(spots: Size) -> Grid {
+  leading: List<Column> = [Column { places: 2 }, Column { places: 2 }, Column { places: 4 }]
+  Grid { columns: leading + List.filled(spots, Column { places: 3 }) }
+}
+
+// Estimates up to a batch of hours, and prints their numbers. Any rows after those keep their old
+// values.
+simd fn Grid.fill(edit self, house: House, setting: Setting, outdoor: [Degrees], wind: [Speed]) {
+  require outdoor.size == wind.size, wind.size <= batch
+
+  simd512.enable()
+  count = outdoor.size
+  for row in 0..count { @columns[outdoor_column].values[row] = outdoor[row] }
+  for row in 0..count { @columns[wind_column].values[row] = wind[row] }
+  @columns[cost_column].values[..count].copy_from(cost.hourly(outdoor, setting, house.price()))
+  for at, spot in house.spots {
+    exposure = spot.fit.exposure
+    edit values = @columns[first_spot_column + at].values
+    for row in 0..count {
+      values[row] = exposure.temperature(setting, outdoor[row], wind[row])
+    }
   }
+
+  @unusual = 0
+  for edit column in @columns {
+    column.cells.print(column.values, column.places)
+    @unusual |= column.cells.unusual
+  }
+}
+
+// The text of a block's rows is the first `size` of `bytes`. The rest is room to work in, since a
+// whole word is stored for each cell, and the next cell overwrites what it didn't need.
+data Page { bytes: List<u8> = [], size: Size = 0 }
+
+inline fn Page.make_room(edit self, more: Size) {
+  if @size + more > @bytes.size { @bytes.grow_to(@size + more + 4096, 0) }
+}
+
+fn Page.print(edit self, house: House, setting: Setting, block: Block) {
+  hours = block.hours()
+  var grid = Grid(house.spots.size), day = Day.of(block.first_hour(), house.zone)
+
+  // A time, a word and two quotes for each cell, and a line feed. Only a long number needs more.
+  row_bytes = 3 * word_bytes + grid.columns.size * (word_bytes + 2) + 1
+  if @bytes.is_empty() { @bytes.reserve(block.size() * row_bytes) }
+
+  @size = 0
+  for run in block.runs {
+    for at in Int(run.start)..run.end() {
+      (hour, row) = (run.first + at - run.start, at % batch)
+      if row == 0 {
+        end = min(at + batch, hours.size())
+        grid.fill(house, setting, hours.outdoor[at..end], hours.wind[at..end])
+      }
+
+      if not block.has_wind(at) { grid.columns[wind_column].cells.clear(row) }
+      if hour >= day.start + 24 { day = Day.of(hour, house.zone) }
+
+      @make_room(row_bytes)
+      @add_time(day, hour)
+      if (grid.unusual >> row) & 1 == 0 {
+        @add_usual_cells(grid.columns, row)
+      } else {
+        @add_any_cells(grid.columns, row, row_bytes)
+      }
+    }
+  }
+}
+
+// The text of a day's first hour, in words, so that it's only formatted once for all of its hours.
+data Day { start: Hour, words: [u64; 3], size: Size }
+
+fn Day.of(hour: Hour, zone: Zone) -> Day {
+  start = hour - hour.floor_mod(24)
+  text = zone.format(start).into_bytes()
+  words = [text.load_le64(0), text.load_le64(8), text[16..].load_le64_padded()]
+  Day { start, words, size: text.size }
+}
+
+inline fn Page.add_time(edit self, day: Day, hour: Hour) {
+  edit text = @bytes[@size..@size + 3 * word_bytes]
+  for at, word in day.words { text.store_le64(at * word_bytes, word) }
+
+  hour_of_day = u8(hour - day.start)
+  (text[11], text[12]) = ('0' + hour_of_day / 10, '0' + hour_of_day % 10)
+  @size += day.size
+}
+
+inline fn Page.add_usual_cells(edit self, columns: [Column], row: Size) {
+  require row < batch
+
+  var size = @size
+  edit bytes = @bytes[..]
+  for column in columns {
+    bytes.store_le64(size, column.cells.words[row])
+    size += column.cells.sizes[row]
+  }
+
+  bytes[size] = '\n'
+  @size = size + 1
+}
+
+// Like csv.Writer.for_people, this quotes a row's first negative number and every cell after it.
+fn Page.add_any_cells(edit self, columns: [Column], row: Size, row_bytes: Size) {
+  require row < batch
+
+  hint.no_inline()
+  var is_quoting = false
+  for column in columns {
+    is_quoting = is_quoting or column.values[row] < 0.0
+    @push(',')
+    if is_quoting { @push('"') }
+    if column.cells.sizes[row] <= word_bytes {
+      @bytes.store_le64(@size, column.cells.words[row] >> 8)
+      @size += column.cells.sizes[row] - 1
+    } else {
+      number = F64(column.values[row]).to_fixed(column.places)
+      @make_room(number.size + row_bytes)
+      for byte in number.bytes { @push(byte) }
+    }
+
+    if is_quoting { @push('"') }
+  }
+
+  @push('\n')
+}
+
+inline fn Page.push(edit self, byte: u8) {
+  @bytes[@size] = byte
+  @size += 1
 }

@@ -109,7 +109,7 @@ fn main() -> u8 {
   text = report.report(house, advised, options.insulation)
   if options.hourly { io.print_error(text.trim_end()) }
   io.with_stdout(add => if options.hourly {
-    hourly.write(house, advised.setting_shown(house.goal), add)
+    hourly.write(house, advised.setting_shown(house.goal), bytes => Stdout.write(bytes))
   } else {
     add(text)
   }) catch e {

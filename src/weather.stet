@@ -1,6 +1,5 @@
 // Puts weather observations in order, one for each hour, and finds the hours that have none.
 import ./block { Block }
-import ./estimate { Hours }
 import ./units { Degrees, Speed }
 
 // Whole hours since 1970 began.
@@ -252,13 +251,5 @@ pub fn Weather.each_outdoor(self, start: Size, end: Size, visit: fn([Degrees])) 
     (from, to) = (max(start, @starts[at]), min(end, @starts[at + 1]))
     if from >= to { break }
     visit(@blocks[at].outdoor(from - @starts[at], to - @starts[at]))
-  }
-}
-
-// Lays all the observations out for the SIMD loops, in the same order.
-pub fn Weather.hours(self) -> Hours {
-  Hours {
-    outdoor: @blocks.flat_map(block => block.hours().outdoor),
-    wind: @blocks.flat_map(block => block.hours().wind),
   }
 }

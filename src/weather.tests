@@ -1,3 +1,5 @@
+import ./estimate { Hours }
+
 // There are few of these, so that generated observations often share an hour.
 type NearHour = Int where -8 <= it <= 8
 
@@ -47,7 +49,7 @@ test "an hour has the lowest temperature and strongest wind seen in it" (
 }
 
 test "an hour with no wind speed is kept, as a calm one" {
-  hours = weather_of([(1, -20.0, none), (0, 10.0, 5.0)]).hours()
+  hours = weather_of([(1, -20.0, none), (0, 10.0, 5.0)]).blocks[0].hours()
   expect hours == Hours { outdoor: [10.0, -20.0], wind: [5.0, 0.0] }
 }
 
