@@ -1,24 +1,44 @@
 import ./clock
-import ./tenths { Conversion }
 
-const fahrenheit = Conversion { outdoor: :us, wind: :us, thermostat: :us }.degrees()
+data Row { year: Int, slot: Int, outdoor: Int, wind: Int }
 
-fn Cell.accepted(self) -> Int? {
-  if @faults == 0 { Int(@value) } else { none }
+fn read_rows(lines: [List<u8>]) -> List<Row?> {
+  var rows = List<Row?>()
+  for group in lines.chunks(lanes) {
+    var windows = List.filled(lanes * window_bytes, u8('\n'))
+    for k, line in group { windows.chunk(k, window_bytes)[..line.size].copy_from(line) }
+    cells = read(windows)
+    for k in 0..group.size {
+      (year, slot, outdoor, wind) = (cells.year[k], cells.slot[k], cells.outdoor[k], cells.wind[k])
+      rows.push(
+        if (cells.unusual >> k) & 1 == 0 { Row { year, slot, outdoor, wind } } else { none }
+      )
+    }
+  }
+
+  rows
 }
 
-fn tenths_in(cell: [u8]) -> Int? {
-  line = concat(["0,", cell, ",1.5\n"])
-  number(line.load_le32(2), line.load_le32(cell.size), u32(cell.size), fahrenheit).accepted()
+fn line_with(outdoor: [u8], wind: [u8]) -> List<u8> {
+  concat(["2024-01-15 06:00,", outdoor, ",", wind])
 }
+
+fn tenths_in(cell: [u8]) -> Int? { read_rows([line_with(cell, "1.5")])[0]?.outdoor }
 
 expect tenths_in("") == Int(blank)
 expect tenths_in("-0.0") == 0
-expect tenths_in(each("-", ".", "1.", "1.25", "160.1", "-131", "1 ", "1,2", "M", "--1")) is none
+expect tenths_in(each("-", ".", "1.", "1.25", "256", "1000", "1 ", "1,2", "M", "--1")) is none
+
+expect read_rows([line_with("-112.3", "104.5\r")])[0]
+  == Row { year: 2024, slot: (32 + 15) * 24 + 6, outdoor: -1123, wind: 1045 }
 
 test "every usual number is read" {
-  for tenths in -999..=1600 { expect tenths_in((F64(tenths) / 10.0).to_fixed(1)) == tenths }
-  for whole in -130..=160 { expect tenths_in("{whole}") == whole * 10 }
+  (places, step) = each((1, 1), (0, 10))
+  values = List.filled_by(2900 / step + 1, at => at * step - 1300)
+  texts = values.map(tenths => (F64(tenths) / 10.0).to_fixed(places))
+  for at, row in read_rows(texts.map(text => line_with(text, text.trim_prefix("-")))) {
+    expect row?.outdoor == values[at] and row?.wind == values[at].abs()
+  }
 }
 
 // Digits, the bytes on either side of them, and others that could pass for a part of a number.
@@ -26,25 +46,24 @@ const suspects: List<u8> = ['0', '1', '9', '/', ':', '-', '.', 0, 0xb1]
 
 test "no short cell is read as anything but the number that it spells" {
   size = each(1..=5)
-  for choice in 0..suspects.size.pow(size) {
-    cell = List.filled_by(size, at => suspects[choice / suspects.size.pow(at) % suspects.size])
-    if tenths_in(cell) is some(tenths) { expect cell.to_float() == F64(tenths) / 10.0 }
+  texts = List.filled_by(suspects.size.pow(size), choice => {
+    List.filled_by(size, at => suspects[choice / suspects.size.pow(at) % suspects.size])
+  })
+
+  is_wind = each(false, true)
+  lines = texts.map(text => if is_wind { line_with("5", text) } else { line_with(text, "5") })
+  for at, found in read_rows(lines) {
+    row = found else continue
+    expect texts[at].to_float() == F64(if is_wind { row.wind } else { row.outdoor }) / 10.0
   }
 }
 
 test "a time with any one byte changed is read as clock.parse reads it" {
-  var text = copy each("1970-01-19 19:59", "1970-01-20T20:00").bytes
-  at = each(8..16)
-  for byte in 0..256 {
-    text[at] = u8(byte)
-    hour = hour_of_month(text.load_le64(8)).accepted()
+  (text, at) = (each("1970-01-19 19:59,,", "1970-01-20T20:00,,").bytes, each(8..16))
+  lines = List.filled_by(256, byte => concat([text[..at], [u8(byte)], text[at + 1..]]))
+  for byte, row in read_rows(lines) {
+    hour = row.map(found => found.slot - slots_per_month - 24)
     in_january = if hour is some(found) and 0 <= found < 31 * 24 { hour } else { none }
-    expect in_january == clock.parse(text)?.hour
+    expect in_january == clock.parse(lines[byte][..time_bytes])?.hour
   }
-}
-
-test "the last cell starts after the last comma" {
-  size = each(0..8)
-  text = ",".repeat(8 - size) + "1".repeat(size)
-  expect last_cell_size(text.bytes.load_le64(0)) == min(size, 6)
 }

@@ -5,163 +5,157 @@ import masks
 import time
 import cpu/simd512
 import ./block { Block, Run }
-import ./cells
+import ./cells { slots_per_month, time_bytes, window_bytes }
 import ./clock { Zone }
-import ./tenths { Conversion, Tenths, blank }
+import ./tenths { Conversion, Scale, Tenths, blank }
 import ./weather { Hour, Span, Weather }
-
-// The size of `2024-01-15 06:00`.
-const time_bytes = 16
-
-// A time, two commas and a line feed.
-const shortest_line = time_bytes + 3
 
 // Rows go through each stage this many at a time, which keeps them in the nearest cache.
 const batch_rows = 256
 
-// Rows are compared and copied this many at a time, so their lists have that much room to spare.
-const stride = 64
-
-// What the lines all have to share with the first. `suffix` follows the minutes, as `:00Z` does.
-data Shape { suffix: [u8], has_return: Bool }
-
-fn Shape.of(lines: [u8], zone: Zone) -> Shape? {
-  (time_cell, _) = lines.cut(',')
-  if (try clock.parse(time_cell)).zone != zone { return none }
-
-  suffix = time_cell[time_bytes..]
-  moves_the_hour = (suffix.has('+') or suffix.has('-')) and not suffix.ends_with("00:00")
-  if moves_the_hour { return none }
-  Shape { suffix, has_return: lines.cut('\n').0.ends_with("\r") }
-}
-
-fn Shape.fits(self, lines: [u8], starts: [u32]) -> Bool {
-  if @suffix.is_empty() and not @has_return { return true }
-  for row in 1..starts.size {
-    (start, end) = (Int(starts[row - 1]), Int(starts[row]))
-    if @has_return and lines.slice(end - 2, end) is not some(['\r', '\n']) { return false }
-    if not lines[start + time_bytes..].starts_with(@suffix) { return false }
-  }
-
-  true
-}
+// Rows are read, compared and copied this many at a time, so their lists have that much to spare.
+const stride = cells.lanes
 
 // `lines` are whole lines, from below a header whose columns are time, outdoor and wind.
 pub fn scan(lines: [u8], conversion: Conversion, zone: Zone) -> Weather? {
-  shape = try Shape.of(lines, zone)
-  starts = try line_starts(lines)
-  if not shape.fits(lines, starts) { return none }
+  (first_time, _) = lines.cut(',')
+  if (try clock.parse(first_time)).zone != zone or lines.ends_with("\r") { return none }
 
-  row_count = starts.size - 1
-  var words = Words {}, rows = Rows {}, merger = Merger(row_count)
-  for first in 0..row_count by batch_rows {
-    batch = starts[first..min(first + batch_rows, row_count) + 1]
-    words.load(lines, batch, shape)
-    if not rows.decode(words, batch, shape, conversion) { return none }
-    if not merger.add_batch(words, rows, batch.size - 1) { return none }
-  }
+  suffix = first_time[time_bytes..]
+  if suffix.is_empty() { return scan_bare(lines, conversion) }
 
-  merger.finish(conversion)
+  moves_the_hour = (suffix.has('+') or suffix.has('-')) and not suffix.ends_with("00:00")
+  if moves_the_hour { none } else { scan_bare(try without_suffix(lines, suffix), conversion) }
 }
 
-// Returns where each line starts, and then where a next one would. It's none if one is too short.
-simd fn line_starts(lines: [u8]) -> List<u32>? {
+// Takes out what follows the minutes, such as `:00Z`. It's none unless every line has the same.
+fn without_suffix(lines: [u8], suffix: [u8]) -> List<u8>? {
+  var bare = List<u8>(), copied: Size = 0, start: Size = 0
+  bare.reserve(lines.size)
+  while start < lines.size {
+    rest = try (try lines.slice(start + time_bytes, lines.size)).strip_prefix(suffix)
+    if lines[start..start + time_bytes].has('\n') { return none }
+    bare.extend(lines[copied..start + time_bytes])
+    copied = lines.size - rest.size
+    start = copied + rest.find_or_end('\n') + 1
+  }
+
+  bare.extend(lines[copied..])
+  bare
+}
+
+fn scan_bare(lines: [u8], conversion: Conversion) -> Weather? {
+  var batch = Batch {}, rows = Rows {}, merger = Merger(count_feeds(lines) + 1), at: Size = 0
+  batch.push(lines)
+  loop {
+    at = batch.fill(lines, at)
+    if batch.count == 0 { return merger.finish(conversion) }
+    if not rows.decode(batch, conversion) or not merger.add_batch(rows, batch.count) { return none }
+    batch.count = 0
+  }
+}
+
+simd fn count_feeds(lines: [u8]) -> Size {
   simd512.enable()
-  if i32.of(lines.size) is none { return none }
-
-  var starts = List.filled(lines.size / shortest_line + 5, u32(0)), count: Size = 1, at: Size = 0
+  var count = 0, at: Size = 0
   while at + 64 <= lines.size {
-    var feeds = masks.bitmask_x64(lane => lines[at + lane] == '\n')
-    found = feeds.count_ones()
-    if found > 4 or count + 4 > starts.size { return none }
+    count += masks.bitmask_x64(lane => lines[at + lane] == '\n').count_ones()
+    at += 64
+  }
 
-    // Storing four, however many there are, saves a branch that couldn't be predicted.
-    for slot in 0..4 {
-      starts[count + slot] = u32(at + 1 + masks.first_set_bit(feeds))
+  count + lines[at..].count(byte => byte == '\n')
+}
+
+type RowCount = Int where 0 <= it <= batch_rows
+
+// The first bytes of `count` lines, evenly spaced so that vectors can load them.
+data Batch {
+  windows: [u8; batch_rows * window_bytes] = [0; batch_rows * window_bytes],
+  count: RowCount = 0,
+}
+
+// Adds the first line of `text`. The padding ends a last line that has no line feed.
+fn Batch.push(edit self, text: [u8]) {
+  edit window = @windows.chunk(@count, window_bytes)
+  window.fill('\n')
+  window.first_items(text.size).copy_from(text.first_items(window_bytes))
+  @count += 1
+}
+
+// Adds the line after each line feed from `from` on, while there's room. Returns where it stopped.
+fn Batch.fill(edit self, lines: [u8], from: Size) -> Size {
+  var at = @fill_quickly(lines, from)
+  if at + reach <= lines.size { return at }
+
+  while @count < batch_rows and lines[at..].find('\n') is some(feed) {
+    at += feed + 1
+    if at < lines.size { @push(lines[at..]) }
+  }
+
+  at
+}
+
+// How far past its place `fill_quickly` reads.
+const reach = 64 + 1 + window_bytes
+
+simd fn Batch.fill_quickly(edit self, lines: [u8], from: Size) -> Size {
+  simd512.enable()
+  var at = from, count = @count
+  while at + reach <= lines.size and count + 3 <= batch_rows {
+    near = lines[at..at + reach]
+    var feeds = masks.bitmask_x64(lane => near[lane] == '\n')
+    found = feeds.count_ones()
+
+    // Copying three lines, even if there are fewer, saves a branch that couldn't be predicted.
+    for slot in 0..3 {
+      (start, to) = (masks.first_set_bit(feeds) + 1, (count + slot) * window_bytes)
+      @windows[to..to + window_bytes].copy_from(near[start..start + window_bytes])
       feeds = masks.clear_first_set_bit(feeds)
+    }
+
+    if found > 3 {
+      hint.cold_path()
+      (count, at) = (count + 3, at + masks.first_set_bit(feeds))
+      continue
     }
 
     (count, at) = (count + found, at + 64)
   }
 
-  starts.truncate(count)
-  for rest in at..lines.size {
-    if lines[rest] == '\n' { starts.push(u32(rest + 1)) }
-  }
-
-  if not lines.ends_with("\n") { starts.push(u32(lines.size + 1)) }
-
-  var shortest = u32.max_value()
-  for row in 1..starts.size { shortest = min(shortest, starts[row] - starts[row - 1]) }
-  if shortest < shortest_line { none } else { starts }
+  @count = count
+  at
 }
 
-// Eight bytes from each of four places in every row of a batch, so that a vector loads many rows.
-data Words {
-  month: [u64; batch_rows + stride] = [0; batch_rows + stride],  // `2024-01-`
-  time: [u64; batch_rows] = [0; batch_rows],                     // `15 06:00`
-  after_time: [u64; batch_rows] = [0; batch_rows],               // `,-12.3,4`
-  ending: [u64; batch_rows] = [0; batch_rows],                   // `12.3,4.5`
-}
-
-fn Words.load(edit self, lines: [u8], starts: [u32], shape: Shape) {
-  require starts.size <= batch_rows + 1
-
-  hint.no_inline()  // It needs all the registers.
-  (to_comma, from_end) = (time_bytes + shape.suffix.size, 9 + Int(shape.has_return))
-  for row in 0..starts.size - 1 {
-    start = Int(starts[row])
-    @month[row] = lines.load_le64(start)
-    @time[row] = lines.load_le64(start + 8)
-    @after_time[row] =
-      lines.le64(start + to_comma) else lines[start + to_comma..].load_le64_padded()
-    @ending[row] = lines.load_le64(starts[row + 1] - from_end)
-  }
-}
-
-// The values in a batch. Each hour counts from the start of its row's month.
+// The values in a batch.
 data Rows {
-  hour: [i16; batch_rows + stride] = [0; batch_rows + stride],
+  year: [i16; batch_rows + stride] = [0; batch_rows + stride],
+  slot: [i16; batch_rows + stride] = [0; batch_rows + stride],
   outdoor: [i16; batch_rows + stride] = [0; batch_rows + stride],
   wind: [i16; batch_rows + stride] = [0; batch_rows + stride],
 }
 
 // Returns false if a row isn't of the usual shape, and then the values are nonsense.
-simd fn Rows.decode(
-  edit self,
-  words: Words,
-  starts: [u32],
-  shape: Shape,
-  conversion: Conversion,
-) -> Bool {
-  require starts.size <= batch_rows + 1
-
+simd fn Rows.decode(edit self, batch: Batch, conversion: Conversion) -> Bool {
   simd512.enable()
   (degrees, speed) = (conversion.degrees(), conversion.speed())
-  fixed_bytes = u32(shortest_line + shape.suffix.size + Int(shape.has_return))
-  var faults: u32 = 0
-  for row in 0..starts.size - 1 {
-    (after_time, ending) = (words.after_time[row], words.ending[row])
-    hour = cells.hour_of_month(words.time[row])
-    wind_size = cells.last_cell_size(ending)
-    wind = cells.number(bytes_from(ending, 8 - wind_size), bytes_from(ending, 6), wind_size, speed)
+  for first in 0..batch.count by stride {
+    read = cells.read(batch.windows[first * window_bytes..(first + stride) * window_bytes])
+    for k in 0..stride { @year[first + k] = read.year[k] }
+    for k in 0..stride { @slot[first + k] = read.slot[k] }
+    for k in 0..stride { @outdoor[first + k] = read.outdoor[k] }
+    for k in 0..stride { @wind[first + k] = read.wind[k] }
 
-    // The temperature is all that's left, so a comma too many or too few is a fault in it.
-    size = starts[row + 1] -% starts[row] -% fixed_bytes -% wind_size
-    outdoor =
-      cells.number(bytes_from(after_time, 1), bytes_from(after_time, size -% 1), size, degrees)
-
-    faults |= hour.faults | wind.faults | outdoor.faults | ((u32.wrap(after_time) & 0xff) ^ ',')
-    @hour[row] = i16.wrap(hour.value)
-    @outdoor[row] = i16.wrap(outdoor.value)
-    @wind[row] = i16.wrap(wind.value)
+    unusual = read.unusual | impossible(read.outdoor, degrees) | impossible(read.wind, speed)
+    if unusual != 0 and first + masks.first_set_bit(unusual) < batch.count { return false }
   }
 
-  faults == 0
+  true
 }
 
-// Returns four bytes of a word, after skipping some. The count is taken modulo 8.
-inline fn bytes_from(word: u64, skipped: u32) -> u32 { u32.wrap(word >> Int((skipped & 7) << 3)) }
+inline fn impossible(values: [i16; stride], scale: Scale) -> u64 {
+  masks.bitmask_x64(k => values[k] > scale.highest)
+    | masks.bitmask_x64(k => (values[k] < scale.lowest) & (values[k] != blank))
+}
 
 // Gathers the batches into a block. It drops the rows with no temperature, and merges repeats.
 data Merger {
@@ -171,34 +165,38 @@ data Merger {
   runs: List<Run> = [],
   first_hour: Hour = Int.max_value(),  // Of any row, even one with no temperature.
   last_hour: Hour = Int.min_value(),
-  month: Month = Month { word: 0, start: 0, hours: 0 },
+  month: Month = Month {},
 }
 
 fn Merger.new(rows: Size) -> Merger {
   Merger { outdoor: List.filled(rows + stride, 0), wind: List.filled(rows + stride, 0) }
 }
 
-data Month { word: u64, start: Hour, hours: Int }
+// A month's hours are those from `first_slot` up to `end_slot`.
+data Month { year: Int = 0, first_slot: Int = 0, end_slot: Int = 0, start: Hour = 0 }
 
-// A word that isn't a month has no hours, so no row can be in it.
-fn Month.of(word: u64) -> Month {
-  hint.no_inline()
-  date = time.Date.parse(concat([word.le_bytes(), "01"]))
-    else return Month { word, start: 0, hours: 0 }
-  Month { word, start: clock.start_of(date), hours: 24 * time.days_in_month(date.year, date.month) }
+fn Month.of(year: Int, slot: Int) -> Month? {
+  number = slot / slots_per_month
+  start = clock.start_of(try time.Date.of(year, number, 1))
+  first_slot = number * slots_per_month + 24
+  Month { year, first_slot, end_slot: first_slot + 24 * time.days_in_month(year, number), start }
+}
+
+inline fn Month.has(self, year: Int, first_slot: Int, last_slot: Int) -> Bool {
+  year == @year and @first_slot <= first_slot and last_slot < @end_slot
 }
 
 // Cuts a batch into stretches of consecutive hours in one month. A row with no temperature is a
 // stretch by itself. Returns false if a date doesn't exist, or is out of order.
-simd fn Merger.add_batch(edit self, words: Words, rows: Rows, count: Size) -> Bool {
+simd fn Merger.add_batch(edit self, rows: Rows, count: Size) -> Bool {
   require 1 <= count <= batch_rows
 
   simd512.enable()
   var start: Size = 0
   for at in 0..count by stride {
-    var ends = masks.bitmask_x64(k => rows.hour[at + k + 1] -% rows.hour[at + k] != 1)
+    var ends = masks.bitmask_x64(k => rows.slot[at + k + 1] -% rows.slot[at + k] != 1)
       | masks.bitmask_x64(k => min(rows.outdoor[at + k], rows.outdoor[at + k + 1]) == blank)
-      | masks.bitmask_x64(k => words.month[at + k + 1] != words.month[at + k])
+      | masks.bitmask_x64(k => rows.year[at + k + 1] != rows.year[at + k])
     if count - at <= stride {
       last_row = u64(1) << (count - at - 1)
       ends = (ends & (last_row - 1)) | last_row
@@ -206,7 +204,6 @@ simd fn Merger.add_batch(edit self, words: Words, rows: Rows, count: Size) -> Bo
 
     while ends != 0 {
       end = at + masks.first_set_bit(ends) + 1
-      if words.month[start] != @month.word { @month = Month.of(words.month[start]) }
       if not @add_stretch(rows, start, end) { return false }
       (start, ends) = (end, masks.clear_first_set_bit(ends))
     }
@@ -216,12 +213,15 @@ simd fn Merger.add_batch(edit self, words: Words, rows: Rows, count: Size) -> Bo
 }
 
 inline fn Merger.add_stretch(edit self, rows: Rows, start: Size, end: Size) -> Bool {
-  (first, last) = (@month.start + rows.hour[start], @month.start + rows.hour[end - 1])
-  if rows.hour[start] < 0 or rows.hour[end - 1] >= @month.hours or first < @last_hour {
-    return false
+  (year, first_slot, last_slot) = (rows.year[start], rows.slot[start], rows.slot[end - 1])
+  if not @month.has(year, first_slot, last_slot) {
+    @month = Month.of(year, first_slot) else return false
+    if not @month.has(year, first_slot, last_slot) { return false }
   }
 
-  (@first_hour, @last_hour) = (min(@first_hour, first), last)
+  first = @month.start + first_slot - @month.first_slot
+  if first < @last_hour { return false }
+  (@first_hour, @last_hour) = (min(@first_hour, first), first + end - start - 1)
   if rows.outdoor[start] == blank { return true }
 
   var from = start

@@ -57,6 +57,8 @@ test "other rows are declined" {
       "2023-03-01 00:00,,,",
       "2023-03-01 00:00,,-1",
       "2023-03-01 00:00,1,254.8",
+      "2023-03-01 00:00,160.1,2",
+      "2023-03-01 00:00,-131,2",
       "\n".repeat(200),
     )
   )
