@@ -2,7 +2,7 @@
 // to stay in a core's cache, and different cores can work on different blocks.
 import ./estimate { Hours }
 import ./tenths { Tenths, blank }
-import ./units { Degrees }
+import ./units { Degrees, Speed }
 import ./weather { Hour, Observation }
 
 // Consecutive hours that all have an observation. The first is at position `start` in its block.
@@ -79,10 +79,17 @@ pub fn Block.hours(self) -> Hours {
   }
 }
 
-pub fn Block.outdoor(self, start: Size, end: Size) -> List<Degrees> {
+pub fn Block.outdoor(self, at: Size) -> Degrees {
   match @values {
-    :tenths(tenths) => tenths.all_degrees(start, end)
-    :floats(floats) => floats.hours.outdoor[start..end]
+    :tenths(tenths) => tenths.degrees(at)
+    :floats(floats) => floats.hours.outdoor[at]
+  }
+}
+
+fn Block.wind(self, at: Size) -> Speed? {
+  match @values {
+    :tenths(tenths) => tenths.speed(at)
+    :floats(floats) => if floats.has_wind[at] { floats.hours.wind[at] } else { none }
   }
 }
 
@@ -108,15 +115,7 @@ pub fn Block.position(self, hour: Hour) -> Size {
 
 pub fn Block.observation(self, at: Size) -> Observation {
   run = @runs[@runs.partition_point(each => each.end() <= at)]
-  hour = run.first + at - run.start
-  match @values {
-    :tenths(tenths) => Observation { hour, outdoor: tenths.degrees(at), wind: tenths.speed(at) }
-    :floats(floats) => Observation {
-      hour,
-      outdoor: floats.hours.outdoor[at],
-      wind: if floats.has_wind[at] { floats.hours.wind[at] } else { none },
-    }
-  }
+  Observation { hour: run.first + at - run.start, outdoor: @outdoor(at), wind: @wind(at) }
 }
 
 pub fn Block.observations(self) -> List<Observation> {

@@ -2,6 +2,7 @@
 import parallel
 import time
 import cpu/simd512
+import ./block { Block }
 import ./clock
 import ./model
 import ./units { Degrees, Setting }
@@ -13,8 +14,11 @@ pub type Price = F32 where 0.0 <= it <= 1e9, "has to be from 0 to a billion"
 
 pub simd fn hourly(outdoor: [Degrees], setting: Setting, price: Price) -> List<F32> {
   simd512.enable()
-  per_degree_hour = price / 24.0
-  outdoor.map(degrees => model.lift(setting, degrees) * per_degree_hour)
+  outdoor.map(degrees => of_hour(degrees, setting, price))
+}
+
+pub inline fn of_hour(outdoor: F32, setting: Setting, price: Price) -> F32 {
+  model.lift_from(setting, outdoor) * (price / 24.0)
 }
 
 // Four AVX2 vectors of F64s.
@@ -26,28 +30,57 @@ const lanes = 16
 fn total(weather: Weather, start: Size, end: Size, setting: Setting, price: Price) -> F64 {
   rest_start = end - (end - start) % lanes
   var sums = [0.0; lanes], rest = 0.0
-  weather.each_outdoor(start, rest_start, outdoor => {
-    sums = add_in_turn(sums, hourly(outdoor, setting, price))
+  weather.each_part(start, rest_start, (block, from, to) => {
+    sums = add_costs(sums, block, from, to, setting, price)
   })
 
-  weather.each_outdoor(rest_start, end, outdoor => {
-    for cost in hourly(outdoor, setting, price) { rest += F64(cost) }
+  weather.each_part(rest_start, end, (block, from, to) => {
+    for at in from..to { rest += F64(of_hour(block.outdoor(at), setting, price)) }
   })
 
   sums.sum() + rest
 }
 
-// The sum whose turn is next comes first, both in `before` and in the result.
-simd fn add_in_turn(before: [F64; lanes], costs: [F32]) -> [F64; lanes] {
+// The sum whose turn is next comes first.
+type Sums = [F64; lanes]
+
+simd fn add_costs(
+  sums: Sums,
+  block: Block,
+  start: Size,
+  end: Size,
+  setting: Setting,
+  price: Price,
+) -> Sums {
+  simd512.enable()
+  match block.values {
+    :tenths(tenths) => {
+      scale = tenths.conversion.degrees()
+      add_in_turn(
+        sums,
+        tenths.outdoor[start..end],
+        value => of_hour(scale.convert(value), setting, price),
+      )
+    }
+    :floats(floats) =>
+      add_in_turn(sums, floats.hours.outdoor[start..end], value => of_hour(value, setting, price))
+  }
+}
+
+inline fn add_in_turn<T: Plain>(before: Sums, hours: [T], cost: fn(T) -> F32) -> Sums {
   var sums = before, at: Size = 0
-  while at + lanes <= costs.size {
-    for lane in 0..lanes { sums[lane] += F64(costs[at + lane]) }
+  while at + lanes <= hours.size {
+    // As one loop, this would be widened to F64 a lane at a time.
+    var costs = [F32(0); lanes]
+    for lane in 0..lanes { costs[lane] = cost(hours[at + lane]) }
+    for lane in 0..lanes { sums[lane] += F64(costs[lane]) }
     at += lanes
   }
 
+  // Indexing `sums` by a count that varies would keep it out of registers.
   var after = sums
-  for lane, cost in costs[at..] { after[lane] += F64(cost) }
-  after.rotate_left(costs.size - at)
+  for lane, hour in hours[at..] { after[lane] += F64(cost(hour)) }
+  after.rotate_left(hours.size - at)
   after
 }
 

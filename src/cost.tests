@@ -31,8 +31,9 @@ test "a total doesn't depend on the blocks" (seed: u16, start: u8, setting: Sett
 test "the lanes go on taking turns from one block to the next" {
   costs = List.filled_by(3 * lanes, at => F32(at))
   cut = each(0..costs.size)
-  expect add_in_turn(add_in_turn([0.0; lanes], costs[..cut]), costs[cut..])
-    == add_in_turn([0.0; lanes], costs)
+  first_block = add_in_turn([0.0; lanes], costs[..cut], cost => cost)
+  expect add_in_turn(first_block, costs[cut..], cost => cost)
+    == add_in_turn([0.0; lanes], costs, cost => cost)
 }
 
 // Each run of hours has one temperature. At 50 degrees, an hour costs 1 for each degree below that.

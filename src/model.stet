@@ -41,6 +41,11 @@ pub inline fn lift(setting: Setting, outdoor: Degrees) -> F32 {
   claim 0.0 <= result <= 291.0
   claim (F64(result) - (max(F64(setting), F64(outdoor)) - F64(outdoor))).abs() <= 4e-5
 
+  lift_from(setting, outdoor)
+}
+
+// The same, for a loop whose temperatures are known to be in range, but aren't typed so.
+pub inline fn lift_from(setting: Setting, outdoor: F32) -> F32 {
   gap = F32(setting) - outdoor
   if gap > 0.0 { gap } else { 0.0 }
 }

@@ -12,6 +12,16 @@ import ./units { Setting, heating_off }
 import ./words { counted, dollars, one_place, percent }
 
 pub fn report(house: House, advised: Advice, cut: Percent) -> Text {
+  (first, rest) = parallel.both_complete(
+    () => pipes(house, advised),
+    () => costs(house, advised, cut) + [coverage(house)],
+  )
+
+  (first + rest).join("\n")
+}
+
+// The sections on the setting, and on how cold each spot gets.
+fn pipes(house: House, advised: Advice) -> List<Text> {
   shown = advised.setting_shown(house.goal)
   var trials = house.exposures().map(exposure => Trial { exposure, setting: shown })
   if advised.blame is some(blame) {
@@ -21,12 +31,14 @@ pub fn report(house: House, advised: Advice, cut: Percent) -> Text {
   found = lows.find(house.weather, trials)
   spot_count = house.spots.size
 
+  // The search saw only the harshest hours, and these lows are from all of them.
+  is_safe = found[..spot_count].all(low => model.is_above(low.temperature, house.goal.limit))
+  if is_safe != (advised.setting is not none) { panic("the harshest hours stand for them all") }
+
   var sections: List<Text> = [recommendation(house, advised.setting) + warnings(house)]
   if advised.blame is some(blame) { sections.push(culprit(house, blame, found[spot_count])) }
   sections.push(spot_table(house, shown, found[..spot_count]))
-  if advised.blame is some(blame) { sections.append(costs(house, advised.setting, blame, cut)) }
-  sections.push(coverage(house))
-  sections.join("\n")
+  sections
 }
 
 fn recommendation(house: House, answer: Setting?) -> Text {
@@ -102,10 +114,11 @@ fn spot_table(house: House, setting: Setting, spot_lows: [Lowest]) -> Text {
 data Plan { setting: Setting, bill: Bill }
 
 // The sections on what the heating costs, and what insulating the worst spot would save.
-fn costs(house: House, answer: Setting?, blame: Blame, cut: Percent) -> List<Text> {
+fn costs(house: House, advised: Advice, cut: Percent) -> List<Text> {
+  blame = advised.blame else return []
   after = advice.after_insulating(house.harshest, house.exposures(), house.goal, blame.spot, cut)
   (today, insulated) =
-    parallel.both_complete(() => plan(house, answer), () => plan(house, after.setting))
+    parallel.both_complete(() => plan(house, advised.setting), () => plan(house, after.setting))
 
   var sections = List<Text>()
   if today is some(found) {

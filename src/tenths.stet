@@ -6,22 +6,41 @@ import ./units { Degrees, Speed, Units, km_per_mile }
 
 // The tenths from `lowest` to `highest` are those that Units.to_degrees or Units.to_speed accepts.
 // For each of them, `convert` gives the very F32 that it does, which the tests check one by one.
-pub data Scale { lowest: i16, highest: i16, shift: F64, factor: F64 }
+pub data Scale { lowest: i16, highest: i16, formula: Formula }
 
-inline fn Scale.convert(self, tenths: i16) -> F32 { F32((F64(tenths) + @shift) * @factor) }
+pub inline fn Scale.convert(self, tenths: i16) -> F32 { @formula.apply(F32(tenths)) }
+
+// `(tenths * times + plus) * factor`. The sum is a whole number, and the factor is split over two
+// F32s, so that the only rounding to speak of is the last.
+data Formula { times: F32, plus: F32, factor: F32, rest_of_factor: F32 }
+
+fn Formula.new(times: F32, plus: F32, factor: F64) -> Formula {
+  Formula { times, plus, factor: F32(factor), rest_of_factor: F32(factor - F64(F32(factor))) }
+}
+
+inline fn Formula.apply(self, tenths: F32) -> F32 {
+  whole = tenths.mul_add(@times, @plus)
+  whole.mul_add(@factor, whole * @rest_of_factor)
+}
+
+const unconverted = Formula(1.0, 0.0, 0.1)
+const to_celsius = Formula(1.0, -320.0, 1.0 / 18.0)
+const to_fahrenheit = Formula(18.0, 3200.0, 0.01)
+const to_kmh = Formula(1.0, 0.0, 0.1 * km_per_mile)
+const to_mph = Formula(1.0, 0.0, 0.1 / km_per_mile)
 
 table degree_scale(given_in: Units, wanted_in: Units) -> Scale {
-  :us     | :us     => Scale { lowest: -1300, highest: 1600, shift: 0.0, factor: 0.1 }
-  :us     | :metric => Scale { lowest: -1300, highest: 1600, shift: -320.0, factor: 1.0 / 18.0 }
-  :metric | :us     => Scale { lowest: -900, highest: 711, shift: 320.0 / 1.8, factor: 0.18 }
-  :metric | :metric => Scale { lowest: -900, highest: 711, shift: 0.0, factor: 0.1 }
+  :us     | :us     => Scale { lowest: -1300, highest: 1600, formula: unconverted }
+  :us     | :metric => Scale { lowest: -1300, highest: 1600, formula: to_celsius }
+  :metric | :us     => Scale { lowest: -900, highest: 711, formula: to_fahrenheit }
+  :metric | :metric => Scale { lowest: -900, highest: 711, formula: unconverted }
 }
 
 table speed_scale(given_in: Units, wanted_in: Units) -> Scale {
-  :us     | :us     => Scale { lowest: 0, highest: 2547, shift: 0.0, factor: 0.1 }
-  :us     | :metric => Scale { lowest: 0, highest: 2547, shift: 0.0, factor: 0.1 * km_per_mile }
-  :metric | :us     => Scale { lowest: 0, highest: 4100, shift: 0.0, factor: 0.1 / km_per_mile }
-  :metric | :metric => Scale { lowest: 0, highest: 4100, shift: 0.0, factor: 0.1 }
+  :us     | :us     => Scale { lowest: 0, highest: 2547, formula: unconverted }
+  :us     | :metric => Scale { lowest: 0, highest: 2547, formula: to_kmh }
+  :metric | :us     => Scale { lowest: 0, highest: 4100, formula: to_mph }
+  :metric | :metric => Scale { lowest: 0, highest: 4100, formula: unconverted }
 }
 
 // The units of the file's two columns, and those that the estimates are in.
@@ -44,17 +63,11 @@ pub fn Tenths.speed(self, at: Size) -> Speed? {
   if @wind[at] == blank { none } else { @conversion.speed().convert(@wind[at]) }
 }
 
-pub simd fn Tenths.all_degrees(self, start: Size, end: Size) -> List<Degrees> {
-  simd512.enable()
-  degrees = @conversion.degrees()
-  @outdoor[start..end].map(tenths => degrees.convert(tenths))
-}
-
 pub simd fn Tenths.hours(self) -> Hours {
   simd512.enable()
-  speed = @conversion.speed()
+  (degrees, speed) = (@conversion.degrees(), @conversion.speed())
   Hours {
-    outdoor: @all_degrees(0, @outdoor.size),
+    outdoor: @outdoor.map(tenths => degrees.convert(tenths)),
     wind: @wind.map(tenths => speed.convert(if tenths == blank { 0 } else { tenths })),
   }
 }

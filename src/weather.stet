@@ -245,11 +245,12 @@ pub fn Weather.find(self, hour: Hour) -> Observation? {
   if observation.hour == hour { observation } else { none }
 }
 
-// Calls `visit` with the temperatures from position `start` up to `end`, a block's worth at a time.
-pub fn Weather.each_outdoor(self, start: Size, end: Size, visit: fn([Degrees])) {
+// Calls `visit` with each block that has observations from position `start` up to `end`, and with
+// where those start and end in it.
+pub fn Weather.each_part(self, start: Size, end: Size, visit: fn(Block, Size, Size)) {
   for at in @starts.partition_point(each => each <= start) - 1..@blocks.size {
     (from, to) = (max(start, @starts[at]), min(end, @starts[at + 1]))
     if from >= to { break }
-    visit(@blocks[at].outdoor(from - @starts[at], to - @starts[at]))
+    visit(@blocks[at], from - @starts[at], to - @starts[at])
   }
 }
