@@ -3,16 +3,21 @@
 // Of two hours with one temperature, the windier is at least as cold for every spot at every
 // setting. That survives rounding, as each step of the estimate moves just one way with the wind.
 // It isn't so of the temperature, which the estimate both adds and subtracts, so every one is kept.
+// An hour whose outdoor air is above the limit is safe at any setting, so it can be left out.
+import masks
 import parallel
 import ./block { Block }
 import ./estimate { Hours }
+import ./model
 import ./tenths { Conversion, Tenths, blank }
+import ./units { Degrees }
 import ./weather { Weather }
 
-// Whether each hour of `others` has a match in `hours` that's just as cold and at least as windy.
-spec fn stands_for(hours: Hours, others: Hours) -> Bool {
+// Whether each hour of `others` is mild, or has a match that's just as cold and at least as windy.
+spec fn stands_for(hours: Hours, others: Hours, limit: Degrees) -> Bool {
   every other, outdoor in others.outdoor {
-    any at, wind in hours.wind { hours.outdoor[at] == outdoor and wind >= others.wind[other] }
+    model.is_above(outdoor, limit)
+      or any at, wind in hours.wind { hours.outdoor[at] == outdoor and wind >= others.wind[other] }
   }
 }
 
@@ -23,10 +28,11 @@ spec fn every_hour(weather: Weather) -> Hours {
   }
 }
 
-// Decades of weather in tenths come down to about a thousand hours, in no useful order.
-pub fn hours(weather: Weather) -> Hours {
+// Decades of weather in tenths come down to under a thousand hours, in no useful order.
+pub fn hours(weather: Weather, limit: Degrees) -> Hours {
   // No hour is harsher than these, and none of these is harsher than the real ones.
-  tested claim stands_for(result, every_hour(weather)) and stands_for(every_hour(weather), result)
+  tested claim stands_for(result, every_hour(weather), limit)
+  tested claim stands_for(every_hour(weather), result, limit)
 
   var picked = Hours { outdoor: [], wind: [] }, conversions = List<Conversion>()
   for block in weather.blocks {
@@ -37,7 +43,7 @@ pub fn hours(weather: Weather) -> Hours {
   }
 
   for conversion in conversions {
-    picked = picked.followed_by(windiest(weather.blocks, conversion).hours())
+    picked = picked.followed_by(windiest(weather.blocks, conversion, limit).hours())
   }
 
   picked
@@ -47,15 +53,18 @@ pub fn hours(weather: Weather) -> Hours {
 const parts = 8
 
 // Returns each temperature in the blocks that have these units, with its strongest wind.
-fn windiest(blocks: [Block], conversion: Conversion) -> Tenths {
+fn windiest(blocks: [Block], conversion: Conversion, limit: Degrees) -> Tenths {
   scale = conversion.degrees()
+  var mild = scale.lowest
+  while mild <= scale.highest and not model.is_above(scale.convert(mild), limit) { mild += 1 }
+
   strongest = parallel.fold(
     blocks.size,
     parts,
     List.filled(scale.highest - scale.lowest + 1, blank),
     (edit winds, at) => {
       if blocks[at].values is :tenths(tenths) and tenths.conversion == conversion {
-        note_winds(edit winds, scale.lowest, tenths)
+        note_winds(edit winds, scale.lowest, mild, tenths)
       }
     },
     (edit winds, take others) => {
@@ -74,10 +83,16 @@ fn windiest(blocks: [Block], conversion: Conversion) -> Tenths {
 }
 
 // `strongest` has a slot for each temperature from `lowest` up. An hour with no wind counts as
-// calm.
-fn note_winds(edit strongest: [i16], lowest: Int, tenths: Tenths) {
-  for at, outdoor in tenths.outdoor {
-    edit wind = strongest[outdoor - lowest]
-    wind = max(wind, max(tenths.wind[at], 0))
+// calm. Hours that are `mild` or warmer are skipped where 64 of them come together.
+simd fn note_winds(edit strongest: [i16], lowest: i16, mild: i16, tenths: Tenths) {
+  size = tenths.outdoor.size
+  for start in 0..size by 64 {
+    end = min(start + 64, size)
+    (outdoor, wind) = (tenths.outdoor[start..end], tenths.wind[start..end])
+    if outdoor.size == 64 and masks.bitmask_x64(at => outdoor[at] < mild) == 0 { continue }
+    for at, degrees in outdoor {
+      edit slot = strongest[Int(degrees) - lowest]
+      slot = max(slot, max(wind[at], 0))
+    }
   }
 }

@@ -1,4 +1,5 @@
 import ./advice
+import ./clock { Zone }
 import ./pieces
 import ./samples
 import ./search { Goal }
@@ -16,7 +17,7 @@ test "each temperature keeps its strongest wind, and a windless hour isn't lost"
     2024-01-15 03:00,20,
     2024-01-15 04:00,160,1
     """)
-  expect hours(weather) == Hours { outdoor: [-130.0, 20.0, 160.0], wind: [0.0, 9.5, 1.0] }
+  expect hours(weather, 37.0) == Hours { outdoor: [-130.0, 20.0, 160.0], wind: [0.0, 9.5, 1.0] }
 }
 
 test "the advice is what all the hours would give" (seed: u16, rows: u8, margin: u8) {
@@ -24,6 +25,17 @@ test "the advice is what all the hours would give" (seed: u16, rows: u8, margin:
   weather = weather_of(samples.weather_text(seed, 1 + rows / 2).replace(",,", ",M,"))
   spots = samples.exposures(seed, 3)
   goal = Goal { limit: 32.0 + F32(margin) / 16.0, highest: 160 }
-  expect advice.advise(hours(weather), spots, goal)
+  expect advice.advise(hours(weather, goal.limit), spots, goal)
     == advice.advise(Block.of(weather.observations()).hours(), spots, goal)
+}
+
+test "an hour that's just on the limit is found among mild ones" {
+  cold = each(0, 63, 64, 127, 128)
+  rows = List.filled_by(130, hour => {
+    "{Zone.unstated.format(hour)},{if hour == cold { "37.0" } else { "37.1" }},5\n"
+  })
+
+  weather = pieces.parse("time,outdoor_f,wind_mph\n{rows.join("")}", :us, :unstated)
+    else panic("the weather is good")
+  expect hours(weather, each(37.0, 36.9995)).outdoor.has(37.0)
 }

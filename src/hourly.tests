@@ -43,7 +43,7 @@ fn house_of(take weather: Weather, zone: Zone, exposures: [Exposure], price: Pri
   })
 
   goal = Goal { limit: 37.0, highest: 90 }
-  picked = harshest.hours(weather)
+  picked = harshest.hours(weather, goal.limit)
   House { units: :us, zone, weather, harshest: picked, spots, goal, given_price: price }
 }
 

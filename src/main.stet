@@ -91,7 +91,7 @@ fn read_house(options: Options) -> House {
   House {
     units,
     zone,
-    harshest: harshest.hours(weather),
+    harshest: harshest.hours(weather, goal.limit),
     weather,
     spots,
     goal,

@@ -16,7 +16,7 @@ import ./weather_file
 
 type PieceBytes = Int where 1 <= it <= 1 << 20
 
-const usual_piece_bytes = 64 * 1024
+const usual_piece_bytes = 128 * 1024
 
 // How far past a piece we read at first, to find the end of its last line.
 const overlap_bytes = 1024
