@@ -10,7 +10,7 @@ pub const batch = 64
 pub const word_bytes = 8
 
 pub data Cells {
-  words: [u64; batch] = [0; batch],
+  words: [u8; batch * word_bytes] = [0; batch * word_bytes],
   sizes: [u8; batch] = [0; batch],  // Over `word_bytes` if the number didn't fit in its word.
   unusual: u64 = 0,                 // Has a bit for each number that's negative or didn't fit.
 }
@@ -27,49 +27,92 @@ pub simd fn Cells.print(edit self, values: [F32], places: Places) {
     else => @print_with(values, 4, 10_000)
   }
 
-  @unusual =
-    masks.bitmask_x64(at => values[at] < 0.0) | masks.bitmask_x64(at => @sizes[at] > word_bytes)
+  var negative = masks.bitmask_x64(at => values[at] < 0.0)
+  @unusual = negative | masks.bitmask_x64(at => @sizes[at] > word_bytes)
+  while negative != 0 {
+    @add_sign(masks.first_set_bit(negative))
+    negative = masks.clear_first_set_bit(negative)
+  }
 }
 
-// Any number with seven digits is too long, so this one stands for them all.
+// A byte for each number, so that one vector holds the same part of them all.
+type Column = [u8; batch]
+
+// A word has room for six digits. Any number with more is too long, so this one stands for them
+// all.
+const most_digits = 6
 const too_long = 1_000_000
 
 // `unit` is 10 to the power of `places`.
 inline fn Cells.print_with(edit self, values: [F32], places: Places, unit: u16) {
   require values.size == batch
 
-  for at in 0..batch {
-    // An F32 times `unit` is exact in an F64, so only a true tie is rounded away from zero.
-    scaled = u32((F64(values[at].abs()) * F64(unit) + 0.5).to_int_clamped(0, too_long))
-    (high, low) = (three_digits(scaled / 1000), three_digits(scaled % 1000))
-    digits = u64(high) | (u64(low) << 24)
+  // An F32 times `unit` is exact in an F64, so only a true tie is rounded away from zero.
+  var scaled = [u32(0); batch], high = [u16(0); batch], low = [u16(0); batch]
+  for k in 0..batch {
+    scaled[k] = u32((F64(values[k].abs()) * F64(unit) + 0.5).to_int_clamped(0, too_long))
+  }
 
-    whole_bits = 8 * (6 - places)
-    whole = digits & ((u64(1) << whole_bits) - 1)
-    padded = whole | (u64('.') << whole_bits) | ((digits ^ whole) << 8)
+  for k in 0..batch { high[k] = u16.wrap(scaled[k] / 1000) }
+  for k in 0..batch { low[k] = u16.wrap(scaled[k]) -% high[k] *% 1000 }
+  (front, back) = (three_digits(high), three_digits(low))
 
-    var zeros: u32 = 0
-    zeros = if scaled < 100_000 { 1 } else { zeros }
-    zeros = if (places < 4) & (scaled < 10_000) { 2 } else { zeros }
-    zeros = if (places < 3) & (scaled < 1000) { 3 } else { zeros }
+  var text = [[u8(','); batch]; word_bytes], sizes = [u8(0); batch]
+  whole_digits = most_digits - places
+  for at in 0..most_digits {
+    text[if at < whole_digits { at + 1 } else { at + 2 }] = if at < 3 {
+      front[at]
+    } else {
+      back[at - 3]
+    }
+  }
 
-    // The sign can push the last digit out of the word, and then the size says so.
-    is_negative = values[at] < 0.0
-    unsigned = padded >> Int(8 * zeros)
-    signed = if is_negative { (unsigned <<% 8) | '-' } else { unsigned }
-    size = word_bytes - zeros + (if is_negative | (scaled == too_long) { u32(1) } else { 0 })
-    @words[at] = (signed <<% 8) | ','
-    @sizes[at] = u8(size)
+  text[whole_digits + 1] = ['.'; batch]
+  for k in 0..batch {
+    sizes[k] = if front[0][k] > '9' { word_bytes + 1 } else { word_bytes }
+  }
+
+  drop_leading_zero(edit text, edit sizes)
+  if whole_digits > 2 { drop_leading_zero(edit text, edit sizes) }
+  if whole_digits > 3 { drop_leading_zero(edit text, edit sizes) }
+
+  for k in 0..batch {
+    for at in 0..word_bytes { @words[k * word_bytes + at] = text[at][k] }
+  }
+
+  @sizes = sizes
+}
+
+// The first is over '9' for a number that has more than three.
+inline fn three_digits(numbers: [u16; batch]) -> [Column; 3] {
+  var tens = [u16(0); batch], hundreds = [u16(0); batch], digits = [[u8(0); batch]; 3]
+  for k in 0..batch { (tens[k], hundreds[k]) = (numbers[k] / 10, numbers[k] / 100) }
+  for k in 0..batch { digits[0][k] = u8.wrap(hundreds[k]) +% '0' }
+  for k in 0..batch { digits[1][k] = u8.wrap(tens[k] -% hundreds[k] *% 10) +% '0' }
+  for k in 0..batch { digits[2][k] = u8.wrap(numbers[k] -% tens[k] *% 10) +% '0' }
+  digits
+}
+
+inline fn drop_leading_zero(edit text: [Column; word_bytes], edit sizes: Column) {
+  first = text[1]
+  for k in 0..batch {
+    sizes[k] = if first[k] == '0' { sizes[k] -% 1 } else { sizes[k] }
+  }
+
+  for at in 1..word_bytes - 1 {
+    for k in 0..batch {
+      text[at][k] = if first[k] == '0' { text[at + 1][k] } else { text[at][k] }
+    }
   }
 }
 
-inline fn three_digits(number: u32) -> u32 {
-  require number <= 1000  // Only `too_long` gives 1,000, and its word isn't used.
-
-  // Up to 1,000, these are divisions by 100 and by 10.
-  (hundreds, tens) = ((number * 41) >> 12, (number * 205) >> 11)
-  hundreds | ((tens -% 10 * hundreds) <<% 8) | ((number -% 10 * tens) <<% 16) | 0x30_3030
+// The sign can push the last digit out of the word, and then the size says so.
+fn Cells.add_sign(edit self, at: Size) {
+  @words.store_le64(at * word_bytes, ((@word(at) >> 8) <<% 16) | (u64('-') << 8) | ',')
+  @sizes[at] += 1
 }
+
+pub inline fn Cells.word(self, at: Size) -> u64 { @words.load_le64(at * word_bytes) }
 
 // Leaves only a cell's comma.
 pub inline fn Cells.clear(edit self, at: Size) { @sizes[at] = 1 }

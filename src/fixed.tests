@@ -8,7 +8,7 @@ fn expect_as_to_fixed(values: [F32], places: Places) {
     if is_too_long {
       expect cells.sizes[at] > word_bytes
     } else {
-      expect cells.words[at].le_bytes()[..cells.sizes[at]] == expected.bytes
+      expect cells.word(at).le_bytes()[..cells.sizes[at]] == expected.bytes
     }
   }
 }
@@ -33,7 +33,12 @@ test "so do exact ties, and both zeros" {
 }
 
 test "every three digits" {
-  for number in 0..1000 {
-    expect three_digits(u32(number)).le_bytes()[..3] == number.zero_pad(3).bytes
+  for first in 0..1000 by batch {
+    var numbers = [u16(0); batch]
+    for k in 0..batch { numbers[k] = u16((first + k) % 1000) }
+    digits = three_digits(numbers)
+    for k, number in numbers {
+      expect digits.map(column => column[k]) == number.zero_pad(3).bytes
+    }
   }
 }

@@ -148,7 +148,7 @@ inline fn Page.add_usual_cells(edit self, columns: [Column], row: Size) {
   var size = @size
   edit bytes = @bytes[..]
   for column in columns {
-    bytes.store_le64(size, column.cells.words[row])
+    bytes.store_le64(size, column.cells.word(row))
     size += column.cells.sizes[row]
   }
 
@@ -167,7 +167,7 @@ fn Page.add_any_cells(edit self, columns: [Column], row: Size, row_bytes: Size) 
     @push(',')
     if is_quoting { @push('"') }
     if column.cells.sizes[row] <= word_bytes {
-      @bytes.store_le64(@size, column.cells.words[row] >> 8)
+      @bytes.store_le64(@size, column.cells.word(row) >> 8)
       @size += column.cells.sizes[row] - 1
     } else {
       number = F64(column.values[row]).to_fixed(column.places)
