@@ -10,18 +10,26 @@ import ./house { House }
 import ./units { Degrees, Setting, Speed }
 import ./weather { Hour }
 
-// Other cores print this many blocks, while this one writes out those that they printed before.
-const blocks_at_once = 3
+const rows_per_page = 2048
 
-pub inline fn write<E>(house: House, setting: Setting, add: nonblocking fn([u8]) fails E) {
+// Other cores print this many pages, while this one writes out those that they printed before.
+const pages_at_once = 3
+
+pub inline fn write<E>(
+  house: House,
+  setting: Setting,
+  add: nonblocking fn([u8]) fails E,
+  page_rows: Size = rows_per_page,
+) {
+  require page_rows > 0
+
   add(heading(house))
-
-  blocks = house.weather.blocks
-  var groups = List.filled(2, List.filled(blocks_at_once, Page {}))
+  group_rows = page_rows * pages_at_once
+  var groups = List.filled(2, List.filled(pages_at_once, Page {}))
   _ = groups.pipeline(
-    blocks.size.ceil_div(blocks_at_once),
+    house.weather.size().ceil_div(group_rows),
     (group, edit pages) => {
-      print_blocks(house, setting, blocks.chunk_up_to(group, blocks_at_once), edit pages)
+      print_pages(edit pages, house, setting, group * group_rows, page_rows)
       true
     },
     (_, edit pages) => for page in pages { add(page.bytes[..page.size]) },
@@ -36,9 +44,20 @@ fn heading(house: House) -> Text {
   out.take_text()
 }
 
-fn print_blocks(house: House, setting: Setting, blocks: [Block], edit pages: List<Page>) {
-  pages.truncate(blocks.size)
-  pages.parallel_each((at, edit page) => page.print(house, setting, blocks[at]))
+// Each page gets `rows` rows, while there are any, starting from the observation at `first`.
+fn print_pages(edit pages: [Page], house: House, setting: Setting, first: Size, rows: Size) {
+  pages.parallel_each((at, edit page) => {
+    start = first + at * rows
+    page.clear(rows * row_bytes(house))
+    house.weather.each_part(start, start + rows, (block, from, to) => {
+      if block.part(from, to) is some(part) { page.add_rows(house, setting, part) }
+    })
+  })
+}
+
+// A time, a word and two quotes for each cell, and a line feed. Only a long number needs more.
+fn row_bytes(house: House) -> Size {
+  3 * word_bytes + (first_spot_column + house.spots.size) * (word_bytes + 2) + 1
 }
 
 // One column's numbers for a batch of rows.
@@ -88,19 +107,21 @@ simd fn Grid.fill(edit self, house: House, setting: Setting, outdoor: [Degrees],
 // whole word is stored for each cell, and the next cell overwrites what it didn't need.
 data Page { bytes: List<u8> = [], size: Size = 0 }
 
+fn Page.clear(edit self, capacity: Size) {
+  @bytes.clear()
+  @bytes.reserve(capacity)
+  @size = 0
+}
+
+// Zeroing a little at a time also fetches the memory from the core that last wrote the page out.
 inline fn Page.make_room(edit self, more: Size) {
   if @size + more > @bytes.size { @bytes.grow_to(@size + more + 4096, 0) }
 }
 
-fn Page.print(edit self, house: House, setting: Setting, block: Block) {
+fn Page.add_rows(edit self, house: House, setting: Setting, block: Block) {
   hours = block.hours()
   var grid = Grid(house.spots.size), day = Day.of(block.first_hour(), house.zone)
-
-  // A time, a word and two quotes for each cell, and a line feed. Only a long number needs more.
-  row_bytes = 3 * word_bytes + grid.columns.size * (word_bytes + 2) + 1
-  if @bytes.is_empty() { @bytes.reserve(block.size() * row_bytes) }
-
-  @size = 0
+  room = row_bytes(house)
   for run in block.runs {
     for at in Int(run.start)..run.end() {
       (hour, row) = (run.first + at - run.start, at % batch)
@@ -112,12 +133,12 @@ fn Page.print(edit self, house: House, setting: Setting, block: Block) {
       if not block.has_wind(at) { grid.columns[wind_column].cells.clear(row) }
       if hour >= day.start + 24 { day = Day.of(hour, house.zone) }
 
-      @make_room(row_bytes)
+      @make_room(room)
       @add_time(day, hour)
       if (grid.unusual >> row) & 1 == 0 {
         @add_usual_cells(grid.columns, row)
       } else {
-        @add_any_cells(grid.columns, row, row_bytes)
+        @add_any_cells(grid.columns, row, room)
       }
     }
   }
@@ -157,7 +178,7 @@ inline fn Page.add_usual_cells(edit self, columns: [Column], row: Size) {
 }
 
 // Like csv.Writer.for_people, this quotes a row's first negative number and every cell after it.
-fn Page.add_any_cells(edit self, columns: [Column], row: Size, row_bytes: Size) {
+fn Page.add_any_cells(edit self, columns: [Column], row: Size, room: Size) {
   require row < batch
 
   hint.no_inline()
@@ -171,7 +192,7 @@ fn Page.add_any_cells(edit self, columns: [Column], row: Size, row_bytes: Size) 
       @size += column.cells.sizes[row] - 1
     } else {
       number = F64(column.values[row]).to_fixed(column.places)
-      @make_room(number.size + row_bytes)
+      @make_room(number.size + room)
       for byte in number.bytes { @push(byte) }
     }
 

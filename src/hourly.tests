@@ -32,7 +32,7 @@ fn plain_text(house: House, setting: Setting) -> Text {
 
 fn expect_plain_text(house: House, setting: Setting) {
   var written = List<u8>()
-  write(house, setting, bytes => written.extend(bytes))
+  write(house, setting, bytes => written.extend(bytes), each(7, 100))
   expect written.utf8_lossy() == plain_text(house, setting)
 }
 
