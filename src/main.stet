@@ -99,6 +99,12 @@ fn read_house(options: Options) -> House {
   }
 }
 
+// Fails at the first page that's lost. Going on would have the runtime stop us, with its own code.
+fn write_page(bytes: [u8]) {
+  Stdout.write(bytes)
+  if Stdout.flush() is :failed(reason) { fail io.Error { path: "standard output", reason } }
+}
+
 fn main() -> u8 {
   options = cli.read<Options>("thermostat") catch e { return cli.report(e) }
   house = read_house(options) catch e {
@@ -109,7 +115,7 @@ fn main() -> u8 {
   text = report.report(house, advised, options.insulation)
   if options.hourly { io.print_error(text.trim_end()) }
   io.with_stdout(add => if options.hourly {
-    hourly.write(house, advised.setting_shown(house.goal), bytes => Stdout.write(bytes))
+    hourly.write(house, advised.setting_shown(house.goal), write_page)
   } else {
     add(text)
   }) catch e {

@@ -113,3 +113,21 @@ for time, _, _, hour_cost, *pipes in rows:
     assert len(pipes) == len(spots), time
     for pipe, (calm, per_wind) in zip(pipes, spots.values()):
         assert abs(float(pipe) - indoor + (calm + per_wind * wind) * (indoor - outdoor)) <= 0.0015, time
+
+# A pipe can't be read in pieces, so it takes another route to the same report.
+piped = subprocess.run(
+    [command[0], "/dev/stdin", *command[2:-1]],
+    input=Path("weather.csv").read_text(), capture_output=True, encoding="utf-8", check=True,
+)
+assert piped.stdout == report, piped.stdout
+
+# With 30 spots there's more output than the runtime would let go missing before it stepped in.
+if os.path.exists("/dev/full"):
+    lines = [
+        f"{time},{name} {copy},{indoor},{pipe}\n"
+        for time, name, indoor, pipe in read_csv("readings.csv") for copy in range(10)
+    ]
+    Path("readings.csv").write_text("time,spot,indoor_f,pipe_f\n" + "".join(lines))
+    with open("/dev/full", "w") as full_disk:
+        lost = subprocess.run(command, stdout=full_disk, stderr=subprocess.PIPE, encoding="utf-8")
+    assert lost.returncode == 3 and lost.stderr.endswith("the disk is full\n"), lost
