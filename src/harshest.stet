@@ -10,7 +10,7 @@ import ./block { Block }
 import ./estimate { Hours }
 import ./model
 import ./tenths { Conversion, Tenths, blank }
-import ./units { Degrees }
+import ./units { Degrees, Speed }
 import ./weather { Weather }
 
 // Whether each hour of `others` is mild, or has a match that's just as cold and at least as windy.
@@ -34,12 +34,9 @@ pub fn hours(weather: Weather, limit: Degrees) -> Hours {
   tested claim stands_for(result, every_hour(weather), limit)
   tested claim stands_for(every_hour(weather), result, limit)
 
-  var picked = Hours { outdoor: [], wind: [] }, conversions = List<Conversion>()
+  var picked = among_floats(weather.blocks), conversions = List<Conversion>()
   for block in weather.blocks {
-    match block.values {
-      :tenths(tenths) => conversions.push_unique(tenths.conversion)
-      :floats(floats) => picked = picked.followed_by(floats.hours)
-    }
+    if block.values is :tenths(tenths) { conversions.push_unique(tenths.conversion) }
   }
 
   for conversion in conversions {
@@ -47,6 +44,31 @@ pub fn hours(weather: Weather, limit: Degrees) -> Hours {
   }
 
   picked
+}
+
+const float_slot_bits = 13
+
+// Picks from the blocks that aren't in tenths. Each slot remembers one temperature that was picked,
+// so two that share a slot may be picked more than once, which only costs a little time.
+fn among_floats(blocks: [Block]) -> Hours {
+  var outdoor = List<Degrees>(), wind = List<Speed>(), slots = List<Size>()
+  for block in blocks {
+    :floats(floats) = block.values else continue
+    slots.grow_to(1 << float_slot_bits, 0)
+    for at, degrees in floats.hours.outdoor {
+      speed = floats.hours.wind[at]
+      edit picked = slots[(degrees.bits() *% 0x9e37_79b1) >> (32 - float_slot_bits)]
+      if outdoor.get(picked) != degrees {
+        picked = outdoor.size
+        outdoor.push(degrees)
+        wind.push(speed)
+      } else if speed > wind[picked] {
+        wind[picked] = speed
+      }
+    }
+  }
+
+  Hours { outdoor, wind }
 }
 
 // Enough for the cores to share evenly, and few enough that merging their tables costs little.
