@@ -38,33 +38,33 @@ pub simd fn Cells.print(edit self, values: [F32], places: Places) {
 // A byte for each number, so that one vector holds the same part of them all.
 type Column = [u8; batch]
 
-// A word has room for six digits. Any number with more is too long, so this one stands for them
-// all.
 const most_digits = 6
+
+// Stands for every number that has more digits than a word has room for.
 const too_long = 1_000_000
+
+// Three digits of a number, or the first four of `too_long`.
+type Group = u16 where it <= 1000
 
 // `unit` is 10 to the power of `places`.
 inline fn Cells.print_with(edit self, values: [F32], places: Places, unit: u16) {
   require values.size == batch
 
   // An F32 times `unit` is exact in an F64, so only a true tie is rounded away from zero.
-  var scaled = [u32(0); batch], high = [u16(0); batch], low = [u16(0); batch]
+  var scaled = [u32(0); batch], high: [Group; batch] = [0; batch], low: [Group; batch] = [0; batch]
   for k in 0..batch {
     scaled[k] = u32((F64(values[k].abs()) * F64(unit) + 0.5).to_int_clamped(0, too_long))
   }
 
-  for k in 0..batch { high[k] = u16.wrap(scaled[k] / 1000) }
-  for k in 0..batch { low[k] = u16.wrap(scaled[k]) -% high[k] *% 1000 }
+  for k in 0..batch { high[k] = u16(scaled[k] / 1000) }
+  for k in 0..batch { low[k] = u16(scaled[k] % 1000) }
   (front, back) = (three_digits(high), three_digits(low))
 
   var text = [[u8(','); batch]; word_bytes], sizes = [u8(0); batch]
   whole_digits = most_digits - places
   for at in 0..most_digits {
-    text[if at < whole_digits { at + 1 } else { at + 2 }] = if at < 3 {
-      front[at]
-    } else {
-      back[at - 3]
-    }
+    place = if at < whole_digits { at + 1 } else { at + 2 }
+    text[place] = if at < 3 { front[at] } else { back[at - 3] }
   }
 
   text[whole_digits + 1] = ['.'; batch]
@@ -84,19 +84,18 @@ inline fn Cells.print_with(edit self, values: [F32], places: Places, unit: u16) 
 }
 
 // The first is over '9' for a number that has more than three.
-inline fn three_digits(numbers: [u16; batch]) -> [Column; 3] {
-  var tens = [u16(0); batch], hundreds = [u16(0); batch], digits = [[u8(0); batch]; 3]
-  for k in 0..batch { (tens[k], hundreds[k]) = (numbers[k] / 10, numbers[k] / 100) }
-  for k in 0..batch { digits[0][k] = u8.wrap(hundreds[k]) +% '0' }
-  for k in 0..batch { digits[1][k] = u8.wrap(tens[k] -% hundreds[k] *% 10) +% '0' }
-  for k in 0..batch { digits[2][k] = u8.wrap(numbers[k] -% tens[k] *% 10) +% '0' }
+inline fn three_digits(numbers: [Group; batch]) -> [Column; 3] {
+  var digits = [[u8(0); batch]; 3]
+  for k in 0..batch { digits[0][k] = '0' + u8(numbers[k] / 100) }
+  for k in 0..batch { digits[1][k] = '0' + u8(numbers[k] / 10 % 10) }
+  for k in 0..batch { digits[2][k] = '0' + u8(numbers[k] % 10) }
   digits
 }
 
 inline fn drop_leading_zero(edit text: [Column; word_bytes], edit sizes: Column) {
   first = text[1]
   for k in 0..batch {
-    sizes[k] = if first[k] == '0' { sizes[k] -% 1 } else { sizes[k] }
+    sizes[k] -= if first[k] == '0' { 1 } else { 0 }
   }
 
   for at in 1..word_bytes - 1 {

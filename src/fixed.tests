@@ -34,7 +34,7 @@ test "so do exact ties, and both zeros" {
 
 test "every three digits" {
   for first in 0..1000 by batch {
-    var numbers = [u16(0); batch]
+    var numbers: [Group; batch] = [0; batch]
     for k in 0..batch { numbers[k] = u16((first + k) % 1000) }
     digits = three_digits(numbers)
     for k, number in numbers {

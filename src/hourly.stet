@@ -1,6 +1,5 @@
 // Writes the estimates for every hour as CSV, for a spreadsheet.
 import csv
-import hint
 import cpu/simd512
 import ./block { Block }
 import ./clock { Zone }
@@ -181,7 +180,6 @@ inline fn Page.add_usual_cells(edit self, columns: [Column], row: Size) {
 fn Page.add_any_cells(edit self, columns: [Column], row: Size, room: Size) {
   require row < batch
 
-  hint.no_inline()
   var is_quoting = false
   for column in columns {
     is_quoting = is_quoting or column.values[row] < 0.0

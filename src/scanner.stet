@@ -1,6 +1,5 @@
 // Reads weather rows of the usual shape with SIMD: in time order, and like
 // `2024-01-15 06:00,-12.3,4.5`. It declines any others, good or bad, which weather_file then reads.
-import hint
 import masks
 import time
 import cpu/simd512
@@ -114,7 +113,6 @@ simd fn Batch.fill_quickly(edit self, lines: [u8], from: Size) -> Size {
     }
 
     if found > 3 {
-      hint.cold_path()
       (count, at) = (count + 3, at + masks.first_set_bit(feeds))
       continue
     }
