@@ -8,7 +8,7 @@ past winters. It names the pipe that forces the setting up, and says what insula
     python3 ../demo/make_files.py    # writes 40 made-up years of weather, and some readings
     ./thermostat weather.csv readings.csv
 
-That takes about a twentieth of a second, and the report includes:
+That takes a few milliseconds, and the report includes:
 
     Set the thermostat to 55 °F.
     That keeps every pipe above 37.0 °F in the 345,758 hours of weather.
@@ -60,18 +60,39 @@ It exits with 0 for advice, 1 if no setting is safe, 2 for bad input and 3 if ou
 `calm` and `per_wind` are fitted to each spot's readings by least squares. The model knows nothing of
 power cuts, a failed furnace, the wind's direction or a winter worse than those supplied.
 
+## Speed
+On four cores, 80 years of weather and 12 spots take about 4 ms and 6.5 MB, or 20 ms and 8 MB with
+`--hourly`. bench/ has that load.
+
+That's for a file in time order, with just the three columns in the order shown above, numbers that
+are blank or have at most one decimal place, and no offset but UTC's. Any other file gives the same
+answers more slowly, in about 20 ms, or up to 70 ms and 60 MB if its rows are out of order or have
+line breaks inside quotes.
+
+The search for a setting looks only at the harshest hours, which are the windiest at each outdoor
+temperature. The spots' lowest temperatures and the costs are then estimated for every hour.
+
 ## What's proved, and what's tested
-These are proved, for any fitted spots and any hourly weather:
-- The chosen setting keeps every modeled pipe above the margin in every hour, and no lower whole
+These are proved, for any fitted spots and any hours that the search is given:
+- The chosen setting keeps every modeled pipe above the margin in those hours, and no lower whole
   degree does. None is chosen only if none up to the highest is safe. To allow for rounding, a pipe
   that clears the margin by 0.002 degree or less may count as too cold.
 - The same holds for the setting after insulating, with the other pipes as they are.
 - The blamed pipe is too cold one degree lower, or at the highest setting if none is safe.
-- Each SIMD temperature is within 0.001 degree of the model in plain F64 arithmetic.
-- The count of missing hours is exactly the number of hours in the weather's span that have no
-  observation. Sorting the observations and merging repeats neither loses an hour nor makes one up.
 
-These are only tested: reading the files and finding their span, converting units, the values that a
-repeated hour gets, the fit, the insulated exposure, finding the coldest hour and the coldest of the
-failing pipes, the list of gaps, the costs (within 0.001% of a plain version), the warnings and all
-that's printed. test/decades.py checks 60 years of output against a separate calculation.
+That the harshest hours stand for all the weather is only tested. But every run checks the
+recommended setting against the estimates for every hour, and would stop if it weren't safe.
+
+These are proved too:
+- One hour's estimate of a pipe's temperature, as each SIMD lane computes it, is within 0.001 degree
+  of the model in plain F64 arithmetic. The loops that take the lowest of those, or print them, are
+  only tested.
+- Sorting a list of observations and merging its repeats neither loses an hour nor makes one up. Rows
+  of the usual shape skip that sort, and their merging is only tested.
+
+These are only tested: reading the files and finding their span, joining the pieces that a file is
+read in, the count of missing hours, converting units, the values that a repeated hour gets, the fit,
+the insulated exposure, finding the coldest hour and the coldest of the failing pipes, the list of
+gaps, the costs (within 0.001% of a plain version), the warnings and all that's printed. The SIMD
+reader and printer are compared with plain ones, and test/decades.py checks 60 years of output against
+a separate calculation.
