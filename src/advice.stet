@@ -15,6 +15,29 @@ pub data Advice {
 // The setting that the tables are for, which is the highest if none is safe.
 pub fn Advice.setting_shown(self, goal: Goal) -> Setting { @setting else goal.highest }
 
+// In some hour, this spot is as cold as any spot ever gets, and colder than any before it in the
+// list.
+pub spec fn is_coldest(spot: Int, hours: Hours, spots: [Exposure], setting: Setting) -> Bool {
+  0 <= spot < spots.size and any at in 0..hours.size() {
+    is_unbeaten(hours.temperature(at, spots[spot], setting), spot, hours, spots, setting)
+  }
+}
+
+pub spec fn is_unbeaten(
+  low: F32,
+  spot: Int,
+  hours: Hours,
+  spots: [Exposure],
+  setting: Setting,
+) -> Bool {
+  every other in 0..spots.size {
+    every at in 0..hours.size() {
+      temperature = hours.temperature(at, spots[other], setting)
+      if other < spot { low < temperature } else { low <= temperature }
+    }
+  }
+}
+
 pub fn advise(hours: Hours, spots: [Exposure], goal: Goal) -> Advice {
   claim search.is_lowest_safe(result.setting, hours, spots, goal)
 
@@ -27,6 +50,9 @@ pub fn advise(hours: Hours, spots: [Exposure], goal: Goal) -> Advice {
         not hours.is_safe(at, spots[blame.spot], blame.too_low, goal.limit)
       }
   }
+
+  // No other spot gets colder at that setting, and no earlier one gets as cold.
+  claim if result.blame is some(blame) { is_coldest(blame.spot, hours, spots, blame.too_low) }
 
   setting = search.lowest_safe_setting(hours, spots, goal)
   if setting == heating_off { return Advice { setting, blame: none } }
@@ -53,8 +79,32 @@ pub fn after_insulating(
     goal,
   )
 
+  // Insulating never raises the setting, or takes a safe one away.
+  claim every today in heating_off..goal.highest + 1 {
+    if keeps_safe(hours, spots, today, goal.limit) {
+      result.setting is some(after) and after <= today
+    }
+  }
+
   var changed = copy spots
   changed[spot] = spots[spot].insulated(cut)
+  prove every today in heating_off..goal.highest + 1 {
+    if keeps_safe(hours, spots, today, goal.limit) { keeps_safe(hours, changed, today, goal.limit) }
+  } by {
+    prove every at in 0..hours.size() { hours.is_safe(at, changed[spot], today, goal.limit) } by {
+      prove hours.is_safe(at, spots[spot], today, goal.limit)
+      model.shelter_is_safer(
+        spots[spot],
+        changed[spot],
+        hours.wind[at],
+        hours.wind[at],
+        today,
+        hours.outdoor[at],
+        goal.limit,
+      )
+    }
+  }
+
   advise(hours, changed, goal)
 }
 
@@ -64,11 +114,23 @@ fn worst_spot(hours: Hours, spots: [Exposure], setting: Setting, limit: Degrees)
 
   claim result < spots.size
   claim any at in 0..hours.size() { not hours.is_safe(at, spots[result], setting, limit) }
+  claim is_coldest(result, hours, spots, setting)
 
+  proof model.warmer_is_above(limit)
   var worst: Size? = none, lowest = F32(0)
   for spot, exposure in spots {
+    invariant if worst is some(found) {
+      found < spot
+        and not model.is_above(lowest, limit)
+        and estimate.is_reached(lowest, hours, spots[found], setting)
+        and is_unbeaten(lowest, found, hours, spots[..spot], setting)
+    } else {
+      keeps_safe(hours, spots[..spot], setting, limit)
+    }
+
     if estimate.first_unsafe_hour(hours, exposure, setting, limit) is none { continue }
     temperature = estimate.lowest(hours, exposure, setting)
+    prove not model.is_above(temperature, limit)
     if worst is none or temperature < lowest { (worst, lowest) = (spot, temperature) }
   }
 

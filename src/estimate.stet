@@ -20,6 +20,10 @@ const lanes = 32
 pub simd fn temperatures(hours: Hours, exposure: Exposure, setting: Setting) -> List<F32> {
   claim result.size == hours.size()
   claim every at in 0..hours.size() {
+    identical(result[at], hours.temperature(at, exposure, setting))
+  }
+
+  claim every at in 0..hours.size() {
     (F64(result[at]) - exposure.plain(setting, hours.outdoor[at], hours.wind[at])).abs() <= 0.001
   }
 
@@ -77,20 +81,53 @@ pub data Low { at: Size, temperature: F32 }
 pub fn coldest(hours: Hours, exposure: Exposure, setting: Setting) -> Low {
   require hours.size() > 0
 
+  claim is_lowest(result.temperature, hours, exposure, setting)
+  claim result.at < hours.size()
+    and hours.temperature(result.at, exposure, setting) == result.temperature
+
   temperature = lowest(hours, exposure, setting)
   at = temperatures(hours, exposure, setting).find(temperature)
     else panic("the lowest is one of the estimates")
   Low { at, temperature }
 }
 
+pub spec fn Hours.temperature(self, at: Int, exposure: Exposure, setting: Setting) -> F32 {
+  require 0 <= at < @outdoor.size
+
+  exposure.temperature(setting, @outdoor[at], @wind[at])
+}
+
+// No hour's estimate is below `low`, and some hour's is just that, unless there are no hours.
+pub spec fn is_lowest(low: F32, hours: Hours, exposure: Exposure, setting: Setting) -> Bool {
+  (every at in 0..hours.size() { low <= hours.temperature(at, exposure, setting) })
+    and is_reached(low, hours, exposure, setting)
+}
+
+pub spec fn is_reached(low: F32, hours: Hours, exposure: Exposure, setting: Setting) -> Bool {
+  low == F32.infinity()
+    or any at in 0..hours.size() { low == hours.temperature(at, exposure, setting) }
+}
+
 // Returns the least of `temperatures`, without storing them. It's infinite if there are no hours.
 pub simd fn lowest(hours: Hours, exposure: Exposure, setting: Setting) -> F32 {
-  tested claim result == (temperatures(hours, exposure, setting).min() else F32.infinity())
+  claim is_lowest(result, hours, exposure, setting)
+  claim result == (temperatures(hours, exposure, setting).min() else F32.infinity())
 
   simd512.enable()
   var lows = [F32.infinity(); lanes], at: Size = 0
   while at + lanes <= hours.size() {
+    invariant at % lanes == 0
+    invariant every k in 0..lanes { is_reached(lows[k], hours, exposure, setting) }
+    invariant every done in 0..at {
+      lows[done % lanes] <= hours.temperature(done, exposure, setting)
+    }
+
     for lane in 0..lanes {
+      invariant every k in 0..lanes { is_reached(lows[k], hours, exposure, setting) }
+      invariant every done in 0..at + lane {
+        lows[done % lanes] <= hours.temperature(done, exposure, setting)
+      }
+
       estimate = exposure.temperature(setting, hours.outdoor[at + lane], hours.wind[at + lane])
       lows[lane] = lower(estimate, lows[lane])
     }
@@ -99,12 +136,22 @@ pub simd fn lowest(hours: Hours, exposure: Exposure, setting: Setting) -> F32 {
   }
 
   for lane in 0..hours.size() - at {
+    invariant every k in 0..lanes { is_reached(lows[k], hours, exposure, setting) }
+    invariant every done in 0..at + lane {
+      lows[done % lanes] <= hours.temperature(done, exposure, setting)
+    }
+
     estimate = exposure.temperature(setting, hours.outdoor[at + lane], hours.wind[at + lane])
     lows[lane] = lower(estimate, lows[lane])
   }
 
   var low = F32.infinity()
-  for value in lows { low = lower(value, low) }
+  for lane, value in lows {
+    invariant is_reached(low, hours, exposure, setting) and every k in 0..lane { low <= lows[k] }
+
+    low = lower(value, low)
+  }
+
   low
 }
 

@@ -26,6 +26,11 @@ pub type Percent = Int where 1 <= it <= 100
 
 // Insulation between the pipe and the outdoors keeps out cold and wind alike.
 pub fn Exposure.insulated(self, cut: Percent) -> Exposure {
+  claim never panics
+  claim result.calm <= @calm and result.per_wind <= @per_wind
+  claim (F64(result.calm) - F64(@calm) * (1.0 - F64(cut) / 100.0)).abs() <= 3e-7
+  claim (F64(result.per_wind) - F64(@per_wind) * (1.0 - F64(cut) / 100.0)).abs() <= 3e-7
+
   kept = F32(100 - cut) / 100.0
   Exposure { calm: @calm * kept, per_wind: @per_wind * kept }
 }
@@ -51,6 +56,7 @@ pub inline fn lift_from(setting: Setting, outdoor: F32) -> F32 {
 }
 
 pub inline fn Exposure.temperature(self, setting: Setting, outdoor: Degrees, wind: Speed) -> F32 {
+  claim outdoor <= result <= 500.0
   claim (F64(result) - @plain(setting, outdoor, wind)).abs() <= 0.0005
 
   exposure = @in_wind(wind)
@@ -63,6 +69,63 @@ pub inline fn Exposure.temperature(self, setting: Setting, outdoor: Degrees, win
 // An estimate within the tolerance of the limit counts as being on it, so rounding never passes a
 // pipe that exact arithmetic would fail.
 pub inline fn is_above(estimate: F32, limit: Degrees) -> Bool { estimate - limit > F32(tolerance) }
+
+// Whether the estimate for one hour is above the limit.
+pub spec fn Exposure.is_safe(
+  self,
+  setting: Setting,
+  outdoor: Degrees,
+  wind: Speed,
+  limit: Degrees,
+) -> Bool {
+  is_above(@temperature(setting, outdoor, wind), limit)
+}
+
+// Each step of the estimate moves just one way with the exposure, so this survives rounding.
+pub proof fn shelter_is_safer(
+  exposed: Exposure,
+  sheltered: Exposure,
+  strong: Speed,
+  light: Speed,
+  setting: Setting,
+  outdoor: Degrees,
+  limit: Degrees,
+) {
+  require sheltered.calm <= exposed.calm, sheltered.per_wind <= exposed.per_wind, light <= strong
+  require exposed.is_safe(setting, outdoor, strong, limit)
+
+  claim sheltered.is_safe(setting, outdoor, light, limit)
+
+  prove sheltered.per_wind * light <= sheltered.per_wind * strong
+  prove sheltered.per_wind * strong <= exposed.per_wind * strong
+  prove sheltered.calm + sheltered.per_wind * light <= exposed.calm + exposed.per_wind * strong
+  prove sheltered.in_wind(light) <= exposed.in_wind(strong)
+  prove 1.0 - sheltered.in_wind(light) >= 1.0 - exposed.in_wind(strong)
+  prove (1.0 - sheltered.in_wind(light)) * lift(setting, outdoor)
+    >= (1.0 - exposed.in_wind(strong)) * lift(setting, outdoor)
+  prove sheltered.temperature(setting, outdoor, light)
+    >= exposed.temperature(setting, outdoor, strong)
+}
+
+pub proof fn mild_air_is_safe(
+  spot: Exposure,
+  setting: Setting,
+  outdoor: Degrees,
+  wind: Speed,
+  limit: Degrees,
+) {
+  require is_above(outdoor, limit)
+  claim spot.is_safe(setting, outdoor, wind, limit)
+  prove spot.temperature(setting, outdoor, wind) >= outdoor
+}
+
+pub proof fn warmer_is_above(limit: Degrees) {
+  claim every colder: F32 {
+    every warmer: F32 {
+      if colder <= warmer and is_above(colder, limit) { is_above(warmer, limit) }
+    }
+  }
+}
 
 const wall = Exposure { calm: 0.25, per_wind: 0.0625 }
 
