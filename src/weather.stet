@@ -2,6 +2,8 @@
 import ./block { Block }
 import ./units { Degrees, Speed }
 
+part proofs/weather
+
 // Whole hours since 1970 began.
 pub type Hour = Int
 
@@ -23,6 +25,35 @@ pub spec fn is_ascending(observations: [Observation]) -> Bool {
 
 pub spec fn has_hour(observations: [Observation], hour: Int) -> Bool {
   any observation in observations { observation.hour == hour }
+}
+
+// Whether this is the same hour, at least as cold and at least as windy.
+pub spec fn Observation.is_as_harsh(self, other: Observation) -> Bool {
+  @hour == other.hour
+    and @outdoor <= other.outdoor
+    and (other.wind is none or (@wind is not none and @wind_or_calm() >= other.wind_or_calm()))
+}
+
+// Some observation of this row's hour is at least as cold and as windy.
+pub spec fn has_as_harsh(observations: [Observation], row: Observation) -> Bool {
+  any observation in observations { observation.is_as_harsh(row) }
+}
+
+// Some row of this observation's hour has its temperature, and some row has its wind.
+pub spec fn is_drawn_from(observation: Observation, rows: [Observation]) -> Bool {
+  (any row in rows {
+    row.hour == observation.hour and row.outdoor == observation.outdoor
+  })
+    and any row in rows {
+      row.hour == observation.hour and row.wind == observation.wind
+    }
+}
+
+// No row is lost or made milder, and no hour or value is made up. So if `merged` has each hour
+// once, it has that hour's lowest temperature and strongest wind.
+pub spec fn is_merged_from(merged: [Observation], rows: [Observation]) -> Bool {
+  (every row in rows { has_as_harsh(merged, row) })
+    and every observation in merged { is_drawn_from(observation, rows) }
 }
 
 pub type Weather {
@@ -124,6 +155,7 @@ pub fn in_order(take observations: List<Observation>) -> List<Observation> {
   // No hour is lost, and none is made up.
   claim is_ascending(result)
   claim every hour: Int { has_hour(result, hour) == has_hour(old observations, hour) }
+  claim is_merged_from(result, old observations)
 
   observations.sort_by_int(observation => observation.hour)
   one_for_each_hour(observations)
@@ -135,6 +167,7 @@ fn one_for_each_hour(sorted: [Observation]) -> List<Observation> {
 
   claim is_ascending(result)
   claim every hour: Int { has_hour(result, hour) == has_hour(sorted, hour) }
+  claim is_merged_from(result, sorted)
 
   var merged = List<Observation>()
   for at, next in sorted {
@@ -144,8 +177,16 @@ fn one_for_each_hour(sorted: [Observation]) -> List<Observation> {
       merged.size > 0 and merged[merged.size - 1].hour == sorted[at - 1].hour
     }
 
+    invariant is_merged_from(merged, sorted[..at])
+
+    proof merged_with_more(merged, sorted[..at], [next])
+    prove identical(sorted[..at] + [next], sorted[..at + 1])
     if merged.last() is some(previous) and previous.hour == next.hour {
+      prove identical(merged[..merged.size - 1] + [previous, next] + [], merged + [next])
+      proof merged_with_repeat(merged[..merged.size - 1], previous, next, [], sorted[..at + 1])
+      spec expected = merged[..merged.size - 1] + [harsher(previous, next)] + []
       merged[merged.size - 1] = harsher(previous, next)
+      prove identical(merged, expected)
     } else {
       merged.push(next)
     }
@@ -155,6 +196,10 @@ fn one_for_each_hour(sorted: [Observation]) -> List<Observation> {
 }
 
 fn harsher(a: Observation, b: Observation) -> Observation {
+  claim result.is_as_harsh(a) and (a.hour != b.hour or result.is_as_harsh(b))
+  claim (result.outdoor == a.outdoor or result.outdoor == b.outdoor)
+    and (result.wind == a.wind or result.wind == b.wind)
+
   Observation {
     hour: a.hour,
     outdoor: if b.outdoor < a.outdoor { b.outdoor } else { a.outdoor },
