@@ -4,9 +4,13 @@ import cpu/simd512
 import ./estimate { Hours }
 import ./units { Degrees, Speed, Units, km_per_mile }
 
+part proofs/tenths
+
 // The tenths from `lowest` to `highest` are those that Units.to_degrees or Units.to_speed accepts.
-// For each of them, `convert` gives the very F32 that it does, which the tests check one by one.
+// For each of them, `convert` gives the very F32 that it does.
 pub data Scale { lowest: i16, highest: i16, formula: Formula }
+
+pub fn Scale.has(self, tenths: i16) -> Bool { @lowest <= tenths <= @highest }
 
 pub inline fn Scale.convert(self, tenths: i16) -> F32 { @formula.apply(F32(tenths)) }
 
@@ -49,6 +53,36 @@ pub data Conversion { outdoor: Units, wind: Units, thermostat: Units }
 pub fn Conversion.degrees(self) -> Scale { degree_scale(@outdoor, @thermostat) }
 
 pub fn Conversion.speed(self) -> Scale { speed_scale(@wind, @thermostat) }
+
+// The plain reader would accept these tenths too, and would convert them to the same value.
+pub proof fn converts_as_units_do(conversion: Conversion, tenths: i16) {
+  spec value = F64(tenths) / 10.0
+  claim if conversion.degrees().has(tenths) {
+    conversion.thermostat.to_degrees(value, conversion.outdoor)
+      == conversion.degrees().convert(tenths)
+  }
+
+  claim if conversion.speed().has(tenths) {
+    conversion.thermostat.to_speed(value, conversion.wind) == conversion.speed().convert(tenths)
+  }
+
+  was_tried(conversion, tenths)
+}
+
+// More tenths convert to a larger value, so the two can be compared in place of each other.
+pub proof fn conversion_keeps_order(conversion: Conversion, less: i16, more: i16) {
+  require less < more
+  decreases Int(more) - less
+
+  claim conversion.degrees().rises(less, more) and conversion.speed().rises(less, more)
+
+  was_tried(conversion, more)
+  if less < more - 1 { conversion_keeps_order(conversion, less, more - 1) }
+}
+
+pub fn Scale.rises(self, from: i16, to: i16) -> Bool {
+  not (@has(from) and @has(to)) or @convert(from) < @convert(to)
+}
 
 // A cell with no value. It's below every wind, so the stronger of two winds is the larger number.
 pub const blank: i16 = -32_768
