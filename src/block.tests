@@ -4,7 +4,7 @@ test "a block of tenths reads like one of floats" {
   conversion = Conversion { outdoor: :metric, wind: :us, thermostat: :us }
   packed = Block {
     runs: [Run { first: 5, start: 0, size: 2 }, Run { first: 9, start: 2, size: 1 }],
-    values: :tenths(Tenths { outdoor: [-400, 0, 25], wind: [15, blank, 0], conversion }),
+    values: :tenths(Tenths([-400, 0, 25], [15, blank, 0], conversion)),
   }
 
   observations = [

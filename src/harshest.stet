@@ -80,33 +80,64 @@ fn windiest(blocks: [Block], conversion: Conversion, limit: Degrees) -> Tenths {
   var mild = scale.lowest
   while mild <= scale.highest and not model.is_above(scale.convert(mild), limit) { mild += 1 }
 
-  strongest = parallel.fold(
-    blocks.size,
-    parts,
-    List.filled(scale.highest - scale.lowest + 1, blank),
-    (edit winds, at) => {
-      if blocks[at].values is :tenths(tenths) and tenths.conversion == conversion {
-        note_winds(edit winds, scale.lowest, mild, tenths)
-      }
-    },
-    (edit winds, take others) => {
-      for slot, wind in others { winds[slot] = max(winds[slot], wind) }
-    },
-  )
+  slots = scale.highest - scale.lowest + 1
+  tables = parallel.filled_by(parts, part => {
+    strongest_winds(
+      blocks[blocks.size * part / parts..blocks.size * (part + 1) / parts],
+      conversion,
+      mild,
+    )
+  })
+
+  var strongest = List.filled(slots, blank)
+  for winds in tables {
+    invariant is_table(strongest, conversion)
+
+    prove is_table(winds, conversion)
+    for slot, wind in winds { strongest[slot] = max(strongest[slot], wind) }
+  }
 
   var outdoor = List<i16>(), wind = List<i16>()
   for slot, speed in strongest {
+    invariant conversion.accepts(outdoor, wind)
+
     if speed == blank { continue }
     outdoor.push(i16(scale.lowest + slot))
     wind.push(speed)
   }
 
-  Tenths { outdoor, wind, conversion }
+  Tenths(outdoor, wind, conversion)
+}
+
+// A table has a slot for each temperature from the lowest up, which holds a wind or is blank.
+spec fn is_table(winds: [i16], conversion: Conversion) -> Bool {
+  winds.size == conversion.degrees().highest - conversion.degrees().lowest + 1
+    and every wind in winds { conversion.speed().has_or_is_blank(wind) }
+}
+
+fn strongest_winds(blocks: [Block], conversion: Conversion, mild: i16) -> List<i16> {
+  claim is_table(result, conversion)
+
+  scale = conversion.degrees()
+  var winds = List.filled(scale.highest - scale.lowest + 1, blank)
+  for block in blocks {
+    invariant is_table(winds, conversion)
+
+    if block.values is :tenths(tenths) and tenths.conversion == conversion {
+      note_winds(edit winds, scale.lowest, mild, tenths)
+    }
+  }
+
+  winds
 }
 
 // `strongest` has a slot for each temperature from `lowest` up. An hour with no wind counts as
 // calm. Hours that are `mild` or warmer are skipped where 64 of them come together.
 simd fn note_winds(edit strongest: [i16], lowest: i16, mild: i16, tenths: Tenths) {
+  proved require is_table(strongest, tenths.conversion)
+
+  claim is_table(strongest, tenths.conversion)
+
   size = tenths.outdoor.size
   for start in 0..size by 64 {
     end = min(start + 64, size)

@@ -44,11 +44,16 @@ fn without_suffix(lines: [u8], suffix: [u8]) -> List<u8>? {
 }
 
 fn scan_bare(lines: [u8], conversion: Conversion) -> Weather? {
-  var batch = Batch {}, rows = Rows {}, merger = Merger(count_feeds(lines) + 1), at: Size = 0
+  var batch = Batch {}
+  var rows = Rows {}
+  var merger = Merger(count_feeds(lines) + 1, conversion)
+  var at: Size = 0
   batch.push(lines)
   loop {
+    invariant merger.conversion == conversion and merger.is_in_range()
+
     at = batch.fill(lines, at)
-    if batch.count == 0 { return merger.finish(conversion) }
+    if batch.count == 0 { return merger.finish() }
     if not rows.decode(batch, conversion) or not merger.add_batch(rows, batch.count) { return none }
     batch.count = 0
   }
@@ -132,11 +137,31 @@ data Rows {
   wind: [i16; batch_rows + stride] = [0; batch_rows + stride],
 }
 
+spec fn Rows.are_possible(self, count: Int, conversion: Conversion) -> Bool {
+  count <= batch_rows and every at in 0..count {
+    conversion.degrees().has_or_is_blank(@outdoor[at])
+      and conversion.speed().has_or_is_blank(@wind[at])
+  }
+}
+
+// Whether the next row is for the next hour, and both have a temperature.
+spec fn Rows.continues(self, at: Int) -> Bool {
+  0 <= at < batch_rows + stride - 1
+    and @slot[at + 1] -% @slot[at] == 1
+    and @year[at + 1] == @year[at]
+    and @outdoor[at] != blank
+    and @outdoor[at + 1] != blank
+}
+
 // Returns false if a row isn't of the usual shape, and then the values are nonsense.
 simd fn Rows.decode(edit self, batch: Batch, conversion: Conversion) -> Bool {
+  claim if result { @are_possible(batch.count, conversion) }
+
   simd512.enable()
   (degrees, speed) = (conversion.degrees(), conversion.speed())
   for first in 0..batch.count by stride {
+    invariant @are_possible(min(first, batch.count), conversion)
+
     read = cells.read(batch.windows[first * window_bytes..(first + stride) * window_bytes])
     for k in 0..stride { @year[first + k] = read.year[k] }
     for k in 0..stride { @slot[first + k] = read.slot[k] }
@@ -145,18 +170,27 @@ simd fn Rows.decode(edit self, batch: Batch, conversion: Conversion) -> Bool {
 
     unusual = read.unusual | impossible(read.outdoor, degrees) | impossible(read.wind, speed)
     if unusual != 0 and first + masks.first_set_bit(unusual) < batch.count { return false }
+    prove every k in 0..min(stride, batch.count - first) { not has_bit(unusual, k) }
+    prove every k in 0..min(stride, batch.count - first) {
+      degrees.has_or_is_blank(read.outdoor[k]) and speed.has_or_is_blank(read.wind[k])
+    }
+
+    prove @are_possible(min(first + stride, batch.count), conversion)
   }
 
   true
 }
 
 inline fn impossible(values: [i16; stride], scale: Scale) -> u64 {
+  claim every k in 0..stride { has_bit(result, k) or scale.has_or_is_blank(values[k]) }
+
   masks.bitmask_x64(k => values[k] > scale.highest)
     | masks.bitmask_x64(k => (values[k] < scale.lowest) & (values[k] != blank))
 }
 
 // Gathers the batches into a block. It drops the rows with no temperature, and merges repeats.
 data Merger {
+  conversion: Conversion,
   outdoor: List<i16>,
   wind: List<i16>,
   size: Size = 0,  // How much of those lists is in use.
@@ -166,8 +200,14 @@ data Merger {
   month: Month = Month {},
 }
 
-fn Merger.new(rows: Size) -> Merger {
-  Merger { outdoor: List.filled(rows + stride, 0), wind: List.filled(rows + stride, 0) }
+spec fn Merger.is_in_range(self) -> Bool {
+  @size <= @outdoor.size and @size <= @wind.size and every at in 0..@size {
+    @conversion.degrees().has(@outdoor[at]) and @conversion.speed().has_or_is_blank(@wind[at])
+  }
+}
+
+fn Merger.new(rows: Size, conversion: Conversion) -> Merger {
+  Merger { conversion, outdoor: List.filled(rows + stride, 0), wind: List.filled(rows + stride, 0) }
 }
 
 // A month's hours are those from `first_slot` up to `end_slot`.
@@ -188,19 +228,30 @@ inline fn Month.has(self, year: Int, first_slot: Int, last_slot: Int) -> Bool {
 // stretch by itself. Returns false if a date doesn't exist, or is out of order.
 simd fn Merger.add_batch(edit self, rows: Rows, count: Size) -> Bool {
   require 1 <= count <= batch_rows
+  proved require @is_in_range(), rows.are_possible(count, @conversion)
+
+  claim @is_in_range()
 
   simd512.enable()
   var start: Size = 0
   for at in 0..count by stride {
+    invariant @is_in_range()
+    invariant start <= at and every row in start..at { rows.continues(row) }
+
     var ends = masks.bitmask_x64(k => rows.slot[at + k + 1] -% rows.slot[at + k] != 1)
       | masks.bitmask_x64(k => min(rows.outdoor[at + k], rows.outdoor[at + k + 1]) == blank)
       | masks.bitmask_x64(k => rows.year[at + k + 1] != rows.year[at + k])
-    if count - at <= stride {
-      last_row = u64(1) << (count - at - 1)
-      ends = (ends & (last_row - 1)) | last_row
-    }
+    prove every k in 0..stride { has_bit(ends, k) != rows.continues(at + k) }
+    if count - at <= stride { ends = ending_at(ends, count - at - 1) }
 
     while ends != 0 {
+      invariant @is_in_range()
+      invariant start <= min(at + stride, count) and every row in start..at { rows.continues(row) }
+      invariant every row in at..at + stride {
+        has_bit(ends, row - at)
+          == (start <= row < count and (row == count - 1 or not rows.continues(row)))
+      }
+
       end = at + masks.first_set_bit(ends) + 1
       if not @add_stretch(rows, start, end) { return false }
       (start, ends) = (end, masks.clear_first_set_bit(ends))
@@ -210,7 +261,24 @@ simd fn Merger.add_batch(edit self, rows: Rows, count: Size) -> Bool {
   true
 }
 
+// Sets the bit at `last`, and clears those above it.
+inline fn ending_at(ends: u64, last: Int) -> u64 {
+  require 0 <= last < 64
+
+  claim every k in 0..64 {
+    has_bit(result, k) == (k == last or (k < last and has_bit(ends, k)))
+  }
+
+  last_row = u64(1) << last
+  (ends & (last_row - 1)) | last_row
+}
+
 inline fn Merger.add_stretch(edit self, rows: Rows, start: Size, end: Size) -> Bool {
+  proved require @is_in_range(), rows.are_possible(end, @conversion)
+  proved require start < end, every row in start..end - 1 { rows.continues(row) }
+
+  claim @is_in_range()
+
   (year, first_slot, last_slot) = (rows.year[start], rows.slot[start], rows.slot[end - 1])
   if not @month.has(year, first_slot, last_slot) {
     @month = Month.of(year, first_slot) else return false
@@ -222,6 +290,10 @@ inline fn Merger.add_stretch(edit self, rows: Rows, start: Size, end: Size) -> B
   (@first_hour, @last_hour) = (min(@first_hour, first), first + end - start - 1)
   if rows.outdoor[start] == blank { return true }
 
+  prove every row in start + 1..end { rows.outdoor[row] != blank } by {
+    prove rows.continues(row - 1)
+  }
+
   var from = start
   if @runs.last()?.last() == first {
     @outdoor[@size - 1] = min(@outdoor[@size - 1], rows.outdoor[start])
@@ -231,23 +303,49 @@ inline fn Merger.add_stretch(edit self, rows: Rows, start: Size, end: Size) -> B
   }
 
   block.add_hours(edit @runs, first + from - start, u32(end - from))
-  for at in from..end by stride {
-    to = @size + at - from
-    @outdoor[to..to + stride].copy_from(rows.outdoor[at..at + stride])
-    @wind[to..to + stride].copy_from(rows.wind[at..at + stride])
-  }
-
+  copy_rows(edit @outdoor, @size, rows.outdoor, from, end)
+  copy_rows(edit @wind, @size, rows.wind, from, end)
   @size += end - from
   true
 }
 
-fn Merger.finish(take self, conversion: Conversion) -> Weather {
+// Puts `values[from..end]` after the first `size` of `kept`, and may write nonsense after those.
+inline fn copy_rows(
+  edit kept: [i16],
+  size: Size,
+  values: [i16; batch_rows + stride],
+  from: Size,
+  end: Size,
+) {
+  proved require from < end <= batch_rows, size <= kept.size
+
+  claim size + end - from <= kept.size
+  claim every k in 0..size + end - from {
+    kept[k] == if k < size { (old kept)[k] } else { values[from + k - size] }
+  }
+
+  var at = from
+  while at < end {
+    invariant from <= at <= values.size and size + at - from <= kept.size
+    invariant every k in 0..size + at - from {
+      kept[k] == if k < size { (old kept)[k] } else { values[from + k - size] }
+    }
+
+    to = size + at - from
+    kept[to..to + stride].copy_from(values[at..at + stride])
+    at += stride
+  }
+}
+
+fn Merger.finish(take self) -> Weather {
+  proved require @is_in_range()
+
   (span, size) = (Span { first: @first_hour, last: @last_hour }, @size)
   if size == 0 { return Weather.join([], span) }
 
   var outdoor = take @outdoor, wind = take @wind
   outdoor.truncate(size)
   wind.truncate(size)
-  values = Tenths { outdoor, wind, conversion }
+  values = Tenths(outdoor, wind, @conversion)
   Weather.join([Block { runs: take @runs, values: :tenths(values) }], span)
 }

@@ -87,19 +87,59 @@ pub fn Scale.rises(self, from: i16, to: i16) -> Bool {
 // A cell with no value. It's below every wind, so the stronger of two winds is the larger number.
 pub const blank: i16 = -32_768
 
+pub spec fn Scale.has_or_is_blank(self, tenths: i16) -> Bool { tenths == blank or @has(tenths) }
+
 // Only a wind can be `blank`.
-pub data Tenths { outdoor: List<i16>, wind: List<i16>, conversion: Conversion }
-  where outdoor.size == wind.size
-
-pub fn Tenths.degrees(self, at: Size) -> Degrees { @conversion.degrees().convert(@outdoor[at]) }
-
-pub fn Tenths.speed(self, at: Size) -> Speed? {
-  if @wind[at] == blank { none } else { @conversion.speed().convert(@wind[at]) }
+pub spec fn Conversion.accepts(self, outdoor: [i16], wind: [i16]) -> Bool {
+  (every tenths in outdoor { @degrees().has(tenths) })
+    and every tenths in wind { @speed().has_or_is_blank(tenths) }
 }
 
+pub type Tenths {
+  pub readonly outdoor: List<i16>,
+  pub readonly wind: List<i16>,
+  pub readonly conversion: Conversion,
+} where outdoor.size == wind.size
+  // No impossible temperature or wind is ever kept.
+  claim @conversion.accepts(@outdoor, @wind)
+
+pub fn Tenths.new(take outdoor: List<i16>, take wind: List<i16>, conversion: Conversion) -> Tenths {
+  proved require conversion.accepts(outdoor, wind)
+
+  Tenths { outdoor, wind, conversion }
+}
+
+pub fn Conversion.to_degrees(self, tenths: i16) -> Degrees {
+  proved require @degrees().has(tenths)
+
+  claim never panics
+
+  proof converts_as_units_do(self, tenths)
+  @degrees().convert(tenths)
+}
+
+pub fn Conversion.to_speed(self, tenths: i16) -> Speed? {
+  proved require @speed().has_or_is_blank(tenths)
+
+  claim never panics
+
+  proof converts_as_units_do(self, tenths)
+  if tenths == blank { none } else { @speed().convert(tenths) }
+}
+
+pub fn Tenths.degrees(self, at: Size) -> Degrees { @conversion.to_degrees(@outdoor[at]) }
+
+pub fn Tenths.speed(self, at: Size) -> Speed? { @conversion.to_speed(@wind[at]) }
+
 pub simd fn Tenths.hours(self) -> Hours {
+  claim result.size() == @outdoor.size
+  claim every at in 0..@outdoor.size {
+    identical(result.outdoor[at], @degrees(at)) and identical(result.wind[at], @speed(at) else 0.0)
+  }
+
   simd512.enable()
   (degrees, speed) = (@conversion.degrees(), @conversion.speed())
+  prove identical(speed.convert(0), 0.0) by { was_tried(@conversion, 0) }
   Hours {
     outdoor: @outdoor.map(tenths => degrees.convert(tenths)),
     wind: @wind.map(tenths => speed.convert(if tenths == blank { 0 } else { tenths })),

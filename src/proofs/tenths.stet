@@ -13,6 +13,7 @@ fn Conversion.is_sound_at(self, tenths: Tried) -> Bool {
     and (not speed.has(tenths) or @thermostat.to_speed(value, @wind) == speed.convert(tenths))
     and degrees.rises(tenths - 1, tenths)
     and speed.rises(tenths - 1, tenths)
+    and speed.convert(0).bits() == 0
 }
 
 fn Conversion.is_sound(self) -> Bool {
