@@ -5,15 +5,38 @@ import ./tenths { Tenths, blank }
 import ./units { Degrees, Speed }
 import ./weather { Hour, Observation }
 
+part proofs/block
+
 // Consecutive hours that all have an observation. The first is at position `start` in its block.
-pub data Run { first: Hour, start: u32, size: u32 } where size > 0
+pub data Run { first: Hour, start: u32, size: u32 } where size > 0, first + size <= Int.max_value()
 
 pub fn Run.last(self) -> Hour { @first + @size - 1 }
 
 pub fn Run.end(self) -> Size { @start + @size }
 
+// How many positions the runs fill.
+pub spec fn end_of(runs: [Run]) -> Int { runs.last()?.end() else 0 }
+
+// The hour that the runs give to a position.
+pub spec fn hour_at(runs: [Run], at: Int) -> Int {
+  claim Int.min_value() <= result < Int.max_value()
+
+  run = runs.last() else return 0
+  if run.start <= at < run.end() {
+    run.first + at - run.start
+  } else {
+    hour_at(runs[..runs.size - 1], at)
+  }
+}
+
 // Adds `size` consecutive hours, which are later than those in `runs`.
 pub inline fn add_hours(edit runs: List<Run>, first: Hour, size: u32) {
+  spec start = end_of(old runs)
+  claim end_of(runs) == start + size
+  claim every at in 0..start + size {
+    hour_at(runs, at) == if at < start { hour_at(old runs, at) } else { first + at - start }
+  }
+
   if edit runs.last() is some(run) and run.last() + 1 == first {
     run.size += size
   } else {
@@ -23,7 +46,8 @@ pub inline fn add_hours(edit runs: List<Run>, first: Hour, size: u32) {
 
 // Weather that needn't be in whole tenths.
 pub data Floats { hours: Hours, has_wind: List<Bool> }
-  where has_wind.size == hours.size(), every at, wind in hours.wind { has_wind[at] or wind == 0.0 }
+  where has_wind.size == hours.size(),
+    every at, wind in hours.wind { has_wind[at] or wind.bits() == 0 }
 
 pub type Values = tenths(Tenths) | floats(Floats)
 
@@ -38,6 +62,10 @@ pub data Block { runs: List<Run>, values: Values } where covers(runs, values.siz
 
 // Whether the runs give an hour to each of `size` positions, in order. A block is never empty.
 fn covers(runs: [Run], size: Size) -> Bool {
+  claim if result {
+    are_laid_out(runs) and runs.size > 0 and end_of(runs) == size
+  }
+
   for at in 1..runs.size {
     (before, run) = (runs[at - 1], runs[at])
     if run.start != before.end() or run.first <= before.last() { return false }
@@ -46,14 +74,36 @@ fn covers(runs: [Run], size: Size) -> Bool {
   runs.first()?.start == 0 and runs.last()?.end() == size
 }
 
+// What a block holds at one position, however its values are kept.
+pub spec fn Block.observed_at(self, at: Int) -> Observation {
+  require 0 <= at < @size()
+
+  Observation { hour: hour_at(@runs, at), outdoor: @outdoor(at), wind: @wind(at) }
+}
+
+pub spec fn Block.observed(self) -> [Observation] {
+  opaque
+
+  claim result.size == @size()
+  claim every at in 0..@size() { identical(result[at], @observed_at(at)) }
+
+  range_list(0, @size()).map(at => @observed_at(at))
+}
+
 pub fn Block.of(observations: [Observation]) -> Block {
   require observations.size > 0
   require every at in 1..observations.size { observations[at - 1].hour < observations[at].hour }
 
-  tested claim result.observations() == observations
+  claim identical(result.observed(), observations)
 
   var runs = List<Run>()
-  for observation in observations { add_hours(edit runs, observation.hour, 1) }
+  for at, observation in observations {
+    invariant end_of(runs) == at
+      and every done in 0..at { hour_at(runs, done) == observations[done].hour }
+
+    add_hours(edit runs, observation.hour, 1)
+  }
+
   hours = Hours {
     outdoor: observations.map(observation => observation.outdoor),
     wind: observations.map(observation => observation.wind_or_calm()),
@@ -70,8 +120,11 @@ pub fn Block.first_hour(self) -> Hour { @runs[0].first }
 pub fn Block.last_hour(self) -> Hour { @runs[@runs.size - 1].last() }
 
 pub fn Block.hours(self) -> Hours {
-  tested claim result.outdoor == @observations().map(observation => observation.outdoor)
-  tested claim result.wind == @observations().map(observation => observation.wind_or_calm())
+  claim result.size() == @size()
+  claim every at, observation in @observed() {
+    identical(result.outdoor[at], observation.outdoor)
+      and identical(result.wind[at], observation.wind_or_calm())
+  }
 
   match @values {
     :tenths(tenths) => tenths.hours()
@@ -114,20 +167,40 @@ pub fn Block.position(self, hour: Hour) -> Size {
 }
 
 pub fn Block.observation(self, at: Size) -> Observation {
-  run = @runs[@runs.partition_point(each => each.end() <= at)]
+  claim at < @size() and identical(result, @observed()[at])
+
+  found = @runs.partition_point(each => each.end() <= at)
+  run = @runs[found]
+  proof hour_in_run(@runs, found, at)
   Observation { hour: run.first + at - run.start, outdoor: @outdoor(at), wind: @wind(at) }
 }
 
 pub fn Block.observations(self) -> List<Observation> {
+  claim identical(result, @observed())
+
   List.filled_by(@size(), at => @observation(at))
 }
 
 // Returns the observations from position `start` up to `end`, or none if there aren't any.
 pub fn Block.part(self, start: Size, end: Size) -> Block? {
+  claim (result is none) == (start == end)
+  claim if result is some(part) {
+    start < end <= @size() and identical(part.observed(), @observed()[start..end])
+  }
+
   if start == end { return none }
 
   var runs = List<Run>()
-  for run in @runs {
+  for at, run in @runs {
+    invariant end_of(runs) == max(min(end_of(@runs[..at]), end) - start, 0)
+    invariant every done in 0..end_of(runs) { hour_at(runs, done) == hour_at(@runs, start + done) }
+
+    prove every position in Int(run.start)..run.end() {
+      hour_at(@runs, position) == run.first + position - run.start
+    } by {
+      hour_in_run(@runs, at, position)
+    }
+
     (from, to) = (max(Int(run.start), start), min(run.end(), end))
     if from < to {
       add_hours(edit runs, run.first + from - run.start, u32(to - from))

@@ -1,0 +1,41 @@
+// Lemmas about the hours that runs give.
+part of block
+
+spec fn are_laid_out(runs: [Run]) -> Bool {
+  (runs.size == 0 or runs[0].start == 0) and every at in 1..runs.size {
+    runs[at].start == runs[at - 1].end() and runs[at].first > runs[at - 1].last()
+  }
+}
+
+proof fn hour_in_run(runs: [Run], run: Int, at: Int) {
+  require are_laid_out(runs), 0 <= run < runs.size, runs[run].start <= at < runs[run].end()
+
+  claim at < end_of(runs) and hour_at(runs, at) == runs[run].first + at - runs[run].start
+
+  if run < runs.size - 1 { hour_in_run(runs[..runs.size - 1], run, at) }
+}
+
+proof fn hours_rise(runs: [Run], earlier: Int, later: Int) {
+  require are_laid_out(runs), 0 <= earlier <= later < end_of(runs)
+
+  claim hour_at(runs, later) - hour_at(runs, earlier) >= later - earlier
+
+  last = runs[runs.size - 1]
+  if earlier < last.start {
+    hours_rise(runs[..runs.size - 1], earlier, min(later, last.start - 1))
+  }
+}
+
+pub proof fn is_in_order(block: Block) {
+  spec observed = block.observed()
+  claim observed.size > 0 and weather.is_ascending(observed)
+  claim observed[0].hour == block.first_hour()
+    and observed[observed.size - 1].hour == block.last_hour()
+
+  hour_in_run(block.runs, 0, 0)
+  prove every later in 0..block.size() {
+    every earlier in 0..later { hour_at(block.runs, earlier) < hour_at(block.runs, later) }
+  } by {
+    hours_rise(block.runs, earlier, later)
+  }
+}
