@@ -1,5 +1,5 @@
 // Puts weather observations in order, one for each hour, and finds the hours that have none.
-import ./block { Block }
+import ./block { Block, is_in_order }
 import ./units { Degrees, Speed }
 
 part proofs/weather
@@ -56,19 +56,54 @@ pub spec fn is_merged_from(merged: [Observation], rows: [Observation]) -> Bool {
     and every observation in merged { is_drawn_from(observation, rows) }
 }
 
+// There's only one way to merge some rows, and have each hour once and in order.
+pub proof fn merged_one_way(a: [Observation], b: [Observation], rows: [Observation]) {
+  require is_ascending(a), is_merged_from(a, rows), is_ascending(b), is_merged_from(b, rows)
+
+  claim a == b
+
+  prove every at in 0..a.size { b.has(a[at]) } by { is_in_both(a, b, rows, at) }
+  prove every at in 0..b.size { a.has(b[at]) } by { is_in_both(b, a, rows, at) }
+
+  same_members_ascending(a, b)
+}
+
 pub type Weather {
   pub readonly span: Span,  // From the file's earliest row to its latest, even if those are blank.
   pub readonly blocks: List<Block>,
   starts: List<Size>,  // How many observations come before each block, and then how many in all.
 } where are_in_order(blocks, span), starts == starts_of(blocks)
 
+// The observations that the claims are about, however they're split into blocks.
+pub spec fn Weather.observed(self) -> [Observation] { observed_in(@blocks) }
+
+pub spec fn observed_in(blocks: [Block]) -> [Observation] {
+  blocks.flat_map(block => block.observed())
+}
+
+// Each hour is there at most once, in order and inside the span.
+pub proof fn is_well_ordered(weather: Weather) {
+  claim is_ascending(weather.observed()) and weather.size() == weather.observed().size
+  claim every observation in weather.observed() {
+    weather.span.first <= observation.hour <= weather.span.last
+  }
+
+  blocks_ascend(weather.blocks, weather.span)
+}
+
 fn Weather.of_ordered(take blocks: List<Block>, span: Span) -> Weather {
   Weather { span, starts: starts_of(blocks), blocks }
 }
 
 fn are_in_order(blocks: [Block], span: Span) -> Bool {
+  claim if result { follow_in_order(blocks, span) }
+
   var earliest = span.first
-  for block in blocks {
+  for at, block in blocks {
+    invariant follow_in_order(blocks[..at], span) and earliest >= span.first
+    invariant at == 0 or earliest == blocks[at - 1].last_hour() + 1
+
+    proof is_in_order(block)
     if block.first_hour() < earliest or block.last_hour() > span.last { return false }
     earliest = block.last_hour() + 1
   }
@@ -77,6 +112,9 @@ fn are_in_order(blocks: [Block], span: Span) -> Bool {
 }
 
 fn starts_of(blocks: [Block]) -> List<Size> {
+  claim result.size == blocks.size + 1
+  claim every at, start in result { start == observed_in(blocks[..at]).size }
+
   var starts: List<Size> = [0]
   for at, block in blocks { starts.push(starts[at] + block.size()) }
   starts
@@ -86,6 +124,8 @@ fn starts_of(blocks: [Block]) -> List<Size> {
 pub fn Weather.observations(self) -> List<Observation> { all_observations(@blocks) }
 
 fn all_observations(blocks: [Block]) -> List<Observation> {
+  claim identical(result, observed_in(blocks))
+
   blocks.flat_map(block => block.observations())
 }
 
@@ -111,11 +151,28 @@ pub fn Weather.new(take observations: List<Observation>, span: Span) -> Weather 
   require observations.all(observation => span.first <= observation.hour <= span.last)
 
   // No hour is lost, and none is made up.
-  tested claim result.span == span and is_ascending(result.observations())
-  tested claim has_same_hours(result.observations(), old observations)
+  claim result.span == span and is_ascending(result.observed())
+  claim has_same_hours(result.observed(), old observations)
 
-  ordered = in_order(observations)
-  Weather.of_ordered(ordered.chunks(hours_per_block).map(chunk => Block.of(chunk)), span)
+  // An hour that's observed more than once has its lowest temperature and its strongest wind.
+  claim is_merged_from(result.observed(), old observations)
+
+  Weather.of_ordered(in_blocks(in_order(observations)), span)
+}
+
+fn in_blocks(ordered: [Observation]) -> List<Block> {
+  claim identical(observed_in(result), ordered)
+
+  var blocks = List<Block>(), start: Size = 0
+  while start < ordered.size {
+    invariant start <= ordered.size and identical(observed_in(blocks), ordered[..start])
+
+    end = min(start + hours_per_block, ordered.size)
+    blocks.push(Block.of(ordered[start..end]))
+    start = end
+  }
+
+  blocks
 }
 
 spec fn has_same_hours(a: [Observation], b: [Observation]) -> Bool {
@@ -127,7 +184,8 @@ spec fn has_same_hours(a: [Observation], b: [Observation]) -> Bool {
 pub fn Weather.join(take blocks: List<Block>, span: Span) -> Weather {
   require blocks.all(block => span.first <= block.first_hour() and block.last_hour() <= span.last)
 
-  tested claim result.observations() == in_order(all_observations(old blocks))
+  // As `merged_one_way` shows, that's just what `Weather.new` makes of the same observations.
+  claim result.span == span and is_merged_from(result.observed(), observed_in(old blocks))
 
   for at in 1..blocks.size {
     if blocks[at].first_hour() < blocks[at - 1].last_hour() {
@@ -136,18 +194,49 @@ pub fn Weather.join(take blocks: List<Block>, span: Span) -> Weather {
   }
 
   var joined = List<Block>()
-  for next in take blocks {
-    if joined.last()?.last_hour() == next.first_hour() and joined.pop() is some(previous) {
-      last = previous.size() - 1
-      if previous.part(0, last) is some(before) { joined.push(before) }
-      joined.push(Block.of([harsher(previous.observation(last), next.observation(0))]))
-      if next.part(1, next.size()) is some(after) { joined.push(after) }
-    } else {
-      joined.push(next)
-    }
+  for at, next in take blocks {
+    invariant is_merged_from(observed_in(joined), observed_in((old blocks)[..at]))
+
+    spec unmerged = observed_in(joined) + next.observed()
+    spec rows = observed_in((old blocks)[..at])
+    proof merged_with_more(observed_in(joined), rows, next.observed())
+    prove identical(observed_in((old blocks)[..at + 1]), rows + next.observed())
+    add_block(edit joined, next)
+    proof merged_twice(observed_in(joined), unmerged, observed_in((old blocks)[..at + 1]))
   }
 
   Weather.of_ordered(joined, span)
+}
+
+// If `next` starts with the hour that `joined` ends with, that hour gets a block of its own.
+fn add_block(edit joined: List<Block>, take next: Block) {
+  spec rows = observed_in(old joined) + (old next).observed()
+  claim is_merged_from(observed_in(joined), rows)
+
+  proof merged_with_more([], [], rows)
+  if joined.last()?.last_hour() == next.first_hour() and joined.pop() is some(previous) {
+    last = previous.size() - 1
+    (a, b) = (previous.observation(last), next.observation(0))
+    spec earlier = observed_in(joined) + previous.observed()[..last]
+    spec later = next.observed()[1..]
+    proof {
+      is_in_order(previous)
+      is_in_order(next)
+      prove identical(observed_in(old joined), observed_in(joined) + previous.observed())
+      prove identical(rows, earlier + [a, b] + later)
+      merged_with_repeat(earlier, a, b, later, rows)
+    }
+
+    if previous.part(0, last) is some(before) { joined.push(before) }
+    prove identical(observed_in(joined), earlier)
+    joined.push(Block.of([harsher(a, b)]))
+    prove identical(observed_in(joined), earlier + [harsher(a, b)])
+    if next.part(1, next.size()) is some(after) { joined.push(after) }
+    prove identical(observed_in(joined), earlier + [harsher(a, b)] + later)
+  } else {
+    joined.push(next)
+    prove identical(observed_in(joined), rows)
+  }
 }
 
 // Sorts the observations, and merges those that are in one hour.
@@ -208,8 +297,10 @@ fn harsher(a: Observation, b: Observation) -> Observation {
 }
 
 pub fn Weather.missing_hours(self) -> Int {
-  tested claim result == count_missing(@observations(), @span.first, @span.last + 1)
+  claim result == count_missing(@observed(), @span.first, @span.last + 1)
 
+  proof is_well_ordered(self)
+  proof each_observation_fills_one_hour(@observed(), @span.first, @span.last + 1)
   @span.size() - @size()
 }
 

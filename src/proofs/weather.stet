@@ -57,3 +57,67 @@ proof fn merged_with_repeat(
 
   merged_twice(one, both, rows)
 }
+
+proof fn is_in_both(a: [Observation], b: [Observation], rows: [Observation], at: Int) {
+  require is_ascending(a), is_merged_from(a, rows), is_ascending(b), is_merged_from(b, rows)
+  require 0 <= at < a.size
+
+  claim b.has(a[at])
+
+  prove is_drawn_from(a[at], rows)
+  prove has_hour(b, a[at].hour)
+
+  if b.find_where(each => each.hour == a[at].hour) is some(other) {
+    prove is_drawn_from(b[other], rows)
+    is_harshest(a, rows, at)
+    is_harshest(b, rows, other)
+    prove a[at].outdoor == b[other].outdoor
+    prove a[at].wind == b[other].wind
+  }
+}
+
+proof fn is_harshest(merged: [Observation], rows: [Observation], at: Int) {
+  require is_ascending(merged), is_merged_from(merged, rows), 0 <= at < merged.size
+
+  claim every row in rows { row.hour != merged[at].hour or merged[at].is_as_harsh(row) }
+}
+
+proof fn same_members_ascending(a: [Observation], b: [Observation]) {
+  require is_ascending(a),
+    is_ascending(b),
+    every each in a { b.has(each) },
+    every each in b { a.has(each) }
+
+  claim a == b
+
+  if a.size > 0 { prove b.has(a[a.size - 1]) }
+  if b.size > 0 {
+    prove a.has(b[b.size - 1])
+    prove a[a.size - 1] == b[b.size - 1]
+    same_members_ascending(a[..a.size - 1], b[..b.size - 1])
+  }
+}
+
+spec fn follow_in_order(blocks: [Block], span: Span) -> Bool {
+  (every block in blocks {
+    span.first <= block.first_hour() and block.last_hour() <= span.last
+  }) and every at in 1..blocks.size { blocks[at - 1].last_hour() < blocks[at].first_hour() }
+}
+
+proof fn blocks_ascend(blocks: [Block], span: Span) {
+  require follow_in_order(blocks, span)
+
+  claim is_ascending(observed_in(blocks))
+  claim every each in observed_in(blocks) {
+    blocks.last() is some(last) and span.first <= each.hour <= last.last_hour()
+  }
+
+  if blocks.last() is some(last) {
+    earlier = blocks[..blocks.size - 1]
+    blocks_ascend(earlier, span)
+    is_in_order(last)
+    prove identical(observed_in(blocks), observed_in(earlier) + last.observed())
+    prove every each in observed_in(earlier) { each.hour < last.first_hour() }
+    prove every each in last.observed() { last.first_hour() <= each.hour <= last.last_hour() }
+  }
+}
