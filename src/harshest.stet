@@ -9,41 +9,65 @@ import parallel
 import ./block { Block }
 import ./estimate { Hours }
 import ./model
-import ./tenths { Conversion, Tenths, blank }
+import ./tenths { Conversion, Scale, Tenths, blank, calm_stays_calm, conversion_keeps_order }
 import ./units { Degrees, Speed }
-import ./weather { Weather }
+import ./weather { Observation, Weather, observed_in }
 
-// Whether each hour of `others` is mild, or has a match that's just as cold and at least as windy.
-spec fn stands_for(hours: Hours, others: Hours, limit: Degrees) -> Bool {
-  every other, outdoor in others.outdoor {
-    model.is_above(outdoor, limit)
-      or any at, wind in hours.wind { hours.outdoor[at] == outdoor and wind >= others.wind[other] }
-  }
+part proofs/harshest
+
+// Each observation is mild, or has a match in `picked` that's just as cold and at least as windy.
+// And each picked hour is a real one.
+pub spec fn stands_for(picked: Hours, observations: [Observation], limit: Degrees) -> Bool {
+  (every each in observations {
+    model.is_above(each.outdoor, limit) or has_match(picked, each.outdoor, each.wind_or_calm())
+  })
+    and every at in 0..picked.size() {
+      was_observed(observations, picked.outdoor[at], picked.wind[at])
+    }
 }
 
-spec fn every_hour(weather: Weather) -> Hours {
-  Hours {
-    outdoor: weather.observations().map(observation => observation.outdoor),
-    wind: weather.observations().map(observation => observation.wind_or_calm()),
-  }
+pub spec fn has_match(picked: Hours, outdoor: F32, wind: F32) -> Bool {
+  any at in 0..picked.size() { picked.outdoor[at] == outdoor and picked.wind[at] >= wind }
+}
+
+pub spec fn was_observed(observations: [Observation], outdoor: F32, wind: F32) -> Bool {
+  any each in observations { each.outdoor == outdoor and each.wind_or_calm() == wind }
 }
 
 // Decades of weather in tenths come down to under a thousand hours, in no useful order.
 pub fn hours(weather: Weather, limit: Degrees) -> Hours {
-  // No hour is harsher than these, and none of these is harsher than the real ones.
-  tested claim stands_for(result, every_hour(weather), limit)
-  tested claim stands_for(every_hour(weather), result, limit)
+  claim stands_for(result, weather.observed(), limit)
 
-  var picked = among_floats(weather.blocks), conversions = List<Conversion>()
-  for block in weather.blocks {
+  var picked = among_floats(weather.blocks)
+  conversions = conversions_in(weather.blocks)
+  for at, conversion in conversions {
+    invariant are_real(picked.outdoor, picked.wind, weather.blocks)
+    invariant every block in weather.blocks {
+      (block.values is :tenths(tenths) and not conversions[..at].has(tenths.conversion))
+        or is_matched(block, picked, limit)
+    }
+
+    more = among_tenths(weather.blocks, conversion, limit)
+    spec before = picked
+    picked = picked.followed_by(more)
+    proof picks_add_up(before, more, picked, weather.blocks, limit)
+  }
+
+  proof stands_for_blocks(picked, weather.blocks, limit)
+  picked
+}
+
+fn conversions_in(blocks: [Block]) -> List<Conversion> {
+  claim every block in blocks {
+    if block.values is :tenths(tenths) { result.has(tenths.conversion) }
+  }
+
+  var conversions = List<Conversion>()
+  for block in blocks {
     if block.values is :tenths(tenths) { conversions.push_unique(tenths.conversion) }
   }
 
-  for conversion in conversions {
-    picked = picked.followed_by(windiest(weather.blocks, conversion, limit).hours())
-  }
-
-  picked
+  conversions
 }
 
 const float_slot_bits = 13
@@ -51,11 +75,33 @@ const float_slot_bits = 13
 // Picks from the blocks that aren't in tenths. Each slot remembers one temperature that was picked,
 // so two that share a slot may be picked more than once, which only costs a little time.
 fn among_floats(blocks: [Block]) -> Hours {
+  claim are_real(result.outdoor, result.wind, blocks)
+  claim every block in blocks {
+    if block.values is :floats(floats) {
+      match_up_to(result.outdoor, result.wind, floats.hours, floats.hours.size())
+    }
+  }
+
   var outdoor = List<Degrees>(), wind = List<Speed>(), slots = List<Size>()
-  for block in blocks {
+  for done, block in blocks {
+    invariant are_real(outdoor, wind, blocks)
+    invariant every each in blocks[..done] {
+      if each.values is :floats(floats) {
+        match_up_to(outdoor, wind, floats.hours, floats.hours.size())
+      }
+    }
+
     :floats(floats) = block.values else continue
     slots.grow_to(1 << float_slot_bits, 0)
     for at, degrees in floats.hours.outdoor {
+      invariant are_real(outdoor, wind, blocks) and match_up_to(outdoor, wind, floats.hours, at)
+      invariant every each in blocks[..done] {
+        if each.values is :floats(other) {
+          match_up_to(outdoor, wind, other.hours, other.hours.size())
+        }
+      }
+
+      proof is_observed(blocks, done, at)
       speed = floats.hours.wind[at]
       edit picked = slots[(degrees.bits() *% 0x9e37_79b1) >> (32 - float_slot_bits)]
       if outdoor.get(picked) != degrees {
@@ -75,56 +121,108 @@ fn among_floats(blocks: [Block]) -> Hours {
 const parts = 8
 
 // Returns each temperature in the blocks that have these units, with its strongest wind.
-fn windiest(blocks: [Block], conversion: Conversion, limit: Degrees) -> Tenths {
-  scale = conversion.degrees()
-  var mild = scale.lowest
-  while mild <= scale.highest and not model.is_above(scale.convert(mild), limit) { mild += 1 }
+fn among_tenths(blocks: [Block], conversion: Conversion, limit: Degrees) -> Hours {
+  claim are_real(result.outdoor, result.wind, blocks)
+  claim every block in blocks {
+    if block.values is :tenths(tenths) and tenths.conversion == conversion {
+      is_matched(block, result, limit)
+    }
+  }
 
-  slots = scale.highest - scale.lowest + 1
+  mild = first_mild(conversion.degrees(), limit)
+  strongest = strongest_winds(blocks, conversion, mild)
+  listed = list_table(strongest, conversion)
+  picked = listed.hours()
+  proof table_is_real(strongest, listed, picked, blocks)
+  prove every block in blocks {
+    if block.values is :tenths(tenths) and tenths.conversion == conversion {
+      is_matched(block, picked, limit)
+    }
+  } by {
+    table_matches(strongest, listed, picked, block, mild, limit)
+  }
+
+  picked
+}
+
+// Returns the temperature from which all are above the limit.
+fn first_mild(scale: Scale, limit: Degrees) -> i16 {
+  claim are_mild_from(result, scale, limit)
+
+  var mild = scale.highest + 1
+  while mild > scale.lowest and model.is_above(scale.convert(mild - 1), limit) {
+    invariant are_mild_from(mild, scale, limit)
+
+    mild -= 1
+  }
+
+  mild
+}
+
+// A table has a slot for each temperature from the lowest up, which holds a wind or is blank.
+fn blank_table(scale: Scale) -> List<i16> { List.filled(scale.highest - scale.lowest + 1, blank) }
+
+fn strongest_winds(blocks: [Block], conversion: Conversion, mild: i16) -> List<i16> {
+  claim is_table_of(result, blocks, conversion)
+  claim every block in blocks { is_noted(block, result, conversion, mild) }
+
   tables = parallel.filled_by(parts, part => {
-    strongest_winds(
-      blocks[blocks.size * part / parts..blocks.size * (part + 1) / parts],
+    strongest_in(
+      blocks,
+      blocks.size * part / parts,
+      blocks.size * (part + 1) / parts,
       conversion,
       mild,
     )
   })
 
-  var strongest = List.filled(slots, blank)
-  for winds in tables {
-    invariant is_table(strongest, conversion)
+  var strongest = blank_table(conversion.degrees())
+  for part, winds in tables {
+    invariant is_table_of(strongest, blocks, conversion)
+    invariant every at in 0..min(blocks.size * part / parts, blocks.size) {
+      is_noted(blocks[at], strongest, conversion, mild)
+    }
 
-    prove is_table(winds, conversion)
-    for slot, wind in winds { strongest[slot] = max(strongest[slot], wind) }
+    prove is_table_of(winds, blocks, conversion)
+    prove every at in blocks.size * part / parts
+        ..min(blocks.size * (part + 1) / parts, blocks.size) {
+      is_noted(blocks[at], winds, conversion, mild)
+    }
+
+    keep_stronger(edit strongest, winds)
   }
 
-  var outdoor = List<i16>(), wind = List<i16>()
-  for slot, speed in strongest {
-    invariant conversion.accepts(outdoor, wind)
-
-    if speed == blank { continue }
-    outdoor.push(i16(scale.lowest + slot))
-    wind.push(speed)
-  }
-
-  Tenths(outdoor, wind, conversion)
+  strongest
 }
 
-// A table has a slot for each temperature from the lowest up, which holds a wind or is blank.
-spec fn is_table(winds: [i16], conversion: Conversion) -> Bool {
-  winds.size == conversion.degrees().highest - conversion.degrees().lowest + 1
-    and every wind in winds { conversion.speed().has_or_is_blank(wind) }
+inline fn keep_stronger(edit strongest: [i16], winds: [i16]) {
+  require strongest.size == winds.size
+
+  claim every slot, wind in strongest { wind == max((old strongest)[slot], winds[slot]) }
+
+  for slot, wind in winds { strongest[slot] = max(strongest[slot], wind) }
 }
 
-fn strongest_winds(blocks: [Block], conversion: Conversion, mild: i16) -> List<i16> {
-  claim is_table(result, conversion)
+// The same, for just the blocks from `start` up to `end`.
+fn strongest_in(
+  blocks: [Block],
+  start: Size,
+  end: Size,
+  conversion: Conversion,
+  mild: i16,
+) -> List<i16> {
+  require end <= blocks.size
 
-  scale = conversion.degrees()
-  var winds = List.filled(scale.highest - scale.lowest + 1, blank)
-  for block in blocks {
-    invariant is_table(winds, conversion)
+  claim is_table_of(result, blocks, conversion)
+  claim every at in start..end { is_noted(blocks[at], result, conversion, mild) }
 
-    if block.values is :tenths(tenths) and tenths.conversion == conversion {
-      note_winds(edit winds, scale.lowest, mild, tenths)
+  var winds = blank_table(conversion.degrees())
+  for at in start..end {
+    invariant is_table_of(winds, blocks, conversion)
+    invariant every done in start..at { is_noted(blocks[done], winds, conversion, mild) }
+
+    if blocks[at].values is :tenths(tenths) and tenths.conversion == conversion {
+      note_winds(edit winds, conversion.degrees().lowest, mild, tenths)
     }
   }
 
@@ -134,18 +232,47 @@ fn strongest_winds(blocks: [Block], conversion: Conversion, mild: i16) -> List<i
 // `strongest` has a slot for each temperature from `lowest` up. An hour with no wind counts as
 // calm. Hours that are `mild` or warmer are skipped where 64 of them come together.
 simd fn note_winds(edit strongest: [i16], lowest: i16, mild: i16, tenths: Tenths) {
-  proved require is_table(strongest, tenths.conversion)
-
-  claim is_table(strongest, tenths.conversion)
+  claim has_grown_by(strongest, old strongest, lowest, tenths)
+  claim notes_up_to(strongest, lowest, mild, tenths, tenths.outdoor.size)
 
   size = tenths.outdoor.size
-  for start in 0..size by 64 {
+  var start: Size = 0
+  while start < size {
+    invariant has_grown_by(strongest, old strongest, lowest, tenths)
+    invariant notes_up_to(strongest, lowest, mild, tenths, start)
+
     end = min(start + 64, size)
     (outdoor, wind) = (tenths.outdoor[start..end], tenths.wind[start..end])
-    if outdoor.size == 64 and masks.bitmask_x64(at => outdoor[at] < mild) == 0 { continue }
-    for at, degrees in outdoor {
-      edit slot = strongest[Int(degrees) - lowest]
-      slot = max(slot, max(wind[at], 0))
+    if outdoor.size != 64 or masks.bitmask_x64(at => outdoor[at] < mild) != 0 {
+      for at, degrees in outdoor {
+        invariant has_grown_by(strongest, old strongest, lowest, tenths)
+        invariant notes_up_to(strongest, lowest, mild, tenths, start + at)
+
+        prove has_hour(tenths, tenths.outdoor[start + at], max(tenths.wind[start + at], 0))
+        edit slot = strongest[Int(degrees) - lowest]
+        slot = max(slot, max(wind[at], 0))
+      }
     }
+
+    start = end
   }
+}
+
+fn list_table(strongest: [i16], conversion: Conversion) -> Tenths {
+  proved require is_table(strongest, conversion)
+
+  claim result.conversion == conversion
+    and lists(result.outdoor, result.wind, strongest, conversion.degrees().lowest)
+
+  lowest = conversion.degrees().lowest
+  var outdoor = List<i16>(), wind = List<i16>()
+  for slot, speed in strongest {
+    invariant conversion.accepts(outdoor, wind) and lists(outdoor, wind, strongest[..slot], lowest)
+
+    if speed == blank { continue }
+    outdoor.push(i16(lowest + slot))
+    wind.push(speed)
+  }
+
+  Tenths(outdoor, wind, conversion)
 }

@@ -69,6 +69,12 @@ pub proof fn converts_as_units_do(conversion: Conversion, tenths: i16) {
   was_tried(conversion, tenths)
 }
 
+pub proof fn calm_stays_calm(conversion: Conversion) {
+  claim identical(conversion.speed().convert(0), 0.0)
+
+  was_tried(conversion, 0)
+}
+
 // More tenths convert to a larger value, so the two can be compared in place of each other.
 pub proof fn conversion_keeps_order(conversion: Conversion, less: i16, more: i16) {
   require less < more
@@ -131,15 +137,19 @@ pub fn Tenths.degrees(self, at: Size) -> Degrees { @conversion.to_degrees(@outdo
 
 pub fn Tenths.speed(self, at: Size) -> Speed? { @conversion.to_speed(@wind[at]) }
 
-pub simd fn Tenths.hours(self) -> Hours {
-  claim result.size() == @outdoor.size
-  claim every at in 0..@outdoor.size {
-    identical(result.outdoor[at], @degrees(at)) and identical(result.wind[at], @speed(at) else 0.0)
+// An hour with no wind is calm.
+pub spec fn Tenths.converts_to(self, hours: Hours) -> Bool {
+  hours.size() == @outdoor.size and every at in 0..@outdoor.size {
+    identical(hours.outdoor[at], @degrees(at)) and identical(hours.wind[at], @speed(at) else 0.0)
   }
+}
+
+pub simd fn Tenths.hours(self) -> Hours {
+  claim @converts_to(result)
 
   simd512.enable()
   (degrees, speed) = (@conversion.degrees(), @conversion.speed())
-  prove identical(speed.convert(0), 0.0) by { was_tried(@conversion, 0) }
+  proof calm_stays_calm(@conversion)
   Hours {
     outdoor: @outdoor.map(tenths => degrees.convert(tenths)),
     wind: @wind.map(tenths => speed.convert(if tenths == blank { 0 } else { tenths })),
