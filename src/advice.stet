@@ -38,21 +38,23 @@ pub spec fn is_unbeaten(
   }
 }
 
+// The setting is the lowest that's safe in these hours. Unless no heat is needed, the coldest spot
+// is blamed, and it's too cold one degree lower, or at the highest setting if none is safe.
+pub spec fn Advice.is_right(self, hours: Hours, spots: [Exposure], goal: Goal) -> Bool {
+  search.is_lowest_safe(@setting, hours, spots, goal)
+    and if @blame is some(blame) {
+      blame.too_low == (@setting else goal.highest + 1) - 1
+        and is_coldest(blame.spot, hours, spots, blame.too_low)
+        and any at in 0..hours.size() {
+          not hours.is_safe(at, spots[blame.spot], blame.too_low, goal.limit)
+        }
+    } else {
+      @setting == heating_off
+    }
+}
+
 pub fn advise(hours: Hours, spots: [Exposure], goal: Goal) -> Advice {
-  claim search.is_lowest_safe(result.setting, hours, spots, goal)
-
-  // The blamed spot is too cold one degree lower, or at the highest setting if none is safe.
-  claim (result.blame is none) == (result.setting == heating_off)
-  claim if result.blame is some(blame) {
-    blame.spot < spots.size
-      and blame.too_low == (result.setting else goal.highest + 1) - 1
-      and any at in 0..hours.size() {
-        not hours.is_safe(at, spots[blame.spot], blame.too_low, goal.limit)
-      }
-  }
-
-  // No other spot gets colder at that setting, and no earlier one gets as cold.
-  claim if result.blame is some(blame) { is_coldest(blame.spot, hours, spots, blame.too_low) }
+  claim result.is_right(hours, spots, goal)
 
   setting = search.lowest_safe_setting(hours, spots, goal)
   if setting == heating_off { return Advice { setting, blame: none } }
@@ -72,12 +74,7 @@ pub fn after_insulating(
   require spot < spots.size
 
   // The other spots, as they are today, have to be safe too.
-  claim search.is_lowest_safe(
-    result.setting,
-    hours,
-    spots.with_item_at(spot, spots[spot].insulated(cut)),
-    goal,
-  )
+  claim result.is_right(hours, spots.with_item_at(spot, spots[spot].insulated(cut)), goal)
 
   // Insulating never raises the setting, or takes a safe one away.
   claim every today in heating_off..goal.highest + 1 {
@@ -93,15 +90,15 @@ pub fn after_insulating(
   } by {
     prove every at in 0..hours.size() { hours.is_safe(at, changed[spot], today, goal.limit) } by {
       prove hours.is_safe(at, spots[spot], today, goal.limit)
-      model.shelter_is_safer(
+      model.shelter_is_warmer(
         spots[spot],
         changed[spot],
         hours.wind[at],
         hours.wind[at],
         today,
         hours.outdoor[at],
-        goal.limit,
       )
+      model.warmer_is_above(goal.limit)
     }
   }
 

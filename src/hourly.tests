@@ -1,7 +1,6 @@
 import ./cost { Price }
 import ./estimate
 import ./fit { Fit }
-import ./harshest
 import ./model { Exposure }
 import ./pieces
 import ./readings { Spot }
@@ -42,9 +41,7 @@ fn house_of(take weather: Weather, zone: Zone, exposures: [Exposure], price: Pri
     fit: Fit { exposure, readings: 3, worst_miss: 0.0, wind_range: 9.0, widest_gap: 40.0 },
   })
 
-  goal = Goal { limit: 37.0, highest: 90 }
-  picked = harshest.hours(weather, goal.limit)
-  House { units: :us, zone, weather, harshest: picked, spots, goal, given_price: price }
+  House(:us, zone, weather, spots, Goal { limit: 37.0, highest: 90 }, price)
 }
 
 test "usual weather is printed as the plain version has it" (seed: u16, rows: u8, units: Units) {

@@ -2,9 +2,7 @@
 import cli
 import io
 import system
-import ./advice
 import ./cost { Price }
-import ./harshest
 import ./hourly
 import ./house { House }
 import ./model { Percent }
@@ -88,15 +86,7 @@ fn read_house(options: Options) -> House {
     highest: options.highest else units.usual_highest,
   }
 
-  House {
-    units,
-    zone,
-    harshest: harshest.hours(weather, goal.limit),
-    weather,
-    spots,
-    goal,
-    given_price: options.price,
-  }
+  House(units, zone, weather, spots, goal, options.price)
 }
 
 // Fails at the first page that's lost. Going on would have the runtime stop us, with its own code.
@@ -111,7 +101,7 @@ fn main() -> u8 {
     return io.report(exit_bad_input, "thermostat: {system.unquoted_line(e.message)}")
   }
 
-  advised = advice.advise(house.harshest, house.exposures(), house.goal)
+  advised = house.advise()
   text = report.report(house, advised, options.insulation)
   if options.hourly { io.print_error(text.trim_end()) }
   io.with_stdout(add => if options.hourly {

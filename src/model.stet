@@ -70,31 +70,19 @@ pub inline fn Exposure.temperature(self, setting: Setting, outdoor: Degrees, win
 // pipe that exact arithmetic would fail.
 pub inline fn is_above(estimate: F32, limit: Degrees) -> Bool { estimate - limit > F32(tolerance) }
 
-// Whether the estimate for one hour is above the limit.
-pub spec fn Exposure.is_safe(
-  self,
-  setting: Setting,
-  outdoor: Degrees,
-  wind: Speed,
-  limit: Degrees,
-) -> Bool {
-  is_above(@temperature(setting, outdoor, wind), limit)
-}
-
 // Each step of the estimate moves just one way with the exposure, so this survives rounding.
-pub proof fn shelter_is_safer(
+pub proof fn shelter_is_warmer(
   exposed: Exposure,
   sheltered: Exposure,
   strong: Speed,
   light: Speed,
   setting: Setting,
   outdoor: Degrees,
-  limit: Degrees,
 ) {
   require sheltered.calm <= exposed.calm, sheltered.per_wind <= exposed.per_wind, light <= strong
-  require exposed.is_safe(setting, outdoor, strong, limit)
 
-  claim sheltered.is_safe(setting, outdoor, light, limit)
+  claim sheltered.temperature(setting, outdoor, light)
+    >= exposed.temperature(setting, outdoor, strong)
 
   prove sheltered.per_wind * light <= sheltered.per_wind * strong
   prove sheltered.per_wind * strong <= exposed.per_wind * strong
@@ -107,16 +95,19 @@ pub proof fn shelter_is_safer(
     >= exposed.temperature(setting, outdoor, strong)
 }
 
-pub proof fn mild_air_is_safe(
+// Equal floats can still differ, as 0 and -0 do.
+pub proof fn equal_air_is_as_warm(
   spot: Exposure,
   setting: Setting,
   outdoor: Degrees,
+  equal: Degrees,
   wind: Speed,
-  limit: Degrees,
 ) {
-  require is_above(outdoor, limit)
-  claim spot.is_safe(setting, outdoor, wind, limit)
-  prove spot.temperature(setting, outdoor, wind) >= outdoor
+  require outdoor == equal
+
+  claim spot.temperature(setting, outdoor, wind) == spot.temperature(setting, equal, wind)
+
+  prove lift(setting, outdoor) == lift(setting, equal)
 }
 
 pub proof fn warmer_is_above(limit: Degrees) {

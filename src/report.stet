@@ -7,7 +7,6 @@ import ./doubts
 import ./house { House }
 import ./lows { Lowest, Trial }
 import ./model { Percent }
-import ./search
 import ./units { Setting, heating_off }
 import ./words { counted, dollars, one_place, percent }
 
@@ -88,7 +87,7 @@ fn spot_table(house: House, setting: Setting, spot_lows: [Lowest]) -> Text {
   ]
   for at, spot in house.spots {
     exposure = spot.fit.exposure
-    needs = search.lowest_safe_setting(house.harshest, [exposure], house.goal)
+    needs = house.needs(exposure)
     rows.push([
       spot.name,
       if needs is some(lowest) {
@@ -116,7 +115,7 @@ data Plan { setting: Setting, bill: Bill }
 // The sections on what the heating costs, and what insulating the worst spot would save.
 fn costs(house: House, advised: Advice, cut: Percent) -> List<Text> {
   blame = advised.blame else return []
-  after = advice.after_insulating(house.harshest, house.exposures(), house.goal, blame.spot, cut)
+  after = house.after_insulating(blame.spot, cut)
   (today, insulated) =
     parallel.both_complete(() => plan(house, advised.setting), () => plan(house, after.setting))
 
