@@ -3,6 +3,7 @@ import cli
 import io
 import system
 import ./cost { Price }
+import ./fit
 import ./hourly
 import ./house { House }
 import ./model { Percent }
@@ -78,6 +79,19 @@ fn read_files(options: Options) -> (Weather, Readings) {
 }
 
 fn read_house(options: Options) -> House {
+  // No refusal of a file or a fit is passed over.
+  claim if succeeds {
+    weather_file.parse never failed and readings.parse never failed and fit.fit never failed
+  }
+
+  // The goal is the one that was asked for.
+  claim if succeeds {
+    is_us = result.units is :us
+    result.goal.limit
+        == (if is_us { 32.0 + (options.margin else 5.0) } else { options.margin else 3.0 })
+      and result.goal.highest == (options.highest else if is_us { 90 } else { 32 })
+  }
+
   (weather, taken) = read_files(options)
   (units, zone) = (taken.units, taken.zone)
   spots = taken.fit_spots(weather) catch e { fail in_file(options.readings, e) }
@@ -96,6 +110,17 @@ fn write_page(bytes: [u8]) {
 }
 
 fn main() -> u8 {
+  // Bad input never turns into advice.
+  claim if read_house failed _ {
+    result == exit_bad_input and report.report never called and io.with_stdout never called
+  }
+
+  // It never exits as if all were well when no setting is safe.
+  claim every House.advise(_) returned advised {
+    result == exit_output_lost
+      or result == if advised.setting is none { exit_no_safe_setting } else { 0 }
+  }
+
   options = cli.read<Options>("thermostat") catch e { return cli.report(e) }
   house = read_house(options) catch e {
     return io.report(exit_bad_input, "thermostat: {system.unquoted_line(e.message)}")

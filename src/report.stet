@@ -7,10 +7,13 @@ import ./doubts
 import ./house { House }
 import ./lows { Lowest, Trial }
 import ./model { Percent }
+import ./rules
 import ./units { Setting, heating_off }
 import ./words { counted, dollars, one_place, percent }
 
 pub fn report(house: House, advised: Advice, cut: Percent) -> Text {
+  proved require house.is_right(advised, house.exposures())
+
   (first, rest) = parallel.both_complete(
     () => pipes(house, advised),
     () => costs(house, advised, cut) + [coverage(house)],
@@ -21,6 +24,8 @@ pub fn report(house: House, advised: Advice, cut: Percent) -> Text {
 
 // The sections on the setting, and on how cold each spot gets.
 fn pipes(house: House, advised: Advice) -> List<Text> {
+  proved require house.is_right(advised, house.exposures())
+
   shown = advised.setting_shown(house.goal)
   var trials = house.exposures().map(exposure => Trial { exposure, setting: shown })
   if advised.blame is some(blame) {
@@ -41,6 +46,9 @@ fn pipes(house: House, advised: Advice) -> List<Text> {
 }
 
 fn recommendation(house: House, answer: Setting?) -> Text {
+  // Only the lowest safe setting can be recommended.
+  proved require rules.is_lowest_safe(answer, house.weather, house.exposures(), house.goal)
+
   limit = house.degrees(house.goal.limit)
   promise = "every pipe above {limit} in the {counted(house.weather.size(), "hour")} of weather"
   match answer {
@@ -63,6 +71,18 @@ fn warnings(house: House) -> Text {
 }
 
 fn culprit(house: House, blame: Blame, low: Lowest) -> Text {
+  // Only a spot that's too cold can be blamed, and the temperature that's quoted is its lowest.
+  proved require rules.is_coldest(blame.spot, house.weather, house.exposures(), blame.too_low)
+  proved require not rules.stays_safe(
+    house.weather,
+    house.exposures()[blame.spot],
+    blame.too_low,
+    house.goal.limit,
+  )
+  proved require low.trial
+    == Trial { exposure: house.exposures()[blame.spot], setting: blame.too_low }
+  proved require low.is_lowest_in(house.weather.blocks, 0, house.weather.blocks.size)
+
   spot = house.spots[blame.spot]
   hour = low.hour(house.weather)
   wind = if hour.wind is some(speed) {
@@ -114,6 +134,8 @@ data Plan { setting: Setting, bill: Bill }
 
 // The sections on what the heating costs, and what insulating the worst spot would save.
 fn costs(house: House, advised: Advice, cut: Percent) -> List<Text> {
+  proved require house.is_right(advised, house.exposures())
+
   blame = advised.blame else return []
   after = house.after_insulating(blame.spot, cut)
   (today, insulated) =
@@ -124,7 +146,7 @@ fn costs(house: House, advised: Advice, cut: Percent) -> List<Text> {
     sections.push(heating_cost(house, found.setting, found.bill))
   }
 
-  sections.push(insulation(house, blame.spot, cut, outcome(house, today, insulated), after))
+  sections.push(insulation(house, blame.spot, cut, today, insulated, after.blame))
   sections
 }
 
@@ -155,10 +177,25 @@ fn outcome(house: House, today: Plan?, insulated: Plan?) -> Text {
   "allow {house.dial(after.setting)}, and save {saving(before.bill, after.bill)}"
 }
 
-fn insulation(house: House, worst: Size, cut: Percent, effect: Str, after: Advice) -> Text {
+fn insulation(
+  house: House,
+  worst: Size,
+  cut: Percent,
+  today: Plan?,
+  insulated: Plan?,
+  next_blame: Blame?,
+) -> Text {
+  // The setting that's promised is the right one for this spot and this cut.
+  proved require worst < house.spots.size
+  proved require house.is_right(
+    Advice { setting: insulated?.setting, blame: next_blame },
+    house.insulated(worst, cut),
+  )
+
+  effect = outcome(house, today, insulated)
   var text =
     "Insulating {house.spots[worst].name}, to cut its exposure by {cut}%,\nwould {effect}.\n"
-  if after.blame is some(next) and next.spot != worst {
+  if next_blame is some(next) and next.spot != worst {
     text.add("The worst spot would then be {house.spots[next.spot].name}.\n")
   }
 
