@@ -91,6 +91,28 @@ pub proof fn is_well_ordered(weather: Weather) {
   blocks_ascend(weather.blocks, weather.span)
 }
 
+// A line of the weather file.
+pub data Row { hour: Hour, outdoor: Degrees?, wind: Speed? }
+
+// A row with no temperature observes nothing.
+pub spec fn Row.observed(self) -> [Observation] {
+  if @outdoor is some(outdoor) { [Observation { hour: @hour, outdoor, wind: @wind }] } else { [] }
+}
+
+pub spec fn observed_by(rows: [Row]) -> [Observation] { rows.flat_map(row => row.observed()) }
+
+// Whether these are the earliest and the latest of the rows' hours.
+pub spec fn is_span_of(first: Int, last: Int, rows: [Row]) -> Bool {
+  (every row in rows { first <= row.hour <= last })
+    and (any row in rows { row.hour == first })
+    and any row in rows { row.hour == last }
+}
+
+// What either reader has to make of the rows that it finds.
+pub spec fn Weather.is_made_of(self, rows: [Row]) -> Bool {
+  is_span_of(@span.first, @span.last, rows) and is_merged_from(@observed(), observed_by(rows))
+}
+
 fn Weather.of_ordered(take blocks: List<Block>, span: Span) -> Weather {
   Weather { span, starts: starts_of(blocks), blocks }
 }

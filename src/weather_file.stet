@@ -1,9 +1,9 @@
 // Reads the weather file, whose columns are time, outdoor_f or outdoor_c, and wind_mph or wind_kmh.
 import ./clock { Zone }
-import ./sheet { BadInput, Sheet }
+import ./sheet { BadInput, Measure, Sheet }
 import ./tenths { Conversion }
 import ./units { Units }
-import ./weather { Observation, Span, Weather }
+import ./weather { Observation, Row, Span, Weather, is_span_of, observed_by }
 
 // Converts the weather to `units`. Its times have to be of the kind that `zone` says.
 pub fn parse(text: Str, units: Units, zone: Zone) -> Weather {
@@ -15,24 +15,56 @@ pub fn parse(text: Str, units: Units, zone: Zone) -> Weather {
 
 // The same, for a piece of the file, which needn't have a temperature. It's none if it has no rows.
 pub fn parse_rows(text: Str, units: Units, zone: Zone) -> Weather? {
+  claim if succeeds {
+    if result is some(weather) { weather.is_made_of(rows_read()) } else { rows_read().is_empty() }
+  }
+
+  // It reads to the end, and no bad line is passed over.
+  claim if succeeds {
+    last Sheet.next returned false
+      and Sheet.next never failed
+      and Sheet.bad_cell never called
+      and read_row.calls.size == Sheet.next.calls.size - 1
+  }
+
   var rows = Sheet(text, zone)
-  time_column = rows.column("time")
-  outdoor_column = rows.measure("outdoor_f", "outdoor_c")
-  wind_column = rows.measure("wind_mph", "wind_kmh")
+  columns = Columns {
+    time: rows.column("time"),
+    outdoor: rows.measure("outdoor_f", "outdoor_c"),
+    wind: rows.measure("wind_mph", "wind_kmh"),
+  }
 
   var observations = List<Observation>(), first = Int.max_value(), last = Int.min_value()
   while rows.next() {
-    hour = rows.hour(time_column)
-    (first, last) = (min(first, hour), max(last, hour))
-    wind = rows.speed(wind_column, units)
-    if rows.degrees(outdoor_column, units) is some(outdoor) {
-      observations.push(Observation { hour, outdoor, wind })
+    invariant identical(observations, observed_by(rows_read()))
+    invariant if rows_read().is_empty() {
+      first == Int.max_value() and last == Int.min_value()
+    } else {
+      is_span_of(first, last, rows_read())
+    }
+
+    spec earlier = rows_read()
+    row = read_row(edit rows, columns, units)
+    prove identical(rows_read(), earlier + [row])
+    (first, last) = (min(first, row.hour), max(last, row.hour))
+    if row.outdoor is some(outdoor) {
+      observations.push(Observation { hour: row.hour, outdoor, wind: row.wind })
     }
   }
 
   if first > last { return none }
   Weather(observations, Span { first, last })
 }
+
+data Columns { time: Size, outdoor: Measure, wind: Measure }
+
+fn read_row(edit rows: Sheet, columns: Columns, units: Units) -> Row {
+  hour = rows.hour(columns.time)
+  wind = rows.speed(columns.wind, units)
+  Row { hour, outdoor: rows.degrees(columns.outdoor, units), wind }
+}
+
+spec fn rows_read() -> [Row] { read_row.calls.filter_map(call => call.result) }
 
 // Returns the columns' units, if the header has just the three, in the order that the scanner
 // needs.
