@@ -11,8 +11,12 @@ import ./clock { Zone }
 import ./scanner
 import ./tenths { Conversion }
 import ./units { Units }
-import ./weather { Span, Weather }
+import ./weather {
+  Row, Span, Weather, is_merged_from, is_span_of, observed_by, observed_in, rows_add_up,
+}
 import ./weather_file
+
+part proofs/pieces
 
 type PieceBytes = Int where 1 <= it <= 1 << 20
 
@@ -55,14 +59,82 @@ fn lines_of(rest: [u8], piece_bytes: PieceBytes) -> [u8] {
   rest[next_line(rest, 0)..next_line(rest, min(piece_bytes, rest.size))]
 }
 
+// The first `count` pieces have every line from the second on, once and in order, as far as they
+// go. All the pieces go to the end of the text.
+pub proof fn pieces_have_every_line(text: [u8], piece_bytes: PieceBytes, count: Int) {
+  require 0 <= count <= text.size.ceil_div(piece_bytes), text.size <= 1 << 48
+
+  spec end = next_line(text, min(count * piece_bytes, text.size))
+  claim next_line(text, 0) <= end
+    and first_pieces(text, piece_bytes, count) == text[next_line(text, 0)..end]
+  claim end == text.size or (count < text.size.ceil_div(piece_bytes) and text[end - 1] == '\n')
+
+  if count > 0 {
+    start = (count - 1) * piece_bytes
+    prove 0 <= start < text.size
+    pieces_have_every_line(text, piece_bytes, count - 1)
+    piece_in_place(text, start, piece_bytes)
+  }
+}
+
+pub spec fn first_pieces(text: [u8], piece_bytes: PieceBytes, count: Int) -> [u8] {
+  if count <= 0 { return [] }
+  first_pieces(text, piece_bytes, count - 1)
+    + lines_of(text[min((count - 1) * piece_bytes, text.size)..], piece_bytes)
+}
+
 fn next_line(text: [u8], from: Size) -> Size {
+  require from <= text.size
+
+  claim from <= result <= text.size and every at in from..result - 1 { text[at] != '\n' }
+  claim result == text.size or (result > from and text[result - 1] == '\n')
+
   if text[from..].find('\n') is some(at) { from + at + 1 } else { text.size }
 }
 
+// Whether each piece is the weather of its own rows.
+spec fn are_made_of(pieces: [Weather?], rows: [List<Row>]) -> Bool {
+  pieces.size == rows.size and every at, piece in pieces {
+    if piece is some(weather) { weather.is_made_of(rows[at]) } else { rows[at].is_empty() }
+  }
+}
+
+spec fn all_of(rows: [List<Row>]) -> [Row] { rows.flat_map(each => each) }
+
 fn join(take pieces: List<Weather?>) -> Weather? {
+  // It makes no difference how the rows were shared among the pieces.
+  claim every rows: List<List<Row>> {
+    if result is some(weather) and are_made_of(old pieces, rows) {
+      weather.is_made_of(all_of(rows))
+    }
+  }
+
   var blocks = List<Block>(), first = Int.max_value(), last = Int.min_value()
-  for found in take pieces {
+  for at, found in take pieces {
+    invariant every rows: List<List<Row>> {
+      if are_made_of(old pieces, rows) { has_gathered(blocks, first, last, all_of(rows[..at])) }
+    }
+
+    prove every rows: List<List<Row>> {
+      if at < rows.size {
+        identical(all_of(rows[..at + 1]), all_of(rows[..at]) + rows[at])
+      }
+    }
+
     piece = found else continue
+    prove every rows: List<List<Row>> {
+      if are_made_of(old pieces, rows) {
+        has_gathered(
+          blocks + piece.blocks,
+          min(first, piece.span.first),
+          max(last, piece.span.last),
+          all_of(rows[..at + 1]),
+        )
+      }
+    } by {
+      gathers_piece(blocks, first, last, all_of(rows[..at]), piece, rows[at])
+    }
+
     (first, last) = (min(first, piece.span.first), max(last, piece.span.last))
     blocks.append(piece.into_blocks())
   }
@@ -94,20 +166,24 @@ pub fn is_large_file(path: Path) -> Bool {
   found is some(stat) and stat.kind is :file and stat.size > usual_piece_bytes
 }
 
+// Does what `parse` does with the file's text. A proof can't follow reads on several cores, so the
+// claims that say so are on the header and on each piece.
 pub fn read(
   path: Path,
   units: Units,
   zone: Zone,
   piece_bytes: PieceBytes = usual_piece_bytes,
 ) -> Weather? {
+  claim never uses files except [files.read]
+
   file = io.open(path) catch _ { return none }
   pieces = file.fail_if_changed(() => {
     size = file.size()
-    context = Context.of(read_piece(file, size, 0, 1), units, zone) else fail Declined {}
-    starts = List.filled_by(size.ceil_div(piece_bytes), piece => piece * piece_bytes)
-    cores.map(starts, start => {
-      context.parse(lines_of(read_piece(file, size, start, piece_bytes), piece_bytes))
-    })
+    context = Context.of_file(file, size, units, zone) else fail Declined {}
+    cores.map(
+      piece_starts(size, piece_bytes),
+      start => context.read(file, size, start, piece_bytes),
+    )
   }) catch _ {
     return none
   }
@@ -115,8 +191,69 @@ pub fn read(
   join(pieces)
 }
 
+fn piece_starts(file_size: Size, piece_bytes: PieceBytes) -> List<Int> {
+  // The last piece reaches the end of the file.
+  claim result.size * piece_bytes >= file_size
+  claim every at, start in result { start == at * piece_bytes and start < file_size }
+
+  List.filled_by(file_size.ceil_div(piece_bytes), piece => piece * piece_bytes)
+}
+
+fn Context.of_file(file: io.File, file_size: Size, units: Units, zone: Zone) -> Context? {
+  claim every contents: List<u8> {
+    if succeeds and io.holds(file.name, contents) and file_size == contents.size {
+      identical(result, Context.of(contents, units, zone))
+    }
+  }
+
+  first = read_piece(file, file_size, 0, 1)
+  prove every contents: List<u8> {
+    if io.holds(file.name, contents) and file_size == contents.size {
+      identical(Context.of(contents, units, zone), Context.of(first, units, zone))
+    }
+  } by {
+    prove first.is_prefix_of(contents)
+    prove contents.find('\n') == first.find('\n')
+    if first.find('\n') is some(end) { prove contents[..end + 1] == first[..end + 1] }
+  }
+
+  Context.of(first, units, zone)
+}
+
+fn Context.read(
+  self,
+  file: io.File,
+  file_size: Size,
+  start: Size,
+  piece_bytes: PieceBytes,
+) -> Weather? {
+  claim never uses files except [files.read]
+  claim every contents: List<u8> {
+    if succeeds
+        and io.holds(file.name, contents)
+        and start <= file_size
+        and file_size == contents.size {
+      identical(result, @parse(lines_of(contents[start..], piece_bytes)))
+    }
+  }
+
+  @parse(lines_of(read_piece(file, file_size, start, piece_bytes), piece_bytes))
+}
+
 // Reads a piece, and on to the next line feed or the end of the file.
 fn read_piece(file: io.File, file_size: Size, start: Size, piece_bytes: PieceBytes) -> List<u8> {
+  // What's read has the same lines as that piece of the whole file.
+  claim never uses files except [files.read]
+  claim every contents: List<u8> {
+    if succeeds
+        and io.holds(file.name, contents)
+        and start <= file_size
+        and file_size == contents.size {
+      result.is_prefix_of(contents[start..])
+        and lines_of(result, piece_bytes) == lines_of(contents[start..], piece_bytes)
+    }
+  }
+
   var wanted = piece_bytes + overlap_bytes
   loop {
     bytes = file.read_exact(start, min(wanted, file_size - start)) else fail Declined {}

@@ -37,3 +37,51 @@ test "bad weather is declined" {
   rows = each("", "2024-01-15 06:00,,2", "2024-01-15 06:00,1,2\n2024-01-15 07:00,cold,2")
   expect parse("time,outdoor_f,wind_mph\n{rows}", :us, :unstated, each(1, 30, 500)) is none
 }
+
+const troublemakers = ["\"", "\n", "\r", "\r\n", ",", "-", "9", "Z", " ", "\u{feff}", ""]
+
+// A byte is replaced, or has something put before it.
+data Damage { at: u16, with_what: u8, replaces: Bool }
+
+test "a damaged file is declined, or read as the plain reader does" (
+  seed: u16,
+  size: u8,
+  first: Damage,
+  second: Damage?,
+) {
+  var bytes = samples.weather_text(seed, 12).into_bytes()
+  for damage in [some(first), second].filter_map(each => each) {
+    at = (Int(damage.at) + seed) % bytes.size
+    added = troublemakers[damage.with_what % troublemakers.size]
+    bytes = concat([bytes[..at], added, bytes[at + if damage.replaces { 1 } else { 0 }..]])
+  }
+
+  Fs.files["w"] = bytes
+  found = read("w", :us, :unstated, 1 + Int(size))
+  text = bytes.utf8() else {
+    expect found is none
+    return
+  }
+
+  expect found == parse(text, :us, :unstated, 1 + Int(size))
+  if found is some(weather) {
+    expect weather.is_same(weather_file.parse(text, :us, :unstated))
+  }
+}
+
+test "a bad line in any piece of a file has it declined" {
+  var lines = samples.weather_text(3, 12).lines().map(line => "{line}")
+  lines[each(1..13)] += ","
+  Fs.files["w"] = lines.join("\n").bytes
+  expect read("w", :us, :unstated, each(1, 26, 100)) is none
+}
+
+test "a failing disk never gives just a part of the weather" {
+  text = samples.weather_text(3, 12)
+  Fs.files["w"] = text.bytes
+  simulate(() => {
+    if read("w", :us, :unstated, 100) is some(weather) {
+      expect weather.is_same(weather_file.parse(text, :us, :unstated))
+    }
+  })
+}

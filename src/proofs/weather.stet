@@ -121,3 +121,21 @@ proof fn blocks_ascend(blocks: [Block], span: Span) {
     prove every each in last.observed() { last.first_hour() <= each.hour <= last.last_hour() }
   }
 }
+
+pub proof fn rows_add_up(
+  merged: [Observation],
+  rows: [Row],
+  more: [Observation],
+  more_rows: [Row],
+) {
+  require is_merged_from(merged, observed_by(rows)), is_merged_from(more, observed_by(more_rows))
+
+  claim is_merged_from(merged + more, observed_by(rows + more_rows))
+
+  all = observed_by(rows) + observed_by(more_rows)
+  prove identical(observed_by(rows + more_rows), all)
+  prove every row in observed_by(rows) { has_as_harsh(merged + more, row) }
+  prove every row in observed_by(more_rows) { has_as_harsh(merged + more, row) }
+  prove every observation in merged { is_drawn_from(observation, all) }
+  prove every observation in more { is_drawn_from(observation, all) }
+}
