@@ -3,11 +3,13 @@
 import masks
 import time
 import cpu/simd512
-import ./block { Block, Run }
+import ./block { Block, Run, end_of, hour_at }
 import ./cells { slots_per_month, time_bytes, window_bytes }
 import ./clock { Zone }
-import ./tenths { Conversion, Scale, Tenths, blank }
-import ./weather { Hour, Span, Weather }
+import ./tenths { Conversion, Scale, Tenths, blank, conversion_keeps_order }
+import ./weather { Hour, Observation, Row, Span, Weather, is_merged_from, observed_by }
+
+part proofs/merger
 
 // Rows go through each stage this many at a time, which keeps them in the nearest cache.
 const batch_rows = 256
@@ -50,7 +52,7 @@ fn scan_bare(lines: [u8], conversion: Conversion) -> Weather? {
   var at: Size = 0
   batch.push(lines)
   loop {
-    invariant merger.conversion == conversion and merger.is_in_range()
+    invariant merger.conversion == conversion and merger.is_sound()
 
     at = batch.fill(lines, at)
     if batch.count == 0 { return merger.finish() }
@@ -198,12 +200,7 @@ data Merger {
   first_hour: Hour = Int.max_value(),  // Of any row, even one with no temperature.
   last_hour: Hour = Int.min_value(),
   month: Month = Month {},
-}
-
-spec fn Merger.is_in_range(self) -> Bool {
-  @size <= @outdoor.size and @size <= @wind.size and every at in 0..@size {
-    @conversion.degrees().has(@outdoor[at]) and @conversion.speed().has_or_is_blank(@wind[at])
-  }
+  seen: ProofOnly<List<Row>> = proof_only([]),
 }
 
 fn Merger.new(rows: Size, conversion: Conversion) -> Merger {
@@ -214,6 +211,8 @@ fn Merger.new(rows: Size, conversion: Conversion) -> Merger {
 data Month { year: Int = 0, first_slot: Int = 0, end_slot: Int = 0, start: Hour = 0 }
 
 fn Month.of(year: Int, slot: Int) -> Month? {
+  claim if result is some(month) { month.is_real() }
+
   number = slot / slots_per_month
   start = clock.start_of(try time.Date.of(year, number, 1))
   first_slot = number * slots_per_month + 24
@@ -221,21 +220,23 @@ fn Month.of(year: Int, slot: Int) -> Month? {
 }
 
 inline fn Month.has(self, year: Int, first_slot: Int, last_slot: Int) -> Bool {
-  year == @year and @first_slot <= first_slot and last_slot < @end_slot
+  year == @year and @first_slot <= first_slot <= last_slot < @end_slot
 }
 
 // Cuts a batch into stretches of consecutive hours in one month. A row with no temperature is a
 // stretch by itself. Returns false if a date doesn't exist, or is out of order.
 simd fn Merger.add_batch(edit self, rows: Rows, count: Size) -> Bool {
   require 1 <= count <= batch_rows
-  proved require @is_in_range(), rows.are_possible(count, @conversion)
+  proved require @is_sound(), rows.are_possible(count, @conversion)
 
-  claim @is_in_range()
+  claim if result { @has_added(old @seen, rows, 0, count) }
 
   simd512.enable()
   var start: Size = 0
   for at in 0..count by stride {
-    invariant @is_in_range()
+    invariant start <= count
+      and (at < count or start == count)
+      and @has_added(old @seen, rows, 0, start)
     invariant start <= at and every row in start..at { rows.continues(row) }
 
     var ends = masks.bitmask_x64(k => rows.slot[at + k + 1] -% rows.slot[at + k] != 1)
@@ -245,7 +246,7 @@ simd fn Merger.add_batch(edit self, rows: Rows, count: Size) -> Bool {
     if count - at <= stride { ends = ending_at(ends, count - at - 1) }
 
     while ends != 0 {
-      invariant @is_in_range()
+      invariant @has_added(old @seen, rows, 0, start)
       invariant start <= min(at + stride, count) and every row in start..at { rows.continues(row) }
       invariant every row in at..at + stride {
         has_bit(ends, row - at)
@@ -254,6 +255,10 @@ simd fn Merger.add_batch(edit self, rows: Rows, count: Size) -> Bool {
 
       end = at + masks.first_set_bit(ends) + 1
       if not @add_stretch(rows, start, end) { return false }
+      prove identical(
+        rows.listed(0, start, @conversion) + rows.listed(start, end, @conversion),
+        rows.listed(0, end, @conversion),
+      )
       (start, ends) = (end, masks.clear_first_set_bit(ends))
     }
   }
@@ -274,10 +279,10 @@ inline fn ending_at(ends: u64, last: Int) -> u64 {
 }
 
 inline fn Merger.add_stretch(edit self, rows: Rows, start: Size, end: Size) -> Bool {
-  proved require @is_in_range(), rows.are_possible(end, @conversion)
+  proved require @is_sound(), rows.are_possible(end, @conversion)
   proved require start < end, every row in start..end - 1 { rows.continues(row) }
 
-  claim @is_in_range()
+  claim if result { @has_added(old @seen, rows, start, end) }
 
   (year, first_slot, last_slot) = (rows.year[start], rows.slot[start], rows.slot[end - 1])
   if not @month.has(year, first_slot, last_slot) {
@@ -287,26 +292,107 @@ inline fn Merger.add_stretch(edit self, rows: Rows, start: Size, end: Size) -> B
 
   first = @month.start + first_slot - @month.first_slot
   if first < @last_hour { return false }
+
+  spec added = rows.listed(start, end, @conversion)
+  spec before = @observed()
+  proof stretch_has_hours(rows, start, end, @month)
+  proof span_grows(@first_hour, @last_hour, @seen, first, added)
   (@first_hour, @last_hour) = (min(@first_hour, first), first + end - start - 1)
-  if rows.outdoor[start] == blank { return true }
+  @add_values(rows, start, end, first)
+  proof {
+    weather.merged_with_more(before, observed_by(@seen), observed_by(added))
+    prove identical(observed_by(@seen) + observed_by(added), observed_by(@seen + added))
+    weather.merged_twice(@observed(), before + observed_by(added), observed_by(@seen + added))
+  }
+
+  @seen = proof_only(@seen + added)
+  true
+}
+
+// `first` is the hour of the row at `start`.
+inline fn Merger.add_values(edit self, rows: Rows, start: Size, end: Size, first: Hour) {
+  proved require @is_in_range(),
+    rows.are_possible(end, @conversion),
+    rows.run_from(first, start, end)
+  proved require start < end, every row in start..end - 1 { rows.continues(row) }
+
+  spec unmerged = (old self).observed() + observed_by(rows.listed(start, end, old @conversion))
+  claim @is_in_range() and is_merged_from(@observed(), unmerged)
+
+  proof weather.merged_with_more([], [], unmerged)
+  if rows.outdoor[start] == blank {
+    prove not rows.continues(start) and end == start + 1
+    prove identical(rows.listed(start, end, @conversion), [rows.row(start, @conversion)])
+    prove identical(@observed(), unmerged)
+    return
+  }
 
   prove every row in start + 1..end { rows.outdoor[row] != blank } by {
     prove rows.continues(row - 1)
   }
 
+  proof all_are_observed(rows, start, end, @conversion)
   var from = start
   if @runs.last()?.last() == first {
-    @outdoor[@size - 1] = min(@outdoor[@size - 1], rows.outdoor[start])
-    @wind[@size - 1] = max(@wind[@size - 1], rows.wind[start])
+    spec earlier = @observed()[..@size - 1]
+    spec previous = @observed()[@size - 1]
+    spec repeat = rows.observation(start, @conversion)
+    spec later = rows.observed(start + 1, end, @conversion)
+    prove previous.hour == first
+    prove identical(rows.observed(start, end, @conversion), [repeat] + later)
+    prove identical(unmerged, earlier + [previous, repeat] + later)
+    proof weather.merged_with_repeat(earlier, previous, repeat, later, unmerged)
+    @repeat_last(first, rows.outdoor[start], rows.wind[start])
     from += 1
-    if from == end { return true }
   }
 
-  block.add_hours(edit @runs, first + from - start, u32(end - from))
+  prove is_merged_from(@observed() + rows.observed(from, end, @conversion), unmerged)
+  if from < end { @append(rows, from, end, first + from - start) }
+}
+
+inline fn Merger.repeat_last(edit self, _hour: Hour, outdoor: i16, wind: i16) {
+  proved require @is_in_range(), @size > 0
+  proved require @conversion.degrees().has(outdoor), @conversion.speed().has_or_is_blank(wind)
+
+  spec before = (old self).observed()
+  spec merged =
+    weather.harsher(before[before.size - 1], observation(_hour, outdoor, wind, old @conversion))
+  claim @is_in_range() and identical(@observed(), before[..before.size - 1] + [merged])
+
+  proof harsher_in_tenths(
+    hour_at(@runs, @size - 1),
+    @outdoor[@size - 1],
+    @wind[@size - 1],
+    _hour,
+    outdoor,
+    wind,
+    @conversion,
+  )
+  @outdoor[@size - 1] = min(@outdoor[@size - 1], outdoor)
+  @wind[@size - 1] = max(@wind[@size - 1], wind)
+  prove every at in 0..@size {
+    identical(@observed()[at], if at == @size - 1 { merged } else { before[at] })
+  }
+}
+
+inline fn Merger.append(edit self, rows: Rows, from: Size, end: Size, first: Hour) {
+  proved require @is_in_range(),
+    rows.are_possible(end, @conversion),
+    rows.run_from(first, from, end)
+  proved require from < end, every row in from..end { rows.outdoor[row] != blank }
+
+  spec before = (old self).observed()
+  spec added = rows.observed(from, end, old @conversion)
+  claim @is_in_range() and identical(@observed(), before + added)
+
+  block.add_hours(edit @runs, first, u32(end - from))
   copy_rows(edit @outdoor, @size, rows.outdoor, from, end)
   copy_rows(edit @wind, @size, rows.wind, from, end)
   @size += end - from
-  true
+  prove every at in 0..before.size { identical(@observed()[at], before[at]) }
+  prove every at in before.size..@size { identical(@observed()[at], added[at - before.size]) } by {
+    prove hour_at(@runs, at) == rows.hour(from + at - before.size)
+  }
 }
 
 // Puts `values[from..end]` after the first `size` of `kept`, and may write nonsense after those.
@@ -338,14 +424,25 @@ inline fn copy_rows(
 }
 
 fn Merger.finish(take self) -> Weather {
-  proved require @is_in_range()
+  proved require @is_sound()
 
+  claim result.is_made_of(old @seen)
+
+  spec kept = @observed()
+  spec rows = observed_by(@seen)
   (span, size) = (Span { first: @first_hour, last: @last_hour }, @size)
-  if size == 0 { return Weather.join([], span) }
+  var blocks = List<Block>()
+  if size > 0 {
+    var outdoor = take @outdoor, wind = take @wind
+    outdoor.truncate(size)
+    wind.truncate(size)
+    blocks.push(Block { runs: take @runs, values: :tenths(Tenths(outdoor, wind, @conversion)) })
+    prove every at in 0..size { identical(blocks[0].observed()[at], kept[at]) }
+    prove identical(blocks[0].observed(), kept)
+  }
 
-  var outdoor = take @outdoor, wind = take @wind
-  outdoor.truncate(size)
-  wind.truncate(size)
-  values = Tenths(outdoor, wind, @conversion)
-  Weather.join([Block { runs: take @runs, values: :tenths(values) }], span)
+  prove identical(weather.observed_in(blocks), kept)
+  joined = Weather.join(blocks, span)
+  proof weather.merged_twice(joined.observed(), kept, rows)
+  joined
 }

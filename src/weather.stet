@@ -306,7 +306,7 @@ fn one_for_each_hour(sorted: [Observation]) -> List<Observation> {
   merged
 }
 
-fn harsher(a: Observation, b: Observation) -> Observation {
+pub fn harsher(a: Observation, b: Observation) -> Observation {
   claim result.is_as_harsh(a) and (a.hour != b.hour or result.is_as_harsh(b))
   claim (result.outdoor == a.outdoor or result.outdoor == b.outdoor)
     and (result.wind == a.wind or result.wind == b.wind)

@@ -30,7 +30,7 @@ pub proof fn merged_with_more(merged: [Observation], rows: [Observation], more: 
   prove every observation in more { is_drawn_from(observation, rows + more) }
 }
 
-proof fn merged_with_repeat(
+pub proof fn merged_with_repeat(
   before: [Observation],
   a: Observation,
   b: Observation,
