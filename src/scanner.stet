@@ -7,9 +7,10 @@ import ./block { Block, Run, end_of, hour_at }
 import ./cells { slots_per_month, time_bytes, window_bytes }
 import ./clock { Zone }
 import ./tenths { Conversion, Scale, Tenths, blank, conversion_keeps_order }
+import ./usual_row { are_rows_of, hour_of, line_starts, observation, window_at }
 import ./weather { Hour, Observation, Row, Span, Weather, is_merged_from, observed_by }
 
-part proofs/merger
+part proofs/batch, proofs/merger
 
 // Rows go through each stage this many at a time, which keeps them in the nearest cache.
 const batch_rows = 256
@@ -19,6 +20,11 @@ const stride = cells.lanes
 
 // `lines` are whole lines, from below a header whose columns are time, outdoor and wind.
 pub fn scan(lines: [u8], conversion: Conversion, zone: Zone) -> Weather? {
+  // No line is bad, skipped or misread. Times with seconds or a zone are left to the tests.
+  claim if result is some(scanned) and lines.find(',') == time_bytes {
+    usual_row.spell(lines, conversion, scanned)
+  }
+
   (first_time, _) = lines.cut(',')
   if (try clock.parse(first_time)).zone != zone or lines.ends_with("\r") { return none }
 
@@ -46,17 +52,32 @@ fn without_suffix(lines: [u8], suffix: [u8]) -> List<u8>? {
 }
 
 fn scan_bare(lines: [u8], conversion: Conversion) -> Weather? {
+  claim if result is some(scanned) { usual_row.spell(lines, conversion, scanned) }
+
   var batch = Batch {}
   var rows = Rows {}
   var merger = Merger(count_feeds(lines) + 1, conversion)
   var at: Size = 0
   batch.push(lines)
+  prove cells.window(batch.windows, 0) == window_at(lines, 0)
   loop {
     invariant merger.conversion == conversion and merger.is_sound()
+    invariant has_lines(batch.windows, batch.count, lines, merger.seen.size, at)
+    invariant have_been_read(merger.seen, lines, at, conversion)
 
+    spec earlier = merger.seen
+    spec from = at
     at = batch.fill(lines, at)
-    if batch.count == 0 { return merger.finish() }
+    proof starts_grow(lines, from, at)
+    prove have_been_read(earlier, lines, at, conversion)
+    if batch.count == 0 {
+      proof no_line_starts(lines, at, lines.size)
+      prove are_rows_of(usual_row.Found { rows: merger.seen }.rows, lines, conversion)
+      return merger.finish()
+    }
+
     if not rows.decode(batch, conversion) or not merger.add_batch(rows, batch.count) { return none }
+    proof batch_is_read(earlier, batch, rows, lines, at, conversion)
     batch.count = 0
   }
 }
@@ -82,6 +103,11 @@ data Batch {
 
 // Adds the first line of `text`. The padding ends a last line that has no line feed.
 fn Batch.push(edit self, text: [u8]) {
+  claim @count == old @count + 1 and cells.window(@windows, old @count) == window_at(text, 0)
+  claim every row in 0..old @count {
+    cells.window(@windows, row) == cells.window(old @windows, row)
+  }
+
   edit window = @windows.chunk(@count, window_bytes)
   window.fill('\n')
   window.first_items(text.size).copy_from(text.first_items(window_bytes))
@@ -90,11 +116,21 @@ fn Batch.push(edit self, text: [u8]) {
 
 // Adds the line after each line feed from `from` on, while there's room. Returns where it stopped.
 fn Batch.fill(edit self, lines: [u8], from: Size) -> Size {
+  spec done = line_starts(lines, from).size - old @count
+  proved require has_lines(@windows, @count, lines, done, from)
+
+  claim result >= from and has_lines(@windows, @count, lines, done, result)
+  claim @count > 0 or not lines[result..].has('\n')
+
   var at = @fill_quickly(lines, from)
   if at + reach <= lines.size { return at }
 
   while @count < batch_rows and lines[at..].find('\n') is some(feed) {
+    invariant at >= from and has_lines(@windows, @count, lines, done, at)
+
+    proof no_line_starts(lines, at, at + feed)
     at += feed + 1
+    prove window_at(lines[at..], 0) == window_at(lines, at)
     if at < lines.size { @push(lines[at..]) }
   }
 
@@ -105,20 +141,43 @@ fn Batch.fill(edit self, lines: [u8], from: Size) -> Size {
 const reach = 64 + 1 + window_bytes
 
 simd fn Batch.fill_quickly(edit self, lines: [u8], from: Size) -> Size {
+  spec done = line_starts(lines, from).size - old @count
+  proved require has_lines(@windows, @count, lines, done, from)
+
+  claim result >= from and has_lines(@windows, @count, lines, done, result)
+  claim @count > 0 or result + reach > lines.size
+
   simd512.enable()
   var at = from, count = @count
   while at + reach <= lines.size and count + 3 <= batch_rows {
+    invariant at >= from and has_lines(@windows, count, lines, done, at)
+
     near = lines[at..at + reach]
     var feeds = masks.bitmask_x64(lane => near[lane] == '\n')
     found = feeds.count_ones()
 
+    spec var reached = at
+
     // Copying three lines, even if there are fewer, saves a branch that couldn't be predicted.
     for slot in 0..3 {
+      invariant feeds.count_ones() == max(found - slot, 0)
+        and marks_feeds(feeds, lines, at, reached)
+      invariant has_lines(@windows, count + min(slot, found), lines, done, reached)
+
+      spec before = @windows
       (start, to) = (masks.first_set_bit(feeds) + 1, (count + slot) * window_bytes)
       @windows[to..to + window_bytes].copy_from(near[start..start + window_bytes])
+      prove every row in 0..count + slot {
+        cells.window(@windows, row) == cells.window(before, row)
+      }
+
+      prove cells.window(@windows, count + slot) == window_at(lines, at + start)
+      proof next_feed(feeds, lines, at, reached)
+      spec reached = if feeds == 0 { reached } else { at + start }
       feeds = masks.clear_first_set_bit(feeds)
     }
 
+    proof next_feed(feeds, lines, at, reached)
     if found > 3 {
       (count, at) = (count + 3, at + masks.first_set_bit(feeds))
       continue
@@ -157,12 +216,15 @@ spec fn Rows.continues(self, at: Int) -> Bool {
 
 // Returns false if a row isn't of the usual shape, and then the values are nonsense.
 simd fn Rows.decode(edit self, batch: Batch, conversion: Conversion) -> Bool {
-  claim if result { @are_possible(batch.count, conversion) }
+  claim if result {
+    @are_possible(batch.count, conversion) and @are_spelled(batch.count, batch)
+  }
 
   simd512.enable()
   (degrees, speed) = (conversion.degrees(), conversion.speed())
   for first in 0..batch.count by stride {
     invariant @are_possible(min(first, batch.count), conversion)
+    invariant @are_spelled(min(first, batch.count), batch)
 
     read = cells.read(batch.windows[first * window_bytes..(first + stride) * window_bytes])
     for k in 0..stride { @year[first + k] = read.year[k] }
@@ -178,6 +240,16 @@ simd fn Rows.decode(edit self, batch: Batch, conversion: Conversion) -> Bool {
     }
 
     prove @are_possible(min(first + stride, batch.count), conversion)
+    prove every row in first..min(first + stride, batch.count) {
+      usual_row.values_in(cells.window(batch.windows, row)) == @values(row)
+    } by {
+      prove not has_bit(unusual, row - first) and not has_bit(read.unusual, row - first)
+      prove cells.window(batch.windows, row) == cells.window(
+        batch.windows[first * window_bytes..(first + stride) * window_bytes],
+        row - first,
+      )
+      prove read.values(row - first) == @values(row)
+    }
   }
 
   true

@@ -1,13 +1,87 @@
 // What a weather row of the usual shape says, such as `2024-01-15 06:00,-12.3,4.5`. The SIMD
 // scanner is proved against this.
-import ./cells { slots_per_month, time_bytes }
-import ./tenths { blank }
+import time
+import ./cells { slots_per_month, time_bytes, window_bytes }
+import ./tenths { Conversion, blank }
+import ./weather { Observation, Row, Weather }
+
+// Every line is a good row of the usual shape, and the weather is made of just those rows.
+pub spec fn spell(lines: [u8], conversion: Conversion, weather: Weather) -> Bool {
+  any found: Found {
+    are_rows_of(found.rows, lines, conversion) and weather.is_made_of(found.rows)
+  }
+}
+
+pub spec data Found { rows: List<Row> }
+
+// Whether each line of the text is a good row of the usual shape, and these are those rows.
+pub spec fn are_rows_of(rows: [Row], lines: [u8], conversion: Conversion) -> Bool {
+  starts = line_starts(lines, lines.size)
+  rows.size == starts.size and every at, start in starts {
+    identical(row_in(window_at(lines, start), conversion), some(rows[at]))
+  }
+}
+
+// Where lines start, up to and including `end`. No line starts at the very end of the text.
+pub spec fn line_starts(lines: [u8], end: Int) -> [Int] {
+  if end <= 0 { return [0] }
+
+  earlier = line_starts(lines, end - 1)
+  if end < lines.size and lines[end - 1] == '\n' { earlier + [end] } else { earlier }
+}
+
+// The first bytes of a line, with line feeds past the end of the text.
+pub spec fn window_at(lines: [u8], start: Int) -> [u8] {
+  opaque
+
+  claim result.size == window_bytes
+    and every at, byte in result { byte == (lines.get(start + at) else '\n') }
+
+  range_list(0, window_bytes).map(at => lines.get(start + at) else '\n')
+}
+
+// This is none for a row of another shape, or with a date or a value that can't be.
+pub spec fn row_in(text: [u8], conversion: Conversion) -> Row? {
+  values = try values_in(text)
+  if not (blank <= values.outdoor <= 9999 and blank <= values.wind <= 9999) { return none }
+
+  (outdoor, wind) = (i16(values.outdoor), i16(values.wind))
+  if not conversion.degrees().has_or_is_blank(outdoor)
+      or not conversion.speed().has_or_is_blank(wind) {
+    return none
+  }
+
+  found = observation(try hour_of(values.year, values.slot), outdoor, wind, conversion)
+  Row {
+    hour: found.hour,
+    outdoor: if outdoor == blank { none } else { found.outdoor },
+    wind: found.wind,
+  }
+}
+
+// The hour that a slot stands for, or none if there's no such date.
+pub spec fn hour_of(year: Int, slot: Int) -> Int? {
+  claim if result is some(hour) { hour.abs() < 1 << 40 }
+
+  if not (0 <= year <= 9999 and 0 <= slot <= 13 * slots_per_month) { return none }
+  date = try time.Date.of(year, slot / slots_per_month, slot % slots_per_month / 24)
+  date.day_number() * 24 + slot % 24
+}
+
+pub spec fn observation(hour: Int, outdoor: i16, wind: i16, conversion: Conversion) -> Observation {
+  Observation {
+    hour,
+    outdoor: if conversion.degrees().has(outdoor) { conversion.to_degrees(outdoor) } else { 0.0 },
+    wind: if conversion.speed().has(wind) { conversion.to_speed(wind) } else { none },
+  }
+}
 
 // The temperature and the wind are in tenths, or `blank`.
 pub spec data Values { year: Int, slot: Int, outdoor: Int, wind: Int }
 
 // `text` starts with the row, and goes at least as far as its line feed.
 pub spec fn values_in(text: [u8]) -> Values? {
+  opaque
   if not starts_with_time(text) { return none }
 
   (outdoor, wind) = try numbers_in(text[time_bytes + 1..])

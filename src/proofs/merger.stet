@@ -1,27 +1,10 @@
 // What a Merger holds, and why adding a stretch of rows keeps that right.
 part of scanner
 
-// The hour that a slot stands for, or none if there's no such date.
-spec fn hour_of(year: Int, slot: Int) -> Int? {
-  claim if result is some(hour) { hour.abs() < 1 << 40 }
-
-  if not (0 <= year <= 9999 and 0 <= slot <= 13 * slots_per_month) { return none }
-  date = try time.Date.of(year, slot / slots_per_month, slot % slots_per_month / 24)
-  date.day_number() * 24 + slot % 24
-}
-
 spec fn Month.is_real(self) -> Bool {
   0 <= @first_slot
     and @end_slot <= 13 * slots_per_month
     and every slot in @first_slot..@end_slot { hour_of(@year, slot) == @start + slot - @first_slot }
-}
-
-spec fn observation(hour: Int, outdoor: i16, wind: i16, conversion: Conversion) -> Observation {
-  Observation {
-    hour,
-    outdoor: if conversion.degrees().has(outdoor) { conversion.to_degrees(outdoor) } else { 0.0 },
-    wind: if conversion.speed().has(wind) { conversion.to_speed(wind) } else { none },
-  }
 }
 
 spec fn Rows.hour(self, at: Int) -> Int? {
