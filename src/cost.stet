@@ -8,16 +8,38 @@ import ./model
 import ./units { Degrees, Setting }
 import ./weather { Hour, Weather }
 
+part proofs/cost
+
 // What it costs to keep the house one degree above the outdoor air for a day. The top of the range
 // is far beyond any house, and keeps an hour's cost inside an F32.
 pub type Price = F32 where 0.0 <= it <= 1e9, "has to be from 0 to a billion"
 
+// What an hour's cost is held to.
+pub spec fn plain_cost(outdoor: F32, setting: Setting, price: Price) -> F64 {
+  max(F64(setting) - F64(outdoor), 0.0) * F64(price) / 24.0
+}
+
+// Within 0.0001%, which leaves the rest of rule 4's 0.001% for adding up. The second term is for
+// costs that are too small for an F32.
+pub spec fn is_accurate(cost: F32, outdoor: F32, setting: Setting, price: Price) -> Bool {
+  expected = plain_cost(outdoor, setting, price)
+  (F64(cost) - expected).abs() <= expected * 1e-6 + 1e-30
+}
+
 pub simd fn hourly(outdoor: [Degrees], setting: Setting, price: Price) -> List<F32> {
+  claim result.size == outdoor.size
+  claim every at, cost in result { is_accurate(cost, outdoor[at], setting, price) }
+
   simd512.enable()
   outdoor.map(degrees => of_hour(degrees, setting, price))
 }
 
 pub inline fn of_hour(outdoor: F32, setting: Setting, price: Price) -> F32 {
+  claim if -130.0 <= outdoor <= 160.0 {
+    result >= 0.0 and is_accurate(result, outdoor, setting, price)
+  }
+
+  proof if -130.0 <= outdoor <= 160.0 { rounds_little(outdoor, setting, price) }
   model.lift_from(setting, outdoor) * (price / 24.0)
 }
 

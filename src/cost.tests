@@ -2,6 +2,7 @@ import ./pieces
 import ./plain
 import ./samples
 import ./weather { Observation, Span }
+import ./weather_file
 
 fn is_close(estimate: F64, expected: F64) -> Bool {
   (estimate - expected).abs() <= expected * 1e-5 + 1e-9
@@ -18,6 +19,27 @@ test "costs agree with the plain version" (seed: u16, size: u8, setting: Setting
     List.filled_by(size, hour => Observation { hour, outdoor: hours.outdoor[hour], wind: none })
   weather = Weather(observations, Span { first: 0, last: size })
   expect is_close(total(weather, 0, size, setting, price), expected.sum())
+}
+
+test "any stretch of scanned weather costs what the plain version says, in either units" (
+  seed: u16,
+  from: u8,
+  thermostat: units.Units,
+  setting: Setting,
+  price: Price,
+) {
+  text = samples.weather_text(seed, 80)
+  weather = pieces.parse(text, thermostat, :unstated, 500) else panic("the weather is good")
+  hours = weather_file.parse(text, thermostat, :unstated).observations()
+  start = Int(from) % hours.size
+  end = hours.size - Int(seed) % (hours.size - start + 1)
+  expected = hours[start..end].sum(hour => plain.cost(setting, hour.outdoor, price))
+  expect is_close(total(weather, start, end, setting, price), expected)
+}
+
+test "small hours aren't rounded away after dear ones" {
+  costs = List.filled(lanes, F32(1e8)) + List.filled(100 * lanes + 3, F32(1))
+  expect add_in_turn([0.0; lanes], costs, cost => cost).sum() == 1_600_001_603.0
 }
 
 test "a total doesn't depend on the blocks" (seed: u16, start: u8, setting: Setting, price: Price) {

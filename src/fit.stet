@@ -31,6 +31,13 @@ pub table Problem | message: Str {
 }
 
 pub fn fit(readings: [Reading]) -> Fit {
+  // Readings that can't show the wind's effect are never fitted.
+  claim if succeeds {
+    any calmer in readings {
+      any windier in readings { F64(windier.wind) - F64(calmer.wind) >= 1.0 }
+    }
+  }
+
   winds = readings.map(reading => F64(reading.wind))
   wind_range = (winds.max() else fail Problem.one_wind) - (winds.min() else fail Problem.one_wind)
   if wind_range < resolution { fail Problem.one_wind }

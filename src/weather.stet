@@ -398,6 +398,9 @@ pub fn Weather.position(self, hour: Hour) -> Size {
 }
 
 pub fn Weather.find(self, hour: Hour) -> Observation? {
+  // A reading is never matched with another hour's weather.
+  claim if result is some(found) { found.hour == hour and @observed().has(found) }
+
   place = @place(hour)
   observation = (try @blocks.get(place.block)).observation(place.at)
   if observation.hour == hour { observation } else { none }
