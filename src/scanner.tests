@@ -39,6 +39,15 @@ test "times can have seconds or be in UTC, and lines can end in CR LF" {
   expect is_scanned("2024-01-15T06:00{suffix},-12.5,3{end}2024-01-15T08:00{suffix},,{end}", zone)
 }
 
+test "a suffix is taken off every line, and a line with another is declined" (seed: u16, row: u8) {
+  var lines = sample_lines(seed, 70).lines().map(line => line.replace(":00,", ":00:00+00:00,"))
+  expect is_scanned(lines.join("\n"), :utc)
+
+  edit odd = lines[Int(row) % 70]
+  odd = odd.replace("+00:00", ["", "+01:00", "+00:000"][seed % 3])
+  expect not is_scanned(lines.join("\n"), :utc)
+}
+
 expect is_scanned("2024-01-15 06:00,1,2\n2024-01-15 07:00,1,2")
 expect is_scanned("2024-01-15 06:00,,\n".repeat(40))
 

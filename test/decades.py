@@ -121,6 +121,28 @@ piped = subprocess.run(
 )
 assert piped.stdout == report, piped.stdout
 
+
+def run_on(lines):
+    Path("other.csv").write_bytes("\n".join(lines).encode() + b"\n")
+    return subprocess.run([command[0], "other.csv", *command[2:-1]], capture_output=True, encoding="utf-8")
+
+
+# So does each of these shapes of file.
+header, *body = Path("weather.csv").read_text().splitlines()
+for lines in [
+    [header] + body[::-1],
+    [header] + body + body,
+    [header] + [line for line in body for _ in range(2)],
+    [header] + [f"{line[:16]}:30{line[16:]}\r" for line in body],
+    [f"{line},note" for line in [header] + body],
+]:
+    assert run_on(lines).stdout == report, lines[:3]
+
+# A bad line stops it, whichever core comes to it.
+for at in [0, len(body) // 2, len(body) - 1]:
+    refused = run_on([header, *body[:at], f"{body[at][:16]},160.1,0", *body[at + 1:]])
+    assert (refused.returncode, refused.stdout) == (2, "") and f"line {at + 2}:" in refused.stderr, refused
+
 # With 30 spots there's more output than the runtime would let go missing before it stepped in.
 if os.path.exists("/dev/full"):
     lines = [
