@@ -133,6 +133,10 @@ pub fn Block.hours(self) -> Hours {
 }
 
 pub fn Block.outdoor(self, at: Size) -> Degrees {
+  require at < @size()
+
+  claim never panics
+
   match @values {
     :tenths(tenths) => tenths.degrees(at)
     :floats(floats) => floats.hours.outdoor[at]
@@ -140,6 +144,10 @@ pub fn Block.outdoor(self, at: Size) -> Degrees {
 }
 
 fn Block.wind(self, at: Size) -> Speed? {
+  require at < @size()
+
+  claim never panics
+
   match @values {
     :tenths(tenths) => tenths.speed(at)
     :floats(floats) => if floats.has_wind[at] { floats.hours.wind[at] } else { none }

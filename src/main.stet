@@ -115,6 +115,13 @@ fn main() -> u8 {
     result == exit_bad_input and report.report never called and io.with_stdout never called
   }
 
+  // Good input always gets a report.
+  claim after read_house(_) returned _ {
+    House.advise called and report.report called and io.with_stdout called
+  }
+
+  claim read_house called or cli.report called
+
   // It never exits as if all were well when no setting is safe.
   claim every House.advise(_) returned advised {
     result == exit_output_lost

@@ -19,6 +19,9 @@ pub type Readings {
 pub data Spot { name: Text, fit: Fit }
 
 pub fn parse(text: Str) -> Readings {
+  // It reads to the end, and no bad line is passed over.
+  claim if succeeds { last Sheet.next returned false and bad_line never called }
+
   var rows = Sheet(text, none)
   time_column = rows.column("time")
   spot_column = rows.column("spot")
@@ -52,6 +55,9 @@ pub fn parse(text: Str) -> Readings {
 
 // Returns the spots in the order that the file first names them.
 pub fn Readings.fit_spots(self, weather: Weather) -> List<Spot> {
+  // No spot is dropped, and no reading that can't be used is passed over.
+  claim if succeeds { result.size == @spots.size and bad_line never called }
+
   @spots.map(spot => {
     readings = spot.rows.map(row => @with_weather(row, weather))
     fitted = fit.fit(readings) catch problem {

@@ -162,7 +162,11 @@ pub fn Weather.is_same(self, other: Weather) -> Bool {
 }
 
 // The number of hours that have an observation.
-pub fn Weather.size(self) -> Size { @starts[@blocks.size] }
+pub fn Weather.size(self) -> Size {
+  claim never panics
+
+  @starts[@blocks.size]
+}
 
 pub fn Weather.windless_hours(self) -> Int { @blocks.sum(block => block.windless_hours()) }
 
