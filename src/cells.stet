@@ -73,13 +73,7 @@ inline fn on_its_side(windows: [u8]) -> [Column; window_bytes] {
   claim every k in 0..lanes { lane(result, k) == window(windows, k) }
 
   var text = [[u8(0); lanes]; window_bytes]
-  for at in 0..window_bytes {
-    invariant every done in 0..at {
-      every k in 0..lanes { text[done][k] == windows[k * window_bytes + done] }
-    }
-
-    text[at] = column_at(windows, at)
-  }
+  for at in 0..window_bytes { text[at] = column_at(windows, at) }
 
   text
 }
@@ -172,8 +166,6 @@ inline fn read_numbers(edit rest: Rest) -> (Numbers, Numbers, Column) {
   for k in 0..lanes { faults[k] = rest[0][k] ^ ',' }
 
   spec at_comma = rest
-  spec in_comma = faults
-  prove every k in 0..lanes { in_comma[k] == at_comma[0][k] ^ ',' }
   for at in 1..rest_bytes { rest[at - 1] = rest[at] }
   spec at_wind = rest
   prove every k in 0..lanes { has_moved(lane(rest, k), lane(at_comma, k), 1) }
@@ -188,7 +180,6 @@ inline fn read_numbers(edit rest: Rest) -> (Numbers, Numbers, Column) {
     }
   } by {
     ending = if rest[0][k] == '\r' { rest[1][k] } else { rest[0][k] }
-    prove faults[k] == in_comma[k] | (ending ^ '\n')
     has_both(at_comma[0][k], ending)
     prove at_comma[0][k] == ','
       and (if rest[0][k] == '\r' { rest[1][k] } else { rest[0][k] }) == '\n'
@@ -214,10 +205,6 @@ inline fn time_faults(text: [Column; window_bytes]) -> Column {
 
   var faults = zeros
   for at in 0..time_bytes + 1 {
-    invariant every k in 0..lanes {
-      faults[k] != 0 or every done in 0..at { fits_time(text[done][k], done) }
-    }
-
     for k in 0..lanes { faults[k] |= time_fault(text[at][k], at) }
   }
 
@@ -263,8 +250,6 @@ inline fn skip(edit rest: Rest, flags: Column, count: Size) {
   claim has_skipped(rest, old rest, flags, count, rest_bytes - count, 0)
 
   for at in 0..rest_bytes - count {
-    invariant has_skipped(rest, old rest, flags, count, at, 0)
-
     for k in 0..lanes {
       invariant has_skipped(rest, old rest, flags, count, at, k)
 
@@ -296,8 +281,6 @@ inline fn take_number(edit rest: Rest) -> Numbers {
       lane(old rest, k),
       whole_size((old rest)[0][k], (old rest)[1][k], (old rest)[2][k]),
     )
-  } by {
-    cases has_two[k] != 0, is_odd[k] != 0
   }
 
   var has_tenth = zeros, tenth = zeros, tenths = [i16(0); lanes]

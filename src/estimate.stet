@@ -123,11 +123,6 @@ pub simd fn lowest(hours: Hours, exposure: Exposure, setting: Setting) -> F32 {
     }
 
     for lane in 0..lanes {
-      invariant every k in 0..lanes { is_reached(lows[k], hours, exposure, setting) }
-      invariant every done in 0..at + lane {
-        lows[done % lanes] <= hours.temperature(done, exposure, setting)
-      }
-
       estimate = exposure.temperature(setting, hours.outdoor[at + lane], hours.wind[at + lane])
       lows[lane] = lower(estimate, lows[lane])
     }
@@ -136,7 +131,6 @@ pub simd fn lowest(hours: Hours, exposure: Exposure, setting: Setting) -> F32 {
   }
 
   for lane in 0..hours.size() - at {
-    invariant every k in 0..lanes { is_reached(lows[k], hours, exposure, setting) }
     invariant every done in 0..at + lane {
       lows[done % lanes] <= hours.temperature(done, exposure, setting)
     }

@@ -41,16 +41,13 @@ pub fn hours(weather: Weather, limit: Degrees) -> Hours {
   var picked = among_floats(weather.blocks)
   conversions = conversions_in(weather.blocks)
   for at, conversion in conversions {
-    invariant are_real(picked.outdoor, picked.wind, weather.blocks)
     invariant every block in weather.blocks {
       (block.values is :tenths(tenths) and not conversions[..at].has(tenths.conversion))
         or is_matched(block, picked, limit)
     }
 
     more = among_tenths(weather.blocks, conversion, limit)
-    spec before = picked
     picked = picked.followed_by(more)
-    proof picks_add_up(before, more, picked, weather.blocks, limit)
   }
 
   proof stands_for_blocks(picked, weather.blocks, limit)
@@ -84,7 +81,6 @@ fn among_floats(blocks: [Block]) -> Hours {
 
   var outdoor = List<Degrees>(), wind = List<Speed>(), slots = List<Size>()
   for done, block in blocks {
-    invariant are_real(outdoor, wind, blocks)
     invariant every each in blocks[..done] {
       if each.values is :floats(floats) {
         match_up_to(outdoor, wind, floats.hours, floats.hours.size())
@@ -150,11 +146,7 @@ fn first_mild(scale: Scale, limit: Degrees) -> i16 {
   claim are_mild_from(result, scale, limit)
 
   var mild = scale.highest + 1
-  while mild > scale.lowest and model.is_above(scale.convert(mild - 1), limit) {
-    invariant are_mild_from(mild, scale, limit)
-
-    mild -= 1
-  }
+  while mild > scale.lowest and model.is_above(scale.convert(mild - 1), limit) { mild -= 1 }
 
   mild
 }
@@ -178,15 +170,8 @@ fn strongest_winds(blocks: [Block], conversion: Conversion, mild: i16) -> List<i
 
   var strongest = blank_table(conversion.degrees())
   for part, winds in tables {
-    invariant is_table_of(strongest, blocks, conversion)
     invariant every at in 0..min(blocks.size * part / parts, blocks.size) {
       is_noted(blocks[at], strongest, conversion, mild)
-    }
-
-    prove is_table_of(winds, blocks, conversion)
-    prove every at in blocks.size * part / parts
-        ..min(blocks.size * (part + 1) / parts, blocks.size) {
-      is_noted(blocks[at], winds, conversion, mild)
     }
 
     keep_stronger(edit strongest, winds)
@@ -218,9 +203,6 @@ fn strongest_in(
 
   var winds = blank_table(conversion.degrees())
   for at in start..end {
-    invariant is_table_of(winds, blocks, conversion)
-    invariant every done in start..at { is_noted(blocks[done], winds, conversion, mild) }
-
     if blocks[at].values is :tenths(tenths) and tenths.conversion == conversion {
       note_winds(edit winds, conversion.degrees().lowest, mild, tenths)
     }
@@ -238,17 +220,12 @@ simd fn note_winds(edit strongest: [i16], lowest: i16, mild: i16, tenths: Tenths
   size = tenths.outdoor.size
   var start: Size = 0
   while start < size {
-    invariant has_grown_by(strongest, old strongest, lowest, tenths)
-    invariant notes_up_to(strongest, lowest, mild, tenths, start)
-
     end = min(start + 64, size)
     (outdoor, wind) = (tenths.outdoor[start..end], tenths.wind[start..end])
     if outdoor.size != 64 or masks.bitmask_x64(at => outdoor[at] < mild) != 0 {
       for at, degrees in outdoor {
-        invariant has_grown_by(strongest, old strongest, lowest, tenths)
         invariant notes_up_to(strongest, lowest, mild, tenths, start + at)
 
-        prove has_hour(tenths, tenths.outdoor[start + at], max(tenths.wind[start + at], 0))
         edit slot = strongest[Int(degrees) - lowest]
         slot = max(slot, max(wind[at], 0))
       }
@@ -267,8 +244,6 @@ fn list_table(strongest: [i16], conversion: Conversion) -> Tenths {
   lowest = conversion.degrees().lowest
   var outdoor = List<i16>(), wind = List<i16>()
   for slot, speed in strongest {
-    invariant conversion.accepts(outdoor, wind) and lists(outdoor, wind, strongest[..slot], lowest)
-
     if speed == blank { continue }
     outdoor.push(i16(lowest + slot))
     wind.push(speed)

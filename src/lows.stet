@@ -71,9 +71,8 @@ pub fn find(weather: Weather, trials: [Trial]) -> List<Lowest> {
 
   var lows = untried(trials)
   for part, later in found {
-    spec done = blocks.size * part / parts
-
-    invariant are_lowest(lows, trials, blocks, 0, done)
+    // The parts are in time order, so `lows` covers the blocks before this one's.
+    invariant are_lowest(lows, trials, blocks, 0, blocks.size * part / parts)
 
     spec earlier = lows
     lower_to(edit lows, later)
@@ -103,8 +102,6 @@ fn find_in(blocks: [Block], start: Size, end: Size, trials: [Trial]) -> List<Low
 
   var lows = untried(trials)
   for block in start..end {
-    invariant are_lowest(lows, trials, blocks, start, block)
-
     spec earlier = lows
     later = find_in_block(blocks, block, trials)
     lower_to(edit lows, later)
@@ -118,7 +115,6 @@ fn find_in_block(blocks: [Block], block: Size, trials: [Trial]) -> List<Lowest> 
   claim are_lowest(result, trials, blocks, block, block + 1)
 
   hours = blocks[block].hours()
-  proof is_in_order(blocks[block])
   lows = trials.map(trial => Lowest {
     trial,
     temperature: estimate.lowest(hours, trial.exposure, trial.setting),

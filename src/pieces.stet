@@ -69,12 +69,7 @@ pub proof fn pieces_have_every_line(text: [u8], piece_bytes: PieceBytes, count: 
     and first_pieces(text, piece_bytes, count) == text[next_line(text, 0)..end]
   claim end == text.size or (count < text.size.ceil_div(piece_bytes) and text[end - 1] == '\n')
 
-  if count > 0 {
-    start = (count - 1) * piece_bytes
-    prove 0 <= start < text.size
-    pieces_have_every_line(text, piece_bytes, count - 1)
-    piece_in_place(text, start, piece_bytes)
-  }
+  if count > 0 { pieces_have_every_line(text, piece_bytes, count - 1) }
 }
 
 pub spec fn first_pieces(text: [u8], piece_bytes: PieceBytes, count: Int) -> [u8] {
@@ -206,18 +201,7 @@ fn Context.of_file(file: io.File, file_size: Size, units: Units, zone: Zone) -> 
     }
   }
 
-  first = read_piece(file, file_size, 0, 1)
-  prove every contents: List<u8> {
-    if io.holds(file.name, contents) and file_size == contents.size {
-      identical(Context.of(contents, units, zone), Context.of(first, units, zone))
-    }
-  } by {
-    prove first.is_prefix_of(contents)
-    prove contents.find('\n') == first.find('\n')
-    if first.find('\n') is some(end) { prove contents[..end + 1] == first[..end + 1] }
-  }
-
-  Context.of(first, units, zone)
+  Context.of(read_piece(file, file_size, 0, 1), units, zone)
 }
 
 fn Context.read(

@@ -59,20 +59,18 @@ fn scan_bare(lines: [u8], conversion: Conversion) -> Weather? {
   var merger = Merger(count_feeds(lines) + 1, conversion)
   var at: Size = 0
   batch.push(lines)
-  prove cells.window(batch.windows, 0) == window_at(lines, 0)
   loop {
-    invariant merger.conversion == conversion and merger.is_sound()
-    invariant has_lines(batch.windows, batch.count, lines, merger.seen.size, at)
-    invariant have_been_read(merger.seen, lines, at, conversion)
+    // The merger has had the lines before the batch's, and the batch has the rest up to `at`.
+    invariant merger.is_sound()
+      and have_been_read(merger.seen, lines, at, conversion)
+      and has_lines(batch.windows, batch.count, lines, merger.seen.size, at)
 
     spec earlier = merger.seen
     spec from = at
     at = batch.fill(lines, at)
     proof starts_grow(lines, from, at)
-    prove have_been_read(earlier, lines, at, conversion)
     if batch.count == 0 {
       proof no_line_starts(lines, at, lines.size)
-      prove are_rows_of(usual_row.Found { rows: merger.seen }.rows, lines, conversion)
       return merger.finish()
     }
 
@@ -126,11 +124,8 @@ fn Batch.fill(edit self, lines: [u8], from: Size) -> Size {
   if at + reach <= lines.size { return at }
 
   while @count < batch_rows and lines[at..].find('\n') is some(feed) {
-    invariant at >= from and has_lines(@windows, @count, lines, done, at)
-
     proof no_line_starts(lines, at, at + feed)
     at += feed + 1
-    prove window_at(lines[at..], 0) == window_at(lines, at)
     if at < lines.size { @push(lines[at..]) }
   }
 
@@ -164,14 +159,9 @@ simd fn Batch.fill_quickly(edit self, lines: [u8], from: Size) -> Size {
         and marks_feeds(feeds, lines, at, reached)
       invariant has_lines(@windows, count + min(slot, found), lines, done, reached)
 
-      spec before = @windows
       (start, to) = (masks.first_set_bit(feeds) + 1, (count + slot) * window_bytes)
       @windows[to..to + window_bytes].copy_from(near[start..start + window_bytes])
-      prove every row in 0..count + slot {
-        cells.window(@windows, row) == cells.window(before, row)
-      }
 
-      prove cells.window(@windows, count + slot) == window_at(lines, at + start)
       proof next_feed(feeds, lines, at, reached)
       spec reached = if feeds == 0 { reached } else { at + start }
       feeds = masks.clear_first_set_bit(feeds)
@@ -223,9 +213,6 @@ simd fn Rows.decode(edit self, batch: Batch, conversion: Conversion) -> Bool {
   simd512.enable()
   (degrees, speed) = (conversion.degrees(), conversion.speed())
   for first in 0..batch.count by stride {
-    invariant @are_possible(min(first, batch.count), conversion)
-    invariant @are_spelled(min(first, batch.count), batch)
-
     read = cells.read(batch.windows[first * window_bytes..(first + stride) * window_bytes])
     for k in 0..stride { @year[first + k] = read.year[k] }
     for k in 0..stride { @slot[first + k] = read.slot[k] }
@@ -234,21 +221,11 @@ simd fn Rows.decode(edit self, batch: Batch, conversion: Conversion) -> Bool {
 
     unusual = read.unusual | impossible(read.outdoor, degrees) | impossible(read.wind, speed)
     if unusual != 0 and first + masks.first_set_bit(unusual) < batch.count { return false }
-    prove every k in 0..min(stride, batch.count - first) { not has_bit(unusual, k) }
-    prove every k in 0..min(stride, batch.count - first) {
-      degrees.has_or_is_blank(read.outdoor[k]) and speed.has_or_is_blank(read.wind[k])
-    }
 
-    prove @are_possible(min(first + stride, batch.count), conversion)
     prove every row in first..min(first + stride, batch.count) {
       usual_row.values_in(cells.window(batch.windows, row)) == @values(row)
     } by {
       prove not has_bit(unusual, row - first) and not has_bit(read.unusual, row - first)
-      prove cells.window(batch.windows, row) == cells.window(
-        batch.windows[first * window_bytes..(first + stride) * window_bytes],
-        row - first,
-      )
-      prove read.values(row - first) == @values(row)
     }
   }
 
@@ -373,7 +350,6 @@ inline fn Merger.add_stretch(edit self, rows: Rows, start: Size, end: Size) -> B
   @add_values(rows, start, end, first)
   proof {
     weather.merged_with_more(before, observed_by(@seen), observed_by(added))
-    prove identical(observed_by(@seen) + observed_by(added), observed_by(@seen + added))
     weather.merged_twice(@observed(), before + observed_by(added), observed_by(@seen + added))
   }
 
@@ -394,13 +370,7 @@ inline fn Merger.add_values(edit self, rows: Rows, start: Size, end: Size, first
   proof weather.merged_with_more([], [], unmerged)
   if rows.outdoor[start] == blank {
     prove not rows.continues(start) and end == start + 1
-    prove identical(rows.listed(start, end, @conversion), [rows.row(start, @conversion)])
-    prove identical(@observed(), unmerged)
     return
-  }
-
-  prove every row in start + 1..end { rows.outdoor[row] != blank } by {
-    prove rows.continues(row - 1)
   }
 
   proof all_are_observed(rows, start, end, @conversion)
@@ -410,9 +380,7 @@ inline fn Merger.add_values(edit self, rows: Rows, start: Size, end: Size, first
     spec previous = @observed()[@size - 1]
     spec repeat = rows.observation(start, @conversion)
     spec later = rows.observed(start + 1, end, @conversion)
-    prove previous.hour == first
     prove identical(rows.observed(start, end, @conversion), [repeat] + later)
-    prove identical(unmerged, earlier + [previous, repeat] + later)
     proof weather.merged_with_repeat(earlier, previous, repeat, later, unmerged)
     @repeat_last(first, rows.outdoor[start], rows.wind[start])
     from += 1
@@ -442,9 +410,6 @@ inline fn Merger.repeat_last(edit self, _hour: Hour, outdoor: i16, wind: i16) {
   )
   @outdoor[@size - 1] = min(@outdoor[@size - 1], outdoor)
   @wind[@size - 1] = max(@wind[@size - 1], wind)
-  prove every at in 0..@size {
-    identical(@observed()[at], if at == @size - 1 { merged } else { before[at] })
-  }
 }
 
 inline fn Merger.append(edit self, rows: Rows, from: Size, end: Size, first: Hour) {
@@ -461,10 +426,6 @@ inline fn Merger.append(edit self, rows: Rows, from: Size, end: Size, first: Hou
   copy_rows(edit @outdoor, @size, rows.outdoor, from, end)
   copy_rows(edit @wind, @size, rows.wind, from, end)
   @size += end - from
-  prove every at in 0..before.size { identical(@observed()[at], before[at]) }
-  prove every at in before.size..@size { identical(@observed()[at], added[at - before.size]) } by {
-    prove hour_at(@runs, at) == rows.hour(from + at - before.size)
-  }
 }
 
 // Puts `values[from..end]` after the first `size` of `kept`, and may write nonsense after those.
@@ -484,11 +445,6 @@ inline fn copy_rows(
 
   var at = from
   while at < end {
-    invariant from <= at <= values.size and size + at - from <= kept.size
-    invariant every k in 0..size + at - from {
-      kept[k] == if k < size { (old kept)[k] } else { values[from + k - size] }
-    }
-
     to = size + at - from
     kept[to..to + stride].copy_from(values[at..at + stride])
     at += stride
@@ -501,7 +457,6 @@ fn Merger.finish(take self) -> Weather {
   claim result.is_made_of(old @seen)
 
   spec kept = @observed()
-  spec rows = observed_by(@seen)
   (span, size) = (Span { first: @first_hour, last: @last_hour }, @size)
   var blocks = List<Block>()
   if size > 0 {
@@ -509,12 +464,9 @@ fn Merger.finish(take self) -> Weather {
     outdoor.truncate(size)
     wind.truncate(size)
     blocks.push(Block { runs: take @runs, values: :tenths(Tenths(outdoor, wind, @conversion)) })
-    prove every at in 0..size { identical(blocks[0].observed()[at], kept[at]) }
     prove identical(blocks[0].observed(), kept)
   }
 
   prove identical(weather.observed_in(blocks), kept)
-  joined = Weather.join(blocks, span)
-  proof weather.merged_twice(joined.observed(), kept, rows)
-  joined
+  Weather.join(blocks, span)
 }

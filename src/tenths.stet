@@ -120,7 +120,6 @@ pub fn Conversion.to_degrees(self, tenths: i16) -> Degrees {
 
   claim never panics
 
-  proof converts_as_units_do(self, tenths)
   @degrees().convert(tenths)
 }
 

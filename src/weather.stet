@@ -62,8 +62,8 @@ pub proof fn merged_one_way(a: [Observation], b: [Observation], rows: [Observati
 
   claim a == b
 
-  prove every at in 0..a.size { b.has(a[at]) } by { is_in_both(a, b, rows, at) }
-  prove every at in 0..b.size { a.has(b[at]) } by { is_in_both(b, a, rows, at) }
+  // Each has the same hours, with the harshest values that the rows give them.
+  prove (every each in a { b.has(each) }) and every each in b { a.has(each) }
 
   same_members_ascending(a, b)
 }
@@ -125,7 +125,6 @@ fn are_in_order(blocks: [Block], span: Span) -> Bool {
     invariant follow_in_order(blocks[..at], span) and earliest >= span.first
     invariant at == 0 or earliest == blocks[at - 1].last_hour() + 1
 
-    proof is_in_order(block)
     if block.first_hour() < earliest or block.last_hour() > span.last { return false }
     earliest = block.last_hour() + 1
   }
@@ -191,8 +190,6 @@ fn in_blocks(ordered: [Observation]) -> List<Block> {
 
   var blocks = List<Block>(), start: Size = 0
   while start < ordered.size {
-    invariant start <= ordered.size and identical(observed_in(blocks), ordered[..start])
-
     end = min(start + hours_per_block, ordered.size)
     blocks.push(Block.of(ordered[start..end]))
     start = end
@@ -223,12 +220,7 @@ pub fn Weather.join(take blocks: List<Block>, span: Span) -> Weather {
   for at, next in take blocks {
     invariant is_merged_from(observed_in(joined), observed_in((old blocks)[..at]))
 
-    spec unmerged = observed_in(joined) + next.observed()
-    spec rows = observed_in((old blocks)[..at])
-    proof merged_with_more(observed_in(joined), rows, next.observed())
-    prove identical(observed_in((old blocks)[..at + 1]), rows + next.observed())
     add_block(edit joined, next)
-    proof merged_twice(observed_in(joined), unmerged, observed_in((old blocks)[..at + 1]))
   }
 
   Weather.of_ordered(joined, span)
@@ -246,22 +238,17 @@ fn add_block(edit joined: List<Block>, take next: Block) {
     spec earlier = observed_in(joined) + previous.observed()[..last]
     spec later = next.observed()[1..]
     proof {
-      is_in_order(previous)
       is_in_order(next)
       prove identical(observed_in(old joined), observed_in(joined) + previous.observed())
-      prove identical(rows, earlier + [a, b] + later)
       merged_with_repeat(earlier, a, b, later, rows)
     }
 
     if previous.part(0, last) is some(before) { joined.push(before) }
-    prove identical(observed_in(joined), earlier)
     joined.push(Block.of([harsher(a, b)]))
     prove identical(observed_in(joined), earlier + [harsher(a, b)])
     if next.part(1, next.size()) is some(after) { joined.push(after) }
-    prove identical(observed_in(joined), earlier + [harsher(a, b)] + later)
   } else {
     joined.push(next)
-    prove identical(observed_in(joined), rows)
   }
 }
 
@@ -292,16 +279,8 @@ fn one_for_each_hour(sorted: [Observation]) -> List<Observation> {
       merged.size > 0 and merged[merged.size - 1].hour == sorted[at - 1].hour
     }
 
-    invariant is_merged_from(merged, sorted[..at])
-
-    proof merged_with_more(merged, sorted[..at], [next])
-    prove identical(sorted[..at] + [next], sorted[..at + 1])
     if merged.last() is some(previous) and previous.hour == next.hour {
-      prove identical(merged[..merged.size - 1] + [previous, next] + [], merged + [next])
-      proof merged_with_repeat(merged[..merged.size - 1], previous, next, [], sorted[..at + 1])
-      spec expected = merged[..merged.size - 1] + [harsher(previous, next)] + []
       merged[merged.size - 1] = harsher(previous, next)
-      prove identical(merged, expected)
     } else {
       merged.push(next)
     }

@@ -105,14 +105,4 @@ proof fn batch_is_read(
       some(rows.row(at, conversion)),
     )
   }
-
-  prove every at in earlier.size..earlier.size + batch.count {
-    identical(
-      usual_row.row_in(window_at(lines, line_starts(lines, end)[at]), conversion),
-      some(rows.listed(0, batch.count, conversion)[at - earlier.size]),
-    )
-  } by {
-    prove cells.window(batch.windows, at - earlier.size)
-      == window_at(lines, line_starts(lines, end)[at])
-  }
 }

@@ -102,17 +102,6 @@ proof fn spells_number(text: [u8], at_point: [u8], after: [u8], tenths: Int) {
   }
 
   claim has_taken(after, text, tenths)
-
-  size = whole_size(text[0], text[1], text[2])
-  prove at_point[0] == text[size] and at_point[1] == text[size + 1]
-  prove has_moved(after, text, number_size(text))
-  if size > 0 {
-    prove usual_row.whole_in(text[..size]) == whole_value(text[0], text[1], text[2])
-    if number_size(text) > size {
-      prove text[..size + 2][..size] == text[..size]
-      prove usual_row.whole_in(text[..size + 2][size + 1..]) == Int(text[size + 1]) - '0'
-    }
-  }
 }
 
 proof fn spells_both(
@@ -138,17 +127,8 @@ proof fn spells_both(
   prove has_moved(at_wind, text, comma + 1)
   prove has_moved(at_end, text, end)
   prove text[sign..comma] == at_outdoor[..number_size(at_outdoor)]
-  prove text[comma + 1..end] == at_wind[..number_size(at_wind)]
-  prove every at in sign..comma { text[at].is_digit() or text[at] == '.' } by {
-    prove text[at] == at_outdoor[at - sign]
-  }
-
-  prove every at in comma + 1..end { text[at].is_digit() or text[at] == '.' } by {
-    prove text[at] == at_wind[at - comma - 1]
-  }
 
   prove text.find(',') == comma
-  prove text.find('\n') == if at_end[0] == '\r' { end + 1 } else { end }
 }
 
 proof fn has_both(comma: u8, feed: u8) {

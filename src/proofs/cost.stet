@@ -6,9 +6,6 @@ proof fn rounds_little(outdoor: F32, setting: Setting, price: Price) {
 
   claim is_accurate(model.lift_from(setting, outdoor) * (price / 24.0), outdoor, setting, price)
 
-  prove F64(F32(setting)) == F64(setting)
-  prove -130.0 <= F32(setting) <= 160.0
-
   difference_rounds_little(F32(setting), outdoor, F64(setting))
   product_rounds_little(
     model.lift_from(setting, outdoor),
@@ -23,10 +20,8 @@ proof fn difference_rounds_little(indoor: F32, outdoor: F32, exact: F64) {
   spec gap = max(exact - F64(outdoor), 0.0)
   spec lift = if indoor - outdoor > 0.0 { indoor - outdoor } else { F32(0) }
   claim 0.0 <= gap <= 291.0
-      and 0.0 <= lift <= 291.0
-      and (F64(lift) - gap).abs() <= gap * 2e-7 + 1e-42 by {
-    cases indoor >= outdoor
-  }
+    and 0.0 <= lift <= 291.0
+    and (F64(lift) - gap).abs() <= gap * 2e-7 + 1e-42
 }
 
 proof fn product_rounds_little(lift: F32, gap: F64, price: F32) {

@@ -99,7 +99,6 @@ proof fn table_is_real(winds: [i16], listed: Tenths, picked: Hours, blocks: [Blo
     was_observed(observed_in(blocks), picked.outdoor[pick], picked.wind[pick])
   } by {
     (outdoor, wind) = (listed.outdoor[pick], listed.wind[pick])
-    prove wind != blank and winds[outdoor - listed.conversion.degrees().lowest] == wind
     if blocks.find_where(
       each => each.values is :tenths(tenths)
         and tenths.conversion == listed.conversion
@@ -153,28 +152,6 @@ proof fn table_matches(
         }
       }
     }
-  }
-}
-
-proof fn picks_add_up(first: Hours, more: Hours, both: Hours, blocks: [Block], limit: Degrees) {
-  require identical(both.outdoor, first.outdoor + more.outdoor),
-    identical(both.wind, first.wind + more.wind)
-  require are_real(first.outdoor, first.wind, blocks), are_real(more.outdoor, more.wind, blocks)
-
-  claim are_real(both.outdoor, both.wind, blocks)
-  claim every block in blocks {
-    if is_matched(block, first, limit) or is_matched(block, more, limit) {
-      is_matched(block, both, limit)
-    }
-  }
-
-  prove every at in 0..first.size() {
-    identical(both.outdoor[at], first.outdoor[at]) and identical(both.wind[at], first.wind[at])
-  }
-
-  prove every at in 0..more.size() {
-    identical(both.outdoor[first.size() + at], more.outdoor[at])
-      and identical(both.wind[first.size() + at], more.wind[at])
   }
 }
 

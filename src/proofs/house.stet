@@ -27,8 +27,6 @@ proof fn has_a_pick(house: House, spot: Exposure, setting: Setting, hour: Observ
   claim model.is_above(estimate, house.goal.limit)
     or any at in 0..picked.size() { picked.temperature(at, spot, setting) <= estimate }
 
-  model.warmer_is_above(house.goal.limit)
-  prove hour.outdoor <= estimate
   prove every at in 0..picked.size() {
     if picked.outdoor[at] == hour.outdoor and picked.wind[at] >= hour.wind_or_calm() {
       picked.temperature(at, spot, setting) <= estimate
@@ -54,7 +52,6 @@ proof fn has_an_hour(house: House, spot: Exposure, setting: Setting, at: Int) {
     rules.temperature(spot, setting, hour) <= picked.temperature(at, spot, setting)
   }
 
-  prove harshest.was_observed(house.weather.observed(), picked.outdoor[at], picked.wind[at])
   prove every hour in house.weather.observed() {
     if hour.outdoor == picked.outdoor[at] and hour.wind_or_calm() == picked.wind[at] {
       rules.temperature(spot, setting, hour) <= picked.temperature(at, spot, setting)

@@ -130,9 +130,6 @@ proof fn span_grows(first: Int, last: Int, rows: [Row], next: Int, more: [Row]) 
     every at, row in more { row.hour == next + at }
 
   claim spans(min(first, next), next + more.size - 1, rows + more)
-
-  prove (rows + more)[rows.size].hour == next
-  prove (rows + more)[rows.size + more.size - 1].hour == next + more.size - 1
 }
 
 proof fn all_are_observed(rows: Rows, start: Int, end: Int, conversion: Conversion) {
@@ -144,17 +141,7 @@ proof fn all_are_observed(rows: Rows, start: Int, end: Int, conversion: Conversi
     rows.observed(start, end, conversion),
   )
 
-  if start < end {
-    all_are_observed(rows, start, end - 1, conversion)
-    prove identical(
-      rows.listed(start, end, conversion),
-      rows.listed(start, end - 1, conversion) + [rows.row(end - 1, conversion)],
-    )
-    prove identical(
-      rows.observed(start, end, conversion),
-      rows.observed(start, end - 1, conversion) + [rows.observation(end - 1, conversion)],
-    )
-  }
+  if start < end { all_are_observed(rows, start, end - 1, conversion) }
 }
 
 proof fn harsher_in_tenths(
