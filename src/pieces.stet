@@ -11,9 +11,7 @@ import ./clock { Zone }
 import ./scanner
 import ./tenths { Conversion }
 import ./units { Units }
-import ./weather {
-  Row, Span, Weather, is_merged_from, is_span_of, observed_by, observed_in, rows_add_up,
-}
+import ./weather { Row, Span, Weather, is_merged_from, observed_by, observed_in, spans }
 import ./weather_file
 
 part proofs/pieces

@@ -8,7 +8,7 @@ import ./cells { slots_per_month, time_bytes, window_bytes }
 import ./clock { Zone }
 import ./tenths { Conversion, Scale, Tenths, blank, conversion_keeps_order }
 import ./usual_row { are_rows_of, hour_of, line_starts, observation, window_at }
-import ./weather { Hour, Observation, Row, Span, Weather, is_merged_from, observed_by }
+import ./weather { Hour, Observation, Row, Span, Weather, is_merged_from, observed_by, spans }
 
 part proofs/batch, proofs/merger
 
@@ -249,7 +249,7 @@ data Merger {
   first_hour: Hour = Int.max_value(),  // Of any row, even one with no temperature.
   last_hour: Hour = Int.min_value(),
   month: Month = Month {},
-  seen: ProofOnly<List<Row>> = proof_only([]),
+  seen: ProofOnly<List<Row>> = proof_only([]),  // Every row that has been added.
 }
 
 fn Merger.new(rows: Size, conversion: Conversion) -> Merger {
@@ -382,7 +382,7 @@ inline fn Merger.add_values(edit self, rows: Rows, start: Size, end: Size, first
     spec later = rows.observed(start + 1, end, @conversion)
     prove identical(rows.observed(start, end, @conversion), [repeat] + later)
     proof weather.merged_with_repeat(earlier, previous, repeat, later, unmerged)
-    @repeat_last(first, rows.outdoor[start], rows.wind[start])
+    @repeat_last(rows.outdoor[start], rows.wind[start])
     from += 1
   }
 
@@ -390,20 +390,20 @@ inline fn Merger.add_values(edit self, rows: Rows, start: Size, end: Size, first
   if from < end { @append(rows, from, end, first + from - start) }
 }
 
-inline fn Merger.repeat_last(edit self, _hour: Hour, outdoor: i16, wind: i16) {
+inline fn Merger.repeat_last(edit self, outdoor: i16, wind: i16) {
   proved require @is_in_range(), @size > 0
   proved require @conversion.degrees().has(outdoor), @conversion.speed().has_or_is_blank(wind)
 
   spec before = (old self).observed()
+  spec previous = before[before.size - 1]
   spec merged =
-    weather.harsher(before[before.size - 1], observation(_hour, outdoor, wind, old @conversion))
+    weather.harsher(previous, observation(previous.hour, outdoor, wind, old @conversion))
   claim @is_in_range() and identical(@observed(), before[..before.size - 1] + [merged])
 
   proof harsher_in_tenths(
     hour_at(@runs, @size - 1),
     @outdoor[@size - 1],
     @wind[@size - 1],
-    _hour,
     outdoor,
     wind,
     @conversion,

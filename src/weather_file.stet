@@ -3,7 +3,7 @@ import ./clock { Zone }
 import ./sheet { BadInput, Measure, Sheet }
 import ./tenths { Conversion }
 import ./units { Units }
-import ./weather { Observation, Row, Span, Weather, is_span_of, observed_by }
+import ./weather { Observation, Row, Span, Weather, observed_by, spans }
 
 // Converts the weather to `units`. Its times have to be of the kind that `zone` says.
 pub fn parse(text: Str, units: Units, zone: Zone) -> Weather {
@@ -37,11 +37,7 @@ pub fn parse_rows(text: Str, units: Units, zone: Zone) -> Weather? {
   var observations = List<Observation>(), first = Int.max_value(), last = Int.min_value()
   while rows.next() {
     invariant identical(observations, observed_by(rows_read()))
-    invariant if rows_read().is_empty() {
-      first == Int.max_value() and last == Int.min_value()
-    } else {
-      is_span_of(first, last, rows_read())
-    }
+    invariant spans(first, last, rows_read())
 
     spec earlier = rows_read()
     row = read_row(edit rows, columns, units)

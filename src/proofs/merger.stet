@@ -88,14 +88,6 @@ spec fn Merger.is_in_range(self) -> Bool {
     }
 }
 
-spec fn spans(first: Int, last: Int, rows: [Row]) -> Bool {
-  if rows.is_empty() {
-    first == Int.max_value() and last == Int.min_value()
-  } else {
-    weather.is_span_of(first, last, rows)
-  }
-}
-
 spec fn Merger.is_sound(self) -> Bool {
   @is_in_range()
     and @month.is_real()
@@ -148,7 +140,6 @@ proof fn harsher_in_tenths(
   hour: Int,
   outdoor: i16,
   wind: i16,
-  other_hour: Int,
   other_outdoor: i16,
   other_wind: i16,
   conversion: Conversion,
@@ -160,7 +151,7 @@ proof fn harsher_in_tenths(
     observation(hour, min(outdoor, other_outdoor), max(wind, other_wind), conversion),
     weather.harsher(
       observation(hour, outdoor, wind, conversion),
-      observation(other_hour, other_outdoor, other_wind, conversion),
+      observation(hour, other_outdoor, other_wind, conversion),
     ),
   )
 

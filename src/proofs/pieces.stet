@@ -2,12 +2,7 @@
 part of pieces
 
 spec fn has_gathered(blocks: [Block], first: Int, last: Int, rows: [Row]) -> Bool {
-  is_merged_from(observed_in(blocks), observed_by(rows))
-    and if rows.is_empty() {
-      first == Int.max_value() and last == Int.min_value()
-    } else {
-      is_span_of(first, last, rows)
-    }
+  is_merged_from(observed_in(blocks), observed_by(rows)) and spans(first, last, rows)
 }
 
 proof fn gathers_piece(

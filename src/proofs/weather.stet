@@ -1,4 +1,4 @@
-// Lemmas about merging observations.
+// Lemmas about merging observations, and about their order.
 part of weather
 
 // Merging in stages is as good as merging all at once.
@@ -37,6 +37,15 @@ proof fn same_members_ascending(a: [Observation], b: [Observation]) {
   if b.size > 0 { same_members_ascending(a[..a.size - 1], b[..b.size - 1]) }
 }
 
+// What a loop that looks for the span holds, after these rows.
+pub spec fn spans(first: Int, last: Int, rows: [Row]) -> Bool {
+  if rows.is_empty() {
+    first == Int.max_value() and last == Int.min_value()
+  } else {
+    is_span_of(first, last, rows)
+  }
+}
+
 spec fn follow_in_order(blocks: [Block], span: Span) -> Bool {
   (every block in blocks {
     span.first <= block.first_hour() and block.last_hour() <= span.last
@@ -56,15 +65,4 @@ proof fn blocks_ascend(blocks: [Block], span: Span) {
     blocks_ascend(earlier, span)
     is_in_order(last)
   }
-}
-
-pub proof fn rows_add_up(
-  merged: [Observation],
-  rows: [Row],
-  more: [Observation],
-  more_rows: [Row],
-) {
-  require is_merged_from(merged, observed_by(rows)), is_merged_from(more, observed_by(more_rows))
-
-  claim is_merged_from(merged + more, observed_by(rows + more_rows))
 }
