@@ -73,26 +73,68 @@ The search for a setting looks only at the harshest hours, which are the windies
 temperature. The spots' lowest temperatures and the costs are then estimated for every hour.
 
 ## What's proved, and what's tested
-These are proved, for any fitted spots and any hours that the search is given:
-- The chosen setting keeps every modeled pipe above the margin in those hours, and no lower whole
-  degree does. None is chosen only if none up to the highest is safe. To allow for rounding, a pipe
-  that clears the margin by 0.002 degree or less may count as too cold.
-- The same holds for the setting after insulating, with the other pipes as they are.
-- The blamed pipe is too cold one degree lower, or at the highest setting if none is safe.
+The rules are numbered as in NOTES.md. The proofs are about runs that finish: that the command
+doesn't crash is only tested. `stet prove --list-claims` prints the claims. src/rules.stet and
+src/usual_row.stet define their main terms, and src/proofs/ has the lemmas.
 
-That the harshest hours stand for all the weather is only tested. But every run checks the
-recommended setting against the estimates for every hour, and would stop if it weren't safe.
+### The advice (rules 1, 2 and 5)
+Proved, for any fitted spots and every hour of the weather that was read:
+- The recommended setting keeps every modeled pipe above the margin that was asked for, and no lower
+  whole degree does. None is recommended only if none up to the highest is safe, and then the exit
+  code isn't 0. To allow for rounding, a pipe that clears the margin by 0.002 degree or less may count
+  as too cold. An hour with no wind speed counts as calm.
+- The blamed pipe is too cold one degree lower, or at the highest setting if none is safe. It's the
+  coldest pipe there, and the first of a tie.
+- Both hold for the advice after insulating, with the other pipes as they are. Insulating cuts the
+  exposure by the given percentage, to within rounding, and never raises the setting.
 
-These are proved too:
-- One hour's estimate of a pipe's temperature, as each SIMD lane computes it, is within 0.001 degree
-  of the model in plain F64 arithmetic. The loops that take the lowest of those, or print them, are
-  only tested.
-- Sorting a list of observations and merging its repeats neither loses an hour nor makes one up. Rows
-  of the usual shape skip that sort, and their merging is only tested.
+These proofs end at the values that the report's sentences are made from. The fit, the table, the
+hour that's named as the coldest, the warnings and all the printing are only tested.
 
-These are only tested: reading the files and finding their span, joining the pieces that a file is
-read in, the count of missing hours, converting units, the values that a repeated hour gets, the fit,
-the insulated exposure, finding the coldest hour and the coldest of the failing pipes, the list of
-gaps, the costs (within 0.001% of a plain version), the warnings and all that's printed. The SIMD
-reader and printer are compared with plain ones, and test/decades.py checks 60 years of output against
-a separate calculation.
+### The weather (rules 1 and 3)
+Proved:
+- No row that has a temperature is lost, and no hour is made up. A repeated hour gets its lowest
+  temperature and its strongest wind. The span runs from the earliest row to the latest. That holds
+  for the rows that either reader finds, and still holds when a file's pieces are joined.
+- The count of missing hours is exactly the number of hours in the span that have no temperature.
+- If the SIMD reader accepts lines whose times have no seconds or zone, every one is a well-formed row
+  with a real date and possible values, and is read as it's written. Its values are converted just
+  as the plain reader's are.
+- The pieces of a text have every line below the header, once. Reading one piece from a file that
+  doesn't change gives what that piece of its text would, assuming that parsing it ends.
+
+Only tested:
+- The plain reader's CSV, times and numbers, the header's names, and the formulas for converting units.
+- Taking the seconds or the zone off each time, for the SIMD reader.
+- That the SIMD reader and the pieces accept ordinary files. What they decline goes to the plain reader.
+- Handing each piece to a core and collecting the results. So no one proof runs from a file's bytes to
+  the advice. The one `tested claim` is that the pieces give the plain reader's weather, and the tests
+  try that on damaged files and a failing disk too.
+- The list of gaps, and the count of hours with no wind speed.
+
+### The estimates (rule 4)
+Proved:
+- Each hour's estimate of a pipe's temperature is within 0.001 degree of the model in plain F64
+  arithmetic, and a spot's lowest temperature is the least of those over all the weather.
+- Each hour's cost is within 0.0001% of plain arithmetic, give or take 10⁻³⁰ dollars.
+
+Adding the costs up (within 0.001%), dividing them into winters and the rows of `--hourly` are only
+tested.
+
+### Bad input (rule 6)
+Proved:
+- The plain reader and the readings' reader go to the end of their files, and pass over no line that
+  they find bad. A file or a fit that's refused ends the command with 2, and with no report.
+- A spot whose readings' winds span less than 1 mph or km/h is never fitted, and looking up the
+  weather for a reading never gives another hour's.
+
+Which other lines and readings count as bad is only tested.
+
+### Checked on every run
+The command stops if the weather's hours aren't in order, once each and inside the span, which the
+proofs above rely on. It also checks the recommended setting against the estimates for every hour.
+
+### The whole command
+src/main.tests compares the report with a plain model, on generated files in every mix of units.
+test/decades.py checks 60 years of output against a separate calculation, and that other shapes of
+that file get the same report.

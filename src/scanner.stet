@@ -7,7 +7,7 @@ import ./block { Block, Run, end_of, hour_at }
 import ./cells { slots_per_month, time_bytes, window_bytes }
 import ./clock { Zone }
 import ./tenths { Conversion, Scale, Tenths, blank, conversion_keeps_order }
-import ./usual_row { are_rows_of, hour_of, line_starts, observation, window_at }
+import ./usual_row { hour_of, line_starts, observation, window_at }
 import ./weather { Hour, Observation, Row, Span, Weather, is_merged_from, observed_by, spans }
 
 part proofs/batch, proofs/merger
