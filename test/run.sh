@@ -40,5 +40,13 @@ expect_text out 'No setting up to 60 °F is safe.'
 expect_exit 2 "$PROGRAM" missing.csv readings.csv
 expect_text err 'no such file or folder'
 
+# Output that's lost gets its own code, whichever stream it was for.
+if [ -e /dev/full ]; then
+  expect_exit 3 sh -c '"$PROGRAM" weather.csv readings.csv > /dev/full'
+  expect_exit 3 sh -c '"$PROGRAM" weather.csv readings.csv --hourly > /dev/full'
+  expect_exit 3 sh -c '"$PROGRAM" weather.csv readings.csv --hourly 2> /dev/full'
+  expect_text out '2024-01-15 03:00,10.00,8.00'
+fi
+
 expect_exit 0 "$PROGRAM" --help
 expect_text out usage
