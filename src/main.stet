@@ -128,6 +128,10 @@ fn main() -> u8 {
       or result == if advised.setting is none { exit_no_safe_setting } else { 0 }
   }
 
+  // Advice that's lost, on either stream, always gets its own exit code.
+  claim if io.with_stdout failed _ { result == exit_output_lost }
+  claim if read_house returned _ and Stderr.write returned :failed(_) { result == exit_output_lost }
+
   options = cli.read<Options>("thermostat") catch e { return cli.report(e) }
   house = read_house(options) catch e {
     return io.report(exit_bad_input, "thermostat: {system.unquoted_line(e.message)}")
