@@ -139,7 +139,7 @@ fn main() -> u8 {
 
   advised = house.advise()
   text = report.report(house, advised, options.insulation)
-  if options.hourly { io.print_error(text.trim_end()) }
+  is_report_lost = options.hourly and Stderr.write(text) is :failed(_)
   io.with_stdout(add => if options.hourly {
     hourly.write(house, advised.setting_shown(house.goal), write_page)
   } else {
@@ -148,5 +148,6 @@ fn main() -> u8 {
     return io.report(exit_output_lost, "thermostat: the output is incomplete: {e}")
   }
 
+  if is_report_lost { return exit_output_lost }  // There's nowhere left to say so.
   if advised.setting is none { exit_no_safe_setting } else { 0 }
 }
