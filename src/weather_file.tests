@@ -14,6 +14,12 @@ test "columns are found by name, and converted to the thermostat's units" {
     == [Observation { hour: 3, outdoor: -40.0, wind: 10.0 }]
 }
 
+test "other columns may share a name" {
+  text = "time,outdoor_f,Flag,wind_mph,flag\n1970-01-01 03:00,5,A,10,B"
+  expect parse(text, :us, :unstated).observations()
+    == [Observation { hour: 3, outdoor: 5.0, wind: 10.0 }]
+}
+
 test "a row with no temperature is a missing hour, even at either end" {
   blank = each("", " ", "M", "NA", "NaN")
   parsed = with_rows("1970-01-01 00:00,{blank},3\n1970-01-01 01:00,5,{blank}\n1970-01-01 03:00,,")
