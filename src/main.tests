@@ -187,6 +187,48 @@ test "a damaged file gets a report or a refusal, and never both" (
   })
 }
 
+// Returns the file with one more column.
+fn with_column(text: Str, position: Int, name: Str, cell: Str) -> Text {
+  var lines = List<Text>()
+  for at, line in text.lines() {
+    var cells = line.split(',').map(each => "{each}")
+    cells.insert(position % (cells.size + 1), if at == 0 { name } else { cell })
+    lines.push(cells.join(","))
+  }
+
+  lines.join("\n")
+}
+
+const other_names = ["flag", " FLAG", "", "outdoor", "\"two\"\"\""]
+const other_cells = ["", "-999", "M", "2024-01-15 09:00", "\"a \"\"note\"\"\""]
+
+test "other columns never change the report, whatever they're called or hold" (
+  seed: u16,
+  in_weather: Bool,
+) with scenarios {
+  var rng = random.new(seed), text: Text = if in_weather { weather_csv } else { readings_csv }
+  for _ in 0..rng.below(6) {
+    name = other_names[rng.below(other_names.size)]
+    text = with_column(text, rng.below(10), name, other_cells[rng.below(other_cells.size)])
+  }
+
+  with_tool(() => {
+    expected = run_command("w r")
+    write_file(if in_weather { "w" } else { "r" }, text)
+    expect run_command("w r") == expected
+  })
+}
+
+test "a column that's used can't be there twice" with scenarios {
+  in_weather = each(true, false)
+  (file, text) = if in_weather { ("w", weather_csv) } else { ("r", readings_csv) }
+  name = each(text.lines()[0].split(',').list())
+  with_tool(() => {
+    write_file(file, with_column(text, 0, name.upper_ascii(), "1"))
+    expect run_command("w r") == refused("{file}: line 1: two columns have the same name")
+  })
+}
+
 test "a reader that goes away ends the tool with 141" with scenarios {
   with_tool(() => {
     process = start_command("w r")

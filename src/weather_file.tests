@@ -46,5 +46,6 @@ test "a bad file is refused, with the reason" {
   expect row_refusal("1/15/24,3,4")
     == `line 2: time "1/15/24" isn't a time such as 2024-01-15 06:00`
   expect row_refusal("2024-01-15 06:00Z,3,4").ends_with("give every time an offset, or none")
-  expect row_refusal("2024-01-15 06:00,3,4\n2024-01-15 07:00,3").starts_with("line 3: ")
+  expect row_refusal("2024-01-15 06:00,3,4\n2024-01-15 07:00,{each("3", "3,4,", "3,5,4,5")}")
+    == "line 3: a row has a different number of cells than the header"
 }
