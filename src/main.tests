@@ -225,7 +225,7 @@ test "a column that's used can't be there twice" with scenarios {
   name = each(text.lines()[0].split(',').list())
   with_tool(() => {
     write_file(file, with_column(text, 0, name.upper_ascii(), "1"))
-    expect run_command("w r") == refused("{file}: line 1: two columns have the same name")
+    expect run_command("w r") == refused("{file}: it has more than one column named {name}")
   })
 }
 

@@ -13,31 +13,39 @@ pub fn bad_line(line: Int, message: Str) -> BadInput {
 
 pub type Sheet {
   reader: csv.Reader,
+  names: List<Text>,         // The header's cells, trimmed and in lower case.
   pub readonly zone: Zone?,  // That of the times so far, which all have to be of one kind.
 }
 
 // A column of numbers. Its name says what they're measured in, so that nobody has to guess.
 pub data Measure { column: Size, units: Units }
 
+// csv.named_reader would refuse any name that's repeated, even that of a column we don't use.
 pub fn Sheet.new(text: Str, zone: Zone?) -> Sheet {
-  var reader = csv.named_reader(text, ',') catch e { fail bad_csv(e) }
-  reader.rename_columns(name => name.trim().lower_ascii()) catch e { fail bad_csv(e) }
-  Sheet { reader, zone }
+  var reader = csv.reader(text, ',')
+  _ = reader.next() catch e { fail bad_csv(e) }  // An empty file has no columns.
+  Sheet { names: reader.row.map(name => name.trim().lower_ascii()), reader, zone }
 }
 
 fn bad_csv(e: csv.ParseError) -> BadInput { bad_line(e.line, "{e.kind.message()}") }
 
-pub fn Sheet.width(self) -> Size { @reader.names.size }
+pub fn Sheet.width(self) -> Size { @names.size }
+
+fn Sheet.find(self, name: Str) -> Size? {
+  if @names.count(each => each == name) > 1 {
+    fail BadInput { message: "it has more than one column named {name}" }
+  }
+
+  @names.find_where(each => each == name)
+}
 
 pub fn Sheet.column(self, name: Str) -> Size {
-  @reader.names.find_where(each => each == name)
-    else fail BadInput { message: "it needs a column named {name}" }
+  @find(name) else fail BadInput { message: "it needs a column named {name}" }
 }
 
 // Finds the column that has one of these two names.
 pub fn Sheet.measure(self, us: Str, metric: Str) -> Measure {
-  names = @reader.names
-  match (names.find_where(name => name == us), names.find_where(name => name == metric)) {
+  match (@find(us), @find(metric)) {
     (some(column), none) => Measure { column, units: :us }
     (none, some(column)) => Measure { column, units: :metric }
     else => fail BadInput { message: "it needs exactly one of the columns {us} and {metric}" }
@@ -46,7 +54,12 @@ pub fn Sheet.measure(self, us: Str, metric: Str) -> Measure {
 
 // Moves to the next row, and returns false if there's none.
 pub fn Sheet.next(edit self) -> Bool {
-  @reader.next() catch e { fail bad_csv(e) }
+  has_row = @reader.next() catch e { fail bad_csv(e) }
+  if has_row and @reader.row.size != @width() {
+    fail bad_csv(csv.ParseError { line: @reader.line, kind: :wrong_cell_count })
+  }
+
+  has_row
 }
 
 pub fn Sheet.line(self) -> Int { @reader.line }
@@ -54,7 +67,7 @@ pub fn Sheet.line(self) -> Int { @reader.line }
 pub fn Sheet.cell(self, column: Size) -> Str { @reader.row[column].trim() }
 
 pub fn Sheet.bad_cell(self, column: Size, problem: Str) -> BadInput {
-  bad_line(@line(), "{@reader.names[column]} \"{@cell(column)}\" {problem}")
+  bad_line(@line(), "{@names[column]} \"{@cell(column)}\" {problem}")
 }
 
 pub fn Sheet.hour(edit self, column: Size) -> Hour {
