@@ -109,6 +109,16 @@ test "thin readings get a warning beside the advice" with scenarios {
   })
 }
 
+test "winds that are just far enough apart are enough" with scenarios {
+  with_tool(() => {
+    write_file("r", readings_csv.replace(",40\n", ",50\n").replace(",35", ",47.5"))
+    write_file("w", weather_csv.replace(",20,0", ",20,3.2").replace(",8", ",4.2"))
+    expect run_command("w r").stdout.starts_with("Set the thermostat to 50 °F.")
+    write_file("w", weather_csv.replace(",20,0", ",20,3.2").replace(",8", ",8.2"))
+    expect not run_command("w r").stdout.contains("Warning")
+  })
+}
+
 test "mild weather needs no heat" with scenarios {
   with_tool(() => {
     write_file(
