@@ -1,3 +1,4 @@
+import ./doubts { Doubt }
 import ./model { Exposure }
 import ./weather_file
 
@@ -49,4 +50,57 @@ test "a reading that can't be used is refused, with the reason" {
   expect refusal("2024-01-15 06:00Z,Bath,20.5,20")
     == "line 2: a reading needs the house at least a degree warmer than outdoors"
   expect refusal("2024-01-15 06:00Z,Bath,60,50").starts_with(`can't fit "Bath": it needs readings`)
+}
+
+// A reading and its weather, in hundredths, so that the test's own arithmetic is exact.
+data Taken { outdoor: Int, wind: Int, indoor: Int, pipe: Int }
+
+fn decimal(hundredths: Int) -> Text { (F64(hundredths) / 100.0).to_fixed(2) }
+
+// Returns none if the readings are refused. The margin is in hundredths too.
+fn doubts_of(given: Units, rows: [Taken], margin: Int = 500) -> List<Doubt>? {
+  (degree, speed) = if given is :us { ("f", "mph") } else { ("c", "kmh") }
+  var outside = "time,outdoor_{degree},wind_{speed}\n"
+  var inside = "time,spot,indoor_{degree},pipe_{degree}\n"
+  for hour, row in rows {
+    outside.add("2024-01-15 0{hour}:00,{decimal(row.outdoor)},{decimal(row.wind)}\n")
+    inside.add("2024-01-15 0{hour}:00,Bath,{decimal(row.indoor)},{decimal(row.pipe)}\n")
+  }
+
+  (readings, weather) = (parse(inside), weather_file.parse(outside, given, :unstated))
+  spots = readings.fit_spots(weather) catch _ { return none }
+  doubts.about(spots[0].fit, given, given.freezing + F32(margin) / 100.0)
+}
+
+// In these tests, a difference is either right on its limit or a hundredth on the wrong side.
+test "the winds' span is judged as it's written" (seed: u16, given: Units, is_short: Bool) {
+  calm = Taken { outdoor: 0, wind: Int(seed) * 37 % 20_000, indoor: 2000, pipe: 1500 }
+  windy = Taken { ..calm, wind: calm.wind - Int(is_short) }
+  expect (doubts_of(given, [calm, Taken { ..windy, wind: windy.wind + 100 }]) is none) == is_short
+
+  enough = if given is :us { 500 } else { 800 }
+  expect doubts_of(given, [calm, Taken { ..windy, wind: windy.wind + enough }])?.has(:narrow_wind)
+    == is_short
+}
+
+test "so is the house's lead over outdoors" (seed: u16, given: Units, is_short: Bool) {
+  outdoor = Int(seed) * 37 % 12_000 - 7000
+  for lead in [100, if given is :us { 1800 } else { 1000 }] {
+    indoor = outdoor + lead - Int(is_short)
+    found = doubts_of(given, [0, 1000].map(wind => Taken { outdoor, wind, indoor, pipe: indoor }))
+    expect (found is none) == (lead == 100 and is_short)
+    if lead > 100 { expect found?.has(:mild_weather) == is_short }
+  }
+}
+
+test "and so is the fit's miss" (seed: u16, margin: u8, given: Units, is_over: Bool) {
+  (pipe, miss) = (Int(seed) * 37 % 2000, max(Int(margin), 50) + Int(is_over))
+  rows = [(0, miss), (0, -miss), (1000, miss), (1000, -miss)].map(((wind, error)) => Taken {
+    outdoor: -1000,
+    wind,
+    indoor: 3000,
+    pipe: pipe + error,
+  })
+
+  expect doubts_of(given, rows, margin)?.has(:poor_fit) == is_over
 }
