@@ -40,6 +40,7 @@ The spec is a short brief. These are the choices that the owner is likeliest to 
 - A spot gets a warning if it has just two readings, if their winds span less than 5 mph (8 km/h), if
   the house was never 18 °F (10 °C) above outdoors in them, or if the fit misses one by more than both
   the margin and half a degree. A warning doesn't change the setting or the exit code.
+- Those limits on readings are in the thermostat's units, and a value within 0.001 of one is on it.
 - The worst spot is the coldest one degree below the recommendation, or at the highest setting if
   none is safe. A tie goes to the first in the readings.
 - If the outdoor air never reaches the margin, the advice is that no heating is needed.

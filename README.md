@@ -125,8 +125,8 @@ tested.
 Proved:
 - The plain reader and the readings' reader go to the end of their files, and pass over no line that
   they find bad. A file or a fit that's refused ends the command with 2, and with no report.
-- A spot whose readings' winds span less than 1 mph or km/h is never fitted, and looking up the
-  weather for a reading never gives another hour's.
+- A spot whose readings' winds span less than 1 mph or km/h, give or take 0.001, is never fitted, and
+  looking up the weather for a reading never gives another hour's.
 
 Which other lines and readings count as bad is only tested.
 

@@ -1,6 +1,6 @@
 // Reasons to distrust a fit. The advice stretches a few readings to the worst night in decades, so
 // the report says when they're too thin for that.
-import ./fit { Fit }
+import ./fit { Fit, is_less }
 import ./units { Degrees, Units }
 
 pub table Doubt | message: Str {
@@ -27,8 +27,8 @@ pub fn about(fitted: Fit, units: Units, limit: Degrees) -> List<Doubt> {
   margin = F64(limit - units.freezing)
   Doubt.all.filter(doubt => match doubt {
     :two_readings => fitted.readings == 2
-    :narrow_wind => fitted.wind_range < enough_wind_range(units)
-    :mild_weather => fitted.widest_gap < enough_gap(units)
-    :poor_fit => fitted.worst_miss > max(margin, harmless_miss)
+    :narrow_wind => is_less(fitted.wind_range, enough_wind_range(units))
+    :mild_weather => is_less(fitted.widest_gap, enough_gap(units))
+    :poor_fit => is_less(max(margin, harmless_miss), fitted.worst_miss)
   })
 }

@@ -9,7 +9,13 @@ import ./units { Degrees, Speed }
 // under one mph or km/h, and a fit that divided by one would only magnify noise.
 const resolution = 1.0
 
-pub fn is_heated(indoor: Degrees, outdoor: Degrees) -> Bool { indoor - outdoor >= F32(resolution) }
+// Compares a measured difference with a limit. In F32s, 4.2 - 3.2 is a little under 1, so two
+// numbers that are within a thousandth count as equal.
+pub fn is_less(a: F64, b: F64) -> Bool { a < b - 0.001 }
+
+pub fn is_heated(indoor: Degrees, outdoor: Degrees) -> Bool {
+  not is_less(F64(indoor) - F64(outdoor), resolution)
+}
 
 pub data Reading { pipe: Degrees, indoor: Degrees, outdoor: Degrees, wind: Speed }
   where is_heated(indoor, outdoor)
@@ -34,13 +40,13 @@ pub fn fit(readings: [Reading]) -> Fit {
   // Readings that can't show the wind's effect are never fitted.
   claim if succeeds {
     any calmer in readings {
-      any windier in readings { F64(windier.wind) - F64(calmer.wind) >= 1.0 }
+      any windier in readings { F64(windier.wind) - F64(calmer.wind) >= 0.999 }
     }
   }
 
   winds = readings.map(reading => F64(reading.wind))
   wind_range = (winds.max() else fail Problem.one_wind) - (winds.min() else fail Problem.one_wind)
-  if wind_range < resolution { fail Problem.one_wind }
+  if is_less(wind_range, resolution) { fail Problem.one_wind }
 
   (calm, per_wind) = least_squares(readings)
   exposure = Exposure {
