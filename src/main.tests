@@ -68,6 +68,15 @@ test "the margin moves the setting" with scenarios {
   })
 }
 
+test "the promise isn't rounded up past the coldest pipe" with scenarios {
+  with_tool(() => {
+    write_file("w", weather_csv + "\n2024-01-15 07:00,9.54,8")
+    result = run_command("w r --margin 7.25 --hourly")
+    expect result.stdout.ends_with(",39.270\n")
+    expect result.stderr.contains("That keeps every pipe above 39.25 °F")
+  })
+}
+
 test "a price that's given isn't called assumed" with scenarios {
   with_tool(() => {
     expect run_command("w r --price 240").stdout.contains("$2,100.00 over all the weather.\n\n")
