@@ -77,6 +77,23 @@ test "the promise isn't rounded up past the coldest pipe" with scenarios {
   })
 }
 
+test "the report names the limit that was asked for, whatever its verdict" (
+  thousandths: u16,
+  is_metric: Bool,
+) with scenarios {
+  margin = F64(thousandths) / 1000.0
+  with_tool(() => {
+    if is_metric {
+      write_file("r", readings_csv.replace("indoor_f", "indoor_c").replace(",60,", ",15.6,"))
+    }
+
+    text = run_command("w r --margin {margin}").stdout
+    named = text.cut_text("every pipe above").1?.words().first()?.to_float()
+      else panic("every verdict names the limit")
+    expect (named - margin - if is_metric { 0.0 } else { 32.0 }).abs() < 1e-9
+  })
+}
+
 test "a price that's given isn't called assumed" with scenarios {
   with_tool(() => {
     expect run_command("w r --price 240").stdout.contains("$2,100.00 over all the weather.\n\n")
