@@ -9,7 +9,7 @@ import ./lows { Lowest, Trial }
 import ./model { Percent }
 import ./rules
 import ./units { Setting, heating_off }
-import ./words { counted, dollars, one_place, percent }
+import ./words { counted, dollars, in_full, one_place, percent }
 
 pub fn report(house: House, advised: Advice, cut: Percent) -> Text {
   proved require house.is_right(advised, house.exposures())
@@ -49,7 +49,7 @@ fn recommendation(house: House, answer: Setting?) -> Text {
   // Only the lowest safe setting can be recommended.
   proved require rules.is_lowest_safe(answer, house.weather, house.exposures(), house.goal)
 
-  limit = house.degrees(house.goal.limit)
+  limit = "{in_full(F64(house.goal.limit))} {house.units.degree}"
   promise = "every pipe above {limit} in the {counted(house.weather.size(), "hour")} of weather"
   match answer {
     none => "No setting up to {house.dial(house.goal.highest)} is safe.\nNone keeps {promise}.\n"
