@@ -84,6 +84,15 @@ fn read_house(options: Options) -> House {
     weather_file.parse never failed and readings.parse never failed and fit.fit never failed
   }
 
+  // The advice is about all the weather that was read, and every spot that was fitted.
+  claim if succeeds {
+    last read_files returned files and identical(result.weather, files.0)
+  }
+
+  claim if succeeds {
+    last Readings.fit_spots returned fitted and identical(result.spots, fitted)
+  }
+
   // The goal is the one that was asked for.
   claim if succeeds {
     is_us = result.units is :us
