@@ -12,7 +12,23 @@ The spec is a short brief. These are the choices that the owner is likeliest to 
 - **Should the fit have a constant term, as for ground heat?** It has none, so that a few readings at
   one thermostat setting are enough. A spot's indoor and outdoor shares add up to 100%.
 - **What about an hour with a temperature but no wind speed?** It's checked as calm, which may
-  flatter a drafty spot, and the report counts such hours apart from the missing ones.
+  flatter a drafty spot, and the report counts such hours apart from the missing ones. It could
+  take the wind of the hours around it instead.
+- **Should the wind count in a row that has no temperature?** It doesn't, even if another row gives
+  that hour a temperature, and the report doesn't say so. With `04:00,0,0` and `04:30,M,14`, the hour
+  is checked as calm, so the setting can be far too low. Counting it would be safer, but would trust
+  a row whose thermometer had failed.
+- **Should more kinds of thin readings get a warning?** These get none:
+  - The only windy reading was on a mild day. Half a degree in it can move the setting by ten.
+  - Two readings were entered twice, which counts as four.
+  - A reading shows a pipe below the limit at the very setting that's recommended, and the fit misses
+    it by less than the margin.
+- **What's a full winter?** Only December to February are looked at, so a file with just those months
+  gets an average, and savings, that leave out the rest of the heating season.
+- **Is the hour that's skipped for daylight saving missing?** It's counted so, unless the times have
+  offsets.
+- **Is -99 °F a temperature?** It's taken as one, though some archives mean "no value" by it. That can
+  only raise the setting, unless a reading was taken in that hour.
 
 ## Rules that must always hold
 1. At the recommended setting, every pipe stays above the safety margin in every hour we supplied.
@@ -29,8 +45,10 @@ The spec is a short brief. These are the choices that the owner is likeliest to 
 - An hour is missing if it lies between the weather's earliest and latest rows and has no temperature.
   It isn't filled in, checked or billed. The three longest gaps are listed.
 - A cell that's blank, `M`, `NA` or `NaN` has no value. The wind in a row with no temperature is unused.
-- Several rows in one hour count once, with their lowest temperature and strongest wind.
+- Several rows in one hour count once, with the lowest temperature and strongest wind of those that
+  have a temperature.
 - A temperature outside -130 to 160 °F, or a wind outside 0 to 410 km/h, is refused as a bad line.
+- A file is refused if a column that the command needs is there twice.
 - Spot names that differ only in case are one spot.
 - A reading is refused unless its hour has both temperature and wind, and the house was at least a
   degree warmer than outdoors.

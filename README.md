@@ -86,16 +86,18 @@ Proved, for any fitted spots and every hour of the weather that was read:
 - The blamed pipe is too cold one degree lower, or at the highest setting if none is safe. It's the
   coldest pipe there, and the first of a tie.
 - Both hold for the advice after insulating, with the other pipes as they are. Insulating cuts the
-  exposure by the given percentage, to within rounding, and never raises the setting.
+  exposure by the percentage in the report, to within rounding, and never raises the setting.
 
 These proofs end at the values that the report's sentences are made from. The fit, the table, the
-hour that's named as the coldest, the warnings and all the printing are only tested.
+hour that's named as the coldest, the warnings, the savings and all the printing are only tested.
+It's proved, though, that the command exits with 3 if it's told that a write of its advice failed.
 
 ### The weather (rules 1 and 3)
 Proved:
-- No row that has a temperature is lost, and no hour is made up. A repeated hour gets its lowest
-  temperature and its strongest wind. The span runs from the earliest row to the latest. That holds
-  for the rows that either reader finds, and still holds when a file's pieces are joined.
+- No row that has a temperature is lost, and no hour is made up. A repeated hour gets the lowest
+  temperature and the strongest wind of those rows. **The wind in a row with no temperature is never
+  used.** The span runs from the earliest row to the latest. That holds for the rows that either
+  reader finds, and still holds when a file's pieces are joined.
 - The count of missing hours is exactly the number of hours in the span that have no temperature.
 - If the SIMD reader accepts lines whose times have no seconds or zone, every one is a well-formed row
   with a real date and possible values, and is read as it's written. Its values are converted just
@@ -128,7 +130,8 @@ Proved:
 - A spot whose readings' winds span less than 1 mph or km/h, give or take 0.001, is never fitted, and
   looking up the weather for a reading never gives another hour's.
 
-Which other lines and readings count as bad is only tested.
+Which other lines and readings count as bad is only tested, as is that every good reading is accepted
+and goes into its spot's fit.
 
 ### Checked on every run
 The command stops if the weather's hours aren't in order, once each and inside the span, which the
