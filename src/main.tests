@@ -414,10 +414,9 @@ fn any_rows(edit rng: random.Rng) -> List<PlainRow> {
 
 fn plain_hours(rows: [PlainRow], degrees: Units, speed: Units) -> List<PlainHour> {
   rows.group_by(row => row.hour).values().filter_map(repeats => {
-    observed = repeats.filter(row => row.outdoor is not none)
-    wind = observed.filter_map(row => row.wind).max() else 0.0
+    wind = repeats.filter_map(row => row.wind).max() else 0.0
     PlainHour {
-      outdoor: in_fahrenheit(try observed.filter_map(row => row.outdoor).min(), degrees),
+      outdoor: in_fahrenheit(try repeats.filter_map(row => row.outdoor).min(), degrees),
       wind: if speed is :us { wind } else { wind / 1.609344 },
     }
   })

@@ -1,5 +1,7 @@
+import random
 import system { FakeDisk }
 import ./samples
+import ./weather { Observation }
 
 with Fs, Disk, FileInfo, FileControl = FakeDisk.new()
 
@@ -18,6 +20,58 @@ test "so do rows out of order, blank lines, CR LF and a last line with no ending
   text = "\u{feff}wind_mph,Time,outdoor_c\r\n3,2024-01-15 07:00,1\r\n\r\n,2024-01-15 09:00,\r\n"
     + "\"4\",2024-01-15 06:00,2\r\n9,2024-01-15 07:30,5"
   expect_accepted(text, each(1..140))
+}
+
+type Order = by_time | reversed | in_two_halves | shuffled
+
+// Rows for a dozen hours, with many blanks. A few winds have too many decimals for the scanner.
+fn crowded_rows(edit rng: random.Rng, order: Order) -> List<Row> {
+  var rows = List.filled_by(30, at => Row {
+    hour: rng.below(12),
+    outdoor: if at > 0 and rng.below(2) == 0 { none } else { F32(rng.below(80) - 40) / 2.0 },
+    wind: match rng.below(20) {
+      0 => F32(rng.below(160)) / 4.0
+      1..=6 => none
+      else => F32(rng.below(12) * 7) / 2.0
+    },
+  })
+
+  match order {
+    :by_time => rows.sort_by(row => row.hour)
+    :reversed => rows.sort_by(row => -row.hour)
+    :in_two_halves => for start in [0, 15] { rows[start..start + 15].sort_by(row => row.hour) }
+    :shuffled => {}
+  }
+
+  rows
+}
+
+test "an hour has the harshest values of all its rows, in any order and however they're cut" (
+  seed: u16,
+  order: Order,
+  units: Units,
+) {
+  var rng = random.new(seed), text = "time,outdoor_f,wind_mph\n"
+  rows = crowded_rows(edit rng, order)
+  for row in rows {
+    cells = [row.outdoor.map(value => "{value}") else "", row.wind.map(value => "{value}") else ""]
+    text.add("{Zone.unstated.format(row.hour)},{cells.join(",")}\n")
+  }
+
+  var expected = List<Observation>()
+  for hour in 0..12 {
+    own = rows.filter(row => row.hour == hour)
+    coldest = own.filter_map(row => units.to_degrees(F64(try row.outdoor), :us)).min()
+    wind = own.filter_map(row => units.to_speed(F64(try row.wind), :us)).max()
+    if coldest is some(outdoor) { expected.push(Observation { hour, outdoor, wind }) }
+  }
+
+  expect weather_file.parse(text, units, :unstated).observations() == expected
+  Fs.files["w"] = text.bytes
+  for piece_bytes in [20, 30 + rng.below(400), 2000] {
+    expect parse(text, units, :unstated, piece_bytes)?.observations() == expected
+    expect read("w", units, :unstated, piece_bytes)?.observations() == expected
+  }
 }
 
 test "a line can be longer than the overlap" {

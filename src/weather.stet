@@ -27,11 +27,14 @@ pub spec fn has_hour(observations: [Observation], hour: Int) -> Bool {
   any observation in observations { observation.hour == hour }
 }
 
+// Even a calm counts for more than no wind speed at all.
+pub spec fn is_as_windy(wind: Speed?, other: Speed?) -> Bool {
+  other is none or (wind is not none and (wind else 0.0) >= (other else 0.0))
+}
+
 // Whether this is the same hour, at least as cold and at least as windy.
 pub spec fn Observation.is_as_harsh(self, other: Observation) -> Bool {
-  @hour == other.hour
-    and @outdoor <= other.outdoor
-    and (other.wind is none or (@wind is not none and @wind_or_calm() >= other.wind_or_calm()))
+  @hour == other.hour and @outdoor <= other.outdoor and is_as_windy(@wind, other.wind)
 }
 
 // Some observation of this row's hour is at least as cold and as windy.
@@ -108,9 +111,25 @@ pub spec fn is_span_of(first: Int, last: Int, rows: [Row]) -> Bool {
     and any row in rows { row.hour == last }
 }
 
-// What either reader has to make of the rows that it finds.
+// No temperature is lost or made milder, and no hour or value is made up.
+pub spec fn come_from(observations: [Observation], rows: [Row]) -> Bool {
+  (every row in rows {
+    if row.outdoor is some(outdoor) {
+      any each in observations { each.hour == row.hour and each.outdoor <= outdoor }
+    }
+  })
+    and every each in observations {
+      (any row in rows { row.hour == each.hour and row.outdoor == each.outdoor })
+        and any row in rows { row.hour == each.hour and row.wind == each.wind }
+    }
+}
+
+// What any reader has to make of the rows that it finds. Each hour that has a temperature is there,
+// with the lowest temperature and the strongest wind of all its rows.
 pub spec fn Weather.is_made_of(self, rows: [Row]) -> Bool {
-  is_span_of(@span.first, @span.last, rows) and is_merged_from(@observed(), observed_by(rows))
+  is_span_of(@span.first, @span.last, rows) and come_from(@observed(), rows) and every row in rows {
+    every each in @observed() { each.hour != row.hour or is_as_windy(each.wind, row.wind) }
+  }
 }
 
 fn Weather.of_ordered(take blocks: List<Block>, span: Span) -> Weather {

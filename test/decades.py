@@ -138,6 +138,17 @@ for lines in [
 ]:
     assert run_on(lines).stdout == report, lines[:3]
 
+# A wind counts just the same from a row of its own, however far that is from its hour's temperature.
+winds = [f"{line[:16]},,{line.split(',')[2]}" for line in body]
+temperatures = [f"{line.rsplit(',', 1)[0]}," for line in body]
+for lines in [
+    [line for pair in zip(winds, temperatures) for line in pair],
+    [line for pair in zip(temperatures, winds) for line in pair],
+    winds + temperatures,
+    temperatures + [line.replace(",,", ",M,") for line in winds[::-1]],
+]:
+    assert run_on([header] + lines).stdout == report, lines[:3]
+
 # A bad line stops it, whichever core comes to it.
 for at in [0, len(body) // 2, len(body) - 1]:
     refused = run_on([header, *body[:at], f"{body[at][:16]},160.1,0", *body[at + 1:]])
