@@ -14,10 +14,6 @@ The spec is a short brief. These are the choices that the owner is likeliest to 
 - **What about an hour with a temperature but no wind speed?** It's checked as calm, which may
   flatter a drafty spot, and the report counts such hours apart from the missing ones. It could
   take the wind of the hours around it instead.
-- **Should the wind count in a row that has no temperature?** It doesn't, even if another row gives
-  that hour a temperature, and the report doesn't say so. With `04:00,0,0` and `04:30,M,14`, the hour
-  is checked as calm, so the setting can be far too low. Counting it would be safer, but would trust
-  a row whose thermometer had failed.
 - **Should more kinds of thin readings get a warning?** These get none:
   - The only windy reading was on a mild day. Half a degree in it can move the setting by ten.
   - Two readings were entered twice, which counts as four.
@@ -31,7 +27,8 @@ The spec is a short brief. These are the choices that the owner is likeliest to 
   only raise the setting, unless a reading was taken in that hour.
 
 ## Rules that must always hold
-1. At the recommended setting, every pipe stays above the safety margin in every hour we supplied.
+1. At the recommended setting, every pipe stays above the safety margin in every hour that has a
+   temperature, at the lowest temperature and strongest wind that any row gives that hour.
 2. No lower whole degree would do. If no setting will do, we're told so, and none is recommended.
 3. Every missing hour of weather is counted, and no other is.
 4. The fast estimates are within 0.001 degree of plain arithmetic, and the costs within 0.001%.
@@ -44,9 +41,10 @@ The spec is a short brief. These are the choices that the owner is likeliest to 
 - A time counts for the hour that it falls in. Times with an offset are printed in UTC.
 - An hour is missing if it lies between the weather's earliest and latest rows and has no temperature.
   It isn't filled in, checked or billed. The three longest gaps are listed.
-- A cell that's blank, `M`, `NA` or `NaN` has no value. The wind in a row with no temperature is unused.
-- Several rows in one hour count once, with the lowest temperature and strongest wind of those that
-  have a temperature.
+- A cell that's blank, `M`, `NA` or `NaN` has no value.
+- Several rows in one hour count once, with the lowest temperature and strongest wind in any of them,
+  even a row with no temperature. That wind is the one for the advice, the fit, `--hourly` and the count
+  of hours with no wind speed. A missing hour's wind counts for no other hour.
 - A temperature outside -130 to 160 °F, or a wind outside 0 to 410 km/h, is refused as a bad line.
 - A file is refused if a column that the command needs is there twice.
 - Spot names that differ only in case are one spot.

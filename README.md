@@ -94,10 +94,10 @@ It's proved, though, that the command exits with 3 if it's told that a write of 
 
 ### The weather (rules 1 and 3)
 Proved:
-- No row that has a temperature is lost, and no hour is made up. A repeated hour gets the lowest
-  temperature and the strongest wind of those rows. **The wind in a row with no temperature is never
-  used.** The span runs from the earliest row to the latest. That holds for the rows that either
-  reader finds, and still holds when a file's pieces are joined.
+- No hour that has a temperature is lost, and none is made up. Each gets the lowest temperature and the
+  strongest wind of all its rows, including those with no temperature, and nothing from another
+  hour's. The span runs from the earliest row to the latest. That holds for the rows that either
+  reader finds, and still holds when a file's pieces are joined, whatever order the rows are in.
 - The count of missing hours is exactly the number of hours in the span that have no temperature.
 - If the SIMD reader accepts lines whose times have no seconds or zone, every one is a well-formed row
   with a real date and possible values, and is read as it's written. Its values are converted just

@@ -3,7 +3,7 @@
 import ./estimate { Hours }
 import ./tenths { Tenths, blank }
 import ./units { Degrees, Speed }
-import ./weather { Hour, Observation }
+import ./weather { Hour, LoneWind, Observation, are_raised, is_as_windy, is_raised }
 
 part proofs/block
 
@@ -45,9 +45,9 @@ pub inline fn add_hours(edit runs: List<Run>, first: Hour, size: u32) {
 }
 
 // Weather that needn't be in whole tenths.
-pub data Floats { hours: Hours, has_wind: List<Bool> }
-  where has_wind.size == hours.size(),
-    every at, wind in hours.wind { has_wind[at] or wind.bits() == 0 }
+pub type Floats { pub readonly hours: Hours, pub readonly has_wind: List<Bool> }
+  where has_wind.size == hours.size()
+  claim every at, wind in @hours.wind { @has_wind[at] or wind.bits() == 0 }
 
 pub type Values = tenths(Tenths) | floats(Floats)
 
@@ -55,6 +55,28 @@ fn Values.size(self) -> Size {
   match self {
     :tenths(tenths) => tenths.outdoor.size
     :floats(floats) => floats.hours.size()
+  }
+}
+
+fn Values.outdoor(self, at: Size) -> Degrees {
+  require at < @size()
+
+  claim never panics
+
+  match self {
+    :tenths(tenths) => tenths.degrees(at)
+    :floats(floats) => floats.hours.outdoor[at]
+  }
+}
+
+fn Values.wind(self, at: Size) -> Speed? {
+  require at < @size()
+
+  claim never panics
+
+  match self {
+    :tenths(tenths) => tenths.speed(at)
+    :floats(floats) => if floats.has_wind[at] { floats.hours.wind[at] } else { none }
   }
 }
 
@@ -137,10 +159,7 @@ pub fn Block.outdoor(self, at: Size) -> Degrees {
 
   claim never panics
 
-  match @values {
-    :tenths(tenths) => tenths.degrees(at)
-    :floats(floats) => floats.hours.outdoor[at]
-  }
+  @values.outdoor(at)
 }
 
 fn Block.wind(self, at: Size) -> Speed? {
@@ -148,10 +167,7 @@ fn Block.wind(self, at: Size) -> Speed? {
 
   claim never panics
 
-  match @values {
-    :tenths(tenths) => tenths.speed(at)
-    :floats(floats) => if floats.has_wind[at] { floats.hours.wind[at] } else { none }
-  }
+  @values.wind(at)
 }
 
 pub inline fn Block.has_wind(self, at: Size) -> Bool {
@@ -226,4 +242,64 @@ pub fn Block.part(self, start: Size, end: Size) -> Block? {
 fn Floats.part(self, start: Size, end: Size) -> Floats {
   hours = Hours { outdoor: @hours.outdoor[start..end], wind: @hours.wind[start..end] }
   Floats { hours, has_wind: @has_wind[start..end] }
+}
+
+// Raises each hour's wind to the strongest of its lone winds, and passes over those of other hours.
+pub fn Block.with_winds(take self, winds: [LoneWind]) -> Block {
+  proved require winds.sorted((a, b) => a.hour < b.hour)
+
+  claim are_raised(result.observed(), (old self).observed(), winds)
+
+  var next = winds.partition_point(lone => lone.hour < @first_hour())
+  Block { runs, values } = take self
+  var raised = values
+  proof hours_around_run(runs, 0)
+  for at, run in runs {
+    invariant 0 <= next <= winds.size and raised.is_raised_from(old @values, runs, winds[..next])
+    invariant every lone in winds[next..] { at == 0 or lone.hour > runs[at - 1].last() }
+
+    proof hours_around_run(runs, at)
+    while next < winds.size and winds[next].hour <= run.last() {
+      invariant 0 <= next <= winds.size and raised.is_raised_from(old @values, runs, winds[..next])
+      invariant every lone in winds[next..] { at == 0 or lone.hour > runs[at - 1].last() }
+
+      lone = winds[next]
+      if lone.hour >= run.first {
+        raised.raise_wind(lone.hour - run.first + run.start, lone.speed)
+      }
+
+      next += 1
+    }
+  }
+
+  proof hours_around_run(runs, runs.size - 1)
+  Block { runs, values: raised }
+}
+
+fn Values.raise_wind(edit self, at: Size, speed: Speed) {
+  require at < @size()
+
+  claim @size() == (old self).size()
+  claim @wind(at)
+    == if is_as_windy((old self).wind(at), speed) { (old self).wind(at) } else { speed }
+  claim every other in 0..@size() {
+    @outdoor(other) == (old self).outdoor(other)
+      and (other == at or @wind(other) == (old self).wind(other))
+  }
+
+  if @wind(at) is some(wind) and wind >= speed { return }
+
+  if edit self is :tenths(tenths) {
+    if tenths.set_speed(at, speed) { return }
+    self = :floats(Floats.of(tenths))
+  }
+
+  if edit self is :floats(floats) {
+    floats.has_wind[at] = true
+    floats.hours.wind[at] = speed
+  }
+}
+
+fn Floats.of(tenths: Tenths) -> Floats {
+  Floats { hours: tenths.hours(), has_wind: tenths.wind.map(wind => wind != blank) }
 }

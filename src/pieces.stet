@@ -8,10 +8,11 @@ import io
 import parallel
 import ./block { Block }
 import ./clock { Zone }
+import ./partial { Partial }
 import ./scanner
 import ./tenths { Conversion }
 import ./units { Units }
-import ./weather { Row, Span, Weather, is_merged_from, observed_by, observed_in, spans }
+import ./weather { LoneWind, Observation, Row, Span, Weather, observed_in, spans }
 import ./weather_file
 
 part proofs/pieces
@@ -41,7 +42,7 @@ fn Context.of(start: [u8], units: Units, zone: Zone) -> Context? {
 }
 
 // Returns none if the lines are all blank.
-fn Context.parse(self, lines: [u8]) -> Weather? {
+fn Context.parse(self, lines: [u8]) -> Partial? {
   if @conversion is some(conversion) {
     scanned = scanner.scan(lines, conversion, @zone)
     if scanned is not none { return scanned }
@@ -86,7 +87,7 @@ fn next_line(text: [u8], from: Size) -> Size {
 }
 
 // Whether each piece is the weather of its own rows.
-spec fn are_made_of(pieces: [Weather?], rows: [List<Row>]) -> Bool {
+spec fn are_made_of(pieces: [Partial?], rows: [List<Row>]) -> Bool {
   pieces.size == rows.size and every at, piece in pieces {
     if piece is some(weather) { weather.is_made_of(rows[at]) } else { rows[at].is_empty() }
   }
@@ -94,7 +95,30 @@ spec fn are_made_of(pieces: [Weather?], rows: [List<Row>]) -> Bool {
 
 spec fn all_of(rows: [List<Row>]) -> [Row] { rows.flat_map(each => each) }
 
-fn join(take pieces: List<Weather?>) -> Weather? {
+// Whether no piece goes back before the last hour of an earlier one.
+fn are_in_order(pieces: [Partial?]) -> Bool {
+  claim if result {
+    every at, piece in pieces {
+      if piece is some(found) { start_from(pieces, at + 1, found.weather.span.last) }
+    }
+  }
+
+  var next_first = Int.max_value()
+  for at in reverse 0..pieces.size {
+    invariant start_from(pieces, at, next_first)
+    invariant every done in at..pieces.size {
+      if pieces[done] is some(found) { start_from(pieces, done + 1, found.weather.span.last) }
+    }
+
+    span = pieces[at]?.weather.span else continue
+    if span.last > next_first { return false }
+    next_first = span.first
+  }
+
+  true
+}
+
+fn join(take pieces: List<Partial?>) -> Weather? {
   // It makes no difference how the rows were shared among the pieces.
   claim every rows: List<List<Row>> {
     if result is some(weather) and are_made_of(old pieces, rows) {
@@ -102,10 +126,15 @@ fn join(take pieces: List<Weather?>) -> Weather? {
     }
   }
 
-  var blocks = List<Block>(), first = Int.max_value(), last = Int.min_value()
+  is_in_order = are_in_order(pieces)
+  var blocks = List<Block>(), winds = List<LoneWind>()
+  var first = Int.max_value(), last = Int.min_value()
   for at, found in take pieces {
+    invariant if is_in_order { start_from(old pieces, at, last) }
     invariant every rows: List<List<Row>> {
-      if are_made_of(old pieces, rows) { has_gathered(blocks, first, last, all_of(rows[..at])) }
+      if are_made_of(old pieces, rows) {
+        has_gathered(observed_in(blocks), winds, first, last, is_in_order, all_of(rows[..at]))
+      }
     }
 
     prove every rows: List<List<Row>> {
@@ -115,24 +144,55 @@ fn join(take pieces: List<Weather?>) -> Weather? {
     }
 
     piece = found else continue
+    span = piece.weather.span
+
+    // Pieces that are in order can share only their first and last hours.
+    shared =
+      piece.lone_winds.filter(lone => not (is_in_order and span.first < lone.hour < span.last))
     prove every rows: List<List<Row>> {
       if are_made_of(old pieces, rows) {
         has_gathered(
-          blocks + piece.blocks,
-          min(first, piece.span.first),
-          max(last, piece.span.last),
+          observed_in(blocks + piece.weather.blocks),
+          winds + shared,
+          min(first, span.first),
+          max(last, span.last),
+          is_in_order,
           all_of(rows[..at + 1]),
         )
       }
     } by {
-      gathers_piece(blocks, first, last, all_of(rows[..at]), piece, rows[at])
+      gathers_piece(
+        observed_in(blocks),
+        winds,
+        first,
+        last,
+        is_in_order,
+        all_of(rows[..at]),
+        piece,
+        shared,
+        rows[at],
+      )
     }
 
-    (first, last) = (min(first, piece.span.first), max(last, piece.span.last))
-    blocks.append(piece.into_blocks())
+    (first, last) = (min(first, span.first), max(last, span.last))
+    winds.append(shared)
+    blocks.append(piece.weather.into_blocks())
   }
 
-  if blocks.is_empty() { none } else { Weather.join(blocks, Span { first, last }) }
+  if blocks.is_empty() { return none }
+
+  spec gathered = observed_in(blocks)
+  spec gathered_winds = winds
+  observed = Weather.join(blocks, Span { first, last })
+  spec joined = observed
+  whole = Partial(observed, winds)
+  prove every rows: List<List<Row>> {
+    if are_made_of(old pieces, rows) { whole.weather.is_made_of(all_of(rows)) }
+  } by {
+    gathered_is_whole(gathered, gathered_winds, is_in_order, all_of(rows), joined, whole)
+  }
+
+  whole.weather
 }
 
 pub fn parse(
@@ -208,7 +268,7 @@ fn Context.read(
   file_size: Size,
   start: Size,
   piece_bytes: PieceBytes,
-) -> Weather? {
+) -> Partial? {
   claim never uses files except [files.read]
   claim every contents: List<u8> {
     if succeeds

@@ -6,9 +6,13 @@ import cpu/simd512
 import ./block { Block, Run, end_of, hour_at }
 import ./cells { slots_per_month, time_bytes, window_bytes }
 import ./clock { Zone }
+import ./partial { Partial }
 import ./tenths { Conversion, Scale, Tenths, blank, conversion_keeps_order }
 import ./usual_row { hour_of, line_starts, observation, window_at }
-import ./weather { Hour, Observation, Row, Span, Weather, is_merged_from, observed_by, spans }
+import ./weather {
+  Hour, LoneWind, Observation, Row, Span, Weather, is_merged_from, lone_winds_in, observed_by,
+  spans,
+}
 
 part proofs/batch, proofs/merger
 
@@ -19,7 +23,7 @@ const batch_rows = 256
 const stride = cells.lanes
 
 // `lines` are whole lines, from below a header whose columns are time, outdoor and wind.
-pub fn scan(lines: [u8], conversion: Conversion, zone: Zone) -> Weather? {
+pub fn scan(lines: [u8], conversion: Conversion, zone: Zone) -> Partial? {
   // No line is bad, skipped or misread. Times with seconds or a zone are left to the tests.
   claim if result is some(scanned) and lines.find(',') == time_bytes {
     usual_row.spell(lines, conversion, scanned)
@@ -51,7 +55,7 @@ fn without_suffix(lines: [u8], suffix: [u8]) -> List<u8>? {
   bare
 }
 
-fn scan_bare(lines: [u8], conversion: Conversion) -> Weather? {
+fn scan_bare(lines: [u8], conversion: Conversion) -> Partial? {
   claim if result is some(scanned) { usual_row.spell(lines, conversion, scanned) }
 
   var batch = Batch {}
@@ -239,13 +243,14 @@ inline fn impossible(values: [i16; stride], scale: Scale) -> u64 {
     | masks.bitmask_x64(k => (values[k] < scale.lowest) & (values[k] != blank))
 }
 
-// Gathers the batches into a block. It drops the rows with no temperature, and merges repeats.
+// Gathers the batches into a block. It merges repeats, and sets the lone winds aside.
 data Merger {
   conversion: Conversion,
   outdoor: List<i16>,
   wind: List<i16>,
   size: Size = 0,  // How much of those lists is in use.
   runs: List<Run> = [],
+  lone_winds: List<LoneWind> = [],
   first_hour: Hour = Int.max_value(),  // Of any row, even one with no temperature.
   last_hour: Hour = Int.min_value(),
   month: Month = Month {},
@@ -348,6 +353,14 @@ inline fn Merger.add_stretch(edit self, rows: Rows, start: Size, end: Size) -> B
   proof span_grows(@first_hour, @last_hour, @seen, first, added)
   (@first_hour, @last_hour) = (min(@first_hour, first), first + end - start - 1)
   @add_values(rows, start, end, first)
+  if rows.outdoor[start] == blank and @conversion.to_speed(rows.wind[start]) is some(speed) {
+    @lone_winds.push(LoneWind { hour: first, speed })
+  }
+
+  prove identical(@lone_winds, old @lone_winds + lone_winds_in(added)) by {
+    prove rows.outdoor[start] != blank or (not rows.continues(start) and end == start + 1)
+  }
+
   proof {
     weather.merged_with_more(before, observed_by(@seen), observed_by(added))
     weather.merged_twice(@observed(), before + observed_by(added), observed_by(@seen + added))
@@ -451,7 +464,7 @@ inline fn copy_rows(
   }
 }
 
-fn Merger.finish(take self) -> Weather {
+fn Merger.finish(take self) -> Partial {
   proved require @is_sound()
 
   claim result.is_made_of(old @seen)
@@ -468,5 +481,9 @@ fn Merger.finish(take self) -> Weather {
   }
 
   prove identical(weather.observed_in(blocks), kept)
-  Weather.join(blocks, span)
+  observed = Weather.join(blocks, span)
+  spec before = observed
+  scanned = Partial(observed, take @lone_winds)
+  proof partial.no_wind_is_left_out(scanned, before, old @lone_winds, old @seen)
+  scanned
 }

@@ -10,7 +10,8 @@ fn is_scanned(lines: [u8], zone: Zone = :unstated, conversion: Conversion = us) 
   outdoor = if conversion.outdoor is :us { "outdoor_f" } else { "outdoor_c" }
   wind = if conversion.wind is :us { "wind_mph" } else { "wind_kmh" }
   text = "time,{outdoor},{wind}\n{lines.utf8() else panic("only text is scanned")}"
-  expect weather_file.parse_rows(text, conversion.thermostat, zone)?.is_same(scanned) == true
+  plain = weather_file.parse_rows(text, conversion.thermostat, zone) else panic("there are rows")
+  expect plain.weather.is_same(scanned.weather) and plain.lone_winds == scanned.lone_winds
   true
 }
 

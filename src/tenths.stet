@@ -14,6 +14,15 @@ pub fn Scale.has(self, tenths: i16) -> Bool { @lowest <= tenths <= @highest }
 
 pub inline fn Scale.convert(self, tenths: i16) -> F32 { @formula.apply(F32(tenths)) }
 
+// Returns the tenths that convert to just this value, if there are any.
+fn Scale.tenths_of(self, value: F32) -> i16? {
+  claim if result is some(tenths) { @has(tenths) and @convert(tenths) == value }
+
+  nearest = ((value / @formula.factor - @formula.plus) / @formula.times).round()
+  tenths = try i16.of(try nearest.to_int())
+  if @has(tenths) and @convert(tenths) == value { tenths } else { none }
+}
+
 // `(tenths * times + plus) * factor`. The sum is a whole number, and the factor is split over two
 // F32s, so that the only rounding to speak of is the last.
 data Formula { times: F32, plus: F32, factor: F32, rest_of_factor: F32 }
@@ -135,6 +144,13 @@ pub fn Conversion.to_speed(self, tenths: i16) -> Speed? {
 pub fn Tenths.degrees(self, at: Size) -> Degrees { @conversion.to_degrees(@outdoor[at]) }
 
 pub fn Tenths.speed(self, at: Size) -> Speed? { @conversion.to_speed(@wind[at]) }
+
+// Returns false, and changes nothing, if the speed isn't a whole number of tenths.
+pub fn Tenths.set_speed(edit self, at: Size, speed: Speed) -> Bool {
+  tenths = @conversion.speed().tenths_of(speed) else return false
+  @wind[at] = tenths
+  true
+}
 
 // An hour with no wind is calm.
 pub spec fn Tenths.converts_to(self, hours: Hours) -> Bool {

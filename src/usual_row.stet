@@ -2,11 +2,12 @@
 // scanner is proved against this.
 import time
 import ./cells { slots_per_month, time_bytes, window_bytes }
+import ./partial { Partial }
 import ./tenths { Conversion, blank }
-import ./weather { Observation, Row, Weather }
+import ./weather { Observation, Row }
 
 // Every line is a good row of the usual shape, and the weather is made of just those rows.
-pub spec fn spell(lines: [u8], conversion: Conversion, weather: Weather) -> Bool {
+pub spec fn spell(lines: [u8], conversion: Conversion, weather: Partial) -> Bool {
   any found: Found {
     are_rows_of(found.rows, lines, conversion) and weather.is_made_of(found.rows)
   }

@@ -104,6 +104,15 @@ pub spec fn Row.observed(self) -> [Observation] {
 
 pub spec fn observed_by(rows: [Row]) -> [Observation] { rows.flat_map(row => row.observed()) }
 
+// The wind in a row that has no temperature. It counts if another row gives its hour one.
+pub data LoneWind { hour: Hour, speed: Speed }
+
+pub spec fn Row.lone_winds(self) -> [LoneWind] {
+  if @outdoor is none and @wind is some(speed) { [LoneWind { hour: @hour, speed }] } else { [] }
+}
+
+pub spec fn lone_winds_in(rows: [Row]) -> [LoneWind] { rows.flat_map(row => row.lone_winds()) }
+
 // Whether these are the earliest and the latest of the rows' hours.
 pub spec fn is_span_of(first: Int, last: Int, rows: [Row]) -> Bool {
   (every row in rows { first <= row.hour <= last })
@@ -269,6 +278,38 @@ fn add_block(edit joined: List<Block>, take next: Block) {
   } else {
     joined.push(next)
   }
+}
+
+// Whether `after` is the strongest of `before` and the lone winds of this hour.
+pub spec fn is_raised(after: Speed?, before: Speed?, hour: Int, winds: [LoneWind]) -> Bool {
+  is_as_windy(after, before)
+    and (every lone in winds { lone.hour != hour or is_as_windy(after, lone.speed) })
+    and (after == before or any lone in winds { lone.hour == hour and after == lone.speed })
+}
+
+pub spec fn are_raised(after: [Observation], before: [Observation], winds: [LoneWind]) -> Bool {
+  after.size == before.size and every at, each in after {
+    each.hour == before[at].hour
+      and each.outdoor == before[at].outdoor
+      and is_raised(each.wind, before[at].wind, each.hour, winds)
+  }
+}
+
+// Raises each hour's wind to the strongest of its lone winds. A missing hour stays missing.
+pub fn Weather.with_winds(take self, winds: [LoneWind]) -> Weather {
+  proved require winds.sorted((a, b) => a.hour < b.hour)
+
+  claim result.span == old @span and are_raised(result.observed(), (old self).observed(), winds)
+
+  span = @span
+  var blocks = List<Block>()
+  for at, next in take @into_blocks() {
+    invariant are_raised(observed_in(blocks), observed_in((old @blocks)[..at]), winds)
+
+    blocks.push(next.with_winds(winds))
+  }
+
+  Weather.of_ordered(blocks, span)
 }
 
 // Sorts the observations, and merges those that are in one hour.

@@ -1,20 +1,21 @@
 // Reads the weather file, whose columns are time, outdoor_f or outdoor_c, and wind_mph or wind_kmh.
 import ./clock { Zone }
+import ./partial { Partial }
 import ./sheet { BadInput, Measure, Sheet }
 import ./tenths { Conversion }
 import ./units { Units }
-import ./weather { Observation, Row, Span, Weather, observed_by, spans }
+import ./weather { LoneWind, Observation, Row, Span, Weather, lone_winds_in, observed_by, spans }
 
 // Converts the weather to `units`. Its times have to be of the kind that `zone` says.
 pub fn parse(text: Str, units: Units, zone: Zone) -> Weather {
   match take parse_rows(text, units, zone) {
-    some(weather) if weather.size() > 0 => weather
+    some(Partial { weather, .. }) if weather.size() > 0 => weather
     else => fail BadInput { message: "it has no temperatures" }
   }
 }
 
 // The same, for a piece of the file, which needn't have a temperature. It's none if it has no rows.
-pub fn parse_rows(text: Str, units: Units, zone: Zone) -> Weather? {
+pub fn parse_rows(text: Str, units: Units, zone: Zone) -> Partial? {
   claim if succeeds {
     if result is some(weather) { weather.is_made_of(rows_read()) } else { rows_read().is_empty() }
   }
@@ -34,9 +35,11 @@ pub fn parse_rows(text: Str, units: Units, zone: Zone) -> Weather? {
     wind: rows.measure("wind_mph", "wind_kmh"),
   }
 
-  var observations = List<Observation>(), first = Int.max_value(), last = Int.min_value()
+  var observations = List<Observation>(), lone_winds = List<LoneWind>()
+  var first = Int.max_value(), last = Int.min_value()
   while rows.next() {
     invariant identical(observations, observed_by(rows_read()))
+    invariant identical(lone_winds, lone_winds_in(rows_read()))
     invariant spans(first, last, rows_read())
 
     spec earlier = rows_read()
@@ -45,11 +48,18 @@ pub fn parse_rows(text: Str, units: Units, zone: Zone) -> Weather? {
     (first, last) = (min(first, row.hour), max(last, row.hour))
     if row.outdoor is some(outdoor) {
       observations.push(Observation { hour: row.hour, outdoor, wind: row.wind })
+    } else if row.wind is some(speed) {
+      lone_winds.push(LoneWind { hour: row.hour, speed })
     }
   }
 
   if first > last { return none }
-  Weather(observations, Span { first, last })
+  observed = Weather(observations, Span { first, last })
+  spec before = observed
+  spec winds = lone_winds
+  parsed = Partial(observed, lone_winds)
+  proof partial.no_wind_is_left_out(parsed, before, winds, rows_read())
+  parsed
 }
 
 data Columns { time: Size, outdoor: Measure, wind: Measure }

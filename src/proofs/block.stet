@@ -39,3 +39,39 @@ pub proof fn is_in_order(block: Block) {
     hours_rise(block.runs, earlier, later)
   }
 }
+
+// The run has its own hours, and every other position is in an earlier run or a later one.
+proof fn hours_around_run(runs: [Run], at: Int) {
+  require are_laid_out(runs), 0 <= at < runs.size
+
+  spec run = runs[at]
+  claim run.end() <= end_of(runs)
+  claim every position in 0..end_of(runs) {
+    hour = hour_at(runs, position)
+    if position < run.start {
+      at > 0 and hour <= runs[at - 1].last()
+    } else if position < run.end() {
+      hour == run.first + position - run.start
+    } else {
+      hour > run.last()
+    }
+  } by {
+    if position < run.start {
+      hour_in_run(runs, at - 1, run.start - 1)
+      hours_rise(runs, position, run.start - 1)
+    } else if position < run.end() {
+      hour_in_run(runs, at, position)
+    } else {
+      hours_rise(runs, run.end() - 1, position)
+    }
+  }
+
+  hour_in_run(runs, at, run.end() - 1)
+}
+
+spec fn Values.is_raised_from(self, before: Values, runs: [Run], winds: [LoneWind]) -> Bool {
+  @size() == before.size() and every at in 0..@size() {
+    @outdoor(at) == before.outdoor(at)
+      and is_raised(@wind(at), before.wind(at), hour_at(runs, at), winds)
+  }
+}

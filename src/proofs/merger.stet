@@ -93,6 +93,7 @@ spec fn Merger.is_sound(self) -> Bool {
     and @month.is_real()
     and spans(@first_hour, @last_hour, @seen)
     and is_merged_from(@observed(), observed_by(@seen))
+    and identical(@lone_winds, lone_winds_in(@seen))
 }
 
 spec fn Merger.has_added(self, earlier: [Row], rows: Rows, start: Int, end: Int) -> Bool {
