@@ -6,12 +6,11 @@ import cpu/simd512
 import ./block { Block, Run, end_of, hour_at }
 import ./cells { slots_per_month, time_bytes, window_bytes }
 import ./clock { Zone }
-import ./partial { Partial }
+import ./partial { Partial, account_for }
 import ./tenths { Conversion, Scale, Tenths, blank, conversion_keeps_order }
 import ./usual_row { hour_of, line_starts, observation, window_at }
 import ./weather {
-  Hour, LoneWind, Observation, Row, Span, Weather, is_merged_from, lone_winds_in, observed_by,
-  spans,
+  Hour, LoneWind, Observation, Row, Span, Weather, is_merged_from, observed_by, spans,
 }
 
 part proofs/batch, proofs/merger
@@ -352,22 +351,35 @@ inline fn Merger.add_stretch(edit self, rows: Rows, start: Size, end: Size) -> B
   proof stretch_has_hours(rows, start, end, @month)
   proof span_grows(@first_hour, @last_hour, @seen, first, added)
   (@first_hour, @last_hour) = (min(@first_hour, first), first + end - start - 1)
-  @add_values(rows, start, end, first)
-  if rows.outdoor[start] == blank and @conversion.to_speed(rows.wind[start]) is some(speed) {
-    @lone_winds.push(LoneWind { hour: first, speed })
-  }
-
-  prove identical(@lone_winds, old @lone_winds + lone_winds_in(added)) by {
-    prove rows.outdoor[start] != blank or (not rows.continues(start) and end == start + 1)
-  }
-
-  proof {
-    weather.merged_with_more(before, observed_by(@seen), observed_by(added))
-    weather.merged_twice(@observed(), before + observed_by(added), observed_by(@seen + added))
+  if rows.outdoor[start] == blank {
+    prove not rows.continues(start) and identical(added, [rows.row(start, @conversion)])
+    @add_wind(rows, start, first)
+  } else {
+    @add_values(rows, start, end, first)
+    proof partial.accounts_for_more(before, @lone_winds, @seen, added, @observed())
   }
 
   @seen = proof_only(@seen + added)
   true
+}
+
+// Adds a row that has no temperature. Some files have one after every hour's first row, and merging
+// those at once is quicker than setting them all aside.
+inline fn Merger.add_wind(edit self, rows: Rows, at: Size, hour: Hour) {
+  proved require @is_in_range(), account_for(@observed(), @lone_winds, @seen)
+  proved require rows.are_possible(at + 1, @conversion), rows.hour(at) == hour
+  proved require rows.outdoor[at] == blank
+
+  spec row = rows.row(at, old @conversion)
+  claim @is_in_range() and account_for(@observed(), @lone_winds, @seen + [row])
+
+  spec before = @observed()
+  if @runs.last()?.last() == hour {
+    @repeat_last(@outdoor[@size - 1], rows.wind[at])
+    proof partial.accounts_for_repeat(before, @lone_winds, @seen, row, @observed()[@size - 1])
+  } else if @conversion.to_speed(rows.wind[at]) is some(speed) {
+    @lone_winds.push(LoneWind { hour, speed })
+  }
 }
 
 // `first` is the hour of the row at `start`.
@@ -376,16 +388,12 @@ inline fn Merger.add_values(edit self, rows: Rows, start: Size, end: Size, first
     rows.are_possible(end, @conversion),
     rows.run_from(first, start, end)
   proved require start < end, every row in start..end - 1 { rows.continues(row) }
+  proved require rows.outdoor[start] != blank
 
   spec unmerged = (old self).observed() + observed_by(rows.listed(start, end, old @conversion))
   claim @is_in_range() and is_merged_from(@observed(), unmerged)
 
   proof weather.merged_with_more([], [], unmerged)
-  if rows.outdoor[start] == blank {
-    prove not rows.continues(start) and end == start + 1
-    return
-  }
-
   proof all_are_observed(rows, start, end, @conversion)
   var from = start
   if @runs.last()?.last() == first {
@@ -484,6 +492,7 @@ fn Merger.finish(take self) -> Partial {
   observed = Weather.join(blocks, span)
   spec before = observed
   scanned = Partial(observed, take @lone_winds)
+  proof partial.merging_loses_nothing(before.observed(), kept, old @lone_winds, old @seen)
   proof partial.no_wind_is_left_out(scanned, before, old @lone_winds, old @seen)
   scanned
 }

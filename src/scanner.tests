@@ -4,6 +4,10 @@ import ./weather_file
 
 const us = Conversion { outdoor: :us, wind: :us, thermostat: :us }
 
+fn unused_winds(found: Partial) -> List<LoneWind> {
+  found.lone_winds.filter(lone => found.weather.find(lone.hour) is none)
+}
+
 // Returns whether the lines were scanned. If so, the plain reader has to agree about them.
 fn is_scanned(lines: [u8], zone: Zone = :unstated, conversion: Conversion = us) -> Bool {
   scanned = scan(lines, conversion, zone) else return false
@@ -11,7 +15,7 @@ fn is_scanned(lines: [u8], zone: Zone = :unstated, conversion: Conversion = us) 
   wind = if conversion.wind is :us { "wind_mph" } else { "wind_kmh" }
   text = "time,{outdoor},{wind}\n{lines.utf8() else panic("only text is scanned")}"
   plain = weather_file.parse_rows(text, conversion.thermostat, zone) else panic("there are rows")
-  expect plain.weather.is_same(scanned.weather) and plain.lone_winds == scanned.lone_winds
+  expect plain.weather.is_same(scanned.weather) and unused_winds(plain) == unused_winds(scanned)
   true
 }
 

@@ -58,6 +58,7 @@ pub fn parse_rows(text: Str, units: Units, zone: Zone) -> Partial? {
   spec before = observed
   spec winds = lone_winds
   parsed = Partial(observed, lone_winds)
+  proof partial.rows_are_accounted_for(before.observed(), rows_read())
   proof partial.no_wind_is_left_out(parsed, before, winds, rows_read())
   parsed
 }

@@ -92,8 +92,7 @@ spec fn Merger.is_sound(self) -> Bool {
   @is_in_range()
     and @month.is_real()
     and spans(@first_hour, @last_hour, @seen)
-    and is_merged_from(@observed(), observed_by(@seen))
-    and identical(@lone_winds, lone_winds_in(@seen))
+    and account_for(@observed(), @lone_winds, @seen)
 }
 
 spec fn Merger.has_added(self, earlier: [Row], rows: Rows, start: Int, end: Int) -> Bool {

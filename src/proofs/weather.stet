@@ -1,13 +1,6 @@
 // Lemmas about merging observations, and about their order.
 part of weather
 
-// Merging in stages is as good as merging all at once.
-pub proof fn merged_twice(last: [Observation], middle: [Observation], rows: [Observation]) {
-  require is_merged_from(last, middle), is_merged_from(middle, rows)
-
-  claim is_merged_from(last, rows)
-}
-
 pub proof fn merged_with_more(merged: [Observation], rows: [Observation], more: [Observation]) {
   require is_merged_from(merged, rows)
 
