@@ -1,0 +1,122 @@
+// The warnings, against a plain model of them that uses none of the program's arithmetic.
+import random
+import ./readings
+import ./search { Goal }
+import ./units { Units }
+import ./weather_file
+
+data Air { hour: Int, outdoor: F64, wind: F64 }
+data Taken { air: Air, indoor: F64, pipe: F64 }
+
+// Each spot is named for its position.
+data Survey { units: Units, limit: F64, hours: List<Air>, spots: List<List<Taken>> }
+
+fn pick(edit rng: random.Rng, choices: [F64]) -> F64 { choices[rng.below(choices.size)] }
+
+// The values often tie or lie on a limit. Some pipes are warmer than the house, and some are colder
+// than outdoors. Every spot has readings in hours 0 and 1, whose winds differ, so none is refused.
+fn any_survey(seed: u16, units: Units) -> Survey {
+  var rng = random.new(seed)
+  limit = if units is :us { 37.0 } else { 3.0 }
+  coldest = limit + pick(edit rng, [-17.3, -8.0, -0.7, 0.5])
+  hours = List.filled_by(4, hour => Air {
+    hour,
+    outdoor: coldest + pick(edit rng, [0.0, 0.0, 1.7, 9.0]),
+    wind: if hour == 0 { 0.2 } else { pick(edit rng, [3.2, 5.1, 5.2, 8.1, 8.2, 11.2]) },
+  })
+
+  spots = List.filled_by(2, _ => {
+    usual_share = pick(edit rng, [0.1, 0.25, 0.5])
+    var taken = List.filled_by(2 + rng.below(4), at => {
+      air = hours[if at < 2 { at } else { rng.below(4) }]
+      gap = pick(edit rng, [5.0, 9.9, 10.0, 17.9, 18.0, 40.0])
+      share = if rng.below(3) > 0 { usual_share } else { pick(edit rng, [-0.1, 0.2, 0.6, 1.2]) }
+      Taken { air, indoor: air.outdoor + gap, pipe: air.outdoor + gap * (1.0 - share) }
+    })
+
+    taken.rotate_left(rng.below(taken.size))
+    taken
+  })
+
+  Survey { units, limit, hours, spots }
+}
+
+fn Air.time(self) -> Text { "2024-01-15 0{@hour}:00" }
+
+// Returns the recommended setting and the report.
+fn Survey.run(self) -> (Setting?, Text) {
+  (degree, speed) = if @units is :us { ("f", "mph") } else { ("c", "kmh") }
+  var outside = "time,outdoor_{degree},wind_{speed}\n"
+  for air in @hours {
+    outside.add("{air.time()},{air.outdoor.to_fixed(1)},{air.wind}\n")
+  }
+
+  var inside = "time,spot,indoor_{degree},pipe_{degree}\n"
+  for name, spot in @spots {
+    for taken in spot {
+      inside.add("{taken.air.time()},{name},{taken.indoor.to_fixed(1)},{taken.pipe.to_fixed(3)}\n")
+    }
+  }
+
+  weather = weather_file.parse(outside, @units, :unstated)
+  spots = readings.parse(inside).fit_spots(weather)
+  house = House(@units, :unstated, weather, spots, Goal { limit: F32(@limit), highest: 90 }, none)
+  advised = house.advise()
+  (advised.setting, report(house, advised, 50))
+}
+
+fn warnings_about(name: Int, text: Str) -> List<Str> {
+  text.lines().filter_map(line => line.strip_prefix("Warning about {name}: "))
+}
+
+fn Taken.at(self, setting: Setting) -> F64 {
+  inside = max(F64(setting), @air.outdoor)
+  @air.outdoor + (inside - @air.outdoor) * (@pipe - @air.outdoor) / (@indoor - @air.outdoor)
+}
+
+// The reading to name, and its temperature.
+fn plain_contradiction(spot: [Taken], setting: Setting, limit: F64) -> (Air, F64)? {
+  moved = spot.map(taken => (taken.air, taken.at(setting)))
+  measured =
+    spot.filter(taken => taken.indoor >= F64(setting) - 0.001).map(taken => (taken.air, taken.pipe))
+  for candidates in [moved, measured] {
+    if candidates.map(each => each.1).min() is some(lowest) and lowest <= limit + 0.001 {
+      return candidates.first_where(each => each.1 <= min(lowest, limit) + 0.001)
+    }
+  }
+
+  none
+}
+
+test "a pipe that was too cold with the house as warm as is advised always gets a warning" (
+  seed: u16,
+  units: Units,
+) {
+  survey = any_survey(seed, units)
+  (some(setting), text) = survey.run() else return
+  for name, spot in survey.spots {
+    if spot.any(taken => taken.indoor >= F64(setting) and taken.pipe <= survey.limit + 1e-9) {
+      expect text.contains("Warning about {name}: its reading on ")
+    }
+  }
+}
+
+test "a spot's last warning names its coldest reading, if that's too cold at the setting" (
+  seed: u16,
+  units: Units,
+) {
+  survey = any_survey(seed, units)
+  (answer, text) = survey.run()
+  for name, spot in survey.spots {
+    said = warnings_about(name, text)
+    count = said.count(warning => warning.starts_with("its reading on "))
+    if answer is some(setting)
+        and plain_contradiction(spot, setting, survey.limit) is some((air, pipe)) {
+      expect count == 1
+      quoted = said.last()?.strip_prefix("its reading on {air.time()} would be ")?.words().first()
+      expect quoted?.to_float() is some(number) and (number - pipe).abs() <= 0.051
+    } else {
+      expect count == 0
+    }
+  }
+}
