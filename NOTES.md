@@ -17,8 +17,6 @@ The spec is a short brief. These are the choices that the owner is likeliest to 
 - **Should more kinds of thin readings get a warning?** These get none:
   - The only windy reading was on a mild day. Half a degree in it can move the setting by ten.
   - Two readings were entered twice, which counts as four.
-  - A reading shows a pipe below the limit at the very setting that's recommended, and the fit misses
-    it by less than the margin.
 - **What's a full winter?** Only December to February are looked at, so a file with just those months
   gets an average, and savings, that leave out the rest of the heating season.
 - **Is the hour that's skipped for daylight saving missing?** It's counted so, unless the times have
@@ -36,6 +34,8 @@ The spec is a short brief. These are the choices that the owner is likeliest to 
    insulating it is safe for all the other pipes too.
 6. A bad line in our files, or readings that can't support a fit, stop the command. They never turn
    into advice.
+7. We're never advised a setting without a warning when one of our readings, taken with the house at
+   least that warm, shows a pipe at or below freezing plus the margin.
 
 ## Other rules
 - A time counts for the hour that it falls in. Times with an offset are printed in UTC.
@@ -56,6 +56,11 @@ The spec is a short brief. These are the choices that the owner is likeliest to 
 - A spot gets a warning if it has just two readings, if their winds span less than 5 mph (8 km/h), if
   the house was never 18 °F (10 °C) above outdoors in them, or if the fit misses one by more than both
   the margin and half a degree. A warning doesn't change the setting or the exit code.
+- When a setting is recommended, even "no heat", each reading is moved to it: with the house at the
+  setting, or at the outdoor temperature if that's higher, the pipe lies the same share of the way from
+  indoors to outdoors. If any is then at or below freezing plus the margin, its spot's last warning
+  names the coldest, or the first in the file of those within 0.001 of that. If none is, the same goes
+  for the readings of rule 7, as they were measured.
 - Those limits on readings are in the thermostat's units, and a value within 0.001 of one is on it.
 - The worst spot is the coldest one degree below the recommendation, or at the highest setting if
   none is safe. A tie goes to the first in the readings.

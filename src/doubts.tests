@@ -1,3 +1,4 @@
+import arrays
 import ./model { Exposure }
 
 // This is just good enough in every way, for a margin of 5 °F.
@@ -16,3 +17,21 @@ expect about(Fit { ..sound, widest_gap: 17.9 }, :us, 37.0) == [:mild_weather]
 expect about(Fit { ..sound, worst_miss: 5.1 }, :us, 37.0) == [:poor_fit]
 expect about(Fit { ..sound, worst_miss: 0.001 }, :us, 32.0).is_empty()
 expect about(sound, :metric, 3.0) == [:narrow_wind, :poor_fit]
+
+// The pipe is halfway from indoors to outdoors, and the values are in hundredths.
+fn halfway(hour: Hour, outdoor: Int, gap: Int) -> Reading {
+  [air, pipe, indoor] = arrays.map([0, gap / 2, gap], rise => F32(F64(outdoor + rise) / 100.0))
+  Reading { hour, pipe, indoor, outdoor: air, wind: 0.0 }
+}
+
+test "the first of two readings that tie as they're written is named" (outdoor: u8, gap: u8) {
+  readings = [halfway(9, outdoor, 3000 + Int(gap) * 2), halfway(1, outdoor, 6010)]
+  expect evidence_against(50, readings, 37.0)?.hour == 9
+  expect evidence_against(50, readings.reversed(), 37.0)?.hour == 1
+}
+
+test "a reading that's moved to within a thousandth of the limit is on it" (outdoor: u8) {
+  (readings, moved) = ([halfway(0, outdoor, 6010)], 25.0 + F32(outdoor) / 200.0)
+  expect evidence_against(50, readings, moved - 0.0009) is not none
+  expect evidence_against(50, readings, moved - 0.0011) is none
+}

@@ -3,7 +3,8 @@
 // A pipe's drop below the indoor air is `(calm + per_wind * wind) * (indoor - outdoor)`. That has
 // only two unknowns, so a few readings settle it, even if all were taken at one thermostat setting.
 import ./model { Exposure, Share }
-import ./units { Degrees, Speed }
+import ./units { Degrees, Setting, Speed }
+import ./weather { Hour }
 
 // Household thermometers and weather records can't resolve a difference of under one degree, or of
 // under one mph or km/h, and a fit that divided by one would only magnify noise.
@@ -17,11 +18,18 @@ pub fn is_heated(indoor: Degrees, outdoor: Degrees) -> Bool {
   not is_less(F64(indoor) - F64(outdoor), resolution)
 }
 
-pub data Reading { pipe: Degrees, indoor: Degrees, outdoor: Degrees, wind: Speed }
+pub data Reading { hour: Hour, pipe: Degrees, indoor: Degrees, outdoor: Degrees, wind: Speed }
   where is_heated(indoor, outdoor)
 
 fn Reading.gap(self) -> F64 { F64(@indoor) - F64(@outdoor) }
 fn Reading.drop(self) -> F64 { F64(@indoor) - F64(@pipe) }
+
+// The pipe's temperature in the same weather with the house at this setting, if it lay the same
+// share of the way from indoors to outdoors.
+pub fn Reading.pipe_at(self, setting: Setting) -> F64 {
+  inside = max(F64(setting), F64(@outdoor))
+  inside - @drop() / @gap() * (inside - F64(@outdoor))
+}
 
 pub data Fit {
   exposure: Exposure,

@@ -4,7 +4,7 @@ import ./samples
 
 // A reading with the house at 60 degrees and the outdoor air at 20.
 fn reading(pipe: Degrees, wind: Speed) -> Reading {
-  Reading { pipe, indoor: 60.0, outdoor: 20.0, wind }
+  Reading { hour: 0, pipe, indoor: 60.0, outdoor: 20.0, wind }
 }
 
 expect fit([reading(50.0, 0.0), reading(40.0, 8.0)]) == Fit {
@@ -41,7 +41,7 @@ test "exact readings give back the spot that made them" (seed: u16) {
   readings = [(68, 30.0, 2.0), (55, -5.0, 9.0), (62, 18.0, 24.0)].map(((indoor, air, speed)) => {
     (outdoor, wind) = (F32(air), F32(speed))
     pipe = F32(plain.temperature(spot, indoor, outdoor, wind))
-    Reading { pipe, indoor: F32(indoor), outdoor, wind }
+    Reading { hour: 0, pipe, indoor: F32(indoor), outdoor, wind }
   })
 
   fitted = fit(readings)
@@ -60,6 +60,7 @@ fn squared_error(readings: [Reading], calm: F64, per_wind: F64) -> F64 {
 test "no nearby fit is closer to noisy readings" (seed: u16) {
   var rng = random.new(seed)
   readings = List.filled_by(2 + rng.below(4), i => Reading {
+    hour: i,
     pipe: F32(35 + rng.below(40)),
     indoor: F32(55 + rng.below(15)),
     outdoor: F32(rng.below(40)),

@@ -38,6 +38,7 @@ fn expect_plain_text(house: House, setting: Setting) {
 fn house_of(take weather: Weather, zone: Zone, exposures: [Exposure], price: Price) -> House {
   spots = exposures.map(exposure => Spot {
     name: "Bath",
+    readings: [],
     fit: Fit { exposure, readings: 3, worst_miss: 0.0, wind_range: 9.0, widest_gap: 40.0 },
   })
 

@@ -16,7 +16,7 @@ pub type Readings {
   spots: List<SpotRows>,
 }
 
-pub data Spot { name: Text, fit: Fit }
+pub data Spot { name: Text, readings: List<Reading>, fit: Fit }
 
 pub fn parse(text: Str) -> Readings {
   // It reads to the end, and no bad line is passed over.
@@ -64,7 +64,7 @@ pub fn Readings.fit_spots(self, weather: Weather) -> List<Spot> {
       fail BadInput { message: "can't fit \"{spot.name}\": {problem.message}" }
     }
 
-    Spot { name: spot.name, fit: fitted }
+    Spot { name: spot.name, readings, fit: fitted }
   })
 }
 
@@ -77,5 +77,5 @@ fn Readings.with_weather(self, row: Row, weather: Weather) -> Reading {
     fail bad_line(row.line, "a reading needs the house at least a degree warmer than outdoors")
   }
 
-  Reading { pipe: row.pipe, indoor: row.indoor, outdoor: observation.outdoor, wind }
+  Reading { hour: row.hour, pipe: row.pipe, indoor: row.indoor, outdoor: observation.outdoor, wind }
 }

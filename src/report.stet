@@ -7,8 +7,9 @@ import ./doubts
 import ./house { House }
 import ./lows { Lowest, Trial }
 import ./model { Percent }
+import ./readings { Spot }
 import ./rules
-import ./units { Setting, heating_off }
+import ./units { Degrees, Setting, heating_off }
 import ./words { counted, dollars, in_full, one_place, percent }
 
 pub fn report(house: House, advised: Advice, cut: Percent) -> Text {
@@ -39,7 +40,9 @@ fn pipes(house: House, advised: Advice) -> List<Text> {
   is_safe = found[..spot_count].all(low => model.is_above(low.temperature, house.goal.limit))
   if is_safe != (advised.setting is not none) { panic("the harshest hours stand for them all") }
 
-  var sections: List<Text> = [recommendation(house, advised.setting) + warnings(house)]
+  var sections: List<Text> = [
+    recommendation(house, advised.setting) + warnings(house, advised.setting),
+  ]
   if advised.blame is some(blame) { sections.push(culprit(house, blame, found[spot_count])) }
   sections.push(spot_table(house, shown, found[..spot_count]))
   sections
@@ -59,15 +62,36 @@ fn recommendation(house: House, answer: Setting?) -> Text {
   }
 }
 
-fn warnings(house: House) -> Text {
+fn warnings(house: House, answer: Setting?) -> Text {
+  // A setting is never advised in silence if a pipe was measured too cold with the house that warm.
+  claim every spot in house.spots {
+    if is_contradicted(answer, spot, house.goal.limit) { not result.is_empty() }
+  }
+
   var text = ""
-  for spot in house.spots {
+  for at, spot in house.spots {
+    invariant every done in house.spots[..at] {
+      if is_contradicted(answer, done, house.goal.limit) { not text.is_empty() }
+    }
+
     for doubt in doubts.about(spot.fit, house.units, house.goal.limit) {
       text.add("Warning about {spot.name}: {doubt.message}.\n")
+    }
+
+    if answer is some(setting)
+        and doubts.evidence_against(setting, spot.readings, house.goal.limit) is some(evidence) {
+      (when, pipe) = (house.zone.format(evidence.hour), house.degrees(F32(evidence.pipe)))
+      text.add("Warning about {spot.name}: its reading on {when} would be {pipe} at this setting, ")
+      text.add("so check it or set the thermostat higher.\n")
     }
   }
 
   text
+}
+
+spec fn is_contradicted(answer: Setting?, spot: Spot, limit: Degrees) -> Bool {
+  answer is some(setting)
+    and any reading in spot.readings { doubts.was_too_cold(reading, setting, limit) }
 }
 
 fn culprit(house: House, blame: Blame, low: Lowest) -> Text {
