@@ -495,6 +495,87 @@ test "a cold pipe gets its warning even if it was colder than the outdoor air" w
   ]
 }
 
+test "a spot whose only windy reading was on a mild day gets a warning" with scenarios {
+  outside = """
+    time,outdoor_f,wind_mph
+    2024-01-15 00:00,0,0
+    2024-01-15 01:00,10,0
+    2024-01-15 02:00,55,10
+    2024-01-15 03:00,0,15
+    """
+  inside = """
+    time,spot,indoor_f,pipe_f
+    2024-01-15 00:00,Kitchen,60,48
+    2024-01-15 01:00,Kitchen,60,50
+    2024-01-15 02:00,Kitchen,60,58.5
+    """
+  stdout = """
+    Set the thermostat to 57 °F.
+    That keeps every pipe above 37.0 °F in the 4 hours of weather.
+    Warning about Kitchen: its cold-day readings had similar winds, so take one on a calmer or windier cold day.
+
+    The worst spot: Kitchen
+    At 56 °F it falls to 36.4 °F on 2024-01-15 03:00,
+    with 0.0 °F outside and a wind of 15.0 mph.
+
+    Spot     Needs  Coldest at 57 °F  Indoor  Outdoor  Per 10 mph  Readings  Worst miss
+    Kitchen  57 °F           37.0 °F   80.0%    20.0%      +10.0%         3      0.0 °F
+    In still air a spot follows the indoor and outdoor temperatures in those shares.
+    Wind adds to the outdoor share.
+
+    Heating to 57 °F costs $1.70 over all the weather.
+    That assumes $0.25 a degree-day. Give your own with --price.
+
+    Insulating Kitchen, to cut its exposure by 50%,
+    would allow 45 °F, and save $0.40 over all the weather.
+
+    Weather: 2024-01-15 00:00 to 2024-01-15 03:00
+    Missing hours: 0 of 4
+
+    """
+  expect run_on(outside, inside) == CommandResult { stdout }
+}
+
+test "a day that's just cold enough, and just windier enough, needs none" with scenarios {
+  outside = """
+    time,outdoor_f,wind_mph
+    2024-01-15 00:00,0,0
+    2024-01-15 01:00,42,5
+    2024-01-15 02:00,55,10
+    2024-01-15 03:00,0,15
+    """
+  inside = """
+    time,spot,indoor_f,pipe_f
+    2024-01-15 00:00,Kitchen,60,48
+    2024-01-15 01:00,Kitchen,60,55.5
+    2024-01-15 02:00,Kitchen,60,58.5
+    """
+  stdout = """
+    Set the thermostat to 57 °F.
+    That keeps every pipe above 37.0 °F in the 4 hours of weather.
+
+    The worst spot: Kitchen
+    At 56 °F it falls to 36.4 °F on 2024-01-15 03:00,
+    with 0.0 °F outside and a wind of 15.0 mph.
+
+    Spot     Needs  Coldest at 57 °F  Indoor  Outdoor  Per 10 mph  Readings  Worst miss
+    Kitchen  57 °F           37.0 °F   80.0%    20.0%      +10.0%         3      0.0 °F
+    In still air a spot follows the indoor and outdoor temperatures in those shares.
+    Wind adds to the outdoor share.
+
+    Heating to 57 °F costs $1.36 over all the weather.
+    That assumes $0.25 a degree-day. Give your own with --price.
+
+    Insulating Kitchen, to cut its exposure by 50%,
+    would allow 45 °F, and save $0.40 over all the weather.
+
+    Weather: 2024-01-15 00:00 to 2024-01-15 03:00
+    Missing hours: 0 of 4
+
+    """
+  expect run_on(outside, inside) == CommandResult { stdout }
+}
+
 // The rest is a plain model of the whole command, in °F and mph. It uses none of the program's
 // code.
 data PlainRow { hour: Int, outdoor: F64?, wind: F64? }
