@@ -120,3 +120,26 @@ test "a spot's last warning names its coldest reading, if that's too cold at the
     }
   }
 }
+
+fn has_varied_winds(spot: [Taken], units: Units) -> Bool {
+  enough = if units is :us { 4.999 } else { 7.999 }
+  spot.any(calmer => spot.any(windier => windier.air.wind - calmer.air.wind >= enough))
+}
+
+test "a spot gets a warning unless its cold-day readings show what the wind does" (
+  seed: u16,
+  units: Units,
+) {
+  survey = any_survey(seed, units)
+  (_, text) = survey.run()
+  enough = if units is :us { 17.999 } else { 9.999 }
+  for name, spot in survey.spots {
+    said = warnings_about(name, text).join("\n")
+    cold = spot.filter(taken => taken.indoor - taken.air.outdoor >= enough)
+    expect has_varied_winds(cold, units) or not said.is_empty()
+    expect said.contains("its readings were all in mild weather") == cold.is_empty()
+    expect said.contains("its readings had similar winds") != has_varied_winds(spot, units)
+    expect said.contains("its cold-day readings had similar winds")
+      == (cold.size > 0 and has_varied_winds(spot, units) and not has_varied_winds(cold, units))
+  }
+}
