@@ -15,7 +15,6 @@ The spec is a short brief. These are the choices that the owner is likeliest to 
   flatter a drafty spot, and the report counts such hours apart from the missing ones. It could
   take the wind of the hours around it instead.
 - **Should more kinds of thin readings get a warning?** These get none:
-  - The only windy reading was on a mild day. Half a degree in it can move the setting by ten.
   - Two readings were entered twice, which counts as four.
 - **What's a full winter?** Only December to February are looked at, so a file with just those months
   gets an average, and savings, that leave out the rest of the heating season.
@@ -56,6 +55,8 @@ The spec is a short brief. These are the choices that the owner is likeliest to 
 - A spot gets a warning if it has just two readings, if their winds span less than 5 mph (8 km/h), if
   the house was never 18 °F (10 °C) above outdoors in them, or if the fit misses one by more than both
   the margin and half a degree. A warning doesn't change the setting or the exit code.
+- A cold-day reading has the house at least 18 °F (10 °C) above outdoors. After those four warnings, a
+  spot that has any gets one if their winds span less than 5 mph (8 km/h), unless all its winds do.
 - When a setting is recommended, even "no heat", each reading is moved to it: with the house at the
   setting, or at the outdoor temperature if that's higher, the pipe lies the same share of the way from
   indoors to outdoors. If any is then at or below freezing plus the margin, its spot's last warning

@@ -4,11 +4,13 @@ import ./fit { Fit, Reading, is_less }
 import ./units { Degrees, Setting, Units }
 import ./weather { Hour }
 
-pub table Doubt | message: Str {
-  two_readings  | "two readings always fit, so take a third to check them"
-  narrow_wind   | "its readings had similar winds, so take one on a calmer or windier day"
-  mild_weather  | "its readings were all in mild weather, so take one on a cold day"
-  poor_fit      | "the fit misses a reading by more than the margin, so check it or widen --margin"
+// The report gives them in this order.
+pub table Doubt    | message: Str {
+  two_readings     | "two readings always fit, so take a third to check them"
+  narrow_wind      | "its readings had similar winds, so take one on a calmer or windier day"
+  mild_weather     | "its readings were all in mild weather, so take one on a cold day"
+  poor_fit         | "the fit misses a reading by more than the margin, so check it or widen --margin"
+  narrow_cold_wind | "its cold-day readings had similar winds, so take one on a calmer or windier cold day"
 }
 
 table enough_wind_range(units: Units) -> F64 {
@@ -24,14 +26,23 @@ table enough_gap(units: Units) -> F64 {
 // Even with no margin, a miss that a thermometer couldn't show isn't worth a warning.
 const harmless_miss = 0.5
 
-pub fn about(fitted: Fit, units: Units, limit: Degrees) -> List<Doubt> {
+pub fn about(fitted: Fit, readings: [Reading], units: Units, limit: Degrees) -> List<Doubt> {
   margin = F64(limit - units.freezing)
+  is_narrow = is_less(fitted.wind_range, enough_wind_range(units))
   Doubt.all.filter(doubt => match doubt {
     :two_readings => fitted.readings == 2
-    :narrow_wind => is_less(fitted.wind_range, enough_wind_range(units))
+    :narrow_wind => is_narrow
     :mild_weather => is_less(fitted.widest_gap, enough_gap(units))
     :poor_fit => is_less(max(margin, harmless_miss), fitted.worst_miss)
+    :narrow_cold_wind => not is_narrow and cold_days_had_similar_winds(readings, units)
   })
+}
+
+// On a mild day, half a degree of error looks like a strong effect of the wind. This is false if
+// there were no cold days.
+fn cold_days_had_similar_winds(readings: [Reading], units: Units) -> Bool {
+  cold = readings.filter(reading => not is_less(reading.gap(), enough_gap(units)))
+  fit.range_of_winds(cold) is some(range) and is_less(range, enough_wind_range(units))
 }
 
 // A reading's hour, and how cold it shows that its pipe would be at some setting.

@@ -21,7 +21,7 @@ pub fn is_heated(indoor: Degrees, outdoor: Degrees) -> Bool {
 pub data Reading { hour: Hour, pipe: Degrees, indoor: Degrees, outdoor: Degrees, wind: Speed }
   where is_heated(indoor, outdoor)
 
-fn Reading.gap(self) -> F64 { F64(@indoor) - F64(@outdoor) }
+pub fn Reading.gap(self) -> F64 { F64(@indoor) - F64(@outdoor) }
 fn Reading.drop(self) -> F64 { F64(@indoor) - F64(@pipe) }
 
 // The pipe's temperature in the same weather with the house at this setting, if it lay the same
@@ -52,8 +52,7 @@ pub fn fit(readings: [Reading]) -> Fit {
     }
   }
 
-  winds = readings.map(reading => F64(reading.wind))
-  wind_range = (winds.max() else fail Problem.one_wind) - (winds.min() else fail Problem.one_wind)
+  wind_range = range_of_winds(readings) else fail Problem.one_wind
   if is_less(wind_range, resolution) { fail Problem.one_wind }
 
   (calm, per_wind) = least_squares(readings)
@@ -69,6 +68,12 @@ pub fn fit(readings: [Reading]) -> Fit {
   }
 
   Fit { exposure, readings: readings.size, worst_miss, wind_range, widest_gap }
+}
+
+// The strongest wind among the readings, less the lightest, or none if there are no readings.
+pub fn range_of_winds(readings: [Reading]) -> F64? {
+  winds = readings.map(reading => F64(reading.wind))
+  (try winds.max()) - (try winds.min())
 }
 
 // Returns the `(calm, per_wind)` with the least squared error in degrees. Neither is negative, or

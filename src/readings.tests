@@ -69,7 +69,7 @@ fn doubts_of(given: Units, rows: [Taken], margin: Int = 500) -> List<Doubt>? {
 
   (readings, weather) = (parse(inside), weather_file.parse(outside, given, :unstated))
   spots = readings.fit_spots(weather) catch _ { return none }
-  doubts.about(spots[0].fit, given, given.freezing + F32(margin) / 100.0)
+  doubts.about(spots[0].fit, spots[0].readings, given, given.freezing + F32(margin) / 100.0)
 }
 
 // In these tests, a difference is either right on its limit or a hundredth on the wrong side.
@@ -103,4 +103,23 @@ test "and so is the fit's miss" (seed: u16, margin: u8, given: Units, is_over: B
   })
 
   expect doubts_of(given, rows, margin)?.has(:poor_fit) == is_over
+}
+
+test "and so are a cold day, and the span of the cold days' winds" (
+  seed: u16,
+  given: Units,
+  is_mild: Bool,
+  is_short: Bool,
+) {
+  (outdoor, wind) = (Int(seed) * 37 % 12_000 - 7000, Int(seed) * 41 % 20_000)
+  (lead, enough) = if given is :us { (1800, 500) } else { (1000, 800) }
+  rows = [(lead, 0), (lead - Int(is_mild), enough - Int(is_short)), (500, 1500)].map(
+    ((gap, more)) => Taken {
+      outdoor,
+      wind: wind + more,
+      indoor: outdoor + gap,
+      pipe: outdoor + gap,
+    }
+  )
+  expect doubts_of(given, rows)?.has(:narrow_cold_wind) == (is_mild or is_short)
 }

@@ -74,7 +74,7 @@ fn warnings(house: House, answer: Setting?) -> Text {
       if is_contradicted(answer, done, house.goal.limit) { not text.is_empty() }
     }
 
-    for doubt in doubts.about(spot.fit, house.units, house.goal.limit) {
+    for doubt in doubts.about(spot.fit, spot.readings, house.units, house.goal.limit) {
       text.add("Warning about {spot.name}: {doubt.message}.\n")
     }
 
