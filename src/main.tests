@@ -576,6 +576,46 @@ test "a day that's just cold enough, and just windier enough, needs none" with s
   expect run_on(outside, inside) == CommandResult { stdout }
 }
 
+test "two readings that are entered twice still get their warning" with scenarios {
+  outside = """
+    time,outdoor_f,wind_mph
+    2024-01-15 00:00,0,0
+    2024-01-15 01:00,0,10
+    """
+  inside = """
+    time,spot,indoor_f,pipe_f
+    2024-01-15 00:00,Kitchen,60,48
+    2024-01-15 01:00,Kitchen,60,36
+    2024-01-15 00:00,Kitchen,60,48
+    2024-01-15 01:20,Kitchen,60,36
+    """
+  stdout = """
+    Set the thermostat to 62 °F.
+    That keeps every pipe above 37.0 °F in the 2 hours of weather.
+    Warning about Kitchen: two readings always fit, so take a third to check them.
+
+    The worst spot: Kitchen
+    At 61 °F it falls to 36.6 °F on 2024-01-15 01:00,
+    with 0.0 °F outside and a wind of 10.0 mph.
+
+    Spot     Needs  Coldest at 62 °F  Indoor  Outdoor  Per 10 mph  Readings  Worst miss
+    Kitchen  62 °F           37.2 °F   80.0%    20.0%      +20.0%         4      0.0 °F
+    In still air a spot follows the indoor and outdoor temperatures in those shares.
+    Wind adds to the outdoor share.
+
+    Heating to 62 °F costs $1.29 over all the weather.
+    That assumes $0.25 a degree-day. Give your own with --price.
+
+    Insulating Kitchen, to cut its exposure by 50%,
+    would allow 47 °F, and save $0.31 over all the weather.
+
+    Weather: 2024-01-15 00:00 to 2024-01-15 01:00
+    Missing hours: 0 of 2
+
+    """
+  expect run_on(outside, inside) == CommandResult { stdout }
+}
+
 // The rest is a plain model of the whole command, in °F and mph. It uses none of the program's
 // code.
 data PlainRow { hour: Int, outdoor: F64?, wind: F64? }
