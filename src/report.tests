@@ -143,3 +143,15 @@ test "a spot gets a warning unless its cold-day readings show what the wind does
       == (cold.size > 0 and has_varied_winds(spot, units) and not has_varied_winds(cold, units))
   }
 }
+
+test "a spot's first warning asks for a third reading just if its readings are in two hours" (
+  seed: u16,
+  units: Units,
+) {
+  survey = any_survey(seed, units)
+  (_, text) = survey.run()
+  for name, spot in survey.spots {
+    hours = survey.hours.count(air => spot.any(taken => taken.air == air))
+    expect (warnings_about(name, text).first()?.starts_with("two readings") == true) == (hours == 2)
+  }
+}
