@@ -14,8 +14,6 @@ The spec is a short brief. These are the choices that the owner is likeliest to 
 - **What about an hour with a temperature but no wind speed?** It's checked as calm, which may
   flatter a drafty spot, and the report counts such hours apart from the missing ones. It could
   take the wind of the hours around it instead.
-- **Should more kinds of thin readings get a warning?** These get none:
-  - Two readings were entered twice, which counts as four.
 - **What's a full winter?** Only December to February are looked at, so a file with just those months
   gets an average, and savings, that leave out the rest of the heating season.
 - **Is the hour that's skipped for daylight saving missing?** It's counted so, unless the times have
@@ -52,9 +50,10 @@ The spec is a short brief. These are the choices that the owner is likeliest to 
 - A spot is refused if its readings' winds span less than 1 mph or km/h, or if its fit would take it
   from sheltered to fully exposed in less than that.
 - A fit never has cold or wind warming a pipe, and never puts a pipe below the outdoor air.
-- A spot gets a warning if it has just two readings, if their winds span less than 5 mph (8 km/h), if
-  the house was never 18 °F (10 °C) above outdoors in them, or if the fit misses one by more than both
-  the margin and half a degree. A warning doesn't change the setting or the exit code.
+- The fit and the Readings column count every line, even if several are in one hour.
+- A spot gets a warning if its readings fall in just two hours, if their winds span less than 5 mph
+  (8 km/h), if the house was never 18 °F (10 °C) above outdoors in them, or if the fit misses one by
+  more than both the margin and half a degree. A warning doesn't change the setting or the exit code.
 - A cold-day reading has the house at least 18 °F (10 °C) above outdoors. After those four warnings, a
   spot that has any gets one if their winds span less than 5 mph (8 km/h), unless all its winds do.
 - When a setting is recommended, even "no heat", each reading is moved to it: with the house at the

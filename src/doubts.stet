@@ -30,7 +30,7 @@ pub fn about(fitted: Fit, readings: [Reading], units: Units, limit: Degrees) -> 
   margin = F64(limit - units.freezing)
   is_narrow = is_less(fitted.wind_range, enough_wind_range(units))
   Doubt.all.filter(doubt => match doubt {
-    :two_readings => fitted.readings == 2
+    :two_readings => Set.of(readings.map(reading => reading.hour)).size == 2
     :narrow_wind => is_narrow
     :mild_weather => is_less(fitted.widest_gap, enough_gap(units))
     :poor_fit => is_less(max(margin, harmless_miss), fitted.worst_miss)

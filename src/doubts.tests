@@ -17,7 +17,8 @@ fn taken(hour: Hour, outdoor: Degrees, wind: units.Speed) -> Reading {
 const cold_days: List<Reading> = [taken(0, 42.0, 0.0), taken(1, 42.0, 0.0), taken(2, 42.0, 5.0)]
 
 expect about(sound, cold_days, :us, 37.0).is_empty()
-expect about(Fit { ..sound, readings: 2 }, cold_days, :us, 37.0) == [:two_readings]
+expect about(Fit { ..sound, readings: 2 }, cold_days[1..], :us, 37.0) == [:two_readings]
+expect about(sound, cold_days[1..] + cold_days[2..], :us, 37.0) == [:two_readings]
 expect about(Fit { ..sound, wind_range: 4.9 }, cold_days, :us, 37.0) == [:narrow_wind]
 expect about(Fit { ..sound, widest_gap: 17.9 }, cold_days, :us, 37.0) == [:mild_weather]
 expect about(Fit { ..sound, worst_miss: 5.1 }, cold_days, :us, 37.0) == [:poor_fit]
