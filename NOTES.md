@@ -1,25 +1,10 @@
 # Notes
 
 ## Open questions
-The spec is a short brief. These are the choices that the owner is likeliest to want changed.
-- **How wide is the safety margin?** 5 °F or 3 °C above freezing, unless `--margin` says otherwise.
-- **What does heating cost?** The spec's inputs don't say, so the user gives a price for a
-  degree-day. Without one, the report assumes a price and says so.
-- **How much does insulation help?** It's taken to halve the spot's exposure to cold and wind, unless
-  `--insulation` says otherwise.
-- **Does a pipe lag behind the weather?** A few readings can't show that, so each hour stands alone,
-  and the furnace is taken to keep up.
-- **Should the fit have a constant term, as for ground heat?** It has none, so that a few readings at
-  one thermostat setting are enough. A spot's indoor and outdoor shares add up to 100%.
-- **What about an hour with a temperature but no wind speed?** It's checked as calm, which may
-  flatter a drafty spot, and the report counts such hours apart from the missing ones. It could
-  take the wind of the hours around it instead.
-- **What's a full winter?** Only December to February are looked at, so a file with just those months
-  gets an average, and savings, that leave out the rest of the heating season.
-- **Is the hour that's skipped for daylight saving missing?** It's counted so, unless the times have
-  offsets.
-- **Is -99 °F a temperature?** It's taken as one, though some archives mean "no value" by it. That can
-  only raise the setting, unless a reading was taken in that hour.
+- **Should a pipe that was colder than outdoors have a warning in words of its own?** Moving such a
+  reading to a lower setting warms it: 36.5 °F, with the house at 60 and the air at 40, becomes 39.1 °F
+  at a setting of 45. Rule 7 still needs a warning, so the usual one is given, with the 36.5 °F that
+  was measured.
 
 ## Rules that must always hold
 1. At the recommended setting, every pipe stays above the safety margin in every hour that has a

@@ -58,7 +58,29 @@ It exits with 0 for advice, 1 if no setting is safe, 2 for bad input and 3 if ou
     cost     = price × (indoor − outdoor) / 24, for each hour
 
 `calm` and `per_wind` are fitted to each spot's readings by least squares. The model knows nothing of
-power cuts, a failed furnace, the wind's direction or a winter worse than those supplied.
+power cuts, a failed furnace, the wind's direction or a winter worse than those supplied. Each hour
+stands alone, with no lag, and there's no term for heat from the ground.
+
+## Warnings and limits
+Below the advice, a spot gets a warning for each of these, in this order:
+1. Its readings fall in just two different hours.
+2. Their winds span less than 5 mph (8 km/h).
+3. None was on a cold day, with the house at least 18 °F (10 °C) above outdoors.
+4. The fit misses one by more than both the margin and half a degree.
+5. The winds of its cold-day readings span less than 5 mph (8 km/h), unless it has warning 2.
+6. One of its readings would be at or below freezing plus the margin at the recommended setting, or
+   was so with the house at least that warm.
+
+A warning changes neither the setting nor the exit code. These are simple checks, so **advice with no
+warning is still only as good as the readings.**
+
+The weather has limits too:
+- An hour with no wind speed in any of its rows is checked as calm, which may flatter a drafty spot.
+  The report counts those hours.
+- December to February decide whether a winter is full, and its cost covers only the hours supplied.
+  With just those months, the average and the savings leave out the rest of the heating season.
+- The hour that's skipped for daylight saving counts as missing, unless the times have offsets.
+- -99 °F is a temperature, though some archives mean "no value" by it. Leave such cells blank.
 
 ## Speed
 On four cores, 80 years of weather and 12 spots take about 4 ms and 6.5 MB, or 20 ms and 8 MB with
@@ -90,8 +112,15 @@ Proved, for any fitted spots and every hour of the weather that was read:
   exposure by the percentage in the report, to within rounding, and never raises the setting.
 
 These proofs end at the values that the report's sentences are made from. The fit, the table, the
-hour that's named as the coldest, the warnings, the savings and all the printing are only tested.
+hour that's named as the coldest, the savings and all the printing are only tested.
 It's proved, though, that the command exits with 3 if it's told that a write of its advice failed.
+
+### The warnings (rule 7)
+Proved: if one of a fitted spot's readings has the pipe at or below freezing plus the margin, with the
+house at least as warm as the recommended setting, some warning is written for the report.
+
+Only tested: which reading it names, its words and its place in the report, moving a reading to the
+setting, and the other five warnings.
 
 ### The weather (rules 1 and 3)
 Proved:
@@ -140,5 +169,6 @@ proofs above rely on. It also checks the recommended setting against the estimat
 
 ### The whole command
 src/main.tests compares the report with a plain model, on generated files in every mix of units.
+src/report.tests does so for the warnings, apart from the one on the fit's miss.
 test/decades.py checks 60 years of output against a separate calculation, and that other shapes of
 that file get the same report.
