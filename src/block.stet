@@ -256,7 +256,6 @@ pub fn Block.with_winds(take self, winds: [LoneWind]) -> Block {
   proof hours_around_run(runs, 0)
   for at, run in runs {
     invariant 0 <= next <= winds.size and raised.is_raised_from(old @values, runs, winds[..next])
-    invariant every lone in winds[next..] { at == 0 or lone.hour > runs[at - 1].last() }
 
     proof hours_around_run(runs, at)
     while next < winds.size and winds[next].hour <= run.last() {
@@ -276,6 +275,7 @@ pub fn Block.with_winds(take self, winds: [LoneWind]) -> Block {
   Block { runs, values: raised }
 }
 
+// Tenths only turn into floats for a speed that they can't hold.
 fn Values.raise_wind(edit self, at: Size, speed: Speed) {
   require at < @size()
 

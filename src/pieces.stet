@@ -106,9 +106,6 @@ fn are_in_order(pieces: [Partial?]) -> Bool {
   var next_first = Int.max_value()
   for at in reverse 0..pieces.size {
     invariant start_from(pieces, at, next_first)
-    invariant every done in at..pieces.size {
-      if pieces[done] is some(found) { start_from(pieces, done + 1, found.weather.span.last) }
-    }
 
     span = pieces[at]?.weather.span else continue
     if span.last > next_first { return false }
@@ -134,12 +131,6 @@ fn join(take pieces: List<Partial?>) -> Weather? {
     invariant every rows: List<List<Row>> {
       if are_made_of(old pieces, rows) {
         has_gathered(observed_in(blocks), winds, first, last, is_in_order, all_of(rows[..at]))
-      }
-    }
-
-    prove every rows: List<List<Row>> {
-      if at < rows.size {
-        identical(all_of(rows[..at + 1]), all_of(rows[..at]) + rows[at])
       }
     }
 

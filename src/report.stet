@@ -69,11 +69,7 @@ fn warnings(house: House, answer: Setting?) -> Text {
   }
 
   var text = ""
-  for at, spot in house.spots {
-    invariant every done in house.spots[..at] {
-      if is_contradicted(answer, done, house.goal.limit) { not text.is_empty() }
-    }
-
+  for spot in house.spots {
     for doubt in doubts.about(spot.fit, spot.readings, house.units, house.goal.limit) {
       text.add("Warning about {spot.name}: {doubt.message}.\n")
     }

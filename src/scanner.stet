@@ -227,8 +227,6 @@ simd fn Rows.decode(edit self, batch: Batch, conversion: Conversion) -> Bool {
 
     prove every row in first..min(first + stride, batch.count) {
       usual_row.values_in(cells.window(batch.windows, row)) == @values(row)
-    } by {
-      prove not has_bit(unusual, row - first) and not has_bit(read.unusual, row - first)
     }
   }
 
@@ -352,6 +350,7 @@ inline fn Merger.add_stretch(edit self, rows: Rows, start: Size, end: Size) -> B
   proof span_grows(@first_hour, @last_hour, @seen, first, added)
   (@first_hour, @last_hour) = (min(@first_hour, first), first + end - start - 1)
   if rows.outdoor[start] == blank {
+    // A row with no temperature is a stretch by itself.
     prove not rows.continues(start) and identical(added, [rows.row(start, @conversion)])
     @add_wind(rows, start, first)
   } else {
@@ -407,7 +406,6 @@ inline fn Merger.add_values(edit self, rows: Rows, start: Size, end: Size, first
     from += 1
   }
 
-  prove is_merged_from(@observed() + rows.observed(from, end, @conversion), unmerged)
   if from < end { @append(rows, from, end, first + from - start) }
 }
 
@@ -492,7 +490,6 @@ fn Merger.finish(take self) -> Partial {
   observed = Weather.join(blocks, span)
   spec before = observed
   scanned = Partial(observed, take @lone_winds)
-  proof partial.merging_loses_nothing(before.observed(), kept, old @lone_winds, old @seen)
   proof partial.no_wind_is_left_out(scanned, before, old @lone_winds, old @seen)
   scanned
 }

@@ -97,7 +97,7 @@ pub proof fn is_well_ordered(weather: Weather) {
 // A line of the weather file.
 pub data Row { hour: Hour, outdoor: Degrees?, wind: Speed? }
 
-// A row with no temperature observes nothing.
+// A row with no temperature isn't an observation, but it may have a LoneWind.
 pub spec fn Row.observed(self) -> [Observation] {
   if @outdoor is some(outdoor) { [Observation { hour: @hour, outdoor, wind: @wind }] } else { [] }
 }

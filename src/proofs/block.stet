@@ -65,8 +65,6 @@ proof fn hours_around_run(runs: [Run], at: Int) {
       hours_rise(runs, run.end() - 1, position)
     }
   }
-
-  hour_in_run(runs, at, run.end() - 1)
 }
 
 spec fn Values.is_raised_from(self, before: Values, runs: [Run], winds: [LoneWind]) -> Bool {

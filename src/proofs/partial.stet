@@ -7,7 +7,7 @@ pub proof fn rows_are_accounted_for(observations: [Observation], rows: [Row]) {
   claim account_for(observations, weather.lone_winds_in(rows), rows)
 }
 
-pub proof fn merging_loses_nothing(
+proof fn merging_loses_nothing(
   merged: [Observation],
   before: [Observation],
   winds: [LoneWind],
@@ -32,7 +32,6 @@ pub proof fn accounts_for_more(
 
   claim account_for(after, winds, rows + more)
 
-  prove account_for(added, [], more)
   merging_loses_nothing(after, before + added, winds, rows + more)
 }
 
