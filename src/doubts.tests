@@ -1,4 +1,3 @@
-import arrays
 import ./model { Exposure }
 
 // This is just good enough in every way, for a margin of 5 °F.
@@ -32,10 +31,12 @@ test "similar winds on cold days come last, and not if all the winds were simila
   expect about(Fit { ..sound, wind_range: 4.9 }, readings, :us, 37.0) == [:narrow_wind]
 }
 
+fn degrees(hundredths: Int) -> F32 { F32(F64(hundredths) / 100.0) }
+
 // The pipe is halfway from indoors to outdoors, and the values are in hundredths.
 fn halfway(hour: Hour, outdoor: Int, gap: Int) -> Reading {
-  [air, pipe, indoor] = arrays.map([0, gap / 2, gap], rise => F32(F64(outdoor + rise) / 100.0))
-  Reading { hour, pipe, indoor, outdoor: air, wind: 0.0 }
+  (pipe, indoor) = (degrees(outdoor + gap / 2), degrees(outdoor + gap))
+  Reading { hour, pipe, indoor, outdoor: degrees(outdoor), wind: 0.0 }
 }
 
 test "the first of two readings that tie as they're written is named" (outdoor: u8, gap: u8) {
