@@ -1,10 +1,9 @@
 # Notes
 
 ## Open questions
-- **Should a pipe that was colder than outdoors have a warning in words of its own?** Moving such a
-  reading to a lower setting warms it: 36.5 °F, with the house at 60 and the air at 40, becomes 39.1 °F
-  at a setting of 45. Rule 7 still needs a warning, so the usual one is given, with the 36.5 °F that
-  was measured.
+- **Should a reading that's in no leg's window ever get a warning in the schedule?** The ticket tries a
+  leg against its window's readings "and only those", so rule 7 goes no further for a leg. A pipe that
+  read 35 °F in January, with the house at 55, then raises no warning about 45 °F for April.
 
 ## Rules that must always hold
 1. At the recommended setting, every pipe stays above the safety margin in every hour that has a
@@ -17,7 +16,13 @@
 6. A bad line in our files, or readings that can't support a fit, stop the command. They never turn
    into advice.
 7. We're never advised a setting without a warning when one of our readings, taken with the house at
-   least that warm, shows a pipe at or below freezing plus the margin.
+   least that warm, shows a pipe at or below freezing plus the margin. For a leg's setting, that goes
+   for the readings dated in its window.
+8. A leg's setting is the lowest whole degree that keeps every pipe above the margin in every supplied
+   hour of its window, so it's never above the main recommendation. That goes for the insulated
+   schedule too.
+9. Every hour on the trip's dates, from the weather's earliest row to its latest, is counted in exactly
+   one leg, under either Hours or Missing.
 
 ## Other rules
 - A time counts for the hour that it falls in. Times with an offset are printed in UTC.
@@ -45,11 +50,25 @@
   setting, or at the outdoor temperature if that's higher, the pipe lies the same share of the way from
   indoors to outdoors. If any is then at or below freezing plus the margin, its spot's last warning
   names the coldest, or the first in the file of those within 0.001 of that. If none is, the same goes
-  for the readings of rule 7, as they were measured.
+  for the readings of rule 7, as they were measured, and in the same words.
 - Those limits on readings are in the thermostat's units, and a value within 0.001 of one is on it.
 - The worst spot is the coldest one degree below the recommendation, or at the highest setting if
   none is safe. A tie goes to the first in the readings.
 - If the outdoor air never reaches the margin, the advice is that no heating is needed.
-- If no setting is safe, the table and `--hourly` are for the highest setting.
+- If no setting is safe, the table and `--hourly` are for the highest setting. With `--away`, `--hourly`
+  has only the trip's hours, each at its leg's setting, or at the highest if the leg has no safe one.
 - A winter runs from July to June. It counts toward the average and the dearest only if it has nine
   tenths of its hours from December to February.
+- `--away` takes just `MM-DD:MM-DD`, with real dates other than 02-29, in the clock that the report
+  prints. A trip whose last day is the one before its first lasts all year.
+- 29 February is dated 02-28, for hours and readings alike, so it isn't one of a window's seven days.
+- A trip is cut into legs at the first of each month, so one that ends in the month that it left, a year
+  on, has two legs in that month. A leg's window is its dates and seven days on either side.
+- A leg with no temperature on its own dates is bad input, even if its window has some.
+- A leg's setting is tried against readings as the recommendation is, so one with no safe setting gets
+  no warning. The exit code is the main report's.
+- Hours and Missing have commas, as the report's other counts of hours do.
+- A year's trip is full if nine tenths of its calendar hours have a temperature. Those include 29
+  February, and any hours before the weather's earliest row or after its latest.
+- The earliest trip wins a tie for dearest. So that rounding can't break one, two trips tie if they
+  differ by no more than the cost of 0.00001 degree for the length of the trip.
