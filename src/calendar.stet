@@ -1,0 +1,94 @@
+// Dates that come round every year, such as a trip's, and the hours that fall on them.
+import time
+import ./weather { Hour, Span }
+
+// Days are counted from the start of the year 0, as if every year had 365. In a leap year, 02-28
+// lasts through 29 February.
+type Day = Int
+
+const days_per_year = 365
+const month_starts = [0, 31, 59, 90, 120, 151, 181, 212, 243, 273, 304, 334]
+const first_of_march = 59
+
+// The real days from 1 March of the year 0 to the start of 1970.
+const days_to_1970 = 719_468
+
+fn start_of(day: Day) -> Hour {
+  since_march = day - first_of_march
+  years = since_march.floor_div(days_per_year)
+  leap_days = years.floor_div(4) - years.floor_div(100) + years.floor_div(400)
+  (since_march + leap_days - days_to_1970) * 24
+}
+
+fn day_of(hour: Hour) -> Day {
+  since_march = hour.floor_div(24) + days_to_1970
+
+  // Four centuries have 146,097 days. With the three leap days that they skip put back, every
+  // 1,461st day is a leap day.
+  centuries = (4 * since_march + 3).floor_div(146_097)
+  padded = since_march + centuries - centuries.floor_div(4)
+  first_of_march + padded - (padded + 1).floor_div(1461)
+}
+
+// Up to a year of dates, with both ends included. They're counted from 1 January of the year that
+// a trip leaves in, so those after New Year are 365 or more.
+pub data Dates { first: i16, last: i16 } where first <= last < first + days_per_year
+
+Dates is Shown {
+  fn text(self) -> Text { "{month_and_day(@first)}:{month_and_day(@last)}" }
+}
+
+pub Dates is FromText {
+  misfit = "has to be two real dates other than 02-29, as in 11-15:04-10"
+
+  fn read(text: Str) -> Dates? {
+    (from, to) = text.cut(':')
+    (first, last) = (try parse_day(from), try parse_day(try to))
+    Dates { first, last: if last < first { last + days_per_year } else { last } }
+  }
+}
+
+// Any year that has no 29 February would do for these two.
+fn parse_day(text: Str) -> i16? { i16((try time.Date.parse("1970-{text}")).day_number()) }
+
+fn month_and_day(day: Day) -> Text {
+  date = time.Date.from_day_number(day.floor_mod(days_per_year))
+  "{date.month.zero_pad(2)}-{date.day.zero_pad(2)}"
+}
+
+pub fn Dates.in_words(self) -> Text { "{month_and_day(@first)} to {month_and_day(@last)}" }
+
+// Whether the hour is on these dates, in any year.
+pub fn Dates.has(self, hour: Hour) -> Bool {
+  (day_of(hour) - @first).floor_mod(days_per_year) <= @last - @first
+}
+
+// Cuts a trip at the first of each month.
+pub fn Dates.legs(self) -> List<Dates> {
+  var legs = List<Dates>(), first = @first
+  for day in @first..@last {
+    if month_starts.has((Int(day) + 1).floor_mod(days_per_year)) {
+      legs.push(Dates { first, last: day })
+      first = day + 1
+    }
+  }
+
+  legs.push(Dates { first, last: @last })
+  legs
+}
+
+// A cold snap can come this many days early or late.
+const days_either_side = 7
+
+pub fn Dates.window(self) -> Dates {
+  Dates { first: @first - days_either_side, last: @last + days_either_side }
+}
+
+// The hours on these dates in the trip that leaves in this year.
+pub fn Dates.in_year(self, year: Int) -> Span {
+  new_year = year * days_per_year
+  Span { first: start_of(new_year + @first), last: start_of(new_year + @last + 1) - 1 }
+}
+
+// The year of the trip in which these dates last began, as of this hour.
+pub fn Dates.year_at(self, hour: Hour) -> Int { (day_of(hour) - @first).floor_div(days_per_year) }
