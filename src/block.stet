@@ -1,9 +1,10 @@
 // A few thousand observations in time order, laid out for the SIMD loops. A block is small enough
 // to stay in a core's cache, and different cores can work on different blocks.
+import ./calendar { Dates }
 import ./estimate { Hours }
 import ./tenths { Tenths, blank }
 import ./units { Degrees, Speed }
-import ./weather { Hour, LoneWind, Observation, are_raised, is_as_windy, is_raised }
+import ./weather { Hour, LoneWind, Observation, Span, are_raised, is_as_windy, is_raised }
 
 part proofs/block
 
@@ -237,6 +238,16 @@ pub fn Block.part(self, start: Size, end: Size) -> Block? {
   }
 
   Block { runs, values }
+}
+
+// Returns the observations on these dates, with a block for each year that has any.
+pub fn Block.parts_on(self, dates: Dates) -> List<Block> {
+  var parts = List<Block>()
+  for span in dates.spans_in(Span { first: @first_hour(), last: @last_hour() }) {
+    if @part(@position(span.first), @position(span.last + 1)) is some(part) { parts.push(part) }
+  }
+
+  parts
 }
 
 fn Floats.part(self, start: Size, end: Size) -> Floats {

@@ -92,3 +92,15 @@ pub fn Dates.in_year(self, year: Int) -> Span {
 
 // The year of the trip in which these dates last began, as of this hour.
 pub fn Dates.year_at(self, hour: Hour) -> Int { (day_of(hour) - @first).floor_div(days_per_year) }
+
+// The hours of `whole` that are on these dates, in order.
+pub fn Dates.spans_in(self, whole: Span) -> List<Span> {
+  var spans = List<Span>()
+  for year in @year_at(whole.first)..@year_at(whole.last) + 1 {
+    span = @in_year(year)
+    (first, last) = (max(span.first, whole.first), min(span.last, whole.last))
+    if first <= last { spans.push(Span { first, last }) }
+  }
+
+  spans
+}

@@ -1,5 +1,6 @@
 // Puts weather observations in order, one for each hour, and finds the hours that have none.
 import ./block { Block, is_in_order }
+import ./calendar { Dates }
 import ./units { Degrees, Speed }
 
 part proofs/weather
@@ -457,4 +458,9 @@ pub fn Weather.each_part(self, start: Size, end: Size, visit: fn(Block, Size, Si
     if from >= to { break }
     visit(@blocks[at], from - @starts[at], to - @starts[at])
   }
+}
+
+// Returns just the observations on these dates, from every year. The span stays as it is.
+pub fn Weather.on(self, dates: Dates) -> Weather {
+  Weather.of_ordered(@blocks.flat_map(block => block.parts_on(dates)), @span)
 }

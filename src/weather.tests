@@ -1,4 +1,6 @@
 import ./estimate { Hours }
+import ./pieces
+import ./samples
 
 // There are few of these, so that generated observations often share an hour.
 type NearHour = Int where -8 <= it <= 8
@@ -77,4 +79,13 @@ test "it makes no difference how the rows are split into blocks" (
     expect joined.position(hour) == whole.observations().count(each => each.hour < hour)
     expect joined.find(hour) == whole.find(hour)
   }
+}
+
+test "the weather on some dates has their hours, and no others" (seed: u16, first: u16, days: u16) {
+  text = samples.weather_text(seed, 800)
+  scanned = pieces.parse(text, :us, :unstated, 5000) else panic("the weather is good")
+  dates = Dates { first: i16(first % 365), last: i16(first % 365 + days % 365) }
+  expected = scanned.observations().filter(each => dates.has(each.hour))
+  expect scanned.on(dates).observations() == expected
+  expect Weather(scanned.observations(), scanned.span).on(dates).observations() == expected
 }
