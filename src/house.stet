@@ -1,5 +1,6 @@
 // All that's known about the house, once its files have been read.
 import ./advice { Advice }
+import ./calendar { Dates }
 import ./clock { Zone }
 import ./cost { Bill, Price }
 import ./estimate { Hours }
@@ -43,6 +44,11 @@ pub fn House.new(
     goal,
     given_price,
   }
+}
+
+// The same house, with just the weather on these dates.
+pub fn House.on(self, dates: Dates) -> House {
+  House(@units, @zone, @weather.on(dates), @spots, @goal, @given_price)
 }
 
 pub fn House.exposures(self) -> List<Exposure> {

@@ -2,6 +2,7 @@
 import cli
 import io
 import system
+import ./calendar { Dates }
 import ./cost { Price }
 import ./fit
 import ./hourly
@@ -10,6 +11,7 @@ import ./model { Percent }
 import ./pieces
 import ./readings { Readings }
 import ./report
+import ./schedule
 import ./search { Goal }
 import ./sheet { BadInput }
 import ./units { Setting }
@@ -26,6 +28,7 @@ data Options {
   highest: Setting?,  // the thermostat's highest setting (default: 90 F or 32 C)
   price: Price?,  // the cost of heating for one degree-day (default: 0.25 for F or 0.45 for C)
   insulation: Percent = 50,  // how much of the worst spot's exposure insulation would remove
+  away: Dates?,  // a trip's first and last days, to get a setting for each of its months
   hourly: Bool,  // print every hour's estimates as CSV, and the report on standard error
 }
 
@@ -35,7 +38,8 @@ Options is cli.Cli {
   margin as "--margin DEGREES",
   highest as "--highest DEGREES",
   price as "--price DOLLARS",
-  insulation as "--insulation PERCENT"
+  insulation as "--insulation PERCENT",
+  away as "--away MM-DD:MM-DD"
 }
 
 const exit_no_safe_setting = 1
@@ -104,6 +108,10 @@ fn read_house(options: Options) -> House {
   (weather, taken) = read_files(options)
   (units, zone) = (taken.units, taken.zone)
   spots = taken.fit_spots(weather) catch e { fail in_file(options.readings, e) }
+  if options.away is some(trip) and schedule.first_leg_without_weather(weather, trip) is some(leg) {
+    fail BadInput { message: "no weather for {leg.in_words()}" }
+  }
+
   goal = Goal {
     limit: units.freezing + (options.margin else units.usual_margin),
     highest: options.highest else units.usual_highest,
@@ -147,7 +155,10 @@ fn main() -> u8 {
   }
 
   advised = house.advise()
-  text = report.report(house, advised, options.insulation)
+  away = options.away.map(trip => schedule.plan(house, trip))
+  var text = report.report(house, advised, options.insulation)
+  if away is some(planned) { text.add("\n" + report.away(house, planned)) }
+
   is_report_lost = options.hourly and Stderr.write(text) is :failed(_)
   io.with_stdout(add => if options.hourly {
     hourly.write(house, advised.setting_shown(house.goal), write_page)

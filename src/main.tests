@@ -30,7 +30,7 @@ fn with_tool(scene: fn()) {
 }
 
 // Runs the command once, on this weather and these readings.
-fn run_on(outside: Str, inside: Str, options: Str = "") -> CommandResult {
+pub fn run_on(outside: Str, inside: Str, options: Str = "") -> CommandResult {
   var result = CommandResult {}
   with_tool(() => {
     write_file("w", outside)
@@ -200,7 +200,7 @@ test "--hourly uses the highest setting if none is safe" with scenarios {
   })
 }
 
-fn refused(message: Str) -> CommandResult {
+pub fn refused(message: Str) -> CommandResult {
   CommandResult { exit_code: 2, stderr: "thermostat: {message}\n" }
 }
 

@@ -9,6 +9,7 @@ import ./lows { Lowest, Trial }
 import ./model { Percent }
 import ./readings { Spot }
 import ./rules
+import ./schedule { Leg, Schedule }
 import ./units { Degrees, Setting, heating_off }
 import ./words { counted, dollars, in_full, one_place, percent }
 
@@ -127,14 +128,9 @@ fn spot_table(house: House, setting: Setting, spot_lows: [Lowest]) -> Text {
   ]
   for at, spot in house.spots {
     exposure = spot.fit.exposure
-    needs = house.needs(exposure)
     rows.push([
       spot.name,
-      if needs is some(lowest) {
-        house.dial(lowest)
-      } else {
-        "over {house.dial(house.goal.highest)}"
-      },
+      needed(house, house.needs(exposure)),
       house.degrees(spot_lows[at].temperature),
       percent(1.0 - F64(exposure.calm)),
       percent(F64(exposure.calm)),
@@ -147,6 +143,14 @@ fn spot_table(house: House, setting: Setting, spot_lows: [Lowest]) -> Text {
   unicode.format_table(rows, [:left, :right, :right, :right, :right, :right, :right, :right])
     + "In still air a spot follows the indoor and outdoor temperatures in those shares.\n"
     + "Wind adds to the outdoor share.\n"
+}
+
+fn needed(house: House, answer: Setting?) -> Text {
+  if answer is some(setting) {
+    house.dial(setting)
+  } else {
+    "over {house.dial(house.goal.highest)}"
+  }
 }
 
 // A safe setting, and what it costs.
@@ -255,4 +259,24 @@ fn coverage(house: House) -> Text {
   }
 
   text
+}
+
+// The section that `--away` adds.
+pub fn away(house: House, planned: Schedule) -> Text {
+  "Away {planned.trip.in_words()}\n" + leg_table(house, planned.legs)
+}
+
+fn leg_table(house: House, legs: [Leg]) -> Text {
+  var rows: List<List<Text>> = [["Dates", "Setting", "Worst spot", "Hours", "Missing"]]
+  for leg in legs {
+    rows.push([
+      leg.dates.in_words(),
+      needed(house, leg.advice.setting),
+      if leg.advice.blame is some(blame) { house.spots[blame.spot].name } else { "-" },
+      leg.hours.with_commas(),
+      leg.missing.with_commas(),
+    ])
+  }
+
+  unicode.format_table(rows, [:left, :right, :left, :right, :right])
 }
