@@ -3,7 +3,7 @@ import parallel
 import unicode
 import ./advice { Advice, Blame }
 import ./cost { Bill }
-import ./doubts
+import ./doubts { Evidence }
 import ./house { House }
 import ./lows { Lowest, Trial }
 import ./model { Percent }
@@ -77,13 +77,17 @@ fn warnings(house: House, answer: Setting?) -> Text {
 
     if answer is some(setting)
         and doubts.evidence_against(setting, spot.readings, house.goal.limit) is some(evidence) {
-      (when, pipe) = (house.zone.format(evidence.hour), house.degrees(F32(evidence.pipe)))
-      text.add("Warning about {spot.name}: its reading on {when} would be {pipe} at this setting, ")
-      text.add("so check it or set the thermostat higher.\n")
+      text.add(cold_reading(house, spot, evidence, "this setting"))
     }
   }
 
   text
+}
+
+fn cold_reading(house: House, spot: Spot, evidence: Evidence, setting: Str) -> Text {
+  (when, pipe) = (house.zone.format(evidence.hour), house.degrees(F32(evidence.pipe)))
+  "Warning about {spot.name}: its reading on {when} would be {pipe} at {setting}, "
+    + "so check it or set the thermostat higher.\n"
 }
 
 spec fn is_contradicted(answer: Setting?, spot: Spot, limit: Degrees) -> Bool {
@@ -263,7 +267,9 @@ fn coverage(house: House) -> Text {
 
 // The section that `--away` adds.
 pub fn away(house: House, planned: Schedule) -> Text {
-  "Away {planned.trip.in_words()}\n" + leg_table(house, planned.legs)
+  "Away {planned.trip.in_words()}\n"
+    + leg_table(house, planned.legs)
+    + planned.legs.map(leg => leg_warnings(house, leg)).join("")
 }
 
 fn leg_table(house: House, legs: [Leg]) -> Text {
@@ -279,4 +285,18 @@ fn leg_table(house: House, legs: [Leg]) -> Text {
   }
 
   unicode.format_table(rows, [:left, :right, :left, :right, :right])
+}
+
+fn leg_warnings(house: House, leg: Leg) -> Text {
+  setting = leg.advice.setting else return ""
+  window = leg.dates.window()
+  var text = ""
+  for spot in house.spots {
+    in_window = spot.readings.filter(reading => window.has(reading.hour))
+    if doubts.evidence_against(setting, in_window, house.goal.limit) is some(evidence) {
+      text.add(cold_reading(house, spot, evidence, "the setting for {leg.dates.in_words()}"))
+    }
+  }
+
+  text
 }

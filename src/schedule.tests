@@ -86,3 +86,67 @@ test "bad dates are refused by the option's name" with scenarios {
   result = run_on(one_winter, kitchen, "--away {each("12-01:02-29", "04-31:05-01", "1-5:2-5", "")}")
   expect result.exit_code == 2 and result.stdout.is_empty() and result.stderr.contains("--away")
 }
+
+const cold_march = """
+  time,outdoor_f,wind_mph
+  2024-01-15 00:00,-30,0
+  2024-03-15 00:00,0,0
+  2024-03-15 01:00,0,10
+  2024-03-15 02:00,0,5
+  2024-03-15 03:00,0,5
+  2024-04-05 05:00,30,0
+
+  """
+
+const one_cold_reading = """
+  time,spot,indoor_f,pipe_f
+  2024-03-15 00:00,Kitchen,50,39
+  2024-03-15 01:00,Kitchen,50,39
+  2024-03-15 02:00,Kitchen,50,39
+  2024-03-15 03:00,Kitchen,50,33
+
+  """
+
+fn warnings(outside: Str, inside: Str, options: Str) -> List<Text> {
+  stdout = run_on(outside, inside, options).stdout
+  stdout.lines().filter(line => line.contains("at the setting for")).map(line => "{line}")
+}
+
+fn warning(spot: Str, pipe: Str, leg: Str) -> Text {
+  "Warning about {spot}: its reading on 2024-03-15 03:00 would be {pipe} °F at the setting for {leg}, "
+    + "so check it or set the thermostat higher."
+}
+
+test "a leg is tried against just the readings in its window" with scenarios {
+  outside = cold_march + "2024-03-01 00:00,30,0\n2024-03-31 00:00,30,0\n"
+  expect warnings(outside, one_cold_reading, "--away 03-01:03-08")
+    == [warning("Kitchen", "33.0", "03-01 to 03-08")]
+  expect warnings(outside, one_cold_reading, "--away 03-22:03-31")
+    == [warning("Kitchen", "33.0", "03-22 to 03-31")]
+  expect warnings(outside, one_cold_reading, "--away 03-01:03-07").is_empty()
+  expect warnings(outside, one_cold_reading, "--away 03-23:03-31").is_empty()
+}
+
+test "a leg with no safe setting gets no warning" with scenarios {
+  expect warnings(cold_march, one_cold_reading, "--away 03-01:04-10 --highest 49").is_empty()
+}
+
+test "warnings go by leg, and then by spot" with scenarios {
+  attic = one_cold_reading.lines()[1..].join("\n").replace("Kitchen", "Attic")
+  outside = cold_march.replace("03-15", "03-30")
+  inside = (one_cold_reading + attic).replace("03-15", "03-30")
+  expect warnings(outside, inside, "--away 03-01:04-10")
+    == [
+      warning("Kitchen", "33.0", "03-01 to 03-31"),
+      warning("Attic", "33.0", "03-01 to 03-31"),
+      warning("Kitchen", "33.0", "04-01 to 04-10"),
+      warning("Attic", "33.0", "04-01 to 04-10"),
+    ].map(line => line.replace("03-15", "03-30"))
+}
+
+test "a pipe that read colder than outdoors gets the usual words, even at no heat" with scenarios {
+  outside = cold_march.replace(":00,0,", ":00,40,")
+  inside = one_cold_reading.replace(",50,39", ",60,41").replace(",50,33", ",60,36.5")
+  expect warnings(outside, inside, "--away 03-01:03-20")
+    == [warning("Kitchen", "36.5", "03-01 to 03-20")]
+}
