@@ -71,4 +71,4 @@
 - A year's trip is full if nine tenths of its calendar hours have a temperature. Those include 29
   February, and any hours before the weather's earliest row or after its latest.
 - The earliest trip wins a tie for dearest. So that rounding can't break one, two trips tie if they
-  differ by no more than the cost of 0.00001 degree for the length of the trip.
+  differ by no more than the cost of 0.00002 degree for the length of the trip.

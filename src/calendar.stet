@@ -58,6 +58,11 @@ fn month_and_day(day: Day) -> Text {
 
 pub fn Dates.in_words(self) -> Text { "{month_and_day(@first)} to {month_and_day(@last)}" }
 
+// Unlike a time.Date, this can be in the year before the calendar's first, as a trip's start can.
+pub fn Dates.first_date(self, year: Int) -> Text {
+  "{if year < 0 { "-" } else { "" }}{year.abs().zero_pad(4)}-{month_and_day(@first)}"
+}
+
 // Whether the hour is on these dates, in any year.
 pub fn Dates.has(self, hour: Hour) -> Bool {
   (day_of(hour) - @first).floor_mod(days_per_year) <= @last - @first

@@ -131,9 +131,8 @@ fn full_winters(weather: Weather, setting: Setting, price: Price) -> List<Winter
   var winters = List<Winter>()
   for year in clock.date_of(weather.span.first).year..clock.date_of(weather.span.last).year {
     if not is_full_winter(weather, year) { continue }
-    start = weather.position(month_start(year, 7))
-    end = weather.position(month_start(year + 1, 7))
-    winters.push(Winter { year, cost: total(weather, start, end, setting, price) })
+    (start, end) = (month_start(year, 7), month_start(year + 1, 7))
+    winters.push(Winter { year, cost: between(weather, start, end, setting, price) })
   }
 
   winters
@@ -141,7 +140,16 @@ fn full_winters(weather: Weather, setting: Setting, price: Price) -> List<Winter
 
 // A full winter has nine tenths of its hours from December to February.
 fn is_full_winter(weather: Weather, year: Int) -> Bool {
-  (start, end) = (month_start(year, 12), month_start(year + 1, 3))
+  is_full(weather, month_start(year, 12), month_start(year + 1, 3))
+}
+
+// The cost of the supplied hours from `start` up to `end`.
+pub fn between(weather: Weather, start: Hour, end: Hour, setting: Setting, price: Price) -> F64 {
+  total(weather, weather.position(start), weather.position(end), setting, price)
+}
+
+// Whether nine tenths of the hours from `start` up to `end` have a temperature.
+pub fn is_full(weather: Weather, start: Hour, end: Hour) -> Bool {
   (weather.position(end) - weather.position(start)) * 10 >= (end - start) * 9
 }
 

@@ -157,7 +157,9 @@ fn main() -> u8 {
   advised = house.advise()
   away = options.away.map(trip => schedule.plan(house, trip))
   var text = report.report(house, advised, options.insulation)
-  if away is some(planned) { text.add("\n" + report.away(house, planned)) }
+  if away is some(planned) {
+    text.add("\n" + report.away(house, planned, advised.blame, options.insulation))
+  }
 
   is_report_lost = options.hourly and Stderr.write(text) is :failed(_)
   io.with_stdout(add => if options.hourly {

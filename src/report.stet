@@ -10,6 +10,7 @@ import ./model { Percent }
 import ./readings { Spot }
 import ./rules
 import ./schedule { Leg, Schedule }
+import ./trip_cost
 import ./units { Degrees, Setting, heating_off }
 import ./words { counted, dollars, in_full, one_place, percent }
 
@@ -265,11 +266,12 @@ fn coverage(house: House) -> Text {
   text
 }
 
-// The section that `--away` adds.
-pub fn away(house: House, planned: Schedule) -> Text {
+// The section that `--away` adds. `worst` is the main report's worst spot.
+pub fn away(house: House, planned: Schedule, worst: Blame?, cut: Percent) -> Text {
   "Away {planned.trip.in_words()}\n"
     + leg_table(house, planned.legs)
     + planned.legs.map(leg => leg_warnings(house, leg)).join("")
+    + trip_costs(house, planned, worst, cut)
 }
 
 fn leg_table(house: House, legs: [Leg]) -> Text {
@@ -296,6 +298,30 @@ fn leg_warnings(house: House, leg: Leg) -> Text {
     if doubts.evidence_against(setting, in_window, house.goal.limit) is some(evidence) {
       text.add(cold_reading(house, spot, evidence, "the setting for {leg.dates.in_words()}"))
     }
+  }
+
+  text
+}
+
+fn trip_costs(house: House, planned: Schedule, worst: Blame?, cut: Percent) -> Text {
+  settings = planned.settings() else return ""
+  trips = trip_cost.full_trips(house.weather, planned.trip)
+    else return "No trip has enough weather for an average cost.\n"
+
+  bill = trips.bill(house, settings)
+  var text = "Over {counted(trips.years.size, "full trip")} this averages {dollars(bill.average)}, "
+  text.add("and reaches {dollars(bill.dearest.cost)} ")
+  text.add("in the trip from {planned.trip.first_date(bill.dearest.year)}.\n")
+
+  if settings.max() is some(highest) and settings.min() != highest {
+    held = trips.bill(house, List.filled(settings.size, highest))
+    text.add("Holding {house.dial(highest)} throughout would average {dollars(held.average)}.\n")
+  }
+
+  if worst is some(blame) {
+    insulated = trips.bill(house, planned.after_insulating(house, blame.spot, cut))
+    text.add("With {house.spots[blame.spot].name} insulated, ")
+    text.add("the schedule would average {dollars(insulated.average)}.\n")
   }
 
   text

@@ -2,6 +2,8 @@
 import ./advice { Advice }
 import ./calendar { Dates }
 import ./house { House }
+import ./model { Percent }
+import ./units { Setting }
 import ./weather { Weather }
 
 pub data Leg {
@@ -29,4 +31,21 @@ fn plan_leg(house: House, dates: Dates) -> Leg {
 
 pub fn first_leg_without_weather(weather: Weather, trip: Dates) -> Dates? {
   trip.legs().first_where(dates => weather.on(dates).size() == 0)
+}
+
+// Returns each leg's setting, or none if some leg has no safe one.
+pub fn Schedule.settings(self) -> List<Setting>? {
+  var settings = List<Setting>()
+  for leg in @legs { settings.push(try leg.advice.setting) }
+  settings
+}
+
+// Returns what each leg's setting would be if this one spot were insulated.
+pub fn Schedule.after_insulating(self, house: House, spot: Size, cut: Percent) -> List<Setting> {
+  require spot < house.spots.size, @legs.all(leg => leg.advice.setting is not none)
+
+  @legs.map(leg => {
+    house.on(leg.dates.window()).after_insulating(spot, cut).setting
+      else panic("insulating never takes a safe setting away")
+  })
 }
