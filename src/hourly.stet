@@ -7,28 +7,31 @@ import ./cost
 import ./fixed { Cells, Places, batch, word_bytes }
 import ./house { House }
 import ./units { Degrees, Setting, Speed }
-import ./weather { Hour }
+import ./weather { Hour, Span, Weather }
 
 const rows_per_page = 2048
 
 // Other cores print this many pages, while this one writes out those that they printed before.
 const pages_at_once = 3
 
+// Some hours to print, and the thermostat's setting in them.
+pub data Period { span: Span, setting: Setting }
+
 pub inline fn write<E>(
   house: House,
-  setting: Setting,
+  periods: [Period],
   add: nonblocking fn([u8]) fails E,
   page_rows: Size = rows_per_page,
 ) {
   require page_rows > 0
 
   add(heading(house))
-  group_rows = page_rows * pages_at_once
+  contents = paginate(house.weather, periods, page_rows)
   var groups = List.filled(2, List.filled(pages_at_once, Page {}))
   _ = groups.pipeline(
-    house.weather.size().ceil_div(group_rows),
+    contents.size.ceil_div(pages_at_once),
     (group, edit pages) => {
-      print_pages(edit pages, house, setting, group * group_rows, page_rows)
+      print_pages(edit pages, house, contents[group * pages_at_once..])
       true
     },
     (_, edit pages) => for page in pages { add(page.bytes[..page.size]) },
@@ -43,13 +46,28 @@ fn heading(house: House) -> Text {
   out.take_text()
 }
 
-// Each page gets `rows` rows, while there are any, starting from the observation at `first`.
-fn print_pages(edit pages: [Page], house: House, setting: Setting, first: Size, rows: Size) {
+// A page's rows are the observations from position `start` up to `end`.
+data Rows { start: Size, end: Size, setting: Setting }
+
+fn paginate(weather: Weather, periods: [Period], page_rows: Size) -> List<Rows> {
+  var contents = List<Rows>()
+  for period in periods {
+    end = weather.position(period.span.last + 1)
+    for start in weather.position(period.span.first)..end by page_rows {
+      contents.push(Rows { start, end: min(start + page_rows, end), setting: period.setting })
+    }
+  }
+
+  contents
+}
+
+// If the contents run out, the remaining pages are left empty.
+fn print_pages(edit pages: [Page], house: House, contents: [Rows]) {
   pages.parallel_each((at, edit page) => {
-    start = first + at * rows
-    page.clear(rows * row_bytes(house))
-    house.weather.each_part(start, start + rows, (block, from, to) => {
-      if block.part(from, to) is some(part) { page.add_rows(house, setting, part) }
+    rows = contents.get(at) else return page.clear(0)
+    page.clear((rows.end - rows.start) * row_bytes(house))
+    house.weather.each_part(rows.start, rows.end, (block, from, to) => {
+      if block.part(from, to) is some(part) { page.add_rows(house, rows.setting, part) }
     })
   })
 }

@@ -31,7 +31,8 @@ fn plain_text(house: House, setting: Setting) -> Text {
 
 fn expect_plain_text(house: House, setting: Setting) {
   var written = List<u8>()
-  write(house, setting, bytes => written.extend(bytes), each(7, 100))
+  periods = [Period { span: house.weather.span, setting }]
+  write(house, periods, bytes => written.extend(bytes), each(7, 100))
   expect written.utf8_lossy() == plain_text(house, setting)
 }
 

@@ -2,16 +2,17 @@
 import cli
 import io
 import system
+import ./advice { Advice }
 import ./calendar { Dates }
 import ./cost { Price }
 import ./fit
-import ./hourly
+import ./hourly { Period }
 import ./house { House }
 import ./model { Percent }
 import ./pieces
 import ./readings { Readings }
 import ./report
-import ./schedule
+import ./schedule { Schedule }
 import ./search { Goal }
 import ./sheet { BadInput }
 import ./units { Setting }
@@ -120,6 +121,11 @@ fn read_house(options: Options) -> House {
   House(units, zone, weather, spots, goal, options.price)
 }
 
+fn hourly_periods(house: House, advised: Advice, away: Schedule?) -> List<Period> {
+  if away is some(planned) { return planned.periods(house) }
+  [Period { span: house.weather.span, setting: advised.setting_shown(house.goal) }]
+}
+
 // Fails at the first page that's lost. Going on would have the runtime stop us, with its own code.
 fn write_page(bytes: [u8]) {
   Stdout.write(bytes)
@@ -163,7 +169,7 @@ fn main() -> u8 {
 
   is_report_lost = options.hourly and Stderr.write(text) is :failed(_)
   io.with_stdout(add => if options.hourly {
-    hourly.write(house, advised.setting_shown(house.goal), write_page)
+    hourly.write(house, hourly_periods(house, advised, away), write_page)
   } else {
     add(text)
   }) catch e {

@@ -1,6 +1,7 @@
 // Gives each leg of a trip its own setting.
 import ./advice { Advice }
 import ./calendar { Dates }
+import ./hourly { Period }
 import ./house { House }
 import ./model { Percent }
 import ./units { Setting }
@@ -48,4 +49,14 @@ pub fn Schedule.after_insulating(self, house: House, spot: Size, cut: Percent) -
     house.on(leg.dates.window()).after_insulating(spot, cut).setting
       else panic("insulating never takes a safe setting away")
   })
+}
+
+// Every year's legs, in time order.
+pub fn Schedule.periods(self, house: House) -> List<Period> {
+  periods = @legs.flat_map(leg => {
+    setting = leg.advice.setting_shown(house.goal)
+    leg.dates.spans_in(house.weather.span).map(span => Period { span, setting })
+  })
+
+  periods.sorted_by(period => period.span.first)
 }

@@ -355,3 +355,22 @@ test "a full trip can run over either end of the calendar" with scenarios {
   expect run_on(outside, kitchen.replace("2024-01", month), "--away {trip}").stdout
     .contains(" in the trip from {leaves}.\n")
 }
+
+test "--hourly has just the trip's hours, each at its leg's setting or the highest" with scenarios {
+  stdout = """
+    Time,Outdoor °F,Wind mph,Cost $,Kitchen °F,Cellar °F
+    2024-01-15 00:00,0.00,0.00,0.6000,48.000,42.000
+    2024-01-15 01:00,0.00,10.00,0.6000,36.000,42.000
+    2024-01-15 02:00,10.00,5.00,0.5000,45.000,45.000
+    2024-02-14 05:00,12.00,0.00,0.4000,44.000,40.000
+    2024-02-29 05:00,15.00,10.00,0.3700,37.200,40.900
+    2024-03-20 05:00,31.00,0.00,0.2100,47.800,45.700
+    2024-04-05 05:00,45.00,20.00,0.0000,45.000,45.000
+
+    """
+  options = "--price 0.24 --highest 60 --away 01-10:04-10"
+  stderr = run_on(one_winter, kitchen_and_cellar, options).stdout
+  expect stderr.contains("Away 01-10 to 04-10")
+  expect run_on(one_winter, kitchen_and_cellar, "{options} --hourly")
+    == CommandResult { exit_code: 1, stdout, stderr }
+}
