@@ -146,9 +146,9 @@ fn main() -> u8 {
   claim read_house called or cli.report called
 
   // It never exits as if all were well when no setting is safe.
-  claim every House.advise(_) returned advised {
+  claim every read_house(_) returned whole {
     result == exit_output_lost
-      or result == if advised.setting is none { exit_no_safe_setting } else { 0 }
+      or result == if whole.advise().setting is none { exit_no_safe_setting } else { 0 }
   }
 
   // Advice that's lost, on either stream, always gets its own exit code.
