@@ -2,6 +2,8 @@
 import time
 import ./weather { Hour, Span }
 
+part proofs/calendar
+
 // Days are counted from the start of the year 0, as if every year had 365. In a leap year, 02-28
 // lasts through 29 February.
 type Day = Int
@@ -13,11 +15,20 @@ const first_of_march = 59
 // The real days from 1 March of the year 0 to the start of 1970.
 const days_to_1970 = 719_468
 
+// A proof's numbers have no limit, so a claim has to say which of them the code can be given.
+spec fn is_hour(hour: Int) -> Bool { Int.min_value() <= hour <= Int.max_value() }
+
 fn start_of(day: Day) -> Hour {
+  claim every hour: Int {
+    if is_hour(hour) { (result <= hour) == (day <= day_of(hour)) }
+  }
+
   since_march = day - first_of_march
   years = since_march.floor_div(days_per_year)
   leap_days = years.floor_div(4) - years.floor_div(100) + years.floor_div(400)
-  (since_march + leap_days - days_to_1970) * 24
+  start = (since_march + leap_days - days_to_1970) * 24
+  proof day_starts_at(start, years, since_march.floor_mod(days_per_year))
+  start
 }
 
 fn day_of(hour: Hour) -> Day {
@@ -28,6 +39,29 @@ fn day_of(hour: Hour) -> Day {
   centuries = (4 * since_march + 3).floor_div(146_097)
   padded = since_march + centuries - centuries.floor_div(4)
   first_of_march + padded - (padded + 1).floor_div(1461)
+}
+
+// An hour's day is the date that the report prints for it, with 29 February as 02-28.
+pub proof fn days_follow_the_calendar(date: time.Date, of_day: time.Hour) {
+  claim day_of(date.day_number() * 24 + of_day)
+    == date.year * 365
+      + month_starts[date.month - 1]
+      + min(date.day, time.days_in_month(1970, date.month))
+      - 1
+
+  is_early = date.month <= 2
+  days = month_starts[date.month - 1]
+    + date.day
+    - 1
+    - first_of_march
+    + if is_early { 365 } else { 0 }
+  year = date.year - Int(is_early)
+  prove date.day_number() + days_to_1970
+      == year * 365 + year.floor_div(4) - year.floor_div(100) + year.floor_div(400) + days by {
+    cases date.month
+  }
+
+  day_since_march(date.day_number() * 24 + of_day, year, days)
 }
 
 // Up to a year of dates, with both ends included. They're counted from 1 January of the year that
@@ -68,10 +102,27 @@ pub fn Dates.has(self, hour: Hour) -> Bool {
   (day_of(hour) - @first).floor_mod(days_per_year) <= @last - @first
 }
 
+pub spec fn Dates.includes(self, hour: Int) -> Bool {
+  opaque
+
+  is_hour(hour) and @has(hour)
+}
+
 // Cuts a trip at the first of each month.
 pub fn Dates.legs(self) -> List<Dates> {
+  // Each of the trip's hours is in exactly one leg, and no other hour is in any.
+  claim every hour: Int {
+    result.count(leg => leg.includes(hour)) == Int(@includes(hour))
+  }
+
   var legs = List<Dates>(), first = @first
   for day in @first..@last {
+    invariant @first <= first <= day
+    invariant every hour: Int {
+      legs.count(leg => leg.includes(hour))
+        == Int(is_hour(hour) and (day_of(hour) - @first).floor_mod(days_per_year) < first - @first)
+    }
+
     if month_starts.has((Int(day) + 1).floor_mod(days_per_year)) {
       legs.push(Dates { first, last: day })
       first = day + 1
@@ -91,6 +142,10 @@ pub fn Dates.window(self) -> Dates {
 
 // The hours on these dates in the trip that leaves in this year.
 pub fn Dates.in_year(self, year: Int) -> Span {
+  claim every hour: Int {
+    (result.first <= hour <= result.last) == (@includes(hour) and @year_at(hour) == year)
+  }
+
   new_year = year * days_per_year
   Span { first: start_of(new_year + @first), last: start_of(new_year + @last + 1) - 1 }
 }
@@ -98,10 +153,30 @@ pub fn Dates.in_year(self, year: Int) -> Span {
 // The year of the trip in which these dates last began, as of this hour.
 pub fn Dates.year_at(self, hour: Hour) -> Int { (day_of(hour) - @first).floor_div(days_per_year) }
 
+pub spec fn is_in_any(hour: Int, spans: [Span]) -> Bool {
+  any span in spans { span.first <= hour <= span.last }
+}
+
 // The hours of `whole` that are on these dates, in order.
 pub fn Dates.spans_in(self, whole: Span) -> List<Span> {
+  claim every hour: Int {
+    is_in_any(hour, result) == (whole.first <= hour <= whole.last and @includes(hour))
+  }
+
+  prove every hour in whole.first..whole.last + 1 {
+    @year_at(whole.first) <= @year_at(hour) <= @year_at(whole.last)
+  } by {
+    days_rise(whole.first, hour)
+    days_rise(hour, whole.last)
+  }
+
   var spans = List<Span>()
   for year in @year_at(whole.first)..@year_at(whole.last) + 1 {
+    invariant every hour: Int {
+      is_in_any(hour, spans)
+        == (whole.first <= hour <= whole.last and @includes(hour) and @year_at(hour) < year)
+    }
+
     span = @in_year(year)
     (first, last) = (max(span.first, whole.first), min(span.last, whole.last))
     if first <= last { spans.push(Span { first, last }) }
