@@ -4,7 +4,7 @@ import ./calendar { Dates }
 import ./estimate { Hours }
 import ./tenths { Tenths, blank }
 import ./units { Degrees, Speed }
-import ./weather { Hour, LoneWind, Observation, Span, are_raised, is_as_windy, is_raised }
+import ./weather { Hour, LoneWind, Observation, Span, are_raised, is_as_windy, is_raised, on_dates }
 
 part proofs/block
 
@@ -187,7 +187,11 @@ pub simd fn Block.windless_hours(self) -> Int {
 
 // Returns how many of the observations are before this hour.
 pub fn Block.position(self, hour: Hour) -> Size {
-  run = @runs.get(@runs.partition_point(each => each.last() < hour)) else return @size()
+  claim result <= @size() and every at, each in @observed() { (at < result) == (each.hour < hour) }
+
+  found = @runs.partition_point(each => each.last() < hour)
+  proof hours_around_run(@runs, min(found, @runs.size - 1))
+  run = @runs.get(found) else return @size()
   run.start + max(hour - run.first, 0)
 }
 
@@ -242,11 +246,36 @@ pub fn Block.part(self, start: Size, end: Size) -> Block? {
 
 // Returns the observations on these dates, with a block for each year that has any.
 pub fn Block.parts_on(self, dates: Dates) -> List<Block> {
-  var parts = List<Block>()
-  for span in dates.spans_in(Span { first: @first_hour(), last: @last_hour() }) {
-    if @part(@position(span.first), @position(span.last + 1)) is some(part) { parts.push(part) }
+  spec observed = @observed()
+  claim identical(weather.observed_in(result), on_dates(observed, dates))
+
+  proof is_in_order(self)
+  spans = dates.spans_in(Span { first: @first_hour(), last: @last_hour() })
+  prove every each in observed {
+    dates.includes(each.hour) == calendar.is_in_any(each.hour, spans)
   }
 
+  var parts = List<Block>()
+  spec var done = 0
+  for at, span in spans {
+    invariant 0 <= done <= observed.size
+      and identical(weather.observed_in(parts), on_dates(observed[..done], dates))
+    invariant every position, each in observed {
+      (position < done) == (at > 0 and each.hour <= spans[at - 1].last)
+    }
+
+    (from, to) = (@position(span.first), @position(span.last + 1))
+    prove done <= from <= to by {
+      prove from == observed.size or observed[from].hour >= span.first
+      prove to == observed.size or observed[to].hour > span.last
+    }
+
+    proof keeps_one_stretch(observed, dates, done, from, to)
+    if @part(from, to) is some(part) { parts.push(part) }
+    spec done = to
+  }
+
+  proof keeps_one_stretch(observed, dates, done, observed.size, observed.size)
   parts
 }
 

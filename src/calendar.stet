@@ -157,11 +157,19 @@ pub spec fn is_in_any(hour: Int, spans: [Span]) -> Bool {
   any span in spans { span.first <= hour <= span.last }
 }
 
+pub spec fn are_in_order(spans: [Span]) -> Bool {
+  every later in 0..spans.size {
+    every earlier in 0..later { spans[earlier].last < spans[later].first }
+  }
+}
+
 // The hours of `whole` that are on these dates, in order.
 pub fn Dates.spans_in(self, whole: Span) -> List<Span> {
   claim every hour: Int {
     is_in_any(hour, result) == (whole.first <= hour <= whole.last and @includes(hour))
   }
+
+  claim are_in_order(result)
 
   prove every hour in whole.first..whole.last + 1 {
     @year_at(whole.first) <= @year_at(hour) <= @year_at(whole.last)
@@ -177,7 +185,13 @@ pub fn Dates.spans_in(self, whole: Span) -> List<Span> {
         == (whole.first <= hour <= whole.last and @includes(hour) and @year_at(hour) < year)
     }
 
+    invariant are_in_order(spans) and every each in spans { @year_at(each.last) < year }
+
     span = @in_year(year)
+    prove every each in spans { each.last < span.first } by {
+      if span.first <= each.last { days_rise(span.first, each.last) }
+    }
+
     (first, last) = (max(span.first, whole.first), min(span.last, whole.last))
     if first <= last { spans.push(Span { first, last }) }
   }

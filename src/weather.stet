@@ -460,7 +460,20 @@ pub fn Weather.each_part(self, start: Size, end: Size, visit: fn(Block, Size, Si
   }
 }
 
+pub spec fn on_dates(observations: [Observation], dates: Dates) -> [Observation] {
+  observations.filter(each => dates.includes(each.hour))
+}
+
 // Returns just the observations on these dates, from every year. The span stays as it is.
 pub fn Weather.on(self, dates: Dates) -> Weather {
-  Weather.of_ordered(@blocks.flat_map(block => block.parts_on(dates)), @span)
+  claim result.span == @span and identical(result.observed(), on_dates(@observed(), dates))
+
+  var parts = List<Block>()
+  for at, block in @blocks {
+    invariant identical(observed_in(parts), on_dates(observed_in(@blocks[..at]), dates))
+
+    parts.append(block.parts_on(dates))
+  }
+
+  Weather.of_ordered(parts, @span)
 }

@@ -73,3 +73,19 @@ spec fn Values.is_raised_from(self, before: Values, runs: [Run], winds: [LoneWin
       and is_raised(@wind(at), before.wind(at), hour_at(runs, at), winds)
   }
 }
+
+// Between `done` and `to`, the observations on these dates are just those from `from` on.
+proof fn keeps_one_stretch(observed: [Observation], dates: Dates, done: Int, from: Int, to: Int) {
+  require 0 <= done <= from <= to <= observed.size
+  require every at in done..to { dates.includes(observed[at].hour) == (at >= from) }
+
+  claim identical(
+    on_dates(observed[..to], dates),
+    on_dates(observed[..done], dates) + observed[from..to],
+  )
+
+  filter_none(observed[done..from], each => dates.includes(each.hour))
+  filter_all(observed[from..to], each => dates.includes(each.hour))
+  filter_join(observed[..done], observed[done..from], each => dates.includes(each.hour))
+  filter_join(observed[..from], observed[from..to], each => dates.includes(each.hour))
+}
