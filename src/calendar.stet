@@ -198,3 +198,27 @@ pub fn Dates.spans_in(self, whole: Span) -> List<Span> {
 
   spans
 }
+
+pub spec fn Dates.count_hours(self, first: Int, end: Int) -> Int {
+  range_list(first, end).count(hour => @includes(hour))
+}
+
+pub fn Dates.hours_in(self, whole: Span) -> Int {
+  claim result == @count_hours(whole.first, whole.last + 1)
+
+  spans = @spans_in(whole)
+  var hours = 0
+  spec var done = whole.first
+  for at, span in spans {
+    invariant done == if at == 0 { whole.first } else { spans[at - 1].last + 1 }
+    invariant whole.first <= done <= whole.last + 1 and hours == @count_hours(whole.first, done)
+
+    prove is_in_any(span.first, spans) and is_in_any(span.last, spans)
+    proof counts_one_stretch(self, whole.first, done, span.first, span.last + 1)
+    hours += span.size()
+    spec done = span.last + 1
+  }
+
+  proof counts_one_stretch(self, whole.first, done, whole.last + 1, whole.last + 1)
+  hours
+}

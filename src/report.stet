@@ -281,8 +281,8 @@ fn leg_table(house: House, legs: [Leg]) -> Text {
       leg.dates.in_words(),
       needed(house, leg.advice.setting),
       if leg.advice.blame is some(blame) { house.spots[blame.spot].name } else { "-" },
-      leg.hours.with_commas(),
-      leg.missing.with_commas(),
+      leg.coverage.hours.with_commas(),
+      leg.coverage.missing.with_commas(),
     ])
   }
 

@@ -5,29 +5,29 @@ import ./hourly { Period }
 import ./house { House }
 import ./model { Percent }
 import ./units { Setting }
-import ./weather { Weather }
+import ./weather { Coverage, Weather }
 
 pub data Leg {
   dates: Dates,
-  advice: Advice,  // For the weather in the leg's window.
-  hours: Size,     // How many hours on its own dates have a temperature, and how many don't.
-  missing: Int,
+  advice: Advice,      // For the weather in the leg's window.
+  coverage: Coverage,  // Of its own dates.
 }
 
 pub data Schedule { trip: Dates, legs: List<Leg> }
 
 pub fn plan(house: House, trip: Dates) -> Schedule {
+  // Each hour on the trip's dates is in exactly one leg, which counts it as supplied or missing.
+  claim every hour: Int {
+    result.legs.count(leg => leg.dates.includes(hour)) == Int(trip.includes(hour))
+  }
+
+  claim every leg in result.legs { house.weather.has_coverage(leg.dates, leg.coverage) }
+
   Schedule { trip, legs: trip.legs().map(dates => plan_leg(house, dates)) }
 }
 
 fn plan_leg(house: House, dates: Dates) -> Leg {
-  hours = house.weather.on(dates).size()
-  Leg {
-    dates,
-    advice: house.on(dates.window()).advise(),
-    hours,
-    missing: dates.spans_in(house.weather.span).sum(span => span.size()) - hours,
-  }
+  Leg { dates, advice: house.on(dates.window()).advise(), coverage: house.weather.coverage(dates) }
 }
 
 pub fn first_leg_without_weather(weather: Weather, trip: Dates) -> Dates? {

@@ -477,3 +477,26 @@ pub fn Weather.on(self, dates: Dates) -> Weather {
 
   Weather.of_ordered(parts, @span)
 }
+
+// How many hours have a temperature, and how many are missing.
+pub data Coverage { hours: Size, missing: Int }
+
+pub spec fn Weather.has_coverage(self, dates: Dates, coverage: Coverage) -> Bool {
+  all = range_list(@span.first, @span.last + 1)
+  coverage.hours == all.count(hour => dates.includes(hour) and has_hour(@observed(), hour))
+    and coverage.missing
+      == all.count(hour => dates.includes(hour) and not has_hour(@observed(), hour))
+}
+
+pub fn Weather.coverage(self, dates: Dates) -> Coverage {
+  claim @has_coverage(dates, result)
+
+  picked = @on(dates)
+  proof {
+    is_well_ordered(picked)
+    each_observation_fills_one_hour(picked.observed(), @span.first, @span.last + 1)
+    counts_on_dates(@observed(), dates, @span.first, @span.last + 1)
+  }
+
+  Coverage { hours: picked.size(), missing: dates.hours_in(@span) - picked.size() }
+}

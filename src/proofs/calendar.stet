@@ -59,3 +59,16 @@ proof fn day_starts_at(start: Int, year: Int, days: Int) {
     day_since_march(start - 1, year - 1, 364)
   }
 }
+
+// Between `done` and `to`, the hours on these dates are just those from `from` on.
+proof fn counts_one_stretch(dates: Dates, first: Int, done: Int, from: Int, to: Int) {
+  require first <= done <= from <= to
+  require every hour in done..to { dates.includes(hour) == (hour >= from) }
+  decreases to - done
+
+  claim dates.count_hours(first, to) == dates.count_hours(first, done) + to - from
+
+  if done < to {
+    counts_one_stretch(dates, first, done, min(from, to - 1), to - 1)
+  }
+}

@@ -59,3 +59,22 @@ proof fn blocks_ascend(blocks: [Block], span: Span) {
     is_in_order(last)
   }
 }
+
+// An hour on these dates either has one of their observations or is missing.
+proof fn counts_on_dates(observations: [Observation], dates: Dates, first: Int, end: Int) {
+  spec all = range_list(first, end)
+  spec supplied = all.count(hour => dates.includes(hour) and has_hour(observations, hour))
+
+  require first <= end
+  decreases end - first
+
+  claim supplied == end - first - count_missing(on_dates(observations, dates), first, end)
+  claim supplied + all.count(hour => dates.includes(hour) and not has_hour(observations, hour))
+    == dates.count_hours(first, end)
+
+  if first < end {
+    counts_on_dates(observations, dates, first, end - 1)
+    prove has_hour(on_dates(observations, dates), end - 1)
+      == (dates.includes(end - 1) and has_hour(observations, end - 1))
+  }
+}
