@@ -137,6 +137,8 @@ pub fn Dates.legs(self) -> List<Dates> {
 const days_either_side = 7
 
 pub fn Dates.window(self) -> Dates {
+  claim result.first == @first - 7 and result.last == @last + 7
+
   Dates { first: @first - days_either_side, last: @last + days_either_side }
 }
 

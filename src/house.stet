@@ -48,7 +48,18 @@ pub fn House.new(
 
 // The same house, with just the weather on these dates.
 pub fn House.on(self, dates: Dates) -> House {
-  House(@units, @zone, @weather.on(dates), @spots, @goal, @given_price)
+  claim identical(result.weather, @weather.on(dates))
+    and identical(result.spots, @spots)
+    and identical(result.goal, @goal)
+
+  // Less weather never needs more heat.
+  claim if @advise().setting is some(overall) {
+    result.advise().setting is some(setting) and setting <= overall
+  }
+
+  picked = @weather.on(dates)
+  proof if @advise().setting is some(overall) { safe_on_any_dates(self, picked, dates, overall) }
+  House(@units, @zone, picked, @spots, @goal, @given_price)
 }
 
 pub fn House.exposures(self) -> List<Exposure> {

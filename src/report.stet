@@ -290,6 +290,17 @@ fn leg_table(house: House, legs: [Leg]) -> Text {
 }
 
 fn leg_warnings(house: House, leg: Leg) -> Text {
+  // A leg's setting is never advised in silence if a reading in its window contradicts it.
+  claim every spot in house.spots {
+    every reading in spot.readings {
+      if leg.advice.setting is some(advised)
+          and leg.dates.window().has(reading.hour)
+          and doubts.was_too_cold(reading, advised, house.goal.limit) {
+        not result.is_empty()
+      }
+    }
+  }
+
   setting = leg.advice.setting else return ""
   window = leg.dates.window()
   var text = ""

@@ -152,3 +152,12 @@ proof fn advice_carries_over(house: House, advised: Advice, spots: [Exposure]) {
     }
   }
 }
+
+proof fn safe_on_any_dates(house: House, picked: Weather, dates: Dates, setting: Setting) {
+  spec spots = house.spots.map(spot => spot.fit.exposure)
+
+  require identical(picked.observed(), weather.on_dates(house.weather.observed(), dates))
+  require rules.keeps_safe(house.weather, spots, setting, house.goal.limit)
+
+  claim rules.keeps_safe(picked, spots, setting, house.goal.limit)
+}
