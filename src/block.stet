@@ -251,9 +251,6 @@ pub fn Block.parts_on(self, dates: Dates) -> List<Block> {
 
   proof is_in_order(self)
   spans = dates.spans_in(Span { first: @first_hour(), last: @last_hour() })
-  prove every each in observed {
-    dates.includes(each.hour) == calendar.is_in_any(each.hour, spans)
-  }
 
   var parts = List<Block>()
   spec var done = 0
@@ -265,11 +262,6 @@ pub fn Block.parts_on(self, dates: Dates) -> List<Block> {
     }
 
     (from, to) = (@position(span.first), @position(span.last + 1))
-    prove done <= from <= to by {
-      prove from == observed.size or observed[from].hour >= span.first
-      prove to == observed.size or observed[to].hour > span.last
-    }
-
     proof keeps_one_stretch(observed, dates, done, from, to)
     if @part(from, to) is some(part) { parts.push(part) }
     spec done = to

@@ -56,10 +56,6 @@ pub proof fn days_follow_the_calendar(date: time.Date, of_day: time.Hour) {
     - first_of_march
     + if is_early { 365 } else { 0 }
   year = date.year - Int(is_early)
-  prove date.day_number() + days_to_1970
-      == year * 365 + year.floor_div(4) - year.floor_div(100) + year.floor_div(400) + days by {
-    cases date.month
-  }
 
   day_since_march(date.day_number() * 24 + of_day, year, days)
 }
@@ -102,6 +98,7 @@ pub fn Dates.has(self, hour: Hour) -> Bool {
   (day_of(hour) - @first).floor_mod(days_per_year) <= @last - @first
 }
 
+// The same, for claims.
 pub spec fn Dates.includes(self, hour: Int) -> Bool {
   opaque
 
@@ -173,6 +170,7 @@ pub fn Dates.spans_in(self, whole: Span) -> List<Span> {
 
   claim are_in_order(result)
 
+  // Days never go backward, so the loop passes through every hour's year.
   prove every hour in whole.first..whole.last + 1 {
     @year_at(whole.first) <= @year_at(hour) <= @year_at(whole.last)
   } by {
@@ -186,8 +184,6 @@ pub fn Dates.spans_in(self, whole: Span) -> List<Span> {
       is_in_any(hour, spans)
         == (whole.first <= hour <= whole.last and @includes(hour) and @year_at(hour) < year)
     }
-
-    invariant are_in_order(spans) and every each in spans { @year_at(each.last) < year }
 
     span = @in_year(year)
     prove every each in spans { each.last < span.first } by {
@@ -205,6 +201,7 @@ pub spec fn Dates.count_hours(self, first: Int, end: Int) -> Int {
   range_list(first, end).count(hour => @includes(hour))
 }
 
+// How many hours of `whole` are on these dates.
 pub fn Dates.hours_in(self, whole: Span) -> Int {
   claim result == @count_hours(whole.first, whole.last + 1)
 

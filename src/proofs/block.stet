@@ -85,7 +85,4 @@ proof fn keeps_one_stretch(observed: [Observation], dates: Dates, done: Int, fro
   )
 
   filter_none(observed[done..from], each => dates.includes(each.hour))
-  filter_all(observed[from..to], each => dates.includes(each.hour))
-  filter_join(observed[..done], observed[done..from], each => dates.includes(each.hour))
-  filter_join(observed[..from], observed[from..to], each => dates.includes(each.hour))
 }

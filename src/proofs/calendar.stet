@@ -16,10 +16,7 @@ proof fn day_since_march(hour: Int, year: Int, days: Int) {
 
   centuries = year.floor_div(100)
   prove centuries.floor_div(4) == year.floor_div(400)
-  prove year.floor_div(4) == centuries * 25 + year.floor_mod(100).floor_div(4)
   prove (4 * since_march + 3).floor_div(146_097) == centuries
-  prove (year * 365 + year.floor_div(4) + days + 1).floor_div(1461)
-    == year.floor_div(4) + Int(days == 365)
 }
 
 proof fn days_rise(earlier: Int, later: Int) {
@@ -29,9 +26,7 @@ proof fn days_rise(earlier: Int, later: Int) {
 
   (a, b) = (earlier.floor_div(24) + days_to_1970, later.floor_div(24) + days_to_1970)
   (centuries_a, centuries_b) = ((4 * a + 3).floor_div(146_097), (4 * b + 3).floor_div(146_097))
-  prove a <= b
   prove centuries_a <= centuries_b
-  prove centuries_a - centuries_a.floor_div(4) <= centuries_b - centuries_b.floor_div(4)
 }
 
 proof fn day_starts_at(start: Int, year: Int, days: Int) {
