@@ -45,11 +45,39 @@ Both are CSV. Columns and rows may be in any order, and other columns are ignore
 | `--highest DEGREES` | The highest setting to consider. | 90 °F or 32 °C |
 | `--price DOLLARS` | The cost of a degree-day: a heating bill, divided by its heating degree-days. | 0.25 for °F, 0.45 for °C |
 | `--insulation PERCENT` | How much of the worst spot's exposure insulation would remove. | 50 |
+| `--away MM-DD:MM-DD` | A trip's first and last days. Adds a setting for each of its months, and their cost. | |
 | `--hourly` | Print each hour's temperatures and cost as CSV. The report goes to standard error. | |
 
     ./thermostat weather.csv readings.csv --margin 8 --price 0.31 --hourly > hours.csv
 
 It exits with 0 for advice, 1 if no setting is safe, 2 for bad input and 3 if output was lost.
+
+## A setting for each month away
+    ./thermostat weather.csv readings.csv --away 11-15:04-10
+
+The report and the exit code are still for all the weather, and a schedule follows:
+
+    Away 11-15 to 04-10
+    Dates           Setting  Worst spot     Hours  Missing
+    11-15 to 11-30    49 °F  Kitchen sink  14,991      369
+    12-01 to 12-31    55 °F  Kitchen sink  29,305      455
+    01-01 to 01-31    55 °F  Kitchen sink  28,566    1,194
+    02-01 to 02-28    55 °F  Kitchen sink  26,744      376
+    03-01 to 03-31    53 °F  Kitchen sink  29,467      293
+    04-01 to 04-10    49 °F  Kitchen sink   9,478      122
+    Over 39 full trips this averages $1,022.30, and reaches $1,178.24 in the trip from 1997-11-15.
+    Holding 55 °F throughout would average $1,074.57.
+    With Kitchen sink insulated, the schedule would average $758.14.
+
+- The trip is cut into legs at the first of each month. A leg's setting is for its **window**, which is
+  its dates and seven days on either side, in every year. It may be `no heat`, or `over 90 °F`.
+- Hours and Missing are for the leg's own dates. A leg with no hours is refused as bad input.
+- Dates are in the clock that the report prints. 29 February counts as 02-28, and can't be given.
+- Warning 6, below, is also given for each leg, from just the readings dated in its window.
+- Only full trips are priced, which have a temperature in nine tenths of their hours. Missing hours
+  cost nothing. There are no costs if a leg has no safe setting.
+- The last line insulates the main report's worst spot, and finds every leg's setting afresh.
+- `--hourly` prints only the trip's hours, each at its leg's setting, or the highest if none is safe.
 
 ## The model
     indoor   = max(setting, outdoor)
@@ -84,7 +112,7 @@ The weather has limits too:
 
 ## Speed
 On four cores, 80 years of weather and 12 spots take about 4 ms and 6.5 MB, or 20 ms and 8 MB with
-`--hourly`. bench/ has that load.
+`--hourly`. bench/ has that load. `--away` adds about 3 ms for five months, or 8 ms for a whole year.
 
 That's for a file in time order, with just the three columns in the order shown above, numbers that
 are blank or have at most one decimal place, and no offset but UTC's. Any other file gives the same
@@ -121,6 +149,20 @@ house at least as warm as the recommended setting, some warning is written for t
 
 Only tested: which reading it names, its words and its place in the report, moving a reading to the
 setting, and the other five warnings.
+
+### The schedule (rules 7, 8 and 9)
+Proved, for any trip and any weather:
+- A leg's setting and worst spot are right in the same sense as the advice above, for exactly the
+  supplied hours in its window. So is each setting of the insulated schedule. Neither is ever above the
+  main recommendation.
+- Each hour on the trip's dates is in exactly one leg, and no other hour is in any. From the weather's
+  earliest row to its latest, a leg's Hours are just those with a temperature, and Missing is the rest.
+- An hour is dated as the calendar has it, with 29 February as 02-28.
+- If a reading in a leg's window has the pipe at or below freezing plus the margin, with the house at
+  least as warm as the leg's setting, some warning is written for that leg.
+
+Only tested: reading the trip's dates, that the cuts fall on the first of each month, refusing a leg
+with no weather, which spot is insulated, the costs, `--hourly` and all the printing.
 
 ### The weather (rules 1 and 3)
 Proved:
@@ -171,4 +213,5 @@ proofs above rely on. It also checks the recommended setting against the estimat
 src/main.tests compares the report with a plain model, on generated files in every mix of units.
 src/report.tests does so for the warnings, apart from the one on the fit's miss.
 test/decades.py checks 60 years of output against a separate calculation, and that other shapes of
-that file get the same report.
+that file get the same report. test/away.py compares `--away` with a plain model, on drawn trips,
+weather and readings.
