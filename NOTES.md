@@ -1,7 +1,7 @@
 # Notes
 
 ## Open questions
-- **Should a reading that's in no leg's window ever get a warning in the schedule?** The ticket tries a
+- **Should a cold reading from outside a leg's window ever warn about that leg?** The ticket tries a
   leg against its window's readings "and only those", so rule 7 goes no further for a leg. A pipe that
   read 35 °F in January, with the house at 55, then raises no warning about 45 °F for April.
 
