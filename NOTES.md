@@ -1,9 +1,10 @@
 # Notes
 
 ## Open questions
-- **Should a cold reading from outside a leg's window ever warn about that leg?** The ticket tries a
-  leg against its window's readings "and only those", so rule 7 goes no further for a leg. A pipe that
-  read 35 °F in January, with the house at 55, then raises no warning about 45 °F for April.
+- **Should a row with the `--no-value` code in just one cell lose its other value too?** The ticket
+  says to leave a dud out. But dropping `-20,-99` would lose a real -20 °F, and dropping `-99,30` a real
+  wind, so the advice could be too low, against rules 1 and 8. Dropping a dud at either end of the file
+  would hide missing hours, against rules 3 and 9. So only the code is left out, as a blank cell is.
 
 ## Rules that must always hold
 1. At the recommended setting, every pipe stays above the safety margin in every hour that has a
@@ -29,10 +30,14 @@
 - An hour is missing if it lies between the weather's earliest and latest rows and has no temperature.
   It isn't filled in, checked or billed. The three longest gaps are listed.
 - A cell that's blank, `M`, `NA` or `NaN` has no value.
+- Nor has a temperature or a wind in the weather that equals the `--no-value` code, by value and in the
+  file's own units. That goes for any finite code, even 0. The rest of its row is read as usual: the
+  time and the other value count, and are refused if they're bad.
 - Several rows in one hour count once, with the lowest temperature and strongest wind in any of them,
   even a row with no temperature. That wind is the one for the advice, the fit, `--hourly` and the count
   of hours with no wind speed. A missing hour's wind counts for no other hour.
-- A temperature outside -130 to 160 °F, or a wind outside 0 to 410 km/h, is refused as a bad line.
+- A temperature outside -130 to 160 °F, or a wind outside 0 to 410 km/h, is refused as a bad line,
+  unless it's that code in the weather.
 - A file is refused if a column that the command needs is there twice.
 - Spot names that differ only in case are one spot.
 - A reading is refused unless its hour has both temperature and wind, and the house was at least a
@@ -65,8 +70,8 @@
 - A trip is cut into legs at the first of each month, so one that ends in the month that it left, a year
   on, has two legs in that month. A leg's window is its dates and seven days on either side.
 - A leg with no temperature on its own dates is bad input, even if its window has some.
-- A leg's setting is tried against readings as the recommendation is, so one with no safe setting gets
-  no warning. The exit code is the main report's.
+- A leg's setting is tried as the recommendation is, but against just the readings in its window. A leg
+  with no safe setting gets no warning. The exit code is the main report's.
 - Hours and Missing have commas, as the report's other counts of hours do.
 - A year's trip is full if nine tenths of its calendar hours have a temperature. Those include 29
   February, and any hours before the weather's earliest row or after its latest.
