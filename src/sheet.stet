@@ -1,7 +1,7 @@
 // Reads the cells of a CSV file as times, temperatures and wind speeds.
 import csv
 import ./clock { Zone }
-import ./units { Degrees, Speed, Units }
+import ./units { Code, Degrees, Speed, Units }
 import ./weather { Hour }
 
 // What's wrong with an input file, in words for its owner.
@@ -81,23 +81,26 @@ pub fn Sheet.hour(edit self, column: Size) -> Hour {
   stamp.hour
 }
 
-// Returns none for a cell that's blank, or has one of the marks that archives use for that.
-fn Sheet.number(self, column: Size) -> F64? {
+// Returns none for a cell that's blank, or has the code or one of the marks that stand for that.
+fn Sheet.number(self, column: Size, no_value: Code?) -> F64? {
   cell = @cell(column)
-  if cell.to_float() is some(number) { return number }
+  if cell.to_float() is some(number) {
+    return if number == no_value { none } else { number }
+  }
+
   if cell is "" | "M" | "NA" | "NaN" { return none }
   fail @bad_cell(column, "isn't a number")
 }
 
-pub fn Sheet.degrees(self, measure: Measure, units: Units) -> Degrees? {
-  value = try @number(measure.column)
+pub fn Sheet.degrees(self, measure: Measure, units: Units, no_value: Code? = none) -> Degrees? {
+  value = try @number(measure.column, no_value)
   degrees = units.to_degrees(value, measure.units)
     else fail @bad_cell(measure.column, "isn't a possible air temperature")
   degrees
 }
 
-pub fn Sheet.speed(self, measure: Measure, units: Units) -> Speed? {
-  value = try @number(measure.column)
+pub fn Sheet.speed(self, measure: Measure, units: Units, no_value: Code?) -> Speed? {
+  value = try @number(measure.column, no_value)
   speed = units.to_speed(value, measure.units)
     else fail @bad_cell(measure.column, "isn't a possible wind speed")
   speed

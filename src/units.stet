@@ -5,6 +5,10 @@
 pub type Degrees = F32 where -130.0 <= it <= 160.0
 pub type Speed = F32 where 0.0 <= it <= 410.0
 
+// What an archive writes for a temperature or a wind that it doesn't have, such as -99. It's
+// matched with a cell's number before any conversion.
+pub type Code = F64 where it.is_finite(), "has to be a finite number"
+
 // A thermostat's setting, in whole degrees.
 pub type Setting = Int where -130 <= it <= 160
 

@@ -3,19 +3,19 @@ import ./clock { Zone }
 import ./partial { Partial }
 import ./sheet { BadInput, Measure, Sheet }
 import ./tenths { Conversion }
-import ./units { Units }
+import ./units { Code, Units }
 import ./weather { LoneWind, Observation, Row, Span, Weather, lone_winds_in, observed_by, spans }
 
 // Converts the weather to `units`. Its times have to be of the kind that `zone` says.
-pub fn parse(text: Str, units: Units, zone: Zone) -> Weather {
-  match take parse_rows(text, units, zone) {
+pub fn parse(text: Str, units: Units, zone: Zone, no_value: Code? = none) -> Weather {
+  match take parse_rows(text, units, zone, no_value) {
     some(Partial { weather, .. }) if weather.size() > 0 => weather
     else => fail BadInput { message: "it has no temperatures" }
   }
 }
 
 // The same, for a piece of the file, which needn't have a temperature. It's none if it has no rows.
-pub fn parse_rows(text: Str, units: Units, zone: Zone) -> Partial? {
+pub fn parse_rows(text: Str, units: Units, zone: Zone, no_value: Code? = none) -> Partial? {
   claim if succeeds {
     if result is some(weather) { weather.is_made_of(rows_read()) } else { rows_read().is_empty() }
   }
@@ -43,7 +43,7 @@ pub fn parse_rows(text: Str, units: Units, zone: Zone) -> Partial? {
     invariant spans(first, last, rows_read())
 
     spec earlier = rows_read()
-    row = read_row(edit rows, columns, units)
+    row = read_row(edit rows, columns, units, no_value)
     prove identical(rows_read(), earlier + [row])
     (first, last) = (min(first, row.hour), max(last, row.hour))
     if row.outdoor is some(outdoor) {
@@ -65,10 +65,11 @@ pub fn parse_rows(text: Str, units: Units, zone: Zone) -> Partial? {
 
 data Columns { time: Size, outdoor: Measure, wind: Measure }
 
-fn read_row(edit rows: Sheet, columns: Columns, units: Units) -> Row {
+// A row that has the code keeps its hour and its other value, as rules 1 and 3 of NOTES.md need.
+fn read_row(edit rows: Sheet, columns: Columns, units: Units, no_value: Code?) -> Row {
   hour = rows.hour(columns.time)
-  wind = rows.speed(columns.wind, units)
-  Row { hour, outdoor: rows.degrees(columns.outdoor, units), wind }
+  wind = rows.speed(columns.wind, units, no_value)
+  Row { hour, outdoor: rows.degrees(columns.outdoor, units, no_value), wind }
 }
 
 spec fn rows_read() -> [Row] { read_row.calls.filter_map(call => call.result) }

@@ -1,11 +1,15 @@
-fn with_rows(rows: Str) -> Weather { parse("time,outdoor_f,wind_mph\n{rows}", :us, :unstated) }
+fn with_rows(rows: Str, no_value: Code? = none) -> Weather {
+  parse("time,outdoor_f,wind_mph\n{rows}", :us, :unstated, no_value)
+}
 
-fn refusal(text: Str) -> Text {
-  _ = parse(text, :us, :unstated) catch e { return e.message }
+fn refusal(text: Str, no_value: Code? = none) -> Text {
+  _ = parse(text, :us, :unstated, no_value) catch e { return e.message }
   "accepted"
 }
 
-fn row_refusal(row: Str) -> Text { refusal("time,outdoor_f,wind_mph\n{row}") }
+fn row_refusal(row: Str, no_value: Code? = none) -> Text {
+  refusal("time,outdoor_f,wind_mph\n{row}", no_value)
+}
 
 test "columns are found by name, and converted to the thermostat's units" {
   text =
@@ -48,4 +52,40 @@ test "a bad file is refused, with the reason" {
   expect row_refusal("2024-01-15 06:00Z,3,4").ends_with("give every time an offset, or none")
   expect row_refusal("2024-01-15 06:00,3,4\n2024-01-15 07:00,{each("3", "3,4,", "3,5,4,5")}")
     == "line 3: a row has a different number of cells than the header"
+}
+
+test "the code is read as a blank cell is, and the rest of its row counts" {
+  (code, cell) = each((-99.0, "-99"), (-99.0, " -9.90e1"), (999.9, "\"999.90\""), (0.0, "-0"))
+  parsed = with_rows(
+    """
+      1970-01-01 00:00,{cell},{cell}
+      1970-01-01 01:00,-20,{cell}
+      1970-01-01 02:00,5,3
+      1970-01-01 02:30,{cell},30
+      1970-01-01 03:00,{cell},40
+      """,
+    code,
+  )
+  expect parsed.observations() == [
+    Observation { hour: 1, outdoor: -20.0, wind: none },
+    Observation { hour: 2, outdoor: 5.0, wind: 30.0 },
+  ]
+  expect parsed.missing_hours() == 2
+}
+
+test "the code is matched exactly, and before any conversion" {
+  text = "time,outdoor_c,wind_kmh\n1970-01-01 00:00,10,80.4672\n1970-01-01 01:00,50,50"
+  expect parse(text, :us, :unstated, 50.0).observations()
+    == [Observation { hour: 0, outdoor: 50.0, wind: 50.0 }]
+  expect with_rows("1970-01-01 00:00,{each("-99.1", "-99.000001", "99")},", -99.0).size() == 1
+}
+
+test "the code excuses nothing else in its row" {
+  expect row_refusal("2024-01-15 06:00,-99,-4", -99.0)
+    == `line 2: wind_mph "-4" isn't a possible wind speed`
+  expect row_refusal("2024-01-15 06:00,-999,-99", -99.0)
+    == `line 2: outdoor_f "-999" isn't a possible air temperature`
+  expect row_refusal("-99,-99,-99", -99.0)
+    == `line 2: time "-99" isn't a time such as 2024-01-15 06:00`
+  expect row_refusal("2024-01-15 06:00,-99,-99", -99.0) == "it has no temperatures"
 }
