@@ -11,7 +11,7 @@ import ./clock { Zone }
 import ./partial { Partial }
 import ./scanner
 import ./tenths { Conversion }
-import ./units { Units }
+import ./units { Code, Units }
 import ./weather { LoneWind, Observation, Row, Span, Weather, observed_in, spans }
 import ./weather_file
 
@@ -31,25 +31,26 @@ data Context {
   header: Text,  // The file's first line, with its line ending.
   units: Units,
   zone: Zone,
+  no_value: Code?,
   conversion: Conversion?,  // None if the columns don't suit the scanner.
 }
 
-fn Context.of(start: [u8], units: Units, zone: Zone) -> Context? {
+fn Context.of(start: [u8], units: Units, zone: Zone, no_value: Code?) -> Context? {
   header_end = try start.find('\n')
   header = try start[..header_end + 1].utf8()
   conversion = weather_file.usual_columns(header, units) catch _ { return none }
-  Context { header, units, zone, conversion }
+  Context { header, units, zone, no_value, conversion }
 }
 
 // Returns none if the lines are all blank.
 fn Context.parse(self, lines: [u8]) -> Partial? {
   if @conversion is some(conversion) {
-    scanned = scanner.scan(lines, conversion, @zone)
+    scanned = scanner.scan(lines, conversion, @zone, @no_value)
     if scanned is not none { return scanned }
   }
 
   text = @header + (lines.utf8() else fail Declined {})
-  weather_file.parse_rows(text, @units, @zone) catch _ { fail Declined {} }
+  weather_file.parse_rows(text, @units, @zone, @no_value) catch _ { fail Declined {} }
 }
 
 // `rest` starts where a piece does. The piece has the line after each of its line feeds, so the
@@ -191,10 +192,13 @@ pub fn parse(
   units: Units,
   zone: Zone,
   piece_bytes: PieceBytes = usual_piece_bytes,
+  no_value: Code? = none,
 ) -> Weather? {
-  tested claim if result is some(weather) { weather.is_same(weather_file.parse(text, units, zone)) }
+  tested claim if result is some(weather) {
+    weather.is_same(weather_file.parse(text, units, zone, no_value))
+  }
 
-  context = try Context.of(text, units, zone)
+  context = try Context.of(text, units, zone, no_value)
   pieces = parallel.filled_by(text.size.ceil_div(piece_bytes), piece => {
     context.parse(lines_of(text.bytes[piece * piece_bytes..], piece_bytes))
   }) catch _ {
@@ -217,13 +221,14 @@ pub fn read(
   units: Units,
   zone: Zone,
   piece_bytes: PieceBytes = usual_piece_bytes,
+  no_value: Code? = none,
 ) -> Weather? {
   claim never uses files except [files.read]
 
   file = io.open(path) catch _ { return none }
   pieces = file.fail_if_changed(() => {
     size = file.size()
-    context = Context.of_file(file, size, units, zone) else fail Declined {}
+    context = Context.of_file(file, size, units, zone, no_value) else fail Declined {}
     cores.map(
       piece_starts(size, piece_bytes),
       start => context.read(file, size, start, piece_bytes),
@@ -243,14 +248,20 @@ fn piece_starts(file_size: Size, piece_bytes: PieceBytes) -> List<Int> {
   List.filled_by(file_size.ceil_div(piece_bytes), piece => piece * piece_bytes)
 }
 
-fn Context.of_file(file: io.File, file_size: Size, units: Units, zone: Zone) -> Context? {
+fn Context.of_file(
+  file: io.File,
+  file_size: Size,
+  units: Units,
+  zone: Zone,
+  no_value: Code?,
+) -> Context? {
   claim every contents: List<u8> {
     if succeeds and io.holds(file.name, contents) and file_size == contents.size {
-      identical(result, Context.of(contents, units, zone))
+      identical(result, Context.of(contents, units, zone, no_value))
     }
   }
 
-  Context.of(read_piece(file, file_size, 0, 1), units, zone)
+  Context.of(read_piece(file, file_size, 0, 1), units, zone, no_value)
 }
 
 fn Context.read(

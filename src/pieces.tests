@@ -74,6 +74,22 @@ test "an hour has the harshest values of all its rows, in any order and however 
   }
 }
 
+test "the code gives the weather that blank cells do, however the file is cut" (
+  seed: u16,
+  size: u8,
+  units: Units,
+) {
+  code = each(-99.0, 123.4, 999.9, -9999.0)
+  clean = samples.weather_text(seed, 40)
+  coded = clean.replace(",,", ",{code},").replace(",\n", ",{code}\n")
+  expected = weather_file.parse(clean, units, :unstated)
+  for text in [clean, coded] {
+    Fs.files["w"] = text.bytes
+    expect parse(text, units, :unstated, 20 + Int(size), code)?.is_same(expected) == true
+    expect read("w", units, :unstated, 20 + Int(size), code)?.is_same(expected) == true
+  }
+}
+
 test "a line can be longer than the overlap" {
   long = "x".repeat(3 * overlap_bytes)
   expect_accepted(

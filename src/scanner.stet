@@ -8,6 +8,7 @@ import ./cells { slots_per_month, time_bytes, window_bytes }
 import ./clock { Zone }
 import ./partial { Partial, account_for }
 import ./tenths { Conversion, Scale, Tenths, blank, conversion_keeps_order }
+import ./units { Code }
 import ./usual_row { hour_of, line_starts, observation, window_at }
 import ./weather {
   Hour, LoneWind, Observation, Row, Span, Weather, is_merged_from, observed_by, spans,
@@ -21,8 +22,9 @@ const batch_rows = 256
 // Rows are read, compared and copied this many at a time, so their lists have that much to spare.
 const stride = cells.lanes
 
-// `lines` are whole lines, from below a header whose columns are time, outdoor and wind.
-pub fn scan(lines: [u8], conversion: Conversion, zone: Zone) -> Partial? {
+// `lines` are whole lines, from below a header whose columns are time, outdoor and wind. They're
+// declined if any has the code, even one that could be real weather.
+pub fn scan(lines: [u8], conversion: Conversion, zone: Zone, no_value: Code?) -> Partial? {
   // No line is bad, skipped or misread. Times with seconds or a zone are left to the tests.
   claim if result is some(scanned) and lines.find(',') == time_bytes {
     usual_row.spell(lines, conversion, scanned)
@@ -32,10 +34,14 @@ pub fn scan(lines: [u8], conversion: Conversion, zone: Zone) -> Partial? {
   if (try clock.parse(first_time)).zone != zone or lines.ends_with("\r") { return none }
 
   suffix = first_time[time_bytes..]
-  if suffix.is_empty() { return scan_bare(lines, conversion) }
+  if suffix.is_empty() { return scan_bare(lines, conversion, no_value) }
 
   moves_the_hour = (suffix.has('+') or suffix.has('-')) and not suffix.ends_with("00:00")
-  if moves_the_hour { none } else { scan_bare(try without_suffix(lines, suffix), conversion) }
+  if moves_the_hour {
+    none
+  } else {
+    scan_bare(try without_suffix(lines, suffix), conversion, no_value)
+  }
 }
 
 // Takes out what follows the minutes, such as `:00Z`. It's none unless every line has the same.
@@ -54,7 +60,7 @@ fn without_suffix(lines: [u8], suffix: [u8]) -> List<u8>? {
   bare
 }
 
-fn scan_bare(lines: [u8], conversion: Conversion) -> Partial? {
+fn scan_bare(lines: [u8], conversion: Conversion, no_value: Code?) -> Partial? {
   claim if result is some(scanned) { usual_row.spell(lines, conversion, scanned) }
 
   var batch = Batch {}
@@ -78,6 +84,7 @@ fn scan_bare(lines: [u8], conversion: Conversion) -> Partial? {
     }
 
     if not rows.decode(batch, conversion) or not merger.add_batch(rows, batch.count) { return none }
+    if no_value is some(code) and rows.has_code(batch.count, code) { return none }
     proof batch_is_read(earlier, batch, rows, lines, at, conversion)
     batch.count = 0
   }
@@ -238,6 +245,17 @@ inline fn impossible(values: [i16; stride], scale: Scale) -> u64 {
 
   masks.bitmask_x64(k => values[k] > scale.highest)
     | masks.bitmask_x64(k => (values[k] < scale.lowest) & (values[k] != blank))
+}
+
+// Dividing gives the very F64 that the cell's text would be parsed as.
+simd fn Rows.has_code(self, count: RowCount, code: Code) -> Bool {
+  simd512.enable()
+  var is_found = false
+  for at in 0..count {
+    is_found |= (F64(@outdoor[at]) / 10.0 == code) | (F64(@wind[at]) / 10.0 == code)
+  }
+
+  is_found
 }
 
 // Gathers the batches into a block. It merges repeats, and sets the lone winds aside.

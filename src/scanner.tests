@@ -9,12 +9,18 @@ fn unused_winds(found: Partial) -> List<LoneWind> {
 }
 
 // Returns whether the lines were scanned. If so, the plain reader has to agree about them.
-fn is_scanned(lines: [u8], zone: Zone = :unstated, conversion: Conversion = us) -> Bool {
-  scanned = scan(lines, conversion, zone) else return false
+fn is_scanned(
+  lines: [u8],
+  zone: Zone = :unstated,
+  conversion: Conversion = us,
+  no_value: Code? = none,
+) -> Bool {
+  scanned = scan(lines, conversion, zone, no_value) else return false
   outdoor = if conversion.outdoor is :us { "outdoor_f" } else { "outdoor_c" }
   wind = if conversion.wind is :us { "wind_mph" } else { "wind_kmh" }
   text = "time,{outdoor},{wind}\n{lines.utf8() else panic("only text is scanned")}"
-  plain = weather_file.parse_rows(text, conversion.thermostat, zone) else panic("there are rows")
+  plain = weather_file.parse_rows(text, conversion.thermostat, zone, no_value)
+    else panic("there are rows")
   expect plain.weather.is_same(scanned.weather) and unused_winds(plain) == unused_winds(scanned)
   true
 }
@@ -76,6 +82,22 @@ test "other rows are declined" {
       "\n".repeat(200),
     )
   )
+}
+
+test "a row with the code is declined, wherever it is in a batch" {
+  var lines = List.filled(600, "2024-01-15 06:00,1,20\n")
+  lines[each(0, 63, 64, 255, 256, 599)] =
+    each("2024-01-15 06:00,9.9,20\n", "2024-01-15 06:00,1,9.9\n")
+  expect not is_scanned(lines.join(""), no_value: 9.9)
+  expect is_scanned(lines.join(""), no_value: each(-9.9, 9.91, 99.0, 0.0, 1e300))
+}
+
+test "any number that can be scanned can be the code" {
+  for tenths in -1300..=1600 {
+    cell = (F64(tenths) / 10.0).to_fixed(1)
+    code = cell.to_float() else panic("it's a number")
+    expect not is_scanned("2024-01-15 06:00,{cell},\n", no_value: code)
+  }
 }
 
 test "a row with any one byte changed or removed is declined, or read as the plain reader does" {
