@@ -15,7 +15,7 @@ import ./report
 import ./schedule { Schedule }
 import ./search { Goal }
 import ./sheet { BadInput }
-import ./units { Setting }
+import ./units { Code, Setting }
 import ./weather { Weather }
 import ./weather_file
 
@@ -30,6 +30,7 @@ data Options {
   price: Price?,  // the cost of heating for one degree-day (default: 0.25 for F or 0.45 for C)
   insulation: Percent = 50,  // how much of the worst spot's exposure insulation would remove
   away: Dates?,  // a trip's first and last days, to get a setting for each of its months
+  no_value: Code?,  // what the weather has for a missing temperature or wind, such as -99
   hourly: Bool,  // print every hour's estimates as CSV, and the report on standard error
 }
 
@@ -40,7 +41,8 @@ Options is cli.Cli {
   highest as "--highest DEGREES",
   price as "--price DOLLARS",
   insulation as "--insulation PERCENT",
-  away as "--away MM-DD:MM-DD"
+  away as "--away MM-DD:MM-DD",
+  no_value as "--no-value NUMBER"
 }
 
 const exit_no_safe_setting = 1
@@ -60,9 +62,11 @@ fn read_readings(file: cli.File) -> Readings {
   readings.parse(text) catch e { fail in_file(file, e) }
 }
 
-fn parse_weather(file: cli.File, text: Str, taken: Readings) -> Weather {
-  pieces.parse(text, taken.units, taken.zone)
-    else (weather_file.parse(text, taken.units, taken.zone) catch e { fail in_file(file, e) })
+fn parse_weather(file: cli.File, text: Str, taken: Readings, no_value: Code?) -> Weather {
+  pieces.parse(text, taken.units, taken.zone, no_value: no_value)
+    else (weather_file.parse(text, taken.units, taken.zone, no_value) catch e {
+      fail in_file(file, e)
+    })
 }
 
 fn read_files(options: Options) -> (Weather, Readings) {
@@ -70,7 +74,7 @@ fn read_files(options: Options) -> (Weather, Readings) {
   if not pieces.is_large_file(file.path()) {
     text = read_text(file)
     taken = read_readings(options.readings)
-    return (parse_weather(file, text, taken), taken)
+    return (parse_weather(file, text, taken, options.no_value), taken)
   }
 
   taken = read_readings(options.readings) catch e {
@@ -78,8 +82,8 @@ fn read_files(options: Options) -> (Weather, Readings) {
     fail e
   }
 
-  weather = pieces.read(file.path(), taken.units, taken.zone)
-    else parse_weather(file, read_text(file), taken)
+  weather = pieces.read(file.path(), taken.units, taken.zone, no_value: options.no_value)
+    else parse_weather(file, read_text(file), taken, options.no_value)
   (weather, taken)
 }
 
