@@ -122,9 +122,11 @@ piped = subprocess.run(
 assert piped.stdout == report, piped.stdout
 
 
-def run_on(lines):
+def run_on(lines, *options):
     Path("other.csv").write_bytes("\n".join(lines).encode() + b"\n")
-    return subprocess.run([command[0], "other.csv", *command[2:-1]], capture_output=True, encoding="utf-8")
+    return subprocess.run(
+        [command[0], "other.csv", *command[2:-1], *options], capture_output=True, encoding="utf-8"
+    )
 
 
 # So does each of these shapes of file.
@@ -148,6 +150,22 @@ for lines in [
     temperatures + [line.replace(",,", ",M,") for line in winds[::-1]],
 ]:
     assert run_on([header] + lines).stdout == report, lines[:3]
+
+# An archive's code gives all that blank cells do, whether it's in a few pieces or in every one. And
+# naming it changes nothing for weather that doesn't have it.
+read_at = {time for time, *_ in read_csv("readings.csv")}
+for code, step in [("-99", 20_011), ("999.9", 101), ("-9999", 20_011)]:
+    coded = list(body)
+    for at in [*range(0, len(body), step), len(body) - 1]:
+        time, outdoor, wind = body[at].split(",")
+        if time not in read_at:
+            coded[at] = ",".join([time, *[(code, code), (code, wind), (outdoor, code)][at % 3]])
+    cleaned = [line.replace(code, "") for line in coded]
+    options = ["--hourly", "--away", "11-15:04-10"]
+    expected = run_on([header] + cleaned, *options)
+    for lines in [coded, cleaned]:
+        found = run_on([header] + lines, *options, "--no-value", code)
+        assert (found.returncode, found.stdout, found.stderr) == (0, expected.stdout, expected.stderr), code
 
 # A bad line stops it, whichever core comes to it.
 for at in [0, len(body) // 2, len(body) - 1]:
