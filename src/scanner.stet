@@ -9,7 +9,7 @@ import ./clock { Zone }
 import ./partial { Partial, account_for }
 import ./tenths { Conversion, Scale, Tenths, blank, conversion_keeps_order }
 import ./units { Code }
-import ./usual_row { hour_of, line_starts, observation, window_at }
+import ./usual_row { hour_of, lack_code, line_starts, observation, window_at }
 import ./weather {
   Hour, LoneWind, Observation, Row, Span, Weather, is_merged_from, observed_by, spans,
 }
@@ -28,6 +28,10 @@ pub fn scan(lines: [u8], conversion: Conversion, zone: Zone, no_value: Code?) ->
   // No line is bad, skipped or misread. Times with seconds or a zone are left to the tests.
   claim if result is some(scanned) and lines.find(',') == time_bytes {
     usual_row.spell(lines, conversion, scanned)
+  }
+
+  claim if result is not none and lines.find(',') == time_bytes {
+    lack_code(lines, line_starts(lines, lines.size), no_value)
   }
 
   (first_time, _) = lines.cut(',')
@@ -62,6 +66,7 @@ fn without_suffix(lines: [u8], suffix: [u8]) -> List<u8>? {
 
 fn scan_bare(lines: [u8], conversion: Conversion, no_value: Code?) -> Partial? {
   claim if result is some(scanned) { usual_row.spell(lines, conversion, scanned) }
+  claim if result is not none { lack_code(lines, line_starts(lines, lines.size), no_value) }
 
   var batch = Batch {}
   var rows = Rows {}
@@ -73,6 +78,7 @@ fn scan_bare(lines: [u8], conversion: Conversion, no_value: Code?) -> Partial? {
     invariant merger.is_sound()
       and have_been_read(merger.seen, lines, at, conversion)
       and has_lines(batch.windows, batch.count, lines, merger.seen.size, at)
+    invariant lack_code(lines, line_starts(lines, at)[..merger.seen.size], no_value)
 
     spec earlier = merger.seen
     spec from = at
@@ -249,6 +255,8 @@ inline fn impossible(values: [i16; stride], scale: Scale) -> u64 {
 
 // Dividing gives the very F64 that the cell's text would be parsed as.
 simd fn Rows.has_code(self, count: RowCount, code: Code) -> Bool {
+  claim result or every at in 0..count { not @values(at).has_code(code) }
+
   simd512.enable()
   var is_found = false
   for at in 0..count {

@@ -92,7 +92,13 @@ fn Sheet.number(self, column: Size, no_value: Code?) -> F64? {
   fail @bad_cell(column, "isn't a number")
 }
 
+pub spec fn Sheet.has_code(self, measure: Measure, no_value: Code?) -> Bool {
+  no_value is some(code) and @cell(measure.column).to_float() == code
+}
+
 pub fn Sheet.degrees(self, measure: Measure, units: Units, no_value: Code? = none) -> Degrees? {
+  claim if @has_code(measure, no_value) { succeeds and result is none }
+
   value = try @number(measure.column, no_value)
   degrees = units.to_degrees(value, measure.units)
     else fail @bad_cell(measure.column, "isn't a possible air temperature")
@@ -100,6 +106,8 @@ pub fn Sheet.degrees(self, measure: Measure, units: Units, no_value: Code? = non
 }
 
 pub fn Sheet.speed(self, measure: Measure, units: Units, no_value: Code?) -> Speed? {
+  claim if @has_code(measure, no_value) { succeeds and result is none }
+
   value = try @number(measure.column, no_value)
   speed = units.to_speed(value, measure.units)
     else fail @bad_cell(measure.column, "isn't a possible wind speed")

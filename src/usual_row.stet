@@ -4,6 +4,7 @@ import time
 import ./cells { slots_per_month, time_bytes, window_bytes }
 import ./partial { Partial }
 import ./tenths { Conversion, blank }
+import ./units { Code }
 import ./weather { Observation, Row }
 
 // Every line is a good row of the usual shape, and the weather is made of just those rows.
@@ -20,6 +21,13 @@ pub spec fn are_rows_of(rows: [Row], lines: [u8], conversion: Conversion) -> Boo
   starts = line_starts(lines, lines.size)
   rows.size == starts.size and every at, start in starts {
     identical(row_in(window_at(lines, start), conversion), some(rows[at]))
+  }
+}
+
+// None of the lines that start at these places has the code for its temperature or its wind.
+pub spec fn lack_code(lines: [u8], starts: [Int], no_value: Code?) -> Bool {
+  every start in starts {
+    values_in(window_at(lines, start)) is some(values) and not values.has_code(no_value)
   }
 }
 
@@ -79,6 +87,14 @@ pub spec fn observation(hour: Int, outdoor: i16, wind: i16, conversion: Conversi
 
 // The temperature and the wind are in tenths, or `blank`.
 pub spec data Values { year: Int, slot: Int, outdoor: Int, wind: Int }
+
+pub spec fn Values.has_code(self, no_value: Code?) -> Bool {
+  no_value is some(code) and (is_code(@outdoor, code) or is_code(@wind, code))
+}
+
+spec fn is_code(tenths: Int, code: Code) -> Bool {
+  blank < tenths <= 9999 and F64(i16(tenths)) / 10.0 == code
+}
 
 // `text` starts with the row, and goes at least as far as its line feed.
 pub spec fn values_in(text: [u8]) -> Values? {

@@ -28,6 +28,8 @@ pub fn parse_rows(text: Str, units: Units, zone: Zone, no_value: Code? = none) -
       and read_row.calls.size == Sheet.next.calls.size - 1
   }
 
+  claim before read_row(no_value: code) { code == no_value }
+
   var rows = Sheet(text, zone)
   columns = Columns {
     time: rows.column("time"),
@@ -67,6 +69,25 @@ data Columns { time: Size, outdoor: Measure, wind: Measure }
 
 // A row that has the code keeps its hour and its other value, as rules 1 and 3 of NOTES.md need.
 fn read_row(edit rows: Sheet, columns: Columns, units: Units, no_value: Code?) -> Row {
+  // The code is never taken for a value, and any other cell is read as if no code were named.
+  claim if succeeds {
+    result.outdoor
+      == if rows.has_code(columns.outdoor, no_value) {
+        none
+      } else {
+        rows.degrees(columns.outdoor, units, none)
+      }
+  }
+
+  claim if succeeds {
+    result.wind
+      == if rows.has_code(columns.wind, no_value) {
+        none
+      } else {
+        rows.speed(columns.wind, units, none)
+      }
+  }
+
   hour = rows.hour(columns.time)
   wind = rows.speed(columns.wind, units, no_value)
   Row { hour, outdoor: rows.degrees(columns.outdoor, units, no_value), wind }
