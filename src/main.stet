@@ -70,6 +70,11 @@ fn parse_weather(file: cli.File, text: Str, taken: Readings, no_value: Code?) ->
 }
 
 fn read_files(options: Options) -> (Weather, Readings) {
+  // Whichever way the weather is read, it's with the code that was named.
+  claim before pieces.read(no_value: code) { code == options.no_value }
+  claim before pieces.parse(no_value: code) { code == options.no_value }
+  claim before weather_file.parse(no_value: code) { code == options.no_value }
+
   file = options.weather
   if not pieces.is_large_file(file.path()) {
     text = read_text(file)
