@@ -38,6 +38,9 @@ Both are CSV. Columns and rows may be in any order, and other columns are ignore
   has been at one temperature for some hours. Two, in different winds, are the least that will do.
 - If the weather is in UTC, end its times with `Z`, and give the readings their offset, as in
   `2024-01-15 06:10-06:00`. Otherwise leave offsets off, and use the same clock in both files.
+- If the archive writes a code such as `-99` when the station was down, add `--no-value -99`. A
+  temperature or a wind of that value, in the file's own units, is then read as a blank cell. The rest
+  of its row still counts, so `-20,-99` is -20 with no wind speed.
 
 | Option | Meaning | Default |
 |-|-|-|
@@ -46,6 +49,7 @@ Both are CSV. Columns and rows may be in any order, and other columns are ignore
 | `--price DOLLARS` | The cost of a degree-day: a heating bill, divided by its heating degree-days. | 0.25 for °F, 0.45 for °C |
 | `--insulation PERCENT` | How much of the worst spot's exposure insulation would remove. | 50 |
 | `--away MM-DD:MM-DD` | A trip's first and last days. Adds a setting for each of its months, and their cost. | |
+| `--no-value NUMBER` | The archive's code for a temperature or a wind that it doesn't have, such as -99. | |
 | `--hourly` | Print each hour's temperatures and cost as CSV. The report goes to standard error. | |
 
     ./thermostat weather.csv readings.csv --margin 8 --price 0.31 --hourly > hours.csv
@@ -108,7 +112,8 @@ The weather has limits too:
 - December to February decide whether a winter is full, and its cost covers only the hours supplied.
   With just those months, the average and the savings leave out the rest of the heating season.
 - The hour that's skipped for daylight saving counts as missing, unless the times have offsets.
-- -99 °F is a temperature, though some archives mean "no value" by it. Leave such cells blank.
+- -99 °F is a temperature, though some archives mean "no value" by it. If yours does, add
+  `--no-value -99`.
 
 ## Speed
 On four cores, 80 years of weather and 12 spots take about 4 ms and 6.5 MB, or 20 ms and 8 MB with
@@ -118,7 +123,8 @@ That's for a file in time order, with just the three columns in the order shown 
 are blank or have at most one decimal place, and no offset but UTC's. Any other file gives the same
 answers more slowly, in about 20 ms, or up to 70 ms and 60 MB if its rows are out of order or have
 line breaks inside quotes. A wind is set aside if its hour has no temperature so far, which adds about
-half a millisecond for 100,000 such rows.
+half a millisecond for 100,000 such rows. So does `--no-value`, if the file doesn't have the code. The
+parts of a file that do have it are read the slower way.
 
 The search for a setting looks only at the harshest hours, which are the windiest at each outdoor
 temperature. The spots' lowest temperatures and the costs are then estimated for every hour.
@@ -186,6 +192,16 @@ Only tested:
   try that on damaged files and a failing disk too.
 - The list of gaps, and the count of hours with no wind speed.
 
+### The archive's code
+Proved:
+- In a row that the plain reader accepts, a temperature or a wind that's the `--no-value` code has no
+  value, and any other is read just as it is without the option. The code's cell is never refused.
+- If the SIMD reader accepts lines whose times have no seconds or zone, none has the code for its
+  temperature or its wind.
+
+Only tested: reading the option, handing the code to each piece, and that the whole output is what
+blank cells would give, or is unchanged for weather that doesn't have the code.
+
 ### The estimates (rule 4)
 Proved:
 - Each hour's estimate of a pipe's temperature is within 0.001 degree of the model in plain F64
@@ -213,5 +229,5 @@ proofs above rely on. It also checks the recommended setting against the estimat
 src/main.tests compares the report with a plain model, on generated files in every mix of units.
 src/report.tests does so for the warnings, apart from the one on the fit's miss.
 test/decades.py checks 60 years of output against a separate calculation, and that other shapes of
-that file get the same report. test/away.py compares `--away` with a plain model, on drawn trips,
-weather and readings.
+that file get the same report. It also compares `--no-value` with blank cells. test/away.py compares
+`--away` with a plain model, on drawn trips, weather and readings.
