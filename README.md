@@ -123,8 +123,8 @@ That's for a file in time order, with just the three columns in the order shown 
 are blank or have at most one decimal place, and no offset but UTC's. Any other file gives the same
 answers more slowly, in about 20 ms, or up to 70 ms and 60 MB if its rows are out of order or have
 line breaks inside quotes. A wind is set aside if its hour has no temperature so far, which adds about
-half a millisecond for 100,000 such rows. So does `--no-value`, if the file doesn't have the code. The
-parts of a file that do have it are read the slower way.
+half a millisecond for 100,000 such rows. `--no-value` adds about as much to look for the code, and the
+parts of a file that have it are read the slower way.
 
 The search for a setting looks only at the harshest hours, which are the windiest at each outdoor
 temperature. The spots' lowest temperatures and the costs are then estimated for every hour.
