@@ -137,24 +137,27 @@ src/usual_row.stet define their main terms, and src/proofs/ has the lemmas.
 ### The advice (rules 1, 2 and 5)
 Proved, for any fitted spots and every hour of the weather that was read:
 - The recommended setting keeps every modeled pipe above the margin that was asked for, and no lower
-  whole degree does. None is recommended only if none up to the highest is safe, and then the exit
-  code isn't 0. To allow for rounding, a pipe that clears the margin by 0.002 degree or less may count
-  as too cold. An hour with no wind speed counts as calm.
+  whole degree does. To allow for rounding, a pipe that clears the margin by 0.002 degree or less may
+  count as too cold. An hour with no wind speed counts as calm.
+- If any setting up to the highest is safe, one is recommended. Otherwise the exit code isn't 0.
 - The blamed pipe is too cold one degree lower, or at the highest setting if none is safe. It's the
   coldest pipe there, and the first of a tie.
-- Both hold for the advice after insulating, with the other pipes as they are. Insulating cuts the
-  exposure by the percentage in the report, to within rounding, and never raises the setting.
+- The setting and the blamed pipe after insulating are right in the same way, with the other pipes as
+  they are. Insulating never raises the setting.
+- Insulating cuts the spot's `calm` and `per_wind` by the percentage in the report, to within rounding.
+  In a wind that had the spot as cold as outdoors, its exposure may fall by less, or not at all.
+- The command exits with 3 if it's told that a write of its advice failed.
 
-These proofs end at the values that the report's sentences are made from. The fit, the table, the
-hour that's named as the coldest, the savings and all the printing are only tested.
-It's proved, though, that the command exits with 3 if it's told that a write of its advice failed.
+Only tested: the fit, the table, the hour that's named as the coldest, the savings and all the
+printing. So **it isn't proved that a modeled pipe matches its readings.** REVIEWS.md has a case where
+it doesn't, and the advice is too low.
 
 ### The warnings (rule 7)
 Proved: if one of a fitted spot's readings has the pipe at or below freezing plus the margin, with the
 house at least as warm as the recommended setting, some warning is written for the report.
 
-Only tested: which reading it names, its words and its place in the report, moving a reading to the
-setting, and the other five warnings.
+Only tested: which spot and reading it names, its words and its place in the report, working out what
+a reading would be at the setting, and the other five warnings.
 
 ### The schedule (rules 7, 8 and 9)
 Proved, for any trip and any weather:
@@ -171,6 +174,10 @@ Only tested: reading the trip's dates, that the cuts fall on the first of each m
 with no weather, which spot is insulated, the costs, `--hourly` and all the printing.
 
 ### The weather (rules 1 and 3)
+The file is cut into pieces, for the cores to share. The SIMD reader takes a piece that has the shape
+described under Speed, and the plain reader takes any other. If a piece can't be read, the plain reader
+starts again on the whole file.
+
 Proved:
 - No hour that has a temperature is lost, and none is made up. Each gets the lowest temperature and the
   strongest wind of all its rows, including those with no temperature, and nothing from another
@@ -180,13 +187,13 @@ Proved:
 - If the SIMD reader accepts lines whose times have no seconds or zone, every one is a well-formed row
   with a real date and possible values, and is read as it's written. Its values are converted just
   as the plain reader's are.
-- The pieces of a text have every line below the header, once. Reading one piece from a file that
-  doesn't change gives what that piece of its text would, assuming that parsing it ends.
+- Every line below the header is in exactly one piece. A piece that's read from disk gets just its own
+  lines, as long as the file doesn't change.
 
 Only tested:
 - The plain reader's CSV, times and numbers, the header's names, and the formulas for converting units.
 - Taking the seconds or the zone off each time, for the SIMD reader.
-- That the SIMD reader and the pieces accept ordinary files. What they decline goes to the plain reader.
+- That ordinary files are read the fast way, and that the rest go to the plain reader.
 - Handing each piece to a core and collecting the results. So no one proof runs from a file's bytes to
   the advice. The one `tested claim` is that the pieces give the plain reader's weather, and the tests
   try that on damaged files and a failing disk too.
@@ -213,13 +220,15 @@ tested.
 
 ### Bad input (rule 6)
 Proved:
-- The plain reader and the readings' reader go to the end of their files, and pass over no line that
-  they find bad. A file or a fit that's refused ends the command with 2, and with no report.
+- The plain reader and the readings' reader go to the end of what they're given, and pass over no line
+  that they find bad.
+- If the readings, a fit or the weather file as a whole is refused, the command ends with 2, and with
+  no report.
 - A spot whose readings' winds span less than 1 mph or km/h, give or take 0.001, is never fitted, and
   looking up the weather for a reading never gives another hour's.
 
-Which other lines and readings count as bad is only tested, as is that every good reading is accepted
-and goes into its spot's fit.
+Only tested: that a bad line in one piece of the weather gets the whole file refused, which other lines
+and readings count as bad, and that every good reading is accepted and goes into its spot's fit.
 
 ### Checked on every run
 The command stops if the weather's hours aren't in order, once each and inside the span, which the
