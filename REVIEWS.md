@@ -54,3 +54,63 @@ These were all seen, and could mislead a user, but may be what's wanted.
 6. **Ditto marks can hide a reading.** A lone `"` in a notes column on two lines running is one quoted
    cell, as CSV has it, so the second line isn't read. Losing a 33 °F reading that way turned 51 °F with
    two warnings into 47 °F with none. Only the Readings column shows it.
+
+## 2027-01-08, at 82b55d0
+A second review of the same code found one small bug. The bug above is still open.
+
+### What was tried
+- 943 drawn pairs of files, of up to five years, against a separate calculation of every word of the
+  report, all six warnings, the `--away` schedule and its `--hourly` rows, in both units. Each file
+  changed its decimals, offset, seconds and line endings every few thousand hours, and some had
+  stretches repeated or out of order. Some spots were fully exposed, or warmer than the house. The
+  calculation fits the line before capping it, as the program does, so it can't see the bug above.
+- Seven of those differed, harmlessly. Six named another of the equally cold hours, for a fully sheltered
+  spot. One estimate was off by 0.0011 degree, from rounding the two readings that it was fitted to.
+- 40 years of rows by the minute, reversed five-minute rows, 123 columns, 16-digit values, 300 spots and
+  1.4 million readings. Each took under a second. A bad line after 20 million took 3 s and 870 MB.
+- One, two and four cores, a stalled non-blocking pipe, the options' limits, ties between spots, bare
+  CRs, other encodings and swapped files.
+
+### Bug: a tie for the worst spot can go to the second spot
+With no options:
+
+    weather.csv                     readings.csv
+    time,outdoor_f,wind_mph         time,spot,indoor_f,pipe_f
+    2024-01-15 00:00,10,0           2024-01-15 00:00,Kitchen,60,38
+    2024-01-15 01:00,10,10          2024-01-15 01:00,Kitchen,60,38
+    2024-01-15 02:00,10,20          2024-01-15 02:00,Kitchen,60,38
+                                    2024-01-15 00:00,Bath,60,42
+                                    2024-01-15 01:00,Bath,60,40
+                                    2024-01-15 02:00,Bath,60,38
+
+**The right answer** is `The worst spot: Kitchen`. Both fits are exact, and both have an exposure of 0.44
+at 02:00, so at 58 °F both pipes fall to 36.88 °F. NOTES.md says that a tie goes to the first in the
+readings, and README.md calls that proved.
+
+**The program** said `The worst spot: Bath`, and went on to insulate Bath. That can change a cost too.
+Add the 24 hours of 2024-03-15, each `10,0`, and `--away 03-15:03-15`. The last line should be `With
+Kitchen insulated, the schedule would average $10.75`. It had Bath and $12.25, which saves nothing.
+
+The second spot was named in 19 of 500 drawn ties like this one. The setting was right in all 500.
+
+### For the owner to decide
+These were all seen, with no warning, and could lead to too low a setting, but may be what's wanted.
+1. **The setting after insulating isn't tried against the other pipes' readings.** In the three hours
+   above, give Kitchen 45, 42 and 39 with the house at 60, and Bath 43, 36 and 43 with it at 50. The
+   report says that insulating Kitchen `would allow 46 °F`, though Bath was measured at 36 °F with the
+   house warmer than that. If that offer counts as advice, it breaks rule 7.
+2. **A harsher row in a reading's hour can lower the advice,** since the fit takes the hour's worst
+   weather, even from after the reading. Take hours of `20,0`, `20,5`, `20,10` and `-10,20`, and readings
+   of 54, 52 and 50 at the start of the first three, with the house at 60. That gives 63 °F. Adding a
+   squall of `12,25`, 50 minutes after the last reading, gave 49 °F, where the first fit has 28 °F.
+3. **With a half-hour offset, a reading can get the next local hour's weather.** Move the readings of 2
+   to 40 minutes past, with no squall. That's still 63 °F, but with `-03:30` on every time it was 53 °F.
+   Without the fourth hour, the 02:40 reading was refused, though the weather has 02:00.
+4. **The fit's miss is judged in the reading's weather, and grows in colder weather.** Readings of 58, 53
+   and 57, with the house at 60, in `40,0`, `40,10` and `40,20`, miss by 3 °F. With an hour of `-20,10`
+   the advice was 52 °F, where the reading in that same wind would put the pipe at 26.8 °F.
+5. **A pipe that always reads warmer than the house is taken as fully sheltered.** Swapping the indoor
+   and pipe values of three readings took the advice from 59 to 38 °F.
+6. **A leg's line doesn't show weather that's missing from the rest of its window.** Without the demo's
+   Februaries, `--away 01-25:01-31` went from 55 to 53 °F, with the same Hours and Missing. Only the
+   main report's missing hours show it.
