@@ -77,6 +77,59 @@ test "no nearby fit is closer to noisy readings" (seed: u16) {
   }
 }
 
+// The spot often gets as cold as outdoors, and a reading may be colder still, or warmer than the
+// house. Winds repeat, but at least two differ, and by enough that the spot isn't refused.
+fn drafty_readings(seed: u16) -> List<Reading> {
+  var rng = random.new(seed)
+  (calm, per_wind) = (rng.float(), rng.float() * 0.08)
+  noise = [0.0, 0.05, 0.5, 2.0][rng.below(4)]
+  var readings = List.filled_by(2 + rng.below(8), hour => {
+    wind = 3.1 * F64(if hour == 0 { rng.below(2) } else { 2 + rng.below(10) })
+    share = min(calm + per_wind * wind, 1.0) + noise * (rng.float() - 0.5)
+    outdoor = F64(rng.below(580)) / 10.0
+    pipe = 60.0 - share * (60.0 - outdoor)
+    Reading { hour, pipe: F32(pipe), indoor: 60.0, outdoor: F32(outdoor), wind: F32(wind) }
+  })
+
+  rng.shuffle(edit readings)
+  readings
+}
+
+// The root of the mean squared error of README.md's model, for readings with the house at 60.
+fn plain_miss(readings: [Reading], exposure: Exposure) -> F64 {
+  total =
+    readings.sum(r => (plain.temperature(exposure, 60, r.outdoor, r.wind) - F64(r.pipe)).powi(2))
+  (total / F64(readings.size)).sqrt()
+}
+
+// A grid over all the allowed exposures, since the cap gives the error several valleys, and some
+// that are close to this one.
+fn rivals(fitted: Exposure) -> List<Exposure> {
+  var calms = List.filled_by(41, at => F32(at) / 40.0)
+  var per_winds = List.filled_by(61, at => (F32(at) / 60.0).powi(3))
+  for step in [-0.01, -0.001, 0.0, 0.001, 0.01] {
+    calms.push((fitted.calm + F32(step)).clamp(0.0, 1.0))
+    per_winds.push((fitted.per_wind + F32(step) / 10.0).clamp(0.0, 1.0))
+  }
+
+  calms.flat_map(calm => per_winds.map(per_wind => Exposure { calm, per_wind }))
+}
+
+test "no allowed exposure matches the readings better than the fitted one" (seed: u16) {
+  readings = drafty_readings(seed)
+  fitted = fit(readings).exposure
+  to_beat = plain_miss(readings, fitted) - 1e-4
+  expect rivals(fitted).first_where(rival => plain_miss(readings, rival) < to_beat) is none
+}
+
+test "and none that has less effect of wind matches them as well" (seed: u16) {
+  readings = drafty_readings(seed)
+  fitted = fit(readings).exposure
+  to_match = plain_miss(readings, fitted)
+  calmer = rivals(fitted).filter(rival => rival.per_wind < fitted.per_wind - 5e-5)
+  expect calmer.first_where(rival => plain_miss(readings, rival) <= to_match) is none
+}
+
 test "any readings are fitted or refused" (readings: List<Reading>) {
   fitted = fit(readings) catch _ { return }
   expect 0.0 <= fitted.worst_miss <= 290.0
