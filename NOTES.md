@@ -24,6 +24,7 @@
    schedule too.
 9. Every hour on the trip's dates, from the weather's earliest row to its latest, is counted in exactly
    one leg, under either Hours or Missing.
+10. No allowed exposure matches a spot's readings better than the fitted one, beyond rounding.
 
 ## Other rules
 - A time counts for the hour that it falls in. Times with an offset are printed in UTC.
@@ -43,7 +44,8 @@
 - A reading is refused unless its hour has both temperature and wind, and the house was at least a
   degree warmer than outdoors.
 - A spot is refused if its readings' winds span less than 1 mph or km/h, or if its fit would take it
-  from sheltered to fully exposed in less than that.
+  from sheltered to fully exposed in less than that. So is one whose fit without the cap would.
+- Two fits are equally good if their root mean square misses are within 0.00001 degree.
 - A fit never has cold or wind warming a pipe, and never puts a pipe below the outdoor air.
 - The fit and the Readings column count every line, even if several are in one hour.
 - A spot gets a warning if its readings fall in just two hours, if their winds span less than 5 mph

@@ -89,9 +89,13 @@ The report and the exit code are still for all the weather, and a schedule follo
     pipe     = indoor − exposure × (indoor − outdoor)
     cost     = price × (indoor − outdoor) / 24, for each hour
 
-`calm` and `per_wind` are fitted to each spot's readings by least squares. The model knows nothing of
-power cuts, a failed furnace, the wind's direction or a winter worse than those supplied. Each hour
-stands alone, with no lag, and there's no term for heat from the ground.
+A spot gets the `calm` and `per_wind` that give its readings the least squared error, in degrees, cap
+included. Neither can be negative. Where several fit equally well, as when all its windy readings are as
+cold as outdoors, it gets the one with the least effect of wind. **That may flatter the pipe in lighter
+winds,** so take a reading in one.
+
+The model knows nothing of power cuts, a failed furnace, the wind's direction or a winter worse than
+those supplied. Each hour stands alone, with no lag, and there's no term for heat from the ground.
 
 ## Warnings and limits
 Below the advice, a spot gets a warning for each of these, in this order:
@@ -149,8 +153,8 @@ Proved, for any fitted spots and every hour of the weather that was read:
 - The command exits with 3 if it's told that a write of its advice failed.
 
 Only tested: the fit, the table, the hour that's named as the coldest, the savings and all the
-printing. So **it isn't proved that a modeled pipe matches its readings.** REVIEWS.md has a case where
-it doesn't, and the advice is too low.
+printing. So **it isn't proved that a modeled pipe matches its readings.** For rule 10, src/fit.tests
+tries the fits of drawn readings against a grid of all the allowed exposures.
 
 ### The warnings (rule 7)
 Proved: if one of a fitted spot's readings has the pipe at or below freezing plus the margin, with the

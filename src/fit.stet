@@ -1,7 +1,8 @@
 // Fits a spot's exposure to its thermometer readings.
 //
-// A pipe's drop below the indoor air is `(calm + per_wind * wind) * (indoor - outdoor)`. That has
-// only two unknowns, so a few readings settle it, even if all were taken at one thermostat setting.
+// A pipe's drop below the indoor air is `min(calm + per_wind * wind, 1) * (indoor - outdoor)`. That
+// has only two unknowns, so a few readings settle it, even if all were at one thermostat setting.
+import ./least_squares { Point, Summary }
 import ./model { Exposure, Share }
 import ./units { Degrees, Setting, Speed }
 import ./weather { Hour }
@@ -55,10 +56,15 @@ pub fn fit(readings: [Reading]) -> Fit {
   wind_range = range_of_winds(readings) else fail Problem.one_wind
   if is_less(wind_range, resolution) { fail Problem.one_wind }
 
-  (calm, per_wind) = least_squares(readings)
+  // The cap would hide a slip that puts a pipe far below the outdoor air, so the effect of the wind
+  // has to be plausible without it too.
+  points = readings.map(reading => reading.point())
+  if F32(Summary.of(points).best_line().per_wind) > 1.0 { fail Problem.implausible }
+
+  line = least_squares.best_capped_line(points)
   exposure = Exposure {
-    calm: F32(min(calm, 1.0)),  // At 1 the spot is as cold as outdoors, which is the model's worst.
-    per_wind: Share.of(F32(per_wind)) else fail Problem.implausible,
+    calm: F32(line.calm),
+    per_wind: Share.of(F32(line.per_wind)) else fail Problem.implausible,
   }
 
   var worst_miss = 0.0, widest_gap = 0.0
@@ -76,23 +82,9 @@ pub fn range_of_winds(readings: [Reading]) -> F64? {
   (try winds.max()) - (try winds.min())
 }
 
-// Returns the `(calm, per_wind)` with the least squared error in degrees. Neither is negative, or
-// noise could make a cold night or a gale seem to warm the pipe.
-fn least_squares(readings: [Reading]) -> (F64, F64) {
-  // This is a line through each reading's wind and exposure, weighted by the square of its gap.
-  weight = readings.sum(r => r.gap().powi(2))
-  mean_wind = readings.sum(r => r.gap().powi(2) * F64(r.wind)) / weight
-  mean_exposure = readings.sum(r => r.gap() * r.drop()) / weight
-  slope = readings.sum(r => r.gap() * r.drop() * (F64(r.wind) - mean_wind))
-    / readings.sum(r => (r.gap() * (F64(r.wind) - mean_wind)).powi(2))
-  if slope <= 0.0 { return (max(mean_exposure, 0.0), 0.0) }
-
-  intercept = mean_exposure - slope * mean_wind
-  if intercept >= 0.0 { return (intercept, slope) }
-
-  slope_from_zero = readings.sum(r => r.gap() * r.drop() * F64(r.wind))
-    / readings.sum(r => (r.gap() * F64(r.wind)).powi(2))
-  (0.0, max(slope_from_zero, 0.0))
+// An error in the exposure is multiplied by the gap, so this weight makes it an error in degrees.
+fn Reading.point(self) -> Point {
+  Point { wind: F64(@wind), exposure: @drop() / @gap(), weight: @gap().powi(2) }
 }
 
 fn miss(exposure: Exposure, reading: Reading) -> F64 {

@@ -31,10 +31,27 @@ test "a spot that's colder than outdoors follows the outdoor air" {
   expect fitted.exposure.calm == 1.0 and fitted.worst_miss == 5.0
 }
 
+test "wind adds nothing to a spot that's always as cold as outdoors" {
+  expect fit([reading(20.0, 5.0), reading(each(20.0, 15.0), 20.0)]).exposure
+    == Exposure { calm: 1.0, per_wind: 0.0 }
+}
+
+// Losing one step in 10 mph misses all four by half a step. Losing two misses the last by a step.
+test "rounding doesn't break a tie between two quite different fits" (air: u8, size: u8) {
+  (outdoor, step) = (F64(air) / 10.0, F64(size % 100 + 1) / 10.0)
+  readings = [(3.0, 0.0), (1.0, 10.0), (1.0, 10.0), (1.0, 20.0)].map(((steps, wind)) => {
+    Reading { ..reading(F32(outdoor + steps * step), F32(wind)), outdoor: F32(outdoor) }
+  })
+
+  expect (F64(fit(readings).exposure.per_wind) * 10.0 * (60.0 - outdoor) - step).abs() < 1e-4
+}
+
 expect fit([]) fails :one_wind
 expect fit([reading(50.0, 5.0)]) fails :one_wind
 expect fit([reading(50.0, 5.0), reading(40.0, 5.1)]) fails :one_wind
 expect fit([reading(60.0, 0.0), reading(-20.0, 1.0)]) fails :implausible
+expect fit([reading(56.0, 0.0), reading(20.0, 0.5), reading(20.0, 20.0)]) fails :implausible
+expect fit([reading(60.0, 0.0), reading(20.0, 1.0), reading(20.0, 20.0)]).exposure.per_wind == 1.0
 
 test "exact readings give back the spot that made them" (seed: u16) {
   spot = samples.exposures(seed, 1)[0]
@@ -57,7 +74,7 @@ fn squared_error(readings: [Reading], calm: F64, per_wind: F64) -> F64 {
   })
 }
 
-test "no nearby fit is closer to noisy readings" (seed: u16) {
+test "without the cap, no nearby line is closer to noisy readings" (seed: u16) {
   var rng = random.new(seed)
   readings = List.filled_by(2 + rng.below(4), i => Reading {
     hour: i,
@@ -67,7 +84,7 @@ test "no nearby fit is closer to noisy readings" (seed: u16) {
     wind: F32(i * 6 + rng.below(5)),
   })
 
-  (calm, per_wind) = least_squares(readings)
+  least_squares.Line { calm, per_wind } = Summary.of(readings.map(r => r.point())).best_line()
   expect calm >= 0.0 and per_wind >= 0.0
   for calm_step in [-1e-3, 0.0, 1e-3] {
     for wind_step in [-1e-4, 0.0, 1e-4] {
