@@ -970,6 +970,56 @@ test "of fits that are equally good, the one with the least effect of wind is us
   expect run_on(outside, inside, "--price 0.24") == CommandResult { stdout }
 }
 
+test "a spot whose indoor and pipe values were swapped gets a warning" with scenarios {
+  outside = """
+    time,outdoor_f,wind_mph
+    2024-01-15 00:00,20,0
+    2024-01-15 01:00,20,5
+    2024-01-15 02:00,20,10
+    2024-01-15 03:00,-20,35
+
+    """
+  inside = """
+    time,spot,indoor_f,pipe_f
+    2024-01-15 00:00,Kitchen,59,60
+    2024-01-15 01:00,Kitchen,57,60
+    2024-01-15 02:00,Kitchen,55,60
+    2024-01-15 00:00,Cellar,60,52
+    2024-01-15 01:00,Cellar,60,52
+    2024-01-15 02:00,Cellar,60,52
+    2024-01-15 00:00,Hall,60,60
+    2024-01-15 01:00,Hall,60,60
+    2024-01-15 02:00,Hall,60,60
+
+    """
+  stdout = """
+    Set the thermostat to 52 °F.
+    That keeps every pipe above 37.0 °F in the 4 hours of weather.
+    Warning about Kitchen: it read warmer than the house and never colder, so check for swapped values.
+
+    The worst spot: Cellar
+    At 51 °F it falls to 36.8 °F on 2024-01-15 03:00,
+    with -20.0 °F outside and a wind of 35.0 mph.
+
+    Spot     Needs  Coldest at 52 °F  Indoor  Outdoor  Per 10 mph  Readings  Worst miss
+    Kitchen  38 °F           52.0 °F  100.0%     0.0%       +0.0%         3      5.0 °F
+    Cellar   52 °F           37.6 °F   80.0%    20.0%       +0.0%         3      0.0 °F
+    Hall     38 °F           52.0 °F  100.0%     0.0%       +0.0%         3      0.0 °F
+    In still air a spot follows the indoor and outdoor temperatures in those shares.
+    Wind adds to the outdoor share.
+
+    Heating to 52 °F costs $1.68 over all the weather.
+
+    Insulating Cellar, to cut its exposure by 50%,
+    would allow 44 °F, and save $0.32 over all the weather.
+
+    Weather: 2024-01-15 00:00 to 2024-01-15 03:00
+    Missing hours: 0 of 4
+
+    """
+  expect run_on(outside, inside, "--price 0.24") == CommandResult { stdout }
+}
+
 // The rest is a plain model of the whole command, in °F and mph. It uses none of the program's
 // code.
 data PlainRow { hour: Int, outdoor: F64?, wind: F64? }
