@@ -155,3 +155,25 @@ test "a spot's first warning asks for a third reading just if its readings are i
     expect (warnings_about(name, text).first()?.starts_with("two readings") == true) == (hours == 2)
   }
 }
+
+const swap_warning = "it read warmer than the house and never colder, so check for swapped values."
+
+test "a spot's first warning is of swapped values just if it read warmer and never colder" (
+  seed: u16,
+  units: Units,
+) {
+  var survey = any_survey(seed, units), rng = random.new(seed)
+  for edit taken in survey.spots[0] {
+    taken.pipe = taken.indoor + pick(edit rng, [-0.002, 0.0, 0.0, 0.002, 0.5, 9.0])
+  }
+
+  (_, text) = survey.run()
+  for name, spot in survey.spots {
+    said = warnings_about(name, text)
+    if spot.any(each => each.pipe > each.indoor) and spot.all(each => each.pipe >= each.indoor) {
+      expect said.first() == swap_warning
+    } else {
+      expect not said.has(swap_warning)
+    }
+  }
+}
