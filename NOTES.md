@@ -48,10 +48,12 @@
 - Two fits are equally good if their root mean square misses are within 0.00001 degree.
 - A fit never has cold or wind warming a pipe, and never puts a pipe below the outdoor air.
 - The fit and the Readings column count every line, even if several are in one hour.
+- A spot's first warning is to check for swapped values, if some reading has the pipe warmer than the
+  house and none has it colder. Values within 0.001 degree are equal.
 - A spot gets a warning if its readings fall in just two hours, if their winds span less than 5 mph
   (8 km/h), if the house was never 18 °F (10 °C) above outdoors in them, or if the fit misses one by
   more than both the margin and half a degree. A warning doesn't change the setting or the exit code.
-- A cold-day reading has the house at least 18 °F (10 °C) above outdoors. After those four warnings, a
+- A cold-day reading has the house at least 18 °F (10 °C) above outdoors. After those five warnings, a
   spot that has any gets one if their winds span less than 5 mph (8 km/h), unless all its winds do.
 - When a setting is recommended, even "no heat", each reading is moved to it: with the house at the
   setting, or at the outdoor temperature if that's higher, the pipe lies the same share of the way from

@@ -77,7 +77,7 @@ The report and the exit code are still for all the weather, and a schedule follo
   its dates and seven days on either side, in every year. It may be `no heat`, or `over 90 °F`.
 - Hours and Missing are for the leg's own dates. A leg with no hours is refused as bad input.
 - Dates are in the clock that the report prints. 29 February counts as 02-28, and can't be given.
-- Warning 6, below, is also given for each leg, from just the readings dated in its window.
+- Warning 7, below, is also given for each leg, from just the readings dated in its window.
 - Only full trips are priced, which have a temperature in nine tenths of their hours. Missing hours
   cost nothing. There are no costs if a leg has no safe setting.
 - The last line insulates the main report's worst spot, and finds every leg's setting afresh.
@@ -99,12 +99,13 @@ those supplied. Each hour stands alone, with no lag, and there's no term for hea
 
 ## Warnings and limits
 Below the advice, a spot gets a warning for each of these, in this order:
-1. Its readings fall in just two different hours.
-2. Their winds span less than 5 mph (8 km/h).
-3. None was on a cold day, with the house at least 18 °F (10 °C) above outdoors.
-4. The fit misses one by more than both the margin and half a degree.
-5. The winds of its cold-day readings span less than 5 mph (8 km/h), unless it has warning 2.
-6. One of its readings would be at or below freezing plus the margin at the recommended setting, or
+1. It read warmer than the house and never colder, so its indoor and pipe values may be swapped.
+2. Its readings fall in just two different hours.
+3. Their winds span less than 5 mph (8 km/h).
+4. None was on a cold day, with the house at least 18 °F (10 °C) above outdoors.
+5. The fit misses one by more than both the margin and half a degree.
+6. The winds of its cold-day readings span less than 5 mph (8 km/h), unless it has warning 3.
+7. One of its readings would be at or below freezing plus the margin at the recommended setting, or
    was so with the house at least that warm.
 
 A warning changes neither the setting nor the exit code. These are simple checks, so **advice with no
@@ -161,7 +162,7 @@ Proved: if one of a fitted spot's readings has the pipe at or below freezing plu
 house at least as warm as the recommended setting, some warning is written for the report.
 
 Only tested: which spot and reading it names, its words and its place in the report, working out what
-a reading would be at the setting, and the other five warnings.
+a reading would be at the setting, and the other six warnings.
 
 ### The schedule (rules 7, 8 and 9)
 Proved, for any trip and any weather:

@@ -6,6 +6,7 @@ import ./weather { Hour }
 
 // The report gives them in this order.
 pub table Doubt    | message: Str {
+  swapped_values   | "it read warmer than the house and never colder, so check for swapped values"
   two_readings     | "two readings always fit, so take a third to check them"
   narrow_wind      | "its readings had similar winds, so take one on a calmer or windier day"
   mild_weather     | "its readings were all in mild weather, so take one on a cold day"
@@ -30,12 +31,19 @@ pub fn about(fitted: Fit, readings: [Reading], units: Units, limit: Degrees) -> 
   margin = F64(limit - units.freezing)
   is_narrow = is_less(fitted.wind_range, enough_wind_range(units))
   Doubt.all.filter(doubt => match doubt {
+    :swapped_values => was_warmer_and_never_colder(readings)
     :two_readings => Set.of(readings.map(reading => reading.hour)).size == 2
     :narrow_wind => is_narrow
     :mild_weather => is_less(fitted.widest_gap, enough_gap(units))
     :poor_fit => is_less(max(margin, harmless_miss), fitted.worst_miss)
     :narrow_cold_wind => not is_narrow and cold_days_had_similar_winds(readings, units)
   })
+}
+
+// A boiler beside the pipe could do that too, so it's no reason to refuse the readings.
+fn was_warmer_and_never_colder(readings: [Reading]) -> Bool {
+  readings.any(reading => is_less(F64(reading.indoor), F64(reading.pipe)))
+    and not readings.any(reading => is_less(F64(reading.pipe), F64(reading.indoor)))
 }
 
 // On a mild day, half a degree of error looks like a strong effect of the wind. This is false if

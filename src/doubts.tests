@@ -31,6 +31,18 @@ test "similar winds on cold days come last, and not if all the winds were simila
   expect about(Fit { ..sound, wind_range: 4.9 }, readings, :us, 37.0) == [:narrow_wind]
 }
 
+test "a pipe that's within a thousandth of the house is neither warmer nor colder" {
+  (pipes, is_swapped) = each(
+    ([60.0, 60.0, 60.0009], false),
+    ([60.0, 60.0, 60.0011], true),
+    ([59.9991, 60.0, 65.0], true),
+    ([59.9989, 60.0, 65.0], false),
+  )
+
+  readings = List.filled_by(3, at => Reading { ..cold_days[at], pipe: F32(pipes[at]) })
+  expect about(sound, readings, :us, 37.0).has(:swapped_values) == is_swapped
+}
+
 fn degrees(hundredths: Int) -> F32 { F32(F64(hundredths) / 100.0) }
 
 // The pipe is halfway from indoors to outdoors, and the values are in hundredths.

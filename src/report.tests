@@ -144,7 +144,7 @@ test "a spot gets a warning unless its cold-day readings show what the wind does
   }
 }
 
-test "a spot's first warning asks for a third reading just if its readings are in two hours" (
+test "swaps aside, a spot's first warning asks for a third reading just if it has two hours" (
   seed: u16,
   units: Units,
 ) {
@@ -152,7 +152,8 @@ test "a spot's first warning asks for a third reading just if its readings are i
   (_, text) = survey.run()
   for name, spot in survey.spots {
     hours = survey.hours.count(air => spot.any(taken => taken.air == air))
-    expect (warnings_about(name, text).first()?.starts_with("two readings") == true) == (hours == 2)
+    first = warnings_about(name, text).first_where(warning => warning != swap_warning)
+    expect (first?.starts_with("two readings") == true) == (hours == 2)
   }
 }
 
