@@ -1020,6 +1020,82 @@ test "a spot whose indoor and pipe values were swapped gets a warning" with scen
   expect run_on(outside, inside, "--price 0.24") == CommandResult { stdout }
 }
 
+const ten_degrees = """
+  time,outdoor_f,wind_mph
+  2024-01-15 00:00,10,0
+  2024-01-15 01:00,10,10
+  2024-01-15 02:00,10,20
+
+  """
+
+const one_cold_bath_reading = """
+  time,spot,indoor_f,pipe_f
+  2024-01-15 00:00,Kitchen,60,45
+  2024-01-15 01:00,Kitchen,60,42
+  2024-01-15 02:00,Kitchen,60,39
+  2024-01-15 00:00,Bath,50,43
+  2024-01-15 01:00,Bath,50,36
+  2024-01-15 02:00,Bath,50,43
+
+  """
+
+test "another spot's reading that contradicts the offer gets a warning" with scenarios {
+  stdout = """
+    Set the thermostat to 57 °F.
+    That keeps every pipe above 37.0 °F in the 3 hours of weather.
+
+    The worst spot: Kitchen
+    At 56 °F it falls to 36.7 °F on 2024-01-15 02:00,
+    with 10.0 °F outside and a wind of 20.0 mph.
+
+    Spot     Needs  Coldest at 57 °F  Indoor  Outdoor  Per 10 mph  Readings  Worst miss
+    Kitchen  57 °F           37.3 °F   70.0%    30.0%       +6.0%         3      0.0 °F
+    Bath     46 °F           46.0 °F   76.7%    23.3%       +0.0%         3      4.7 °F
+    In still air a spot follows the indoor and outdoor temperatures in those shares.
+    Wind adds to the outdoor share.
+
+    Heating to 57 °F costs $1.41 over all the weather.
+
+    Insulating Kitchen, to cut its exposure by 50%,
+    would allow 46 °F, and save $0.33 over all the weather.
+    The worst spot would then be Bath.
+    Warning about Bath: its reading on 2024-01-15 01:00 would be 33.4 °F at the setting after insulating, so check it or set the thermostat higher.
+
+    Weather: 2024-01-15 00:00 to 2024-01-15 02:00
+    Missing hours: 0 of 3
+
+    """
+  expect run_on(ten_degrees, one_cold_bath_reading, "--price 0.24") == CommandResult { stdout }
+}
+
+test "so it does if only insulating would make a setting safe" with scenarios {
+  stdout = """
+    No setting up to 55 °F is safe.
+    None keeps every pipe above 37.0 °F in the 3 hours of weather.
+
+    The worst spot: Kitchen
+    At 55 °F it falls to 36.1 °F on 2024-01-15 02:00,
+    with 10.0 °F outside and a wind of 20.0 mph.
+
+    Spot          Needs  Coldest at 55 °F  Indoor  Outdoor  Per 10 mph  Readings  Worst miss
+    Kitchen  over 55 °F           36.1 °F   70.0%    30.0%       +6.0%         3      0.0 °F
+    Bath          46 °F           44.5 °F   76.7%    23.3%       +0.0%         3      4.7 °F
+    In still air a spot follows the indoor and outdoor temperatures in those shares.
+    Wind adds to the outdoor share.
+
+    Insulating Kitchen, to cut its exposure by 50%,
+    would make 46 °F safe.
+    The worst spot would then be Bath.
+    Warning about Bath: its reading on 2024-01-15 01:00 would be 33.4 °F at the setting after insulating, so check it or set the thermostat higher.
+
+    Weather: 2024-01-15 00:00 to 2024-01-15 02:00
+    Missing hours: 0 of 3
+
+    """
+  expect run_on(ten_degrees, one_cold_bath_reading, "--price 0.24 --highest 55")
+    == CommandResult { exit_code: 1, stdout }
+}
+
 // The rest is a plain model of the whole command, in °F and mph. It uses none of the program's
 // code.
 data PlainRow { hour: Int, outdoor: F64?, wind: F64? }
