@@ -15,7 +15,7 @@ fn pick(edit rng: random.Rng, choices: [F64]) -> F64 { choices[rng.below(choices
 
 // The values often tie or lie on a limit. Some pipes are warmer than the house, and some are colder
 // than outdoors. Every spot has readings in hours 0 and 1, whose winds differ, so none is refused.
-fn any_survey(seed: u16, units: Units) -> Survey {
+fn any_survey(seed: u16, units: Units, spot_count: Size = 2) -> Survey {
   var rng = random.new(seed)
   limit = if units is :us { 37.0 } else { 3.0 }
   coldest = limit + pick(edit rng, [-17.3, -8.0, -0.7, 0.5])
@@ -25,7 +25,7 @@ fn any_survey(seed: u16, units: Units) -> Survey {
     wind: if hour == 0 { 0.2 } else { pick(edit rng, [3.2, 5.1, 5.2, 8.1, 8.2, 11.2]) },
   })
 
-  spots = List.filled_by(2, _ => {
+  spots = List.filled_by(spot_count, _ => {
     usual_share = pick(edit rng, [0.1, 0.25, 0.5])
     var taken = List.filled_by(2 + rng.below(4), at => {
       air = hours[if at < 2 { at } else { rng.below(4) }]
@@ -44,7 +44,7 @@ fn any_survey(seed: u16, units: Units) -> Survey {
 fn Air.time(self) -> Text { "2024-01-15 0{@hour}:00" }
 
 // Returns the recommended setting and the report.
-fn Survey.run(self) -> (Setting?, Text) {
+fn Survey.run(self, highest: Setting = 90) -> (Setting?, Text) {
   (degree, speed) = if @units is :us { ("f", "mph") } else { ("c", "kmh") }
   var outside = "time,outdoor_{degree},wind_{speed}\n"
   for air in @hours {
@@ -60,7 +60,7 @@ fn Survey.run(self) -> (Setting?, Text) {
 
   weather = weather_file.parse(outside, @units, :unstated)
   spots = readings.parse(inside).fit_spots(weather)
-  house = House(@units, :unstated, weather, spots, Goal { limit: F32(@limit), highest: 90 }, none)
+  house = House(@units, :unstated, weather, spots, Goal { limit: F32(@limit), highest }, none)
   advised = house.advise()
   (advised.setting, report(house, advised, 50))
 }
@@ -177,4 +177,53 @@ test "a spot's first warning is of swapped values just if it read warmer and nev
       expect not said.has(swap_warning)
     }
   }
+}
+
+// The insulating paragraph, the spot that it's about, and any setting that it names.
+data Offer { paragraph: Text, spot: Int, setting: Int? }
+
+fn offer_in(text: Str) -> Offer? {
+  paragraph = try text.split_text("\n\n").first_where(each => each.starts_with("Insulating "))
+  (spot, outcome) = (paragraph.cut(',').0.words().last()?.to_int(), paragraph.lines()[1])
+  Offer {
+    paragraph,
+    spot: spot else panic("a spot's name is a number"),
+    setting: outcome.words().get(2)?.to_int(),
+  }
+}
+
+test "no setting is offered in silence if another pipe was too cold with the house that warm" (
+  seed: u16,
+  units: Units,
+) {
+  survey = any_survey(seed, units, 4)
+  offer = offer_in(survey.run(each(90, Int(seed) % 91)).1) else return
+  setting = offer.setting else return
+  for name, spot in survey.spots {
+    if name != offer.spot
+        and spot.any(taken => taken.indoor >= F64(setting) and taken.pipe <= survey.limit + 1e-9) {
+      expect offer.paragraph.contains("Warning about {name}: its reading on ")
+    }
+  }
+}
+
+test "an offer ends with each other spot's coldest reading, if that's too cold at its setting" (
+  seed: u16,
+  units: Units,
+) {
+  survey = any_survey(seed, units, 4)
+  offer = offer_in(survey.run(each(90, Int(seed) % 91)).1) else return
+  var said = offer.paragraph.lines()[2..].filter(line => not line.starts_with("The worst spot"))
+  for name, spot in survey.spots {
+    if name != offer.spot
+        and offer.setting is some(setting)
+        and plain_contradiction(spot, setting, survey.limit) is some((air, pipe)) {
+      expect said.size > 0
+      rest =
+        said.remove(0).strip_prefix("Warning about {name}: its reading on {air.time()} would be ")
+      expect rest?.words().first()?.to_float() is some(number) and (number - pipe).abs() <= 0.051
+    }
+  }
+
+  expect said.is_empty()
 }
