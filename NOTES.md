@@ -25,6 +25,8 @@
 9. Every hour on the trip's dates, from the weather's earliest row to its latest, is counted in exactly
    one leg, under either Hours or Missing.
 10. No allowed exposure matches a spot's readings better than the fitted one, beyond rounding.
+11. We're never offered a setting after insulating without a warning when another pipe was measured at
+    or below freezing plus the margin, with the house at least that warm.
 
 ## Other rules
 - A time counts for the hour that it falls in. Times with an offset are printed in UTC.
@@ -60,6 +62,9 @@
   indoors to outdoors. If any is then at or below freezing plus the margin, its spot's last warning
   names the coldest, or the first in the file of those within 0.001 of that. If none is, the same goes
   for the readings of rule 7, as they were measured, and in the same words.
+- A setting that the insulating paragraph names is tried in the same way, against every spot but the
+  insulated one, and the warnings end that paragraph. "Not allow a lower setting" names none, and nor
+  does the insulated schedule.
 - Those limits on readings are in the thermostat's units, and a value within 0.001 of one is on it.
 - The worst spot is the coldest one degree below the recommendation, or at the highest setting if
   none is safe. A tie goes to the first in the readings.

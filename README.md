@@ -108,6 +108,9 @@ Below the advice, a spot gets a warning for each of these, in this order:
 7. One of its readings would be at or below freezing plus the margin at the recommended setting, or
    was so with the house at least that warm.
 
+If the insulating paragraph names a setting, every other spot's readings are tried against that too,
+and any warning 7 ends the paragraph. The insulated schedule names no settings, and gets no warnings.
+
 A warning changes neither the setting nor the exit code. These are simple checks, so **advice with no
 warning is still only as good as the readings.**
 
@@ -157,9 +160,11 @@ Only tested: the fit, the table, the hour that's named as the coldest, the savin
 printing. So **it isn't proved that a modeled pipe matches its readings.** For rule 10, src/fit.tests
 tries the fits of drawn readings against a grid of all the allowed exposures.
 
-### The warnings (rule 7)
+### The warnings (rules 7 and 11)
 Proved: if one of a fitted spot's readings has the pipe at or below freezing plus the margin, with the
-house at least as warm as the recommended setting, some warning is written for the report.
+house at least as warm as the recommended setting, some warning is written for the report. If that's so
+of a new setting after insulating, and the spot isn't the insulated one, that paragraph ends with a
+warning.
 
 Only tested: which spot and reading it names, its words and its place in the report, working out what
 a reading would be at the setting, and the other six warnings.

@@ -221,11 +221,30 @@ fn insulation(
     house.insulated(worst, cut),
   )
 
+  // A new setting is never offered in silence if another pipe's reading contradicts it.
+  claim every other, spot in house.spots {
+    if other != worst
+        and insulated?.setting != today?.setting
+        and is_contradicted(insulated?.setting, spot, house.goal.limit) {
+      result.ends_with("set the thermostat higher.\n")
+    }
+  }
+
   effect = outcome(house, today, insulated)
   var text =
     "Insulating {house.spots[worst].name}, to cut its exposure by {cut}%,\nwould {effect}.\n"
   if next_blame is some(next) and next.spot != worst {
     text.add("The worst spot would then be {house.spots[next.spot].name}.\n")
+  }
+
+  // The outcome names a setting only if it's a new one.
+  if insulated?.setting is some(offered) and today?.setting != offered {
+    for other, spot in house.spots {
+      if other == worst { continue }  // Its readings are from before the insulation.
+      if doubts.evidence_against(offered, spot.readings, house.goal.limit) is some(evidence) {
+        text.add(cold_reading(house, spot, evidence, "the setting after insulating"))
+      }
+    }
   }
 
   text

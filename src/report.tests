@@ -65,8 +65,11 @@ fn Survey.run(self, highest: Setting = 90) -> (Setting?, Text) {
   (advised.setting, report(house, advised, 50))
 }
 
+// Leaves out the warnings on the offer after insulating, which have tests of their own.
 fn warnings_about(name: Int, text: Str) -> List<Str> {
-  text.lines().filter_map(line => line.strip_prefix("Warning about {name}: "))
+  text.lines()
+    .filter(line => not line.contains(" at the setting after insulating, "))
+    .filter_map(line => line.strip_prefix("Warning about {name}: "))
 }
 
 fn Taken.at(self, setting: Setting) -> F64 {
