@@ -840,6 +840,14 @@ test "the code has to be a finite number" with scenarios {
   expect result.stderr.lines()[0].contains("--no-value")
 }
 
+test "a second code is refused, and doesn't replace the first" with scenarios {
+  outside = before_outage + "2024-01-15 03:00,-99,999.9\n"
+  inside = two_spots.lines()[..4].join("\n")
+  result = run_on(outside, inside, "--price 0.24 --no-value -99 --no-value 999.9")
+  expect result.exit_code == 2 and result.stdout == ""
+  expect result.stderr.lines()[0].contains("--no-value")
+}
+
 test "the code means nothing in the readings" with scenarios {
   expect run_on(before_outage, two_spots, "--no-value {each(60, 42)}")
     == run_on(before_outage, two_spots)
