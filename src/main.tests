@@ -848,6 +848,25 @@ test "a second code is refused, and doesn't replace the first" with scenarios {
   expect result.stderr.lines()[0].contains("--no-value")
 }
 
+test "--no-value is refused just if it's repeated, whatever its codes, spelling and places" (
+  seed: u16,
+) with scenarios {
+  var rng = random.new(seed), options: List<Text> = ["--margin 9", "--margin 5", "--price 0.24"]
+  count = rng.below(4)
+  for _ in 0..count {
+    options.push("--no-value" + [" ", "="][rng.below(2)] + ["-99", "-99.0", "999.9"][rng.below(3)])
+  }
+
+  rng.shuffle(edit options)
+  result = run_on(before_outage, two_spots, options.join(" "))
+  if count > 1 {
+    expect result.exit_code == 2 and result.stdout == ""
+    expect result.stderr.lines()[0].contains("--no-value")
+  } else {
+    expect result.exit_code == 0
+  }
+}
+
 test "the code means nothing in the readings" with scenarios {
   expect run_on(before_outage, two_spots, "--no-value {each(60, 42)}")
     == run_on(before_outage, two_spots)
