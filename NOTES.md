@@ -36,6 +36,7 @@
 - Nor has a temperature or a wind in the weather that equals the `--no-value` code, by value and in the
   file's own units. That goes for any finite code, even 0. The rest of its row is read as usual: the
   time and the other value count, and are refused if they're bad.
+- A repeated `--no-value` is bad input, even with the same code. Any other option keeps its last value.
 - Several rows in one hour count once, with the lowest temperature and strongest wind in any of them,
   even a row with no temperature. That wind is the one for the advice, the fit, `--hourly` and the count
   of hours with no wind speed. A missing hour's wind counts for no other hour.

@@ -40,7 +40,7 @@ Both are CSV. Columns and rows may be in any order, and other columns are ignore
   `2024-01-15 06:10-06:00`. Otherwise leave offsets off, and use the same clock in both files.
 - If the archive writes a code such as `-99` when the station was down, add `--no-value -99`. A
   temperature or a wind of that value, in the file's own units, is then read as a blank cell. The rest
-  of its row still counts, so `-20,-99` is -20 with no wind speed.
+  of its row still counts, so `-20,-99` is -20 with no wind speed. A second `--no-value` is refused.
 
 | Option | Meaning | Default |
 |-|-|-|

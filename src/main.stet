@@ -49,6 +49,19 @@ const exit_no_safe_setting = 1
 const exit_bad_input = 2
 const exit_output_lost = 3
 
+// `reject_repeats` would refuse every repeated option, and with a List the help would say that this
+// one can be repeated.
+fn read_options() -> Options {
+  options = cli.read<Options>("thermostat")
+  args = Env.args()
+  end_of_options = args.find_where(arg => arg == "--") else args.size
+  if args[..end_of_options].count(arg => arg.cut('=').0 == "--no-value") > 1 {
+    fail cli.invalid("thermostat", "--no-value can be given only once")
+  }
+
+  options
+}
+
 fn in_file(file: cli.File, problem: BadInput) -> BadInput {
   BadInput { message: "{file.text()}: {problem.message}" }
 }
@@ -164,7 +177,7 @@ fn main() -> u8 {
   claim if io.with_stdout failed _ { result == exit_output_lost }
   claim if read_house returned _ and Stderr.write returned :failed(_) { result == exit_output_lost }
 
-  options = cli.read<Options>("thermostat") catch e { return cli.report(e) }
+  options = read_options() catch e { return cli.report(e) }
   house = read_house(options) catch e {
     return io.report(exit_bad_input, "thermostat: {system.unquoted_line(e.message)}")
   }
