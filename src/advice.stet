@@ -15,25 +15,39 @@ pub data Advice {
 // The setting that the tables are for, which is the highest if none is safe.
 pub fn Advice.setting_shown(self, goal: Goal) -> Setting { @setting else goal.highest }
 
-// In some hour, this spot is as cold as any spot ever gets, and colder than any before it in the
-// list.
-pub spec fn is_coldest(spot: Int, hours: Hours, spots: [Exposure], setting: Setting) -> Bool {
-  0 <= spot < spots.size and any at in 0..hours.size() {
-    is_unbeaten(hours.temperature(at, spots[spot], setting), spot, hours, spots, setting)
-  }
-}
-
-pub spec fn is_unbeaten(
-  low: F32,
+// Of the spots that tie for coldest, this is the first.
+pub spec fn is_worst(
   spot: Int,
   hours: Hours,
   spots: [Exposure],
   setting: Setting,
+  limit: Degrees,
 ) -> Bool {
+  0 <= spot < spots.size
+    and ties_for_coldest(spots[spot], hours, spots, setting, limit)
+    and every earlier in 0..spot {
+      not ties_for_coldest(spots[earlier], hours, spots, setting, limit)
+    }
+}
+
+// In some hour, this spot is too cold, and within 0.001 degree of the coldest that any spot gets.
+pub spec fn ties_for_coldest(
+  spot: Exposure,
+  hours: Hours,
+  spots: [Exposure],
+  setting: Setting,
+  limit: Degrees,
+) -> Bool {
+  any at in 0..hours.size() {
+    low = hours.temperature(at, spot, setting)
+    not model.is_above(low, limit) and is_unbeaten(low, hours, spots, setting)
+  }
+}
+
+pub spec fn is_unbeaten(low: F32, hours: Hours, spots: [Exposure], setting: Setting) -> Bool {
   every other in 0..spots.size {
     every at in 0..hours.size() {
-      temperature = hours.temperature(at, spots[other], setting)
-      if other < spot { low < temperature } else { low <= temperature }
+      model.is_as_cold(low, hours.temperature(at, spots[other], setting))
     }
   }
 }
@@ -44,7 +58,7 @@ pub spec fn Advice.is_right(self, hours: Hours, spots: [Exposure], goal: Goal) -
   search.is_lowest_safe(@setting, hours, spots, goal)
     and if @blame is some(blame) {
       blame.too_low == (@setting else goal.highest + 1) - 1
-        and is_coldest(blame.spot, hours, spots, blame.too_low)
+        and is_worst(blame.spot, hours, spots, blame.too_low, goal.limit)
         and any at in 0..hours.size() {
           not hours.is_safe(at, spots[blame.spot], blame.too_low, goal.limit)
         }
@@ -111,7 +125,7 @@ fn worst_spot(hours: Hours, spots: [Exposure], setting: Setting, limit: Degrees)
 
   claim result < spots.size
   claim any at in 0..hours.size() { not hours.is_safe(at, spots[result], setting, limit) }
-  claim is_coldest(result, hours, spots, setting)
+  claim is_worst(result, hours, spots, setting, limit)
 
   proof model.warmer_is_above(limit)
   var worst: Size? = none, lowest = F32(0)
@@ -120,7 +134,7 @@ fn worst_spot(hours: Hours, spots: [Exposure], setting: Setting, limit: Degrees)
       found < spot
         and not model.is_above(lowest, limit)
         and estimate.is_reached(lowest, hours, spots[found], setting)
-        and is_unbeaten(lowest, found, hours, spots[..spot], setting)
+        and is_unbeaten(lowest, hours, spots[..spot], setting)
     } else {
       keeps_safe(hours, spots[..spot], setting, limit)
     }

@@ -75,7 +75,7 @@ pub spec fn House.is_right(self, advised: Advice, spots: [Exposure]) -> Bool {
   rules.is_lowest_safe(advised.setting, @weather, spots, @goal)
     and if advised.blame is some(blame) {
       blame.too_low == (advised.setting else @goal.highest + 1) - 1
-        and rules.is_coldest(blame.spot, @weather, spots, blame.too_low)
+        and rules.is_worst(blame.spot, @weather, spots, blame.too_low, @goal.limit)
         and not rules.stays_safe(@weather, spots[blame.spot], blame.too_low, @goal.limit)
     } else {
       advised.setting == heating_off

@@ -70,6 +70,9 @@ pub inline fn Exposure.temperature(self, setting: Setting, outdoor: Degrees, win
 // pipe that exact arithmetic would fail.
 pub inline fn is_above(estimate: F32, limit: Degrees) -> Bool { estimate - limit > F32(tolerance) }
 
+// The estimate is at most 0.001 degree above the other one.
+pub spec fn is_as_cold(estimate: F32, other: F32) -> Bool { estimate - 0.001 <= other }
+
 // Each step of the estimate moves just one way with the exposure, so this survives rounding.
 pub proof fn shelter_is_warmer(
   exposed: Exposure,
@@ -116,6 +119,22 @@ pub proof fn warmer_is_above(limit: Degrees) {
       if colder <= warmer and is_above(colder, limit) { is_above(warmer, limit) }
     }
   }
+}
+
+pub proof fn colder_is_as_cold() {
+  claim every colder: F32 {
+    every warmer: F32 {
+      if colder <= warmer {
+        is_as_cold(colder, warmer) and colder - 0.001 <= warmer - 0.001
+      }
+    }
+  } by {
+    subtracting_keeps_order(colder, warmer)
+  }
+}
+
+proof fn subtracting_keeps_order(colder: F32, warmer: F32) {
+  claim if colder <= warmer { colder - 0.001 <= warmer - 0.001 }
 }
 
 const wall = Exposure { calm: 0.25, per_wind: 0.0625 }

@@ -98,7 +98,13 @@ spec fn is_contradicted(answer: Setting?, spot: Spot, limit: Degrees) -> Bool {
 
 fn culprit(house: House, blame: Blame, low: Lowest) -> Text {
   // Only a spot that's too cold can be blamed, and the temperature that's quoted is its lowest.
-  proved require rules.is_coldest(blame.spot, house.weather, house.exposures(), blame.too_low)
+  proved require rules.is_worst(
+    blame.spot,
+    house.weather,
+    house.exposures(),
+    blame.too_low,
+    house.goal.limit,
+  )
   proved require not rules.stays_safe(
     house.weather,
     house.exposures()[blame.spot],

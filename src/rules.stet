@@ -41,25 +41,39 @@ pub spec fn is_lowest_safe(
   }
 }
 
-// In some hour, this spot is as cold as any spot ever gets, and colder than any before it in the
-// list.
-pub spec fn is_coldest(spot: Int, weather: Weather, spots: [Exposure], setting: Setting) -> Bool {
-  0 <= spot < spots.size and any hour in weather.observed() {
-    is_unbeaten(temperature(spots[spot], setting, hour), spot, weather, spots, setting)
-  }
-}
-
-pub spec fn is_unbeaten(
-  low: F32,
+// Of the spots that tie for coldest, this is the first.
+pub spec fn is_worst(
   spot: Int,
   weather: Weather,
   spots: [Exposure],
   setting: Setting,
+  limit: Degrees,
 ) -> Bool {
+  0 <= spot < spots.size
+    and ties_for_coldest(spots[spot], weather, spots, setting, limit)
+    and every earlier in 0..spot {
+      not ties_for_coldest(spots[earlier], weather, spots, setting, limit)
+    }
+}
+
+// In some hour, this spot is too cold, and within 0.001 degree of the coldest that any spot gets.
+pub spec fn ties_for_coldest(
+  spot: Exposure,
+  weather: Weather,
+  spots: [Exposure],
+  setting: Setting,
+  limit: Degrees,
+) -> Bool {
+  any hour in weather.observed() {
+    low = temperature(spot, setting, hour)
+    not model.is_above(low, limit) and is_unbeaten(low, weather, spots, setting)
+  }
+}
+
+pub spec fn is_unbeaten(low: F32, weather: Weather, spots: [Exposure], setting: Setting) -> Bool {
   every other in 0..spots.size {
     every hour in weather.observed() {
-      estimate = temperature(spots[other], setting, hour)
-      if other < spot { low < estimate } else { low <= estimate }
+      model.is_as_cold(low, temperature(spots[other], setting, hour))
     }
   }
 }

@@ -107,22 +107,61 @@ proof fn setting_carries_over(house: House, answer: Setting?, spots: [Exposure])
   }
 }
 
-proof fn low_carries_over(house: House, low: F32, spot: Size, spots: [Exposure], setting: Setting) {
-  require not model.is_above(low, house.goal.limit),
-    advice.is_unbeaten(low, spot, house.harshest, spots, setting),
-    house.harshest.size() > 0
+proof fn low_carries_over(house: House, low: F32, spots: [Exposure], setting: Setting) {
+  spec picked = house.harshest
 
-  claim rules.is_unbeaten(low, spot, house.weather, spots, setting)
+  require not low.is_nan(), not model.is_above(low, house.goal.limit)
+
+  claim rules.is_unbeaten(low, house.weather, spots, setting)
+    == advice.is_unbeaten(low, picked, spots, setting)
 
   model.warmer_is_above(house.goal.limit)
-  prove every other in 0..spots.size {
-    every hour in house.weather.observed() {
-      estimate = rules.temperature(spots[other], setting, hour)
-      if other < spot { low < estimate } else { low <= estimate }
+  model.colder_is_as_cold()
+  if advice.is_unbeaten(low, picked, spots, setting) {
+    prove every other in 0..spots.size {
+      every hour in house.weather.observed() {
+        model.is_as_cold(low, rules.temperature(spots[other], setting, hour))
+      }
+    } by {
+      has_a_pick(house, spots[other], setting, hour)
+    }
+  } else if rules.is_unbeaten(low, house.weather, spots, setting) {
+    prove every other in 0..spots.size {
+      every at in 0..picked.size() {
+        model.is_as_cold(low, picked.temperature(at, spots[other], setting))
+      }
+    } by {
+      has_an_hour(house, spots[other], setting, at)
+    }
+  }
+}
+
+proof fn tie_carries_over(house: House, spot: Exposure, spots: [Exposure], setting: Setting) {
+  spec picked = house.harshest
+  spec limit = house.goal.limit
+  claim rules.ties_for_coldest(spot, house.weather, spots, setting, limit)
+    == advice.ties_for_coldest(spot, picked, spots, setting, limit)
+
+  model.warmer_is_above(limit)
+  model.colder_is_as_cold()
+  prove every at in 0..picked.size() {
+    low = picked.temperature(at, spot, setting)
+    if not model.is_above(low, limit) and advice.is_unbeaten(low, picked, spots, setting) {
+      rules.ties_for_coldest(spot, house.weather, spots, setting, limit)
     }
   } by {
-    prove low <= house.harshest.temperature(0, spots[other], setting)
-    has_a_pick(house, spots[other], setting, hour)
+    low_carries_over(house, picked.temperature(at, spot, setting), spots, setting)
+    has_an_hour(house, spot, setting, at)
+  }
+
+  prove every hour in house.weather.observed() {
+    low = rules.temperature(spot, setting, hour)
+    if not model.is_above(low, limit) and rules.is_unbeaten(low, house.weather, spots, setting) {
+      advice.ties_for_coldest(spot, picked, spots, setting, limit)
+    }
+  } by {
+    low_carries_over(house, rules.temperature(spot, setting, hour), spots, setting)
+    has_a_pick(house, spot, setting, hour)
   }
 }
 
@@ -133,22 +172,13 @@ proof fn advice_carries_over(house: House, advised: Advice, spots: [Exposure]) {
 
   setting_carries_over(house, advised.setting, spots)
   if advised.blame is some(blame) {
-    (picked, spot, setting) = (house.harshest, blame.spot, blame.too_low)
-    safety_carries_over(house, spots[spot], setting)
-    model.warmer_is_above(house.goal.limit)
-    prove every at in 0..picked.size() {
-      if advice.is_unbeaten(
-        picked.temperature(at, spots[spot], setting),
-        spot,
-        picked,
-        spots,
-        setting,
-      ) {
-        rules.is_coldest(spot, house.weather, spots, setting)
-      }
+    (setting, limit) = (blame.too_low, house.goal.limit)
+    safety_carries_over(house, spots[blame.spot], setting)
+    prove every spot in spots {
+      rules.ties_for_coldest(spot, house.weather, spots, setting, limit)
+        == advice.ties_for_coldest(spot, house.harshest, spots, setting, limit)
     } by {
-      low_carries_over(house, picked.temperature(at, spots[spot], setting), spot, spots, setting)
-      has_an_hour(house, spots[spot], setting, at)
+      tie_carries_over(house, spot, spots, setting)
     }
   }
 }
