@@ -67,8 +67,9 @@
   insulated one, and the warnings end that paragraph. "Not allow a lower setting" names none, and nor
   does the insulated schedule.
 - Those limits on readings are in the thermostat's units, and a value within 0.001 of one is on it.
-- The worst spot is the coldest one degree below the recommendation, or at the highest setting if
-  none is safe. A tie goes to the first in the readings.
+- The worst spot is one that's too cold one degree below the recommendation, or at the highest setting
+  if none is safe. Of those, it's the first in the readings that's within 0.001 degree of the coldest.
+  That goes for the advice after insulating, and for each leg, too.
 - If the outdoor air never reaches the margin, the advice is that no heating is needed.
 - If no setting is safe, the table and `--hourly` are for the highest setting. With `--away`, `--hourly`
   has only the trip's hours, each at its leg's setting, or at the highest if the leg has no safe one.

@@ -148,8 +148,8 @@ Proved, for any fitted spots and every hour of the weather that was read:
   whole degree does. To allow for rounding, a pipe that clears the margin by 0.002 degree or less may
   count as too cold. An hour with no wind speed counts as calm.
 - If any setting up to the highest is safe, one is recommended. Otherwise the exit code isn't 0.
-- The blamed pipe is too cold one degree lower, or at the highest setting if none is safe. It's the
-  coldest pipe there, and the first of a tie.
+- The blamed pipe is too cold one degree lower, or at the highest setting if none is safe. Of the pipes
+  that are too cold there, it's the first whose estimate is within 0.001 degree of the coldest.
 - The setting and the blamed pipe after insulating are right in the same way, with the other pipes as
   they are. Insulating never raises the setting.
 - Insulating cuts the spot's `calm` and `per_wind` by the percentage in the report, to within rounding.

@@ -119,7 +119,7 @@ pub fn after_insulating(
   advise(hours, changed, goal)
 }
 
-// Of the spots that this setting leaves too cold, returns the coldest, or the first of a tie.
+// Of the spots that this setting leaves too cold, returns the first that ties for coldest.
 fn worst_spot(hours: Hours, spots: [Exposure], setting: Setting, limit: Degrees) -> Size {
   proved require not keeps_safe(hours, spots, setting, limit)
 
@@ -127,23 +127,33 @@ fn worst_spot(hours: Hours, spots: [Exposure], setting: Setting, limit: Degrees)
   claim any at in 0..hours.size() { not hours.is_safe(at, spots[result], setting, limit) }
   claim is_worst(result, hours, spots, setting, limit)
 
-  proof model.warmer_is_above(limit)
-  var worst: Size? = none, lowest = F32(0)
-  for spot, exposure in spots {
-    invariant if worst is some(found) {
-      found < spot
-        and not model.is_above(lowest, limit)
-        and estimate.is_reached(lowest, hours, spots[found], setting)
-        and is_unbeaten(lowest, hours, spots[..spot], setting)
-    } else {
-      keeps_safe(hours, spots[..spot], setting, limit)
-    }
-
-    if estimate.first_unsafe_hour(hours, exposure, setting, limit) is none { continue }
-    temperature = estimate.lowest(hours, exposure, setting)
-    prove not model.is_above(temperature, limit)
-    if worst is none or temperature < lowest { (worst, lowest) = (spot, temperature) }
+  lows = spots.map(exposure => estimate.lowest(hours, exposure, setting))
+  coldest = lows.min() else panic("a setting that isn't safe has some spot")
+  prove every spot in 0..spots.size {
+    ties_for_coldest(spots[spot], hours, spots, setting, limit)
+      == (not model.is_above(lows[spot], limit) and model.is_as_cold(lows[spot], coldest))
+  } by {
+    lowest_decides_a_tie(lows[spot], spots[spot], hours, spots, setting, limit)
+    prove is_unbeaten(lows[spot], hours, spots, setting) == model.is_as_cold(lows[spot], coldest)
   }
 
-  worst else panic("a setting that isn't safe leaves some spot too cold")
+  lows.find_where(low => not model.is_above(low, limit) and low - F32(model.tolerance) <= coldest)
+    else panic("a setting that isn't safe leaves the coldest spot too cold")
+}
+
+proof fn lowest_decides_a_tie(
+  low: F32,
+  spot: Exposure,
+  hours: Hours,
+  spots: [Exposure],
+  setting: Setting,
+  limit: Degrees,
+) {
+  require estimate.is_lowest(low, hours, spot, setting)
+
+  claim ties_for_coldest(spot, hours, spots, setting, limit)
+    == (not model.is_above(low, limit) and is_unbeaten(low, hours, spots, setting))
+
+  model.warmer_is_above(limit)
+  model.colder_is_as_cold()
 }

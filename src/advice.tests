@@ -20,6 +20,21 @@ test "of spots that need the same setting, the colder is blamed, and then the fi
     == Advice { setting: 65, blame: Blame { spot: 1, too_low: 64 } }
 }
 
+// At 64 degrees, 0.00001 of exposure is 0.00054 degree.
+test "a tie is measured from the coldest spot, and not from one to the next" {
+  expect advise(hours, [calm(0.505), calm(0.50501), calm(0.50502)], goal).blame?.spot == 1
+}
+
+test "a spot that's safe isn't blamed, however close it is to the coldest" {
+  expect advise(hours, [calm(0.49998), calm(0.49999)], goal)
+    == Advice { setting: 65, blame: Blame { spot: 1, too_low: 64 } }
+}
+
+test "a tie goes to the first after insulating too" {
+  expect after_insulating(hours, [calm(0.6), calm(0.505), calm(0.50501)], goal, 0, 50).blame?.spot
+    == 1
+}
+
 test "no setting is recommended if none is safe" {
   expect advise(hours, [calm(0.8), calm(0.9)], goal)
     == Advice { setting: none, blame: Blame { spot: 1, too_low: 90 } }
