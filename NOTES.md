@@ -1,10 +1,10 @@
 # Notes
 
 ## Open questions
-- **Should a row with the `--no-value` code in just one cell lose its other value too?** The ticket
-  says to leave a dud out. But dropping `-20,-99` would lose a real -20 °F, and dropping `-99,30` a real
-  wind, so the advice could be too low, against rules 1 and 8. Dropping a dud at either end of the file
-  would hide missing hours, against rules 3 and 9. So only the code is left out, as a blank cell is.
+- **Which fit decides that a spot changes too much with the wind?** The ticket puts the cap in the fit,
+  and says that the refusals stay. With the cap, a pipe that reads 60 °F in still air and -20 °F in
+  1 mph, at 20 °F outside, would be accepted. Without it, one that goes from 56 to 20 °F in 0.5 mph, and
+  stays there in a gale, would be. To keep rule 6, a spot is refused if either fit is too steep.
 
 ## Rules that must always hold
 1. At the recommended setting, every pipe stays above the safety margin in every hour that has a

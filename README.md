@@ -54,7 +54,9 @@ Both are CSV. Columns and rows may be in any order, and other columns are ignore
 
     ./thermostat weather.csv readings.csv --margin 8 --price 0.31 --hourly > hours.csv
 
-It exits with 0 for advice, 1 if no setting is safe, 2 for bad input and 3 if output was lost.
+`--hourly` quotes a row's cells from its first negative number on, so read its output as CSV.
+
+The command exits with 0 for advice, 1 if no setting is safe, 2 for bad input and 3 if output was lost.
 
 ## A setting for each month away
     ./thermostat weather.csv readings.csv --away 11-15:04-10
@@ -113,8 +115,13 @@ and any warning 7 ends the paragraph. The insulated schedule names no settings, 
 
 A warning changes neither the setting nor the exit code. These are simple checks, so **advice with no
 warning is still only as good as the readings.**
+- A reading gets its whole hour's worst weather (the UTC hour, if times have offsets), so take readings
+  in steady weather.
+- A fit's miss grows in colder weather. The table and warning 5 give it in the reading's own weather.
+- Ditto marks are CSV quotes, and can hide a line, in either file.
 
 The weather has limits too:
+- Too little weather gets no warning, and a leg's Missing leaves out the rest of its window.
 - An hour with no wind speed in any of its rows is checked as calm, which may flatter a drafty spot.
   The report counts those hours.
 - December to February decide whether a winter is full, and its cost covers only the hours supplied.

@@ -1,4 +1,5 @@
 # Reviews
+Both bugs below have since been fixed, and the owner has settled the other points.
 
 ## 2027-01-08, at d1507dc
 One bug was found.
