@@ -123,6 +123,7 @@ pub fn after_insulating(
 fn worst_spot(hours: Hours, spots: [Exposure], setting: Setting, limit: Degrees) -> Size {
   proved require not keeps_safe(hours, spots, setting, limit)
 
+  claim never panics
   claim result < spots.size
   claim any at in 0..hours.size() { not hours.is_safe(at, spots[result], setting, limit) }
   claim is_worst(result, hours, spots, setting, limit)
@@ -137,6 +138,9 @@ fn worst_spot(hours: Hours, spots: [Exposure], setting: Setting, limit: Degrees)
     prove is_unbeaten(lows[spot], hours, spots, setting) == model.is_as_cold(lows[spot], coldest)
   }
 
+  proof model.warmer_is_above(limit)
+  proof model.colder_is_as_cold()
+  prove not model.is_above(coldest, limit) and model.is_as_cold(coldest, coldest)
   lows.find_where(low => not model.is_above(low, limit) and low - F32(model.tolerance) <= coldest)
     else panic("a setting that isn't safe leaves the coldest spot too cold")
 }
