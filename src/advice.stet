@@ -138,6 +138,7 @@ fn worst_spot(hours: Hours, spots: [Exposure], setting: Setting, limit: Degrees)
     prove is_unbeaten(lows[spot], hours, spots, setting) == model.is_as_cold(lows[spot], coldest)
   }
 
+  // The coldest spot is too cold, and ties with itself, so some spot is found.
   proof model.warmer_is_above(limit)
   proof model.colder_is_as_cold()
   prove not model.is_above(coldest, limit) and model.is_as_cold(coldest, coldest)

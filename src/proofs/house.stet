@@ -173,7 +173,6 @@ proof fn advice_carries_over(house: House, advised: Advice, spots: [Exposure]) {
   setting_carries_over(house, advised.setting, spots)
   if advised.blame is some(blame) {
     (setting, limit) = (blame.too_low, house.goal.limit)
-    safety_carries_over(house, spots[blame.spot], setting)
     prove every spot in spots {
       rules.ties_for_coldest(spot, house.weather, spots, setting, limit)
         == advice.ties_for_coldest(spot, house.harshest, spots, setting, limit)
