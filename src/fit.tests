@@ -36,6 +36,15 @@ test "wind adds nothing to a spot that's always as cold as outdoors" {
     == Exposure { calm: 1.0, per_wind: 0.0 }
 }
 
+test "a reading that's colder than outdoors brings the fit just up to the cap" {
+  exposure = fit([
+    Reading { ..reading(58.123386, 3.1), outdoor: 57.0 },
+    Reading { ..reading(6.8060617, 9.3), outdoor: 9.9 },
+  ]).exposure
+  expect (exposure.in_wind(3.1) - 0.625538).abs() < 1e-6
+  expect (exposure.calm + exposure.per_wind * 9.3 - 1.0).abs() < 1e-6
+}
+
 // Losing one step in 10 mph misses all four by half a step. Losing two misses the last by a step.
 test "rounding doesn't break a tie between two quite different fits" (air: u8, size: u8) {
   (outdoor, step) = (F64(air) / 10.0, F64(size % 100 + 1) / 10.0)
@@ -142,7 +151,10 @@ test "no allowed exposure matches the readings better than the fitted one" (seed
 test "and none that has less effect of wind matches them as well" (seed: u16) {
   readings = drafty_readings(seed)
   fitted = fit(readings).exposure
-  to_match = plain_miss(readings, fitted)
+
+  // A fit that reaches the cap in just one reading's wind can round to a little short of it.
+  rounded_up = Exposure { ..fitted, per_wind: fitted.per_wind + 1e-7 }
+  to_match = min(plain_miss(readings, fitted), plain_miss(readings, rounded_up))
   calmer = rivals(fitted).filter(rival => rival.per_wind < fitted.per_wind - 5e-5)
   expect calmer.first_where(rival => plain_miss(readings, rival) <= to_match) is none
 }
