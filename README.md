@@ -164,10 +164,10 @@ Proved, for any fitted spots and every hour of the weather that was read:
 - The command exits with 3 if it's told that a write of its advice failed.
 
 Only tested: the fit, the table, the hour that's named as the coldest, the savings and all the
-printing. So **it isn't proved that a modeled pipe matches its readings.** For rule 10, src/fit.tests
+printing. So **it isn't proved that a modeled pipe matches its readings.** For rule 8, src/fit.tests
 tries the fits of drawn readings against a grid of all the allowed exposures.
 
-### The warnings (rules 7 and 11)
+### The warnings (rule 7)
 Proved: if one of a fitted spot's readings has the pipe at or below freezing plus the margin, with the
 house at least as warm as the recommended setting, some warning is written for the report. If that's so
 of a new setting after insulating, and the spot isn't the insulated one, that paragraph ends with a
@@ -176,7 +176,7 @@ warning.
 Only tested: which spot and reading it names, its words and its place in the report, working out what
 a reading would be at the setting, and the other six warnings.
 
-### The schedule (rules 7, 8 and 9)
+### The schedule (rules 1, 2, 3 and 7)
 Proved, for any trip and any weather:
 - A leg's setting and worst spot are right in the same sense as the advice above, for exactly the
   supplied hours in its window. So is each setting of the insulated schedule. Neither is ever above the
