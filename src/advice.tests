@@ -30,7 +30,7 @@ test "a spot that's safe isn't blamed, however close it is to the coldest" {
     == Advice { setting: 65, blame: Blame { spot: 1, too_low: 64 } }
 }
 
-test "a tie goes to the first after insulating too" {
+test "a tie after insulating goes to the first spot" {
   expect after_insulating(hours, [calm(0.6), calm(0.505), calm(0.50501)], goal, 0, 50).blame?.spot
     == 1
 }

@@ -14,7 +14,7 @@ test "temperatures agree with the plain version" (seed: u16, size: u8, setting: 
   expect_plain_temperatures(samples.hours(seed, size), samples.exposures(seed, 1)[0], setting)
 }
 
-test "they agree at the ends of every range" (
+test "temperatures agree with the plain version at the ends of every range" (
   weather: List<(Degrees, Speed)>,
   exposure: Exposure,
   setting: Setting,

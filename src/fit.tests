@@ -148,7 +148,7 @@ test "no allowed exposure matches the readings better than the fitted one" (seed
   expect rivals(fitted).first_where(rival => plain_miss(readings, rival) < to_beat) is none
 }
 
-test "and none that has less effect of wind matches them as well" (seed: u16) {
+test "no exposure with less effect of wind matches the readings as well as the fit" (seed: u16) {
   readings = drafty_readings(seed)
   fitted = fit(readings).exposure
 

@@ -22,12 +22,12 @@ test "numbers on either side of a tie print as to_fixed has them" (steps: i32, p
   expect_as_to_fixed(around((F64(steps % 1_100_000) + 0.5) / 10.0.powi(places)), places)
 }
 
-test "so do those that gain a digit" {
+test "numbers that gain a digit print as to_fixed has them" {
   (places, digits, sign) = (each(2..=4), each(0..=12), each(1.0, -1.0))
   expect_as_to_fixed(around(sign * (10.0.powi(digits) - 0.5) / 10.0.powi(places)), places)
 }
 
-test "so do exact ties, and both zeros" {
+test "exact ties, and both zeros, print as to_fixed has them" {
   sign = F32(each(1.0, -1.0))
   expect_as_to_fixed(List.filled_by(batch, at => sign * F32(at) / 32.0), each(2..=4))
 }

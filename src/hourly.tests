@@ -53,7 +53,7 @@ test "usual weather is printed as the plain version has it" (seed: u16, rows: u8
   expect_plain_text(house_of(weather, :unstated, samples.exposures(seed, 3), 0.31), 55)
 }
 
-test "so are the ends of every range" (
+test "the ends of every range are printed as the plain version has them" (
   first: (i16, Degrees, Speed?),
   more: List<(i16, Degrees, Speed?)>,
   zone: Zone,

@@ -1,6 +1,7 @@
 // These tests run the real main on a simulated machine.
 import random
 import server/scenarios { CommandResult, run_command, start_command, write_file }
+import ./fixtures { kitchen, kitchen_and_cellar, three_hours }
 import ./units { Units }
 
 // 02:00 has no temperature, 04:00 and 05:00 have no row, and 06:00 has no wind.
@@ -300,20 +301,10 @@ test "a file that's read in pieces gets the same report, or the same refusal" wi
 }
 
 test "a wind counts even if its row has no temperature" with scenarios {
-  outside = """
-    time,outdoor_f,wind_mph
-    2024-01-15 00:00,0,0
-    2024-01-15 01:00,0,10
-    2024-01-15 02:00,10,5
+  outside = three_hours + """
     2024-01-15 02:30,12,1
     2024-01-15 03:00,-12,0
     2024-01-15 03:30,M,10
-    """
-  inside = """
-    time,spot,indoor_f,pipe_f
-    2024-01-15 00:00,Kitchen,60,48
-    2024-01-15 01:00,Kitchen,60,36
-    2024-01-15 02:00,Kitchen,60,45
     """
   stdout = """
     Set the thermostat to 70 °F.
@@ -338,10 +329,10 @@ test "a wind counts even if its row has no temperature" with scenarios {
     Missing hours: 0 of 4
 
     """
-  expect run_on(outside, inside) == CommandResult { stdout }
+  expect run_on(outside, kitchen) == CommandResult { stdout }
 }
 
-test "it counts in the fit and in --hourly too, but not for any other hour" with scenarios {
+test "a wind with no temperature counts in the fit and --hourly, for just its hour" with scenarios {
   outside = """
     time,outdoor_f,wind_mph
     2024-01-15 03:10,,12
@@ -354,12 +345,6 @@ test "it counts in the fit and in --hourly too, but not for any other hour" with
     2024-01-15 05:00,20,
     2024-01-15 01:45,M,10
     """
-  inside = """
-    time,spot,indoor_f,pipe_f
-    2024-01-15 00:00,Kitchen,60,48
-    2024-01-15 01:00,Kitchen,60,36
-    2024-01-15 02:00,Kitchen,60,45
-    """
   stdout = """
     Time,Outdoor °F,Wind mph,Cost $,Kitchen °F
     2024-01-15 00:00,0.00,0.00,0.6979,53.600
@@ -369,7 +354,7 @@ test "it counts in the fit and in --hourly too, but not for any other hour" with
     2024-01-15 05:00,20.00,,0.4896,57.600
 
     """
-  result = run_on(outside, inside, "--hourly")
+  result = run_on(outside, kitchen, "--hourly")
   expect result.exit_code == 0 and result.stdout == stdout
   expect result.stderr.contains("Hours with no wind speed: 1.")
 }
@@ -418,7 +403,7 @@ test "a reading that contradicts the advice gets a warning" with scenarios {
   expect run_on(zero_weather, one_cold_reading) == CommandResult { stdout }
 }
 
-test "so does one that would, if it were taken at the recommended setting" with scenarios {
+test "a reading that would be too cold at the recommended setting gets a warning" with scenarios {
   inside = """
     time,spot,indoor_f,pipe_f
     2024-01-15 00:00,Bath,70,63
@@ -458,7 +443,7 @@ test "so does one that would, if it were taken at the recommended setting" with 
   expect run_on(zero_weather, inside) == CommandResult { stdout }
 }
 
-test "there's no such warning when no setting is safe" with scenarios {
+test "a cold reading gets no warning when no setting is safe" with scenarios {
   stdout = """
     No setting up to 49 °F is safe.
     None keeps every pipe above 37.0 °F in the 4 hours of weather.
@@ -536,7 +521,7 @@ test "a spot whose only windy reading was on a mild day gets a warning" with sce
   expect run_on(outside, inside) == CommandResult { stdout }
 }
 
-test "a day that's just cold enough, and just windier enough, needs none" with scenarios {
+test "a day that's just cold enough, and just windy enough, gets no warning" with scenarios {
   outside = """
     time,outdoor_f,wind_mph
     2024-01-15 00:00,0,0
@@ -616,29 +601,10 @@ test "two readings that are entered twice still get their warning" with scenario
   expect run_on(outside, inside) == CommandResult { stdout }
 }
 
-const before_outage = """
-  time,outdoor_f,wind_mph
-  2024-01-15 00:00,0,0
-  2024-01-15 01:00,0,10
-  2024-01-15 02:00,10,5
-
-  """
-
-const with_outage = before_outage + """
+const with_outage = three_hours + """
   2024-01-15 03:00,-99,-99
   2024-01-15 04:00,-99.0,
   2024-01-15 05:00,20,0
-
-  """
-
-const two_spots = """
-  time,spot,indoor_f,pipe_f
-  2024-01-15 00:00,Kitchen,60,48
-  2024-01-15 01:00,Kitchen,60,36
-  2024-01-15 02:00,Kitchen,60,45
-  2024-01-15 00:00,Cellar,60,42
-  2024-01-15 01:00,Cellar,60,42
-  2024-01-15 02:00,Cellar,60,45
 
   """
 
@@ -668,11 +634,12 @@ test "hours with just the archive's code are missing" with scenarios {
       2 hours from 2024-01-15 03:00
 
     """
-  expect run_on(with_outage, two_spots, "--price 0.24 --no-value -99") == CommandResult { stdout }
+  expect run_on(with_outage, kitchen_and_cellar, "--price 0.24 --no-value -99")
+    == CommandResult { stdout }
 }
 
 test "other rows in the code's hour still count" with scenarios {
-  outside = before_outage + """
+  outside = three_hours + """
     2024-01-15 02:30,999.9,999.9
     2024-01-15 03:10,999.9,999.9
     2024-01-15 03:50,-6,10
@@ -705,7 +672,8 @@ test "other rows in the code's hour still count" with scenarios {
       1 hour from 2024-01-15 04:00
 
     """
-  expect run_on(outside, two_spots, "--price 0.24 --no-value 999.9") == CommandResult { stdout }
+  expect run_on(outside, kitchen_and_cellar, "--price 0.24 --no-value 999.9")
+    == CommandResult { stdout }
 }
 
 test "the code is in the file's units, and means nothing in other columns" with scenarios {
@@ -760,13 +728,13 @@ test "--hourly has no row for the code" with scenarios {
     2024-01-15 05:00,20.00,0.00,0.4200,53.600,49.400
 
     """
-  result = run_on(with_outage, two_spots, "--price 0.24 --hourly --no-value -99.0")
+  result = run_on(with_outage, kitchen_and_cellar, "--price 0.24 --hourly --no-value -99.0")
   expect result.exit_code == 0 and result.stdout == stdout
   expect result.stderr.contains("Missing hours: 2 of 6")
 }
 
 test "a leg counts the code's hours as missing" with scenarios {
-  outside = before_outage + """
+  outside = three_hours + """
     2024-01-31 22:00,20,0
     2024-01-31 23:00,-99,-99
     2024-02-01 00:00,-99,-99
@@ -806,34 +774,34 @@ test "a leg counts the code's hours as missing" with scenarios {
     No trip has enough weather for an average cost.
 
     """
-  expect run_on(outside, two_spots, "--price 0.24 --away 01-31:02-01 --no-value -99")
+  expect run_on(outside, kitchen_and_cellar, "--price 0.24 --away 01-31:02-01 --no-value -99")
     == CommandResult { stdout }
 }
 
 test "an impossible number that isn't the code is still refused" with scenarios {
-  outside = before_outage + """
+  outside = three_hours + """
     2024-01-15 03:00,-99,-99
     2024-01-15 04:00,20,-99.1
     2024-01-15 05:00,20,0
 
     """
-  expect run_on(outside, two_spots, "--price 0.24 --no-value -99")
+  expect run_on(outside, kitchen_and_cellar, "--price 0.24 --no-value -99")
     == refused(`w: line 6: wind_mph "-99.1" isn't a possible wind speed`)
 }
 
 test "a reading is refused if its hour has just the code" with scenarios {
-  outside = before_outage + "2024-01-15 03:00,-99,-99\n2024-01-15 04:00,20,0\n"
+  outside = three_hours + "2024-01-15 03:00,-99,-99\n2024-01-15 04:00,20,0\n"
   expect run_on(
     outside,
-    two_spots + "2024-01-15 03:00,Cellar,60,45\n",
+    kitchen_and_cellar + "2024-01-15 03:00,Cellar,60,45\n",
     "--price 0.24 --no-value -99",
   ) == refused("r: line 8: the weather file has no temperature for 2024-01-15 03:00")
 }
 
 test "the code has to be a finite number" with scenarios {
   result = run_on(
-    before_outage,
-    two_spots,
+    three_hours,
+    kitchen_and_cellar,
     "--no-value {each("down", "nan", "NaN", "inf", "-inf", "1e999", "")}",
   )
   expect result.exit_code == 2 and result.stdout == ""
@@ -841,9 +809,8 @@ test "the code has to be a finite number" with scenarios {
 }
 
 test "a second code is refused, and doesn't replace the first" with scenarios {
-  outside = before_outage + "2024-01-15 03:00,-99,999.9\n"
-  inside = two_spots.lines()[..4].join("\n")
-  result = run_on(outside, inside, "--price 0.24 --no-value -99 --no-value 999.9")
+  outside = three_hours + "2024-01-15 03:00,-99,999.9\n"
+  result = run_on(outside, kitchen, "--price 0.24 --no-value -99 --no-value 999.9")
   expect result.exit_code == 2 and result.stdout == ""
   expect result.stderr.lines()[0].contains("--no-value")
 }
@@ -858,7 +825,7 @@ test "--no-value is refused just if it's repeated, whatever its codes, spelling 
   }
 
   rng.shuffle(edit options)
-  result = run_on(before_outage, two_spots, options.join(" "))
+  result = run_on(three_hours, kitchen_and_cellar, options.join(" "))
   if count > 1 {
     expect result.exit_code == 2 and result.stdout == ""
     expect result.stderr.lines()[0].contains("--no-value")
@@ -868,13 +835,13 @@ test "--no-value is refused just if it's repeated, whatever its codes, spelling 
 }
 
 test "the code means nothing in the readings" with scenarios {
-  expect run_on(before_outage, two_spots, "--no-value {each(60, 42)}")
-    == run_on(before_outage, two_spots)
+  expect run_on(three_hours, kitchen_and_cellar, "--no-value {each(60, 42)}")
+    == run_on(three_hours, kitchen_and_cellar)
 }
 
 test "-99 °F is a temperature unless it's named as the code" with scenarios {
-  outside = before_outage + "2024-01-15 03:00,-99,0\n"
-  expect run_on(outside, two_spots, each("", "--no-value 999.9")).stdout
+  outside = three_hours + "2024-01-15 03:00,-99,0\n"
+  expect run_on(outside, kitchen_and_cellar, each("", "--no-value 999.9")).stdout
     .contains("with -99.0 °F outside")
 }
 
@@ -887,7 +854,7 @@ test "a real temperature or wind beside the code still raises the setting" with 
 
   // These send the file to each reader in turn.
   (start, end) = (each("", "\n"), "\n".repeat(each(1, 140_000)))
-  expect run_on(start + before_outage + rows + end, two_spots, "--no-value -99").stdout
+  expect run_on(start + three_hours + rows + end, kitchen_and_cellar, "--no-value -99").stdout
     .starts_with("Set the thermostat to 76 °F.")
 }
 
@@ -935,7 +902,7 @@ test "a reading that's as cold as outdoors doesn't make a setting safe" with sce
   expect run_on(outside, inside, "--price 0.24") == CommandResult { exit_code: 1, stdout }
 }
 
-test "nor does one that's nearly as cold lower the setting" with scenarios {
+test "a reading that's nearly as cold as outdoors doesn't lower the setting" with scenarios {
   outside = rising_wind + "2024-01-15 04:00,20,15\n"
   inside = crawl_space + "2024-01-15 03:00,Crawl space,60,40.5\n"
   stdout = """
@@ -1095,7 +1062,7 @@ test "another spot's reading that contradicts the offer gets a warning" with sce
   expect run_on(ten_degrees, one_cold_bath_reading, "--price 0.24") == CommandResult { stdout }
 }
 
-test "so it does if only insulating would make a setting safe" with scenarios {
+test "an offer that makes a setting safe is tried against other spots' readings" with scenarios {
   stdout = """
     No setting up to 55 °F is safe.
     None keeps every pipe above 37.0 °F in the 3 hours of weather.

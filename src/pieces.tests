@@ -16,7 +16,7 @@ test "pieces of any size give the weather of the whole text" (seed: u16, rows: u
   expect_accepted(samples.weather_text(seed, 5 + rows % 64), 1 + Int(size) * 3)
 }
 
-test "so do rows out of order, blank lines, CR LF and a last line with no ending" {
+test "pieces can have rows out of order, blank lines, CR LF and a last line with no ending" {
   text = "\u{feff}wind_mph,Time,outdoor_c\r\n3,2024-01-15 07:00,1\r\n\r\n,2024-01-15 09:00,\r\n"
     + "\"4\",2024-01-15 06:00,2\r\n9,2024-01-15 07:30,5"
   expect_accepted(text, each(1..140))

@@ -83,7 +83,11 @@ test "the winds' span is judged as it's written" (seed: u16, given: Units, is_sh
     == is_short
 }
 
-test "so is the house's lead over outdoors" (seed: u16, given: Units, is_short: Bool) {
+test "the house's lead over outdoors is judged as it's written" (
+  seed: u16,
+  given: Units,
+  is_short: Bool,
+) {
   outdoor = Int(seed) * 37 % 12_000 - 7000
   for lead in [100, if given is :us { 1800 } else { 1000 }] {
     indoor = outdoor + lead - Int(is_short)
@@ -93,7 +97,12 @@ test "so is the house's lead over outdoors" (seed: u16, given: Units, is_short: 
   }
 }
 
-test "and so is the fit's miss" (seed: u16, margin: u8, given: Units, is_over: Bool) {
+test "the fit's miss is judged as it's written" (
+  seed: u16,
+  margin: u8,
+  given: Units,
+  is_over: Bool,
+) {
   (pipe, miss) = (Int(seed) * 37 % 2000, max(Int(margin), 50) + Int(is_over))
   rows = [(0, miss), (0, -miss), (1000, miss), (1000, -miss)].map(((wind, error)) => Taken {
     outdoor: -1000,
@@ -105,7 +114,7 @@ test "and so is the fit's miss" (seed: u16, margin: u8, given: Units, is_over: B
   expect doubts_of(given, rows, margin)?.has(:poor_fit) == is_over
 }
 
-test "and so are a cold day, and the span of the cold days' winds" (
+test "a cold day, and the span of the cold days' winds, are judged as they're written" (
   seed: u16,
   given: Units,
   is_mild: Bool,

@@ -1,5 +1,6 @@
 // These tests run the whole command with `--away`.
 import server/scenarios { CommandResult }
+import ./fixtures { kitchen, kitchen_and_cellar, three_hours }
 import ./main { refused, run_on }
 
 const one_winter = """
@@ -15,21 +16,6 @@ const one_winter = """
   2024-03-20 05:00,31,0
   2024-04-05 05:00,45,20
   2024-04-05 06:00,M,20
-
-  """
-
-const kitchen = """
-  time,spot,indoor_f,pipe_f
-  2024-01-15 00:00,Kitchen,60,48
-  2024-01-15 01:00,Kitchen,60,36
-  2024-01-15 02:00,Kitchen,60,45
-
-  """
-
-const kitchen_and_cellar = kitchen + """
-  2024-01-15 00:00,Cellar,60,42
-  2024-01-15 01:00,Cellar,60,42
-  2024-01-15 02:00,Cellar,60,45
 
   """
 
@@ -69,11 +55,7 @@ test "a leg can have a safe setting when the whole year has none" with scenarios
 }
 
 test "the first leg with no weather of its own stops the command" with scenarios {
-  outside = """
-    time,outdoor_f,wind_mph
-    2024-01-15 00:00,0,0
-    2024-01-15 01:00,0,10
-    2024-01-15 02:00,10,5
+  outside = three_hours + """
     2024-02-01 00:00,10,0
     2024-02-28 00:00,10,0
     2024-03-02 00:00,M,5
@@ -157,8 +139,7 @@ fn rows(date: Str, values: Str, start: Int = 0, end: Int = 24) -> Text {
 }
 
 // Each of the lone cold hours is just inside a window, or just outside one.
-const two_trips = "time,outdoor_f,wind_mph\n"
-  + "2024-01-15 00:00,0,0\n2024-01-15 01:00,0,10\n2024-01-15 02:00,10,5\n"
+const two_trips = three_hours
   + rows("2024-01-31", "20,0")
   + rows("2024-02-01", "20,0")
   + "2024-02-08 23:00,5,0\n2024-02-09 00:00,-10,0\n"
