@@ -1,6 +1,7 @@
 // These tests run the real main on a simulated machine.
 import random
 import server/scenarios { CommandResult, run_command, start_command, write_file }
+import ./csv_files { ReadingLine, WeatherLine }
 import ./fixtures { kitchen, kitchen_and_cellar, three_hours }
 import ./units { Units }
 
@@ -1139,7 +1140,6 @@ test "of two pipes that fall to the same temperature, the first is the worst" wi
 
 // The rest is a plain model of the whole command, in °F and mph. It uses none of the program's
 // code.
-data PlainRow { hour: Int, outdoor: F64?, wind: F64? }
 data PlainHour { outdoor: F64, wind: F64 }
 data PlainSpot { calm: F64, per_wind: F64 }
 
@@ -1157,15 +1157,15 @@ fn from_fahrenheit(degrees: F64, wanted: Units) -> F64 {
 }
 
 // The first two rows are for the readings. The others have gaps, repeats and blanks.
-fn any_rows(edit rng: random.Rng) -> List<PlainRow> {
-  var rows: List<PlainRow> = [
-    PlainRow { hour: 0, outdoor: 2.0, wind: 0.0 },
-    PlainRow { hour: 1, outdoor: 2.0, wind: 12.0 },
+fn any_rows(edit rng: random.Rng) -> List<WeatherLine> {
+  var rows: List<WeatherLine> = [
+    WeatherLine { hour: 0, outdoor: 2.0, wind: 0.0 },
+    WeatherLine { hour: 1, outdoor: 2.0, wind: 12.0 },
   ]
   var hour = 2
   for _ in 0..20 {
     hour += rng.below(3)
-    rows.push(PlainRow {
+    rows.push(WeatherLine {
       hour,
       outdoor: if rng.below(6) == 0 { none } else { F64(rng.below(8) * 85 - 201) / 10.0 },
       wind: if rng.below(6) == 0 { none } else { F64(rng.below(400)) / 10.0 },
@@ -1175,7 +1175,7 @@ fn any_rows(edit rng: random.Rng) -> List<PlainRow> {
   rows
 }
 
-fn plain_hours(rows: [PlainRow], degrees: Units, speed: Units) -> List<PlainHour> {
+fn plain_hours(rows: [WeatherLine], degrees: Units, speed: Units) -> List<PlainHour> {
   rows.group_by(row => row.hour).values().filter_map(repeats => {
     wind = repeats.filter_map(row => row.wind).max() else 0.0
     PlainHour {
@@ -1185,33 +1185,16 @@ fn plain_hours(rows: [PlainRow], degrees: Units, speed: Units) -> List<PlainHour
   })
 }
 
-fn time_text(hour: Int) -> Text { "2024-01-{10 + hour / 24} {(hour % 24).zero_pad(2)}:00" }
-
-fn letter(given: Units) -> Str {
-  if given is :us { "f" } else { "c" }
-}
-
-fn rows_text(rows: [PlainRow], degrees: Units, speed: Units, no_value: Str) -> Text {
-  var text = "time,outdoor_{letter(degrees)},wind_{if speed is :us { "mph" } else { "kmh" }}\n"
-  for row in rows {
-    values = [row.outdoor, row.wind].map(value => value?.to_fixed(1) else "{no_value}")
-    text.add("{time_text(row.hour)},{values.join(",")}\n")
-  }
-
-  text
-}
-
 fn readings_text(spots: [PlainSpot], hours: [PlainHour], thermostat: Units) -> Text {
-  var text = "time,spot,indoor_{letter(thermostat)},pipe_f\n"
+  var lines = List<ReadingLine>()
   for at, spot in spots {
     for hour in 0..2 {
-      text.add(
-        "{time_text(hour)},{at},{from_fahrenheit(68.0, thermostat)},{spot.pipe(68.0, hours[hour])}\n"
-      )
+      (indoor, pipe) = (from_fahrenheit(68.0, thermostat), spot.pipe(68.0, hours[hour]))
+      lines.push(ReadingLine { hour, spot: "{at}", indoor, pipe })
     }
   }
 
-  text
+  csv_files.readings(lines, thermostat, :us)
 }
 
 // How far the coldest pipe stays above the usual margin, in the thermostat's degrees.
@@ -1247,7 +1230,7 @@ test "the report agrees with the plain model, in any units and by either reader"
   no_value = if has_code { code } else if layout is :with_marks { "M" } else { "" }
 
   with_tool(() => {
-    write_file("w", rows_text(rows, degrees, speed, no_value))
+    write_file("w", csv_files.weather(rows, degrees, speed, no_value))
     write_file("r", readings_text(spots, hours, thermostat))
     text =
       run_command("w r --insulation 75" + if has_code { " --no-value {code}" } else { "" }).stdout

@@ -1,3 +1,4 @@
+import ./csv_files { ReadingLine, WeatherLine }
 import ./doubts { Doubt }
 import ./model { Exposure }
 import ./weather_file
@@ -53,33 +54,39 @@ test "a reading that can't be used is refused, with the reason" {
 }
 
 // A reading and its weather, in hundredths, so that the test's own arithmetic is exact.
-data Taken { outdoor: Int, wind: Int, indoor: Int, pipe: Int }
+data Hundredths { outdoor: Int, wind: Int, indoor: Int, pipe: Int }
 
-fn decimal(hundredths: Int) -> Text { (F64(hundredths) / 100.0).to_fixed(2) }
+fn decimal(hundredths: Int) -> F64 { F64(hundredths) / 100.0 }
 
 // Returns none if the readings are refused. The margin is in hundredths too.
-fn doubts_of(given: Units, rows: [Taken], margin: Int = 500) -> List<Doubt>? {
-  (degree, speed) = if given is :us { ("f", "mph") } else { ("c", "kmh") }
-  var outside = "time,outdoor_{degree},wind_{speed}\n"
-  var inside = "time,spot,indoor_{degree},pipe_{degree}\n"
+fn doubts_of(given: Units, rows: [Hundredths], margin: Int = 500) -> List<Doubt>? {
+  var outside = List<WeatherLine>(), inside = List<ReadingLine>()
   for hour, row in rows {
-    outside.add("2024-01-15 0{hour}:00,{decimal(row.outdoor)},{decimal(row.wind)}\n")
-    inside.add("2024-01-15 0{hour}:00,Bath,{decimal(row.indoor)},{decimal(row.pipe)}\n")
+    outside.push(WeatherLine { hour, outdoor: decimal(row.outdoor), wind: decimal(row.wind) })
+    inside.push(ReadingLine {
+      hour,
+      spot: "Bath",
+      indoor: decimal(row.indoor),
+      pipe: decimal(row.pipe),
+    })
   }
 
-  (readings, weather) = (parse(inside), weather_file.parse(outside, given, :unstated))
+  readings = parse(csv_files.readings(inside, given, given))
+  weather = weather_file.parse(csv_files.weather(outside, given, given), given, :unstated)
   spots = readings.fit_spots(weather) catch _ { return none }
   doubts.about(spots[0].fit, spots[0].readings, given, given.freezing + F32(margin) / 100.0)
 }
 
 // In these tests, a difference is either right on its limit or a hundredth on the wrong side.
 test "the winds' span is judged as it's written" (seed: u16, given: Units, is_short: Bool) {
-  calm = Taken { outdoor: 0, wind: Int(seed) * 37 % 20_000, indoor: 2000, pipe: 1500 }
-  windy = Taken { ..calm, wind: calm.wind - Int(is_short) }
-  expect (doubts_of(given, [calm, Taken { ..windy, wind: windy.wind + 100 }]) is none) == is_short
+  calm = Hundredths { outdoor: 0, wind: Int(seed) * 37 % 20_000, indoor: 2000, pipe: 1500 }
+  windy = Hundredths { ..calm, wind: calm.wind - Int(is_short) }
+  expect (doubts_of(given, [calm, Hundredths { ..windy, wind: windy.wind + 100 }]) is none)
+    == is_short
 
   enough = if given is :us { 500 } else { 800 }
-  expect doubts_of(given, [calm, Taken { ..windy, wind: windy.wind + enough }])?.has(:narrow_wind)
+  expect doubts_of(given, [calm, Hundredths { ..windy, wind: windy.wind + enough }])
+      ?.has(:narrow_wind)
     == is_short
 }
 
@@ -91,7 +98,8 @@ test "the house's lead over outdoors is judged as it's written" (
   outdoor = Int(seed) * 37 % 12_000 - 7000
   for lead in [100, if given is :us { 1800 } else { 1000 }] {
     indoor = outdoor + lead - Int(is_short)
-    found = doubts_of(given, [0, 1000].map(wind => Taken { outdoor, wind, indoor, pipe: indoor }))
+    found =
+      doubts_of(given, [0, 1000].map(wind => Hundredths { outdoor, wind, indoor, pipe: indoor }))
     expect (found is none) == (lead == 100 and is_short)
     if lead > 100 { expect found?.has(:mild_weather) == is_short }
   }
@@ -104,7 +112,7 @@ test "the fit's miss is judged as it's written" (
   is_over: Bool,
 ) {
   (pipe, miss) = (Int(seed) * 37 % 2000, max(Int(margin), 50) + Int(is_over))
-  rows = [(0, miss), (0, -miss), (1000, miss), (1000, -miss)].map(((wind, error)) => Taken {
+  rows = [(0, miss), (0, -miss), (1000, miss), (1000, -miss)].map(((wind, error)) => Hundredths {
     outdoor: -1000,
     wind,
     indoor: 3000,
@@ -123,7 +131,7 @@ test "a cold day, and the span of the cold days' winds, are judged as they're wr
   (outdoor, wind) = (Int(seed) * 37 % 12_000 - 7000, Int(seed) * 41 % 20_000)
   (lead, enough) = if given is :us { (1800, 500) } else { (1000, 800) }
   rows = [(lead, 0), (lead - Int(is_mild), enough - Int(is_short)), (500, 1500)].map(
-    ((gap, more)) => Taken {
+    ((gap, more)) => Hundredths {
       outdoor,
       wind: wind + more,
       indoor: outdoor + gap,

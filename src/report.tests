@@ -1,5 +1,6 @@
 // The warnings, against a plain model of them that uses none of the program's arithmetic.
 import random
+import ./csv_files { ReadingLine, WeatherLine }
 import ./readings
 import ./search { Goal }
 import ./units { Units }
@@ -41,25 +42,34 @@ fn any_survey(seed: u16, units: Units, spot_count: Size = 2) -> Survey {
   Survey { units, limit, hours, spots }
 }
 
-fn Air.time(self) -> Text { "2024-01-15 0{@hour}:00" }
+fn Air.time(self) -> Text { csv_files.time(@hour) }
 
-// Returns the recommended setting and the report.
-fn Survey.run(self, highest: Setting = 90) -> (Setting?, Text) {
-  (degree, speed) = if @units is :us { ("f", "mph") } else { ("c", "kmh") }
-  var outside = "time,outdoor_{degree},wind_{speed}\n"
-  for air in @hours {
-    outside.add("{air.time()},{air.outdoor.to_fixed(1)},{air.wind}\n")
-  }
+fn Survey.weather_text(self) -> Text {
+  lines = @hours.map(air => WeatherLine {
+    hour: air.hour,
+    outdoor: air.outdoor.round_to(1),
+    wind: air.wind,
+  })
 
-  var inside = "time,spot,indoor_{degree},pipe_{degree}\n"
+  csv_files.weather(lines, @units, @units)
+}
+
+fn Survey.readings_text(self) -> Text {
+  var lines = List<ReadingLine>()
   for name, spot in @spots {
     for taken in spot {
-      inside.add("{taken.air.time()},{name},{taken.indoor.to_fixed(1)},{taken.pipe.to_fixed(3)}\n")
+      (indoor, pipe) = (taken.indoor.round_to(1), taken.pipe.round_to(3))
+      lines.push(ReadingLine { hour: taken.air.hour, spot: "{name}", indoor, pipe })
     }
   }
 
-  weather = weather_file.parse(outside, @units, :unstated)
-  spots = readings.parse(inside).fit_spots(weather)
+  csv_files.readings(lines, @units, @units)
+}
+
+// Returns the recommended setting and the report.
+fn Survey.run(self, highest: Setting = 90) -> (Setting?, Text) {
+  weather = weather_file.parse(@weather_text(), @units, :unstated)
+  spots = readings.parse(@readings_text()).fit_spots(weather)
   house = House(@units, :unstated, weather, spots, Goal { limit: F32(@limit), highest }, none)
   advised = house.advise()
   (advised.setting, report(house, advised, 50))
