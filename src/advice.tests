@@ -1,3 +1,7 @@
+import server/scenarios { CommandResult }
+import ./fixtures { ten_degrees }
+import ./main { run_on }
+
 const goal = Goal { limit: 37.0, highest: 90 }
 
 // The second hour is milder, but windy.
@@ -51,4 +55,51 @@ test "insulating one spot only helps until another takes over" {
     == Advice { setting: 60, blame: Blame { spot: 1, too_low: 59 } }
   expect after_insulating(hours, spots, goal, 1, each(50, 100))
     == Advice { setting: 56, blame: Blame { spot: 0, too_low: 55 } }
+}
+
+test "of two pipes that fall to the same temperature, the first is the worst" with scenarios {
+  march = List.filled_by(24, hour => "2024-03-15 {hour.zero_pad(2)}:00,10,0\n").join("")
+  inside = """
+    time,spot,indoor_f,pipe_f
+    2024-01-15 00:00,Kitchen,60,38
+    2024-01-15 01:00,Kitchen,60,38
+    2024-01-15 02:00,Kitchen,60,38
+    2024-01-15 00:00,Bath,60,42
+    2024-01-15 01:00,Bath,60,40
+    2024-01-15 02:00,Bath,60,38
+
+    """
+  stdout = """
+    Set the thermostat to 59 °F.
+    That keeps every pipe above 37.0 °F in the 27 hours of weather.
+
+    The worst spot: Kitchen
+    At 58 °F it falls to 36.9 °F on 2024-01-15 00:00,
+    with 10.0 °F outside and a wind of 0.0 mph.
+
+    Spot     Needs  Coldest at 59 °F  Indoor  Outdoor  Per 10 mph  Readings  Worst miss
+    Kitchen  59 °F           37.4 °F   56.0%    44.0%       +0.0%         3      0.0 °F
+    Bath     59 °F           37.4 °F   64.0%    36.0%       +4.0%         3      0.0 °F
+    In still air a spot follows the indoor and outdoor temperatures in those shares.
+    Wind adds to the outdoor share.
+
+    Heating to 59 °F costs $13.23 over all the weather.
+
+    Insulating Kitchen, to cut its exposure by 50%,
+    would not allow a lower setting, or save anything.
+    The worst spot would then be Bath.
+
+    Weather: 2024-01-15 00:00 to 2024-03-15 23:00
+    Missing hours: 1,437 of 1,464, in 1 gap. They weren't checked. The longest:
+      1,437 hours from 2024-01-15 03:00
+
+    Away 03-15 to 03-15
+    Dates           Setting  Worst spot  Hours  Missing
+    03-15 to 03-15    59 °F  Kitchen        24        0
+    Over 1 full trip this averages $11.76, and reaches $11.76 in the trip from 2024-03-15.
+    With Kitchen insulated, the schedule would average $10.32.
+
+    """
+  expect run_on(ten_degrees + march, inside, "--price 0.24 --away 03-15:03-15")
+    == CommandResult { stdout }
 }

@@ -1,4 +1,6 @@
 import random
+import server/scenarios { CommandResult }
+import ./main { run_on }
 import ./plain
 import ./samples
 
@@ -162,4 +164,110 @@ test "no exposure with less effect of wind matches the readings as well as the f
 test "any readings are fitted or refused" (readings: List<Reading>) {
   fitted = fit(readings) catch _ { return }
   expect 0.0 <= fitted.worst_miss <= 290.0
+}
+
+const rising_wind = """
+  time,outdoor_f,wind_mph
+  2024-01-15 00:00,40,0
+  2024-01-15 01:00,40,10
+  2024-01-15 02:00,40,20
+  2024-01-15 03:00,40,35
+
+  """
+
+// It gets as cold as outdoors in a wind of 22.5 mph.
+const crawl_space = """
+  time,spot,indoor_f,pipe_f
+  2024-01-15 00:00,Crawl space,60,58
+  2024-01-15 01:00,Crawl space,60,50
+  2024-01-15 02:00,Crawl space,60,42
+
+  """
+
+test "a reading that's as cold as outdoors doesn't make a setting safe" with scenarios {
+  outside = rising_wind + "2024-01-15 04:00,25,20\n"
+  inside = crawl_space + "2024-01-15 03:00,Crawl space,60,40\n"
+  stdout = """
+    No setting up to 90 °F is safe.
+    None keeps every pipe above 37.0 °F in the 5 hours of weather.
+
+    The worst spot: Crawl space
+    At 90 °F it falls to 31.5 °F on 2024-01-15 04:00,
+    with 25.0 °F outside and a wind of 20.0 mph.
+
+    Spot              Needs  Coldest at 90 °F  Indoor  Outdoor  Per 10 mph  Readings  Worst miss
+    Crawl space  over 90 °F           31.5 °F   90.0%    10.0%      +40.0%         4      0.0 °F
+    In still air a spot follows the indoor and outdoor temperatures in those shares.
+    Wind adds to the outdoor share.
+
+    Insulating Crawl space, to cut its exposure by 50%,
+    would make 47 °F safe.
+
+    Weather: 2024-01-15 00:00 to 2024-01-15 04:00
+    Missing hours: 0 of 5
+
+    """
+  expect run_on(outside, inside, "--price 0.24") == CommandResult { exit_code: 1, stdout }
+}
+
+test "a reading that's nearly as cold as outdoors doesn't lower the setting" with scenarios {
+  outside = rising_wind + "2024-01-15 04:00,20,15\n"
+  inside = crawl_space + "2024-01-15 03:00,Crawl space,60,40.5\n"
+  stdout = """
+    Set the thermostat to 77 °F.
+    That keeps every pipe above 37.0 °F in the 5 hours of weather.
+
+    The worst spot: Crawl space
+    At 76 °F it falls to 36.8 °F on 2024-01-15 04:00,
+    with 20.0 °F outside and a wind of 15.0 mph.
+
+    Spot         Needs  Coldest at 77 °F  Indoor  Outdoor  Per 10 mph  Readings  Worst miss
+    Crawl space  77 °F           37.1 °F   90.0%    10.0%      +40.0%         4      0.5 °F
+    In still air a spot follows the indoor and outdoor temperatures in those shares.
+    Wind adds to the outdoor share.
+
+    Heating to 77 °F costs $2.05 over all the weather.
+
+    Insulating Crawl space, to cut its exposure by 50%,
+    would allow 47 °F, and save $1.50 over all the weather.
+
+    Weather: 2024-01-15 00:00 to 2024-01-15 04:00
+    Missing hours: 0 of 5
+
+    """
+  expect run_on(outside, inside, "--price 0.24") == CommandResult { stdout }
+}
+
+test "of fits that are equally good, the one with the least effect of wind is used" with scenarios {
+  outside = rising_wind + "2024-01-15 04:00,21,12\n"
+  inside = """
+    time,spot,indoor_f,pipe_f
+    2024-01-15 00:00,Crawl space,60,58
+    2024-01-15 02:00,Crawl space,60,40
+    2024-01-15 03:00,Crawl space,60,40
+
+    """
+  stdout = """
+    Set the thermostat to 66 °F.
+    That keeps every pipe above 37.0 °F in the 5 hours of weather.
+
+    The worst spot: Crawl space
+    At 65 °F it falls to 36.8 °F on 2024-01-15 04:00,
+    with 21.0 °F outside and a wind of 12.0 mph.
+
+    Spot         Needs  Coldest at 66 °F  Indoor  Outdoor  Per 10 mph  Readings  Worst miss
+    Crawl space  66 °F           37.2 °F   90.0%    10.0%      +45.0%         3      0.0 °F
+    In still air a spot follows the indoor and outdoor temperatures in those shares.
+    Wind adds to the outdoor share.
+
+    Heating to 66 °F costs $1.49 over all the weather.
+
+    Insulating Crawl space, to cut its exposure by 50%,
+    would allow 45 °F, and save $1.05 over all the weather.
+
+    Weather: 2024-01-15 00:00 to 2024-01-15 04:00
+    Missing hours: 0 of 5
+
+    """
+  expect run_on(outside, inside, "--price 0.24") == CommandResult { stdout }
 }

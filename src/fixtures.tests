@@ -25,3 +25,11 @@ pub const kitchen_and_cellar = kitchen + """
   2024-01-15 02:00,Cellar,60,45
 
   """
+
+pub const ten_degrees = """
+  time,outdoor_f,wind_mph
+  2024-01-15 00:00,10,0
+  2024-01-15 01:00,10,10
+  2024-01-15 02:00,10,20
+
+  """

@@ -1,7 +1,7 @@
 // These tests run the real main on a simulated machine.
 import random
 import server/scenarios { CommandResult, run_command, start_command, write_file }
-import ./fixtures { kitchen, three_hours }
+import ./fixtures { ten_degrees }
 
 // 02:00 has no temperature, 04:00 and 05:00 have no row, and 06:00 has no wind.
 const weather_csv = """
@@ -299,65 +299,6 @@ test "a file that's read in pieces gets the same report, or the same refusal" wi
   })
 }
 
-test "a wind counts even if its row has no temperature" with scenarios {
-  outside = three_hours + """
-    2024-01-15 02:30,12,1
-    2024-01-15 03:00,-12,0
-    2024-01-15 03:30,M,10
-    """
-  stdout = """
-    Set the thermostat to 70 °F.
-    That keeps every pipe above 37.0 °F in the 4 hours of weather.
-
-    The worst spot: Kitchen
-    At 69 °F it falls to 36.6 °F on 2024-01-15 03:00,
-    with -12.0 °F outside and a wind of 10.0 mph.
-
-    Spot     Needs  Coldest at 70 °F  Indoor  Outdoor  Per 10 mph  Readings  Worst miss
-    Kitchen  70 °F           37.2 °F   80.0%    20.0%      +20.0%         3      0.0 °F
-    In still air a spot follows the indoor and outdoor temperatures in those shares.
-    Wind adds to the outdoor share.
-
-    Heating to 70 °F costs $2.94 over all the weather.
-    That assumes $0.25 a degree-day. Give your own with --price.
-
-    Insulating Kitchen, to cut its exposure by 50%,
-    would allow 50 °F, and save $0.83 over all the weather.
-
-    Weather: 2024-01-15 00:00 to 2024-01-15 03:00
-    Missing hours: 0 of 4
-
-    """
-  expect run_on(outside, kitchen) == CommandResult { stdout }
-}
-
-test "a wind with no temperature counts in the fit and --hourly, for just its hour" with scenarios {
-  outside = """
-    time,outdoor_f,wind_mph
-    2024-01-15 03:10,,12
-    2024-01-15 00:00,0,0
-    2024-01-15 01:00,0,
-    2024-01-15 02:00,10,5
-    2024-01-15 02:20,NA,3
-    2024-01-15 03:50,0,2
-    2024-01-15 04:00,M,40
-    2024-01-15 05:00,20,
-    2024-01-15 01:45,M,10
-    """
-  stdout = """
-    Time,Outdoor °F,Wind mph,Cost $,Kitchen °F
-    2024-01-15 00:00,0.00,0.00,0.6979,53.600
-    2024-01-15 01:00,0.00,10.00,0.6979,40.200
-    2024-01-15 02:00,10.00,5.00,0.5938,49.900
-    2024-01-15 03:00,0.00,12.00,0.6979,37.520
-    2024-01-15 05:00,20.00,,0.4896,57.600
-
-    """
-  result = run_on(outside, kitchen, "--hourly")
-  expect result.exit_code == 0 and result.stdout == stdout
-  expect result.stderr.contains("Hours with no wind speed: 1.")
-}
-
 const zero_weather = """
   time,outdoor_f,wind_mph
   2024-01-15 00:00,0,0
@@ -600,112 +541,6 @@ test "two readings that are entered twice still get their warning" with scenario
   expect run_on(outside, inside) == CommandResult { stdout }
 }
 
-const rising_wind = """
-  time,outdoor_f,wind_mph
-  2024-01-15 00:00,40,0
-  2024-01-15 01:00,40,10
-  2024-01-15 02:00,40,20
-  2024-01-15 03:00,40,35
-
-  """
-
-// It gets as cold as outdoors in a wind of 22.5 mph.
-const crawl_space = """
-  time,spot,indoor_f,pipe_f
-  2024-01-15 00:00,Crawl space,60,58
-  2024-01-15 01:00,Crawl space,60,50
-  2024-01-15 02:00,Crawl space,60,42
-
-  """
-
-test "a reading that's as cold as outdoors doesn't make a setting safe" with scenarios {
-  outside = rising_wind + "2024-01-15 04:00,25,20\n"
-  inside = crawl_space + "2024-01-15 03:00,Crawl space,60,40\n"
-  stdout = """
-    No setting up to 90 °F is safe.
-    None keeps every pipe above 37.0 °F in the 5 hours of weather.
-
-    The worst spot: Crawl space
-    At 90 °F it falls to 31.5 °F on 2024-01-15 04:00,
-    with 25.0 °F outside and a wind of 20.0 mph.
-
-    Spot              Needs  Coldest at 90 °F  Indoor  Outdoor  Per 10 mph  Readings  Worst miss
-    Crawl space  over 90 °F           31.5 °F   90.0%    10.0%      +40.0%         4      0.0 °F
-    In still air a spot follows the indoor and outdoor temperatures in those shares.
-    Wind adds to the outdoor share.
-
-    Insulating Crawl space, to cut its exposure by 50%,
-    would make 47 °F safe.
-
-    Weather: 2024-01-15 00:00 to 2024-01-15 04:00
-    Missing hours: 0 of 5
-
-    """
-  expect run_on(outside, inside, "--price 0.24") == CommandResult { exit_code: 1, stdout }
-}
-
-test "a reading that's nearly as cold as outdoors doesn't lower the setting" with scenarios {
-  outside = rising_wind + "2024-01-15 04:00,20,15\n"
-  inside = crawl_space + "2024-01-15 03:00,Crawl space,60,40.5\n"
-  stdout = """
-    Set the thermostat to 77 °F.
-    That keeps every pipe above 37.0 °F in the 5 hours of weather.
-
-    The worst spot: Crawl space
-    At 76 °F it falls to 36.8 °F on 2024-01-15 04:00,
-    with 20.0 °F outside and a wind of 15.0 mph.
-
-    Spot         Needs  Coldest at 77 °F  Indoor  Outdoor  Per 10 mph  Readings  Worst miss
-    Crawl space  77 °F           37.1 °F   90.0%    10.0%      +40.0%         4      0.5 °F
-    In still air a spot follows the indoor and outdoor temperatures in those shares.
-    Wind adds to the outdoor share.
-
-    Heating to 77 °F costs $2.05 over all the weather.
-
-    Insulating Crawl space, to cut its exposure by 50%,
-    would allow 47 °F, and save $1.50 over all the weather.
-
-    Weather: 2024-01-15 00:00 to 2024-01-15 04:00
-    Missing hours: 0 of 5
-
-    """
-  expect run_on(outside, inside, "--price 0.24") == CommandResult { stdout }
-}
-
-test "of fits that are equally good, the one with the least effect of wind is used" with scenarios {
-  outside = rising_wind + "2024-01-15 04:00,21,12\n"
-  inside = """
-    time,spot,indoor_f,pipe_f
-    2024-01-15 00:00,Crawl space,60,58
-    2024-01-15 02:00,Crawl space,60,40
-    2024-01-15 03:00,Crawl space,60,40
-
-    """
-  stdout = """
-    Set the thermostat to 66 °F.
-    That keeps every pipe above 37.0 °F in the 5 hours of weather.
-
-    The worst spot: Crawl space
-    At 65 °F it falls to 36.8 °F on 2024-01-15 04:00,
-    with 21.0 °F outside and a wind of 12.0 mph.
-
-    Spot         Needs  Coldest at 66 °F  Indoor  Outdoor  Per 10 mph  Readings  Worst miss
-    Crawl space  66 °F           37.2 °F   90.0%    10.0%      +45.0%         3      0.0 °F
-    In still air a spot follows the indoor and outdoor temperatures in those shares.
-    Wind adds to the outdoor share.
-
-    Heating to 66 °F costs $1.49 over all the weather.
-
-    Insulating Crawl space, to cut its exposure by 50%,
-    would allow 45 °F, and save $1.05 over all the weather.
-
-    Weather: 2024-01-15 00:00 to 2024-01-15 04:00
-    Missing hours: 0 of 5
-
-    """
-  expect run_on(outside, inside, "--price 0.24") == CommandResult { stdout }
-}
-
 test "a spot whose indoor and pipe values were swapped gets a warning" with scenarios {
   outside = """
     time,outdoor_f,wind_mph
@@ -755,14 +590,6 @@ test "a spot whose indoor and pipe values were swapped gets a warning" with scen
     """
   expect run_on(outside, inside, "--price 0.24") == CommandResult { stdout }
 }
-
-const ten_degrees = """
-  time,outdoor_f,wind_mph
-  2024-01-15 00:00,10,0
-  2024-01-15 01:00,10,10
-  2024-01-15 02:00,10,20
-
-  """
 
 const one_cold_bath_reading = """
   time,spot,indoor_f,pipe_f
@@ -830,51 +657,4 @@ test "an offer that makes a setting safe is tried against other spots' readings"
     """
   expect run_on(ten_degrees, one_cold_bath_reading, "--price 0.24 --highest 55")
     == CommandResult { exit_code: 1, stdout }
-}
-
-test "of two pipes that fall to the same temperature, the first is the worst" with scenarios {
-  march = List.filled_by(24, hour => "2024-03-15 {hour.zero_pad(2)}:00,10,0\n").join("")
-  inside = """
-    time,spot,indoor_f,pipe_f
-    2024-01-15 00:00,Kitchen,60,38
-    2024-01-15 01:00,Kitchen,60,38
-    2024-01-15 02:00,Kitchen,60,38
-    2024-01-15 00:00,Bath,60,42
-    2024-01-15 01:00,Bath,60,40
-    2024-01-15 02:00,Bath,60,38
-
-    """
-  stdout = """
-    Set the thermostat to 59 °F.
-    That keeps every pipe above 37.0 °F in the 27 hours of weather.
-
-    The worst spot: Kitchen
-    At 58 °F it falls to 36.9 °F on 2024-01-15 00:00,
-    with 10.0 °F outside and a wind of 0.0 mph.
-
-    Spot     Needs  Coldest at 59 °F  Indoor  Outdoor  Per 10 mph  Readings  Worst miss
-    Kitchen  59 °F           37.4 °F   56.0%    44.0%       +0.0%         3      0.0 °F
-    Bath     59 °F           37.4 °F   64.0%    36.0%       +4.0%         3      0.0 °F
-    In still air a spot follows the indoor and outdoor temperatures in those shares.
-    Wind adds to the outdoor share.
-
-    Heating to 59 °F costs $13.23 over all the weather.
-
-    Insulating Kitchen, to cut its exposure by 50%,
-    would not allow a lower setting, or save anything.
-    The worst spot would then be Bath.
-
-    Weather: 2024-01-15 00:00 to 2024-03-15 23:00
-    Missing hours: 1,437 of 1,464, in 1 gap. They weren't checked. The longest:
-      1,437 hours from 2024-01-15 03:00
-
-    Away 03-15 to 03-15
-    Dates           Setting  Worst spot  Hours  Missing
-    03-15 to 03-15    59 °F  Kitchen        24        0
-    Over 1 full trip this averages $11.76, and reaches $11.76 in the trip from 2024-03-15.
-    With Kitchen insulated, the schedule would average $10.32.
-
-    """
-  expect run_on(ten_degrees + march, inside, "--price 0.24 --away 03-15:03-15")
-    == CommandResult { stdout }
 }

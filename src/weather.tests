@@ -1,4 +1,7 @@
+import server/scenarios { CommandResult }
 import ./estimate { Hours }
+import ./fixtures { kitchen, three_hours }
+import ./main { run_on }
 import ./pieces
 import ./samples
 
@@ -88,4 +91,63 @@ test "the weather on some dates has their hours, and no others" (seed: u16, firs
   expected = scanned.observations().filter(each => dates.has(each.hour))
   expect scanned.on(dates).observations() == expected
   expect Weather(scanned.observations(), scanned.span).on(dates).observations() == expected
+}
+
+test "a wind counts even if its row has no temperature" with scenarios {
+  outside = three_hours + """
+    2024-01-15 02:30,12,1
+    2024-01-15 03:00,-12,0
+    2024-01-15 03:30,M,10
+    """
+  stdout = """
+    Set the thermostat to 70 °F.
+    That keeps every pipe above 37.0 °F in the 4 hours of weather.
+
+    The worst spot: Kitchen
+    At 69 °F it falls to 36.6 °F on 2024-01-15 03:00,
+    with -12.0 °F outside and a wind of 10.0 mph.
+
+    Spot     Needs  Coldest at 70 °F  Indoor  Outdoor  Per 10 mph  Readings  Worst miss
+    Kitchen  70 °F           37.2 °F   80.0%    20.0%      +20.0%         3      0.0 °F
+    In still air a spot follows the indoor and outdoor temperatures in those shares.
+    Wind adds to the outdoor share.
+
+    Heating to 70 °F costs $2.94 over all the weather.
+    That assumes $0.25 a degree-day. Give your own with --price.
+
+    Insulating Kitchen, to cut its exposure by 50%,
+    would allow 50 °F, and save $0.83 over all the weather.
+
+    Weather: 2024-01-15 00:00 to 2024-01-15 03:00
+    Missing hours: 0 of 4
+
+    """
+  expect run_on(outside, kitchen) == CommandResult { stdout }
+}
+
+test "a wind with no temperature counts in the fit and --hourly, for just its hour" with scenarios {
+  outside = """
+    time,outdoor_f,wind_mph
+    2024-01-15 03:10,,12
+    2024-01-15 00:00,0,0
+    2024-01-15 01:00,0,
+    2024-01-15 02:00,10,5
+    2024-01-15 02:20,NA,3
+    2024-01-15 03:50,0,2
+    2024-01-15 04:00,M,40
+    2024-01-15 05:00,20,
+    2024-01-15 01:45,M,10
+    """
+  stdout = """
+    Time,Outdoor °F,Wind mph,Cost $,Kitchen °F
+    2024-01-15 00:00,0.00,0.00,0.6979,53.600
+    2024-01-15 01:00,0.00,10.00,0.6979,40.200
+    2024-01-15 02:00,10.00,5.00,0.5938,49.900
+    2024-01-15 03:00,0.00,12.00,0.6979,37.520
+    2024-01-15 05:00,20.00,,0.4896,57.600
+
+    """
+  result = run_on(outside, kitchen, "--hourly")
+  expect result.exit_code == 0 and result.stdout == stdout
+  expect result.stderr.contains("Hours with no wind speed: 1.")
 }
