@@ -1,6 +1,6 @@
 import ./csv_files { ReadingLine, WeatherLine }
-import ./doubts { Doubt }
 import ./model { Exposure }
+import ./warnings/doubts { Doubt }
 import ./weather_file
 
 const weather_text = """

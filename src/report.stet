@@ -3,7 +3,6 @@ import parallel
 import unicode
 import ./advice { Advice, Blame }
 import ./cost { Bill }
-import ./doubts { Evidence }
 import ./house { House }
 import ./lows { Lowest, Trial }
 import ./model { Percent }
@@ -12,6 +11,8 @@ import ./rules
 import ./schedule { Leg, Schedule }
 import ./trip_cost
 import ./units { Degrees, Setting, heating_off }
+import ./warnings/contradiction { Evidence }
+import ./warnings/doubts
 import ./words { counted, dollars, in_full, one_place, percent }
 
 pub fn report(house: House, advised: Advice, cut: Percent) -> Text {
@@ -77,7 +78,8 @@ fn warnings(house: House, answer: Setting?) -> Text {
     }
 
     if answer is some(setting)
-        and doubts.evidence_against(setting, spot.readings, house.goal.limit) is some(evidence) {
+        and contradiction.evidence_against(setting, spot.readings, house.goal.limit)
+          is some(evidence) {
       text.add(cold_reading(house, spot, evidence, "this setting"))
     }
   }
@@ -93,7 +95,7 @@ fn cold_reading(house: House, spot: Spot, evidence: Evidence, setting: Str) -> T
 
 spec fn is_contradicted(answer: Setting?, spot: Spot, limit: Degrees) -> Bool {
   answer is some(setting)
-    and any reading in spot.readings { doubts.was_too_cold(reading, setting, limit) }
+    and any reading in spot.readings { contradiction.was_too_cold(reading, setting, limit) }
 }
 
 fn culprit(house: House, blame: Blame, low: Lowest) -> Text {
@@ -247,7 +249,8 @@ fn insulation(
   if insulated?.setting is some(offered) and today?.setting != offered {
     for other, spot in house.spots {
       if other == worst { continue }  // Its readings are from before the insulation.
-      if doubts.evidence_against(offered, spot.readings, house.goal.limit) is some(evidence) {
+      if contradiction.evidence_against(offered, spot.readings, house.goal.limit)
+          is some(evidence) {
         text.add(cold_reading(house, spot, evidence, "the setting after insulating"))
       }
     }
@@ -320,7 +323,7 @@ fn leg_warnings(house: House, leg: Leg) -> Text {
     every reading in spot.readings {
       if leg.advice.setting is some(advised)
           and leg.dates.window().has(reading.hour)
-          and doubts.was_too_cold(reading, advised, house.goal.limit) {
+          and contradiction.was_too_cold(reading, advised, house.goal.limit) {
         not result.is_empty()
       }
     }
@@ -331,7 +334,7 @@ fn leg_warnings(house: House, leg: Leg) -> Text {
   var text = ""
   for spot in house.spots {
     in_window = spot.readings.filter(reading => window.has(reading.hour))
-    if doubts.evidence_against(setting, in_window, house.goal.limit) is some(evidence) {
+    if contradiction.evidence_against(setting, in_window, house.goal.limit) is some(evidence) {
       text.add(cold_reading(house, spot, evidence, "the setting for {leg.dates.in_words()}"))
     }
   }

@@ -1,8 +1,7 @@
 // Reasons to distrust a fit. The advice stretches a few readings to the worst night in decades, so
-// the report says when they're too thin for that, or when one of them contradicts it.
-import ./fit { Fit, Reading, is_less }
-import ./units { Degrees, Setting, Units }
-import ./weather { Hour }
+// the report says when they're too thin for that. These are README.md's warnings 1 to 6.
+import ../fit { Fit, Reading, is_less }
+import ../units { Degrees, Units }
 
 // The report gives them in this order.
 pub table Doubt    | message: Str {
@@ -51,42 +50,4 @@ fn was_warmer_and_never_colder(readings: [Reading]) -> Bool {
 fn cold_days_had_similar_winds(readings: [Reading], units: Units) -> Bool {
   cold = readings.filter(reading => not is_less(reading.gap(), enough_gap(units)))
   fit.range_of_winds(cold) is some(range) and is_less(range, enough_wind_range(units))
-}
-
-// A reading's hour, and how cold it shows that its pipe would be at some setting.
-pub data Evidence { hour: Hour, pipe: F64 }
-
-// Returns the coldest of the readings that put their pipe at or below the limit at this setting.
-pub fn evidence_against(setting: Setting, readings: [Reading], limit: Degrees) -> Evidence? {
-  claim every reading in readings {
-    if reading.pipe_at(setting) <= F64(limit) or was_too_cold(reading, setting, limit) {
-      result is not none
-    }
-  }
-
-  moved = readings.map(reading => Evidence { hour: reading.hour, pipe: reading.pipe_at(setting) })
-  if coldest_unsafe(moved, limit) is some(coldest) { return coldest }
-
-  // Moving a pipe that was colder than outdoors has it warm up as the house cools. That mustn't
-  // hide one that was measured too cold.
-  measured = readings
-    .filter(reading => not is_less(F64(reading.indoor), F64(setting)))
-    .map(reading => Evidence { hour: reading.hour, pipe: F64(reading.pipe) })
-  coldest_unsafe(measured, limit)
-}
-
-// The pipe was measured at or below the limit, with the house at least as warm as this setting.
-pub spec fn was_too_cold(reading: Reading, setting: Setting, limit: Degrees) -> Bool {
-  F64(reading.indoor) >= F64(setting) and reading.pipe <= limit
-}
-
-// Returns the first of a tie, which rounding mustn't break.
-fn coldest_unsafe(evidence: [Evidence], limit: Degrees) -> Evidence? {
-  claim every each in evidence {
-    if each.pipe <= F64(limit) { result is not none }
-  }
-
-  too_cold = evidence.filter(each => not is_less(F64(limit), each.pipe))
-  lowest = try too_cold.map(each => each.pipe).min()
-  too_cold.first_where(each => not is_less(lowest, each.pipe))
 }
