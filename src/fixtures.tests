@@ -33,3 +33,25 @@ pub const ten_degrees = """
   2024-01-15 02:00,10,20
 
   """
+
+// 02:00 has no temperature, 04:00 and 05:00 have no row, and 06:00 has no wind.
+pub const weather_csv = """
+  time,outdoor_f,wind_mph
+  2024-01-15 00:00,20,0
+  2024-01-15 01:00,20,8
+  2024-01-15 02:00,,8
+  2024-01-15 03:00,10,8
+  2024-01-15 06:00,0,
+  """
+
+// The kitchen is halfway to outdoors in a wind of 8 mph, and the bath is always a quarter of the
+// way.
+pub const readings_csv = """
+  time,spot,indoor_f,pipe_f
+  2024-01-15 00:00,Bath,60,50
+  2024-01-15 01:00,Bath,60,50
+  2024-01-15 03:00,Bath,60,47.5
+  2024-01-15 00:00,Kitchen,60,50
+  2024-01-15 01:00,Kitchen,60,40
+  2024-01-15 03:00,Kitchen,60,35
+  """

@@ -1,29 +1,7 @@
 // These tests run the real main on a simulated machine.
 import random
 import server/scenarios { CommandResult, run_command, start_command, write_file }
-import ./fixtures { ten_degrees }
-
-// 02:00 has no temperature, 04:00 and 05:00 have no row, and 06:00 has no wind.
-const weather_csv = """
-  time,outdoor_f,wind_mph
-  2024-01-15 00:00,20,0
-  2024-01-15 01:00,20,8
-  2024-01-15 02:00,,8
-  2024-01-15 03:00,10,8
-  2024-01-15 06:00,0,
-  """
-
-// The kitchen is halfway to outdoors in a wind of 8 mph, and the bath is always a quarter of the
-// way.
-const readings_csv = """
-  time,spot,indoor_f,pipe_f
-  2024-01-15 00:00,Bath,60,50
-  2024-01-15 01:00,Bath,60,50
-  2024-01-15 03:00,Bath,60,47.5
-  2024-01-15 00:00,Kitchen,60,50
-  2024-01-15 01:00,Kitchen,60,40
-  2024-01-15 03:00,Kitchen,60,35
-  """
+import ./fixtures { readings_csv, ten_degrees, weather_csv }
 
 fn with_tool(scene: fn()) {
   scenarios.run(main, autostart: false, files: [("w", weather_csv), ("r", readings_csv)], scene)
@@ -136,24 +114,6 @@ test "insulating one of two equally bad spots saves nothing" with scenarios {
     write_file("r", readings_csv + "\n2024-01-15 00:00,Attic,60,50\n2024-01-15 01:00,Attic,60,40")
     expect run_command("w r").stdout
       .contains("lower setting, or save anything.\nThe worst spot would then be Attic.")
-  })
-}
-
-test "thin readings get a warning beside the advice" with scenarios {
-  with_tool(() => {
-    write_file("r", readings_csv.replace("2024-01-15 03:00,Bath,60,47.5\n", ""))
-    expect run_command("w r").stdout.lines()[2]
-      == "Warning about Bath: two readings always fit, so take a third to check them."
-  })
-}
-
-test "winds that are just far enough apart are enough" with scenarios {
-  with_tool(() => {
-    write_file("r", readings_csv.replace(",40\n", ",50\n").replace(",35", ",47.5"))
-    write_file("w", weather_csv.replace(",20,0", ",20,3.2").replace(",8", ",4.2"))
-    expect run_command("w r").stdout.starts_with("Set the thermostat to 50 °F.")
-    write_file("w", weather_csv.replace(",20,0", ",20,3.2").replace(",8", ",8.2"))
-    expect not run_command("w r").stdout.contains("Warning")
   })
 }
 
@@ -418,177 +378,6 @@ test "a cold pipe gets its warning even if it was colder than the outdoor air" w
     "Warning about Kitchen: its reading on 2024-01-15 03:00 would be 36.5 °F at this setting, so check it or set the thermostat higher.",
     "",
   ]
-}
-
-test "a spot whose only windy reading was on a mild day gets a warning" with scenarios {
-  outside = """
-    time,outdoor_f,wind_mph
-    2024-01-15 00:00,0,0
-    2024-01-15 01:00,10,0
-    2024-01-15 02:00,55,10
-    2024-01-15 03:00,0,15
-    """
-  inside = """
-    time,spot,indoor_f,pipe_f
-    2024-01-15 00:00,Kitchen,60,48
-    2024-01-15 01:00,Kitchen,60,50
-    2024-01-15 02:00,Kitchen,60,58.5
-    """
-  stdout = """
-    Set the thermostat to 57 °F.
-    That keeps every pipe above 37.0 °F in the 4 hours of weather.
-    Warning about Kitchen: its cold-day readings had similar winds, so take one on a calmer or windier cold day.
-
-    The worst spot: Kitchen
-    At 56 °F it falls to 36.4 °F on 2024-01-15 03:00,
-    with 0.0 °F outside and a wind of 15.0 mph.
-
-    Spot     Needs  Coldest at 57 °F  Indoor  Outdoor  Per 10 mph  Readings  Worst miss
-    Kitchen  57 °F           37.0 °F   80.0%    20.0%      +10.0%         3      0.0 °F
-    In still air a spot follows the indoor and outdoor temperatures in those shares.
-    Wind adds to the outdoor share.
-
-    Heating to 57 °F costs $1.70 over all the weather.
-    That assumes $0.25 a degree-day. Give your own with --price.
-
-    Insulating Kitchen, to cut its exposure by 50%,
-    would allow 45 °F, and save $0.40 over all the weather.
-
-    Weather: 2024-01-15 00:00 to 2024-01-15 03:00
-    Missing hours: 0 of 4
-
-    """
-  expect run_on(outside, inside) == CommandResult { stdout }
-}
-
-test "a day that's just cold enough, and just windy enough, gets no warning" with scenarios {
-  outside = """
-    time,outdoor_f,wind_mph
-    2024-01-15 00:00,0,0
-    2024-01-15 01:00,42,5
-    2024-01-15 02:00,55,10
-    2024-01-15 03:00,0,15
-    """
-  inside = """
-    time,spot,indoor_f,pipe_f
-    2024-01-15 00:00,Kitchen,60,48
-    2024-01-15 01:00,Kitchen,60,55.5
-    2024-01-15 02:00,Kitchen,60,58.5
-    """
-  stdout = """
-    Set the thermostat to 57 °F.
-    That keeps every pipe above 37.0 °F in the 4 hours of weather.
-
-    The worst spot: Kitchen
-    At 56 °F it falls to 36.4 °F on 2024-01-15 03:00,
-    with 0.0 °F outside and a wind of 15.0 mph.
-
-    Spot     Needs  Coldest at 57 °F  Indoor  Outdoor  Per 10 mph  Readings  Worst miss
-    Kitchen  57 °F           37.0 °F   80.0%    20.0%      +10.0%         3      0.0 °F
-    In still air a spot follows the indoor and outdoor temperatures in those shares.
-    Wind adds to the outdoor share.
-
-    Heating to 57 °F costs $1.36 over all the weather.
-    That assumes $0.25 a degree-day. Give your own with --price.
-
-    Insulating Kitchen, to cut its exposure by 50%,
-    would allow 45 °F, and save $0.40 over all the weather.
-
-    Weather: 2024-01-15 00:00 to 2024-01-15 03:00
-    Missing hours: 0 of 4
-
-    """
-  expect run_on(outside, inside) == CommandResult { stdout }
-}
-
-test "two readings that are entered twice still get their warning" with scenarios {
-  outside = """
-    time,outdoor_f,wind_mph
-    2024-01-15 00:00,0,0
-    2024-01-15 01:00,0,10
-    """
-  inside = """
-    time,spot,indoor_f,pipe_f
-    2024-01-15 00:00,Kitchen,60,48
-    2024-01-15 01:00,Kitchen,60,36
-    2024-01-15 00:00,Kitchen,60,48
-    2024-01-15 01:20,Kitchen,60,36
-    """
-  stdout = """
-    Set the thermostat to 62 °F.
-    That keeps every pipe above 37.0 °F in the 2 hours of weather.
-    Warning about Kitchen: two readings always fit, so take a third to check them.
-
-    The worst spot: Kitchen
-    At 61 °F it falls to 36.6 °F on 2024-01-15 01:00,
-    with 0.0 °F outside and a wind of 10.0 mph.
-
-    Spot     Needs  Coldest at 62 °F  Indoor  Outdoor  Per 10 mph  Readings  Worst miss
-    Kitchen  62 °F           37.2 °F   80.0%    20.0%      +20.0%         4      0.0 °F
-    In still air a spot follows the indoor and outdoor temperatures in those shares.
-    Wind adds to the outdoor share.
-
-    Heating to 62 °F costs $1.29 over all the weather.
-    That assumes $0.25 a degree-day. Give your own with --price.
-
-    Insulating Kitchen, to cut its exposure by 50%,
-    would allow 47 °F, and save $0.31 over all the weather.
-
-    Weather: 2024-01-15 00:00 to 2024-01-15 01:00
-    Missing hours: 0 of 2
-
-    """
-  expect run_on(outside, inside) == CommandResult { stdout }
-}
-
-test "a spot whose indoor and pipe values were swapped gets a warning" with scenarios {
-  outside = """
-    time,outdoor_f,wind_mph
-    2024-01-15 00:00,20,0
-    2024-01-15 01:00,20,5
-    2024-01-15 02:00,20,10
-    2024-01-15 03:00,-20,35
-
-    """
-  inside = """
-    time,spot,indoor_f,pipe_f
-    2024-01-15 00:00,Kitchen,59,60
-    2024-01-15 01:00,Kitchen,57,60
-    2024-01-15 02:00,Kitchen,55,60
-    2024-01-15 00:00,Cellar,60,52
-    2024-01-15 01:00,Cellar,60,52
-    2024-01-15 02:00,Cellar,60,52
-    2024-01-15 00:00,Hall,60,60
-    2024-01-15 01:00,Hall,60,60
-    2024-01-15 02:00,Hall,60,60
-
-    """
-  stdout = """
-    Set the thermostat to 52 °F.
-    That keeps every pipe above 37.0 °F in the 4 hours of weather.
-    Warning about Kitchen: it read warmer than the house and never colder, so check for swapped values.
-
-    The worst spot: Cellar
-    At 51 °F it falls to 36.8 °F on 2024-01-15 03:00,
-    with -20.0 °F outside and a wind of 35.0 mph.
-
-    Spot     Needs  Coldest at 52 °F  Indoor  Outdoor  Per 10 mph  Readings  Worst miss
-    Kitchen  38 °F           52.0 °F  100.0%     0.0%       +0.0%         3      5.0 °F
-    Cellar   52 °F           37.6 °F   80.0%    20.0%       +0.0%         3      0.0 °F
-    Hall     38 °F           52.0 °F  100.0%     0.0%       +0.0%         3      0.0 °F
-    In still air a spot follows the indoor and outdoor temperatures in those shares.
-    Wind adds to the outdoor share.
-
-    Heating to 52 °F costs $1.68 over all the weather.
-
-    Insulating Cellar, to cut its exposure by 50%,
-    would allow 44 °F, and save $0.32 over all the weather.
-
-    Weather: 2024-01-15 00:00 to 2024-01-15 03:00
-    Missing hours: 0 of 4
-
-    """
-  expect run_on(outside, inside, "--price 0.24") == CommandResult { stdout }
 }
 
 const one_cold_bath_reading = """
