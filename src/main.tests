@@ -1,7 +1,8 @@
-// These tests run the real main on a simulated machine.
+// These tests run the real main on a simulated machine, for its options, its exit codes and the
+// report as a whole. A test of one module's rule goes beside that module, and can call `run_on`.
 import random
 import server/scenarios { CommandResult, run_command, start_command, write_file }
-import ./fixtures { readings_csv, ten_degrees, weather_csv }
+import ./fixtures { readings_csv, weather_csv }
 
 fn with_tool(scene: fn()) {
   scenarios.run(main, autostart: false, files: [("w", weather_csv), ("r", readings_csv)], scene)
@@ -257,193 +258,4 @@ test "a file that's read in pieces gets the same report, or the same refusal" wi
     write_file("large", concat([large, [0xff]]))
     expect run_command("large w").stderr.starts_with("thermostat: large: ")
   })
-}
-
-const zero_weather = """
-  time,outdoor_f,wind_mph
-  2024-01-15 00:00,0,0
-  2024-01-15 01:00,0,10
-  2024-01-15 02:00,0,5
-  2024-01-15 03:00,0,5
-  """
-
-const one_cold_reading = """
-  time,spot,indoor_f,pipe_f
-  2024-01-15 00:00,Kitchen,50,39
-  2024-01-15 01:00,Kitchen,50,39
-  2024-01-15 02:00,Kitchen,50,39
-  2024-01-15 03:00,Kitchen,50,33
-  """
-
-test "a reading that contradicts the advice gets a warning" with scenarios {
-  stdout = """
-    Set the thermostat to 50 °F.
-    That keeps every pipe above 37.0 °F in the 4 hours of weather.
-    Warning about Kitchen: its reading on 2024-01-15 03:00 would be 33.0 °F at this setting, so check it or set the thermostat higher.
-
-    The worst spot: Kitchen
-    At 49 °F it falls to 36.8 °F on 2024-01-15 00:00,
-    with 0.0 °F outside and a wind of 0.0 mph.
-
-    Spot     Needs  Coldest at 50 °F  Indoor  Outdoor  Per 10 mph  Readings  Worst miss
-    Kitchen  50 °F           37.5 °F   75.0%    25.0%       +0.0%         4      4.5 °F
-    In still air a spot follows the indoor and outdoor temperatures in those shares.
-    Wind adds to the outdoor share.
-
-    Heating to 50 °F costs $2.08 over all the weather.
-    That assumes $0.25 a degree-day. Give your own with --price.
-
-    Insulating Kitchen, to cut its exposure by 50%,
-    would allow 43 °F, and save $0.29 over all the weather.
-
-    Weather: 2024-01-15 00:00 to 2024-01-15 03:00
-    Missing hours: 0 of 4
-
-    """
-  expect run_on(zero_weather, one_cold_reading) == CommandResult { stdout }
-}
-
-test "a reading that would be too cold at the recommended setting gets a warning" with scenarios {
-  inside = """
-    time,spot,indoor_f,pipe_f
-    2024-01-15 00:00,Bath,70,63
-    2024-01-15 01:00,Bath,70,56
-    2024-01-15 02:00,Bath,70,59.5
-    2024-01-15 00:00,Kitchen,70,56
-    2024-01-15 01:00,Kitchen,70,56
-    2024-01-15 02:00,Kitchen,70,51.8
-    2024-01-15 03:00,Kitchen,70,49
-    """
-  stdout = """
-    Set the thermostat to 49 °F.
-    That keeps every pipe above 37.0 °F in the 4 hours of weather.
-    Warning about Kitchen: its reading on 2024-01-15 03:00 would be 34.3 °F at this setting, so check it or set the thermostat higher.
-
-    The worst spot: Kitchen
-    At 48 °F it falls to 36.5 °F on 2024-01-15 00:00,
-    with 0.0 °F outside and a wind of 0.0 mph.
-
-    Spot     Needs  Coldest at 49 °F  Indoor  Outdoor  Per 10 mph  Readings  Worst miss
-    Bath     47 °F           39.2 °F   90.0%    10.0%      +10.0%         3      0.0 °F
-    Kitchen  49 °F           37.2 °F   76.0%    24.0%       +0.0%         4      4.2 °F
-    In still air a spot follows the indoor and outdoor temperatures in those shares.
-    Wind adds to the outdoor share.
-
-    Heating to 49 °F costs $2.04 over all the weather.
-    That assumes $0.25 a degree-day. Give your own with --price.
-
-    Insulating Kitchen, to cut its exposure by 50%,
-    would allow 47 °F, and save $0.08 over all the weather.
-    The worst spot would then be Bath.
-
-    Weather: 2024-01-15 00:00 to 2024-01-15 03:00
-    Missing hours: 0 of 4
-
-    """
-  expect run_on(zero_weather, inside) == CommandResult { stdout }
-}
-
-test "a cold reading gets no warning when no setting is safe" with scenarios {
-  stdout = """
-    No setting up to 49 °F is safe.
-    None keeps every pipe above 37.0 °F in the 4 hours of weather.
-
-    The worst spot: Kitchen
-    At 49 °F it falls to 36.8 °F on 2024-01-15 00:00,
-    with 0.0 °F outside and a wind of 0.0 mph.
-
-    Spot          Needs  Coldest at 49 °F  Indoor  Outdoor  Per 10 mph  Readings  Worst miss
-    Kitchen  over 49 °F           36.8 °F   75.0%    25.0%       +0.0%         4      4.5 °F
-    In still air a spot follows the indoor and outdoor temperatures in those shares.
-    Wind adds to the outdoor share.
-
-    Insulating Kitchen, to cut its exposure by 50%,
-    would make 43 °F safe.
-
-    Weather: 2024-01-15 00:00 to 2024-01-15 03:00
-    Missing hours: 0 of 4
-
-    """
-  expect run_on(zero_weather, one_cold_reading, "--highest 49")
-    == CommandResult { exit_code: 1, stdout }
-}
-
-test "a cold pipe gets its warning even if it was colder than the outdoor air" with scenarios {
-  outside = "time,outdoor_f,wind_mph\n2024-01-15 00:00,40,0\n2024-01-15 01:00,40,10\n"
-    + "2024-01-15 02:00,40,5\n2024-01-15 03:00,38,5\n"
-  inside = one_cold_reading.replace(",50,39", ",60,41").replace(",50,33", ",60,36.5")
-  expect run_on(outside, inside).stdout.lines()[..4] == [
-    "No heating is needed.",
-    "The outdoor air alone keeps every pipe above 37.0 °F in the 4 hours of weather.",
-    "Warning about Kitchen: its reading on 2024-01-15 03:00 would be 36.5 °F at this setting, so check it or set the thermostat higher.",
-    "",
-  ]
-}
-
-const one_cold_bath_reading = """
-  time,spot,indoor_f,pipe_f
-  2024-01-15 00:00,Kitchen,60,45
-  2024-01-15 01:00,Kitchen,60,42
-  2024-01-15 02:00,Kitchen,60,39
-  2024-01-15 00:00,Bath,50,43
-  2024-01-15 01:00,Bath,50,36
-  2024-01-15 02:00,Bath,50,43
-
-  """
-
-test "another spot's reading that contradicts the offer gets a warning" with scenarios {
-  stdout = """
-    Set the thermostat to 57 °F.
-    That keeps every pipe above 37.0 °F in the 3 hours of weather.
-
-    The worst spot: Kitchen
-    At 56 °F it falls to 36.7 °F on 2024-01-15 02:00,
-    with 10.0 °F outside and a wind of 20.0 mph.
-
-    Spot     Needs  Coldest at 57 °F  Indoor  Outdoor  Per 10 mph  Readings  Worst miss
-    Kitchen  57 °F           37.3 °F   70.0%    30.0%       +6.0%         3      0.0 °F
-    Bath     46 °F           46.0 °F   76.7%    23.3%       +0.0%         3      4.7 °F
-    In still air a spot follows the indoor and outdoor temperatures in those shares.
-    Wind adds to the outdoor share.
-
-    Heating to 57 °F costs $1.41 over all the weather.
-
-    Insulating Kitchen, to cut its exposure by 50%,
-    would allow 46 °F, and save $0.33 over all the weather.
-    The worst spot would then be Bath.
-    Warning about Bath: its reading on 2024-01-15 01:00 would be 33.4 °F at the setting after insulating, so check it or set the thermostat higher.
-
-    Weather: 2024-01-15 00:00 to 2024-01-15 02:00
-    Missing hours: 0 of 3
-
-    """
-  expect run_on(ten_degrees, one_cold_bath_reading, "--price 0.24") == CommandResult { stdout }
-}
-
-test "an offer that makes a setting safe is tried against other spots' readings" with scenarios {
-  stdout = """
-    No setting up to 55 °F is safe.
-    None keeps every pipe above 37.0 °F in the 3 hours of weather.
-
-    The worst spot: Kitchen
-    At 55 °F it falls to 36.1 °F on 2024-01-15 02:00,
-    with 10.0 °F outside and a wind of 20.0 mph.
-
-    Spot          Needs  Coldest at 55 °F  Indoor  Outdoor  Per 10 mph  Readings  Worst miss
-    Kitchen  over 55 °F           36.1 °F   70.0%    30.0%       +6.0%         3      0.0 °F
-    Bath          46 °F           44.5 °F   76.7%    23.3%       +0.0%         3      4.7 °F
-    In still air a spot follows the indoor and outdoor temperatures in those shares.
-    Wind adds to the outdoor share.
-
-    Insulating Kitchen, to cut its exposure by 50%,
-    would make 46 °F safe.
-    The worst spot would then be Bath.
-    Warning about Bath: its reading on 2024-01-15 01:00 would be 33.4 °F at the setting after insulating, so check it or set the thermostat higher.
-
-    Weather: 2024-01-15 00:00 to 2024-01-15 02:00
-    Missing hours: 0 of 3
-
-    """
-  expect run_on(ten_degrees, one_cold_bath_reading, "--price 0.24 --highest 55")
-    == CommandResult { exit_code: 1, stdout }
 }

@@ -69,70 +69,6 @@ test "bad dates are refused by the option's name" with scenarios {
   expect result.exit_code == 2 and result.stdout.is_empty() and result.stderr.contains("--away")
 }
 
-const cold_march = """
-  time,outdoor_f,wind_mph
-  2024-01-15 00:00,-30,0
-  2024-03-15 00:00,0,0
-  2024-03-15 01:00,0,10
-  2024-03-15 02:00,0,5
-  2024-03-15 03:00,0,5
-  2024-04-05 05:00,30,0
-
-  """
-
-const one_cold_reading = """
-  time,spot,indoor_f,pipe_f
-  2024-03-15 00:00,Kitchen,50,39
-  2024-03-15 01:00,Kitchen,50,39
-  2024-03-15 02:00,Kitchen,50,39
-  2024-03-15 03:00,Kitchen,50,33
-
-  """
-
-fn warnings(outside: Str, inside: Str, options: Str) -> List<Text> {
-  stdout = run_on(outside, inside, options).stdout
-  stdout.lines().filter(line => line.contains("at the setting for")).map(line => "{line}")
-}
-
-fn warning(spot: Str, pipe: Str, leg: Str) -> Text {
-  "Warning about {spot}: its reading on 2024-03-15 03:00 would be {pipe} °F at the setting for {leg}, "
-    + "so check it or set the thermostat higher."
-}
-
-test "a leg is tried against just the readings in its window" with scenarios {
-  outside = cold_march + "2024-03-01 00:00,30,0\n2024-03-31 00:00,30,0\n"
-  expect warnings(outside, one_cold_reading, "--away 03-01:03-08")
-    == [warning("Kitchen", "33.0", "03-01 to 03-08")]
-  expect warnings(outside, one_cold_reading, "--away 03-22:03-31")
-    == [warning("Kitchen", "33.0", "03-22 to 03-31")]
-  expect warnings(outside, one_cold_reading, "--away 03-01:03-07").is_empty()
-  expect warnings(outside, one_cold_reading, "--away 03-23:03-31").is_empty()
-}
-
-test "a leg with no safe setting gets no warning" with scenarios {
-  expect warnings(cold_march, one_cold_reading, "--away 03-01:04-10 --highest 49").is_empty()
-}
-
-test "warnings go by leg, and then by spot" with scenarios {
-  attic = one_cold_reading.lines()[1..].join("\n").replace("Kitchen", "Attic")
-  outside = cold_march.replace("03-15", "03-30")
-  inside = (one_cold_reading + attic).replace("03-15", "03-30")
-  expect warnings(outside, inside, "--away 03-01:04-10")
-    == [
-      warning("Kitchen", "33.0", "03-01 to 03-31"),
-      warning("Attic", "33.0", "03-01 to 03-31"),
-      warning("Kitchen", "33.0", "04-01 to 04-10"),
-      warning("Attic", "33.0", "04-01 to 04-10"),
-    ].map(line => line.replace("03-15", "03-30"))
-}
-
-test "a pipe that read colder than outdoors gets the usual words, even at no heat" with scenarios {
-  outside = cold_march.replace(":00,0,", ":00,40,")
-  inside = one_cold_reading.replace(",50,39", ",60,41").replace(",50,33", ",60,36.5")
-  expect warnings(outside, inside, "--away 03-01:03-20")
-    == [warning("Kitchen", "36.5", "03-01 to 03-20")]
-}
-
 // Rows for a date's hours from `start` up to `end`, all with these values.
 fn rows(date: Str, values: Str, start: Int = 0, end: Int = 24) -> Text {
   List.filled_by(end - start, at => "{date} {(start + at).zero_pad(2)}:00,{values}\n").join("")
@@ -276,42 +212,6 @@ test "a one-day trip on 02-28 takes in 29 February" with scenarios {
 
     """
   expect run_on(outside, inside, "--price 0.48 --away 02-28:02-28") == CommandResult { stdout }
-}
-
-test "a leg's warning comes between the table and the costs" with scenarios {
-  stdout = """
-    Set the thermostat to 60 °F.
-    That keeps every pipe above 37.0 °F in the 6 hours of weather.
-
-    The worst spot: Kitchen
-    At 59 °F it falls to 36.8 °F on 2024-01-15 00:00,
-    with -30.0 °F outside and a wind of 0.0 mph.
-
-    Spot     Needs  Coldest at 60 °F  Indoor  Outdoor  Per 10 mph  Readings  Worst miss
-    Kitchen  60 °F           37.5 °F   75.0%    25.0%       +0.0%         4      4.5 °F
-    In still air a spot follows the indoor and outdoor temperatures in those shares.
-    Wind adds to the outdoor share.
-
-    Heating to 60 °F costs $3.75 over all the weather.
-    That assumes $0.25 a degree-day. Give your own with --price.
-
-    Insulating Kitchen, to cut its exposure by 50%,
-    would allow 47 °F, and save $0.81 over all the weather.
-
-    Weather: 2024-01-15 00:00 to 2024-04-05 05:00
-    Missing hours: 1,944 of 1,950, in 2 gaps. They weren't checked. The longest:
-      1,439 hours from 2024-01-15 01:00
-      505 hours from 2024-03-15 04:00
-
-    Away 03-01 to 04-10
-    Dates           Setting  Worst spot  Hours  Missing
-    03-01 to 03-31    50 °F  Kitchen         4      740
-    04-01 to 04-10    40 °F  Kitchen         1      101
-    Warning about Kitchen: its reading on 2024-03-15 03:00 would be 33.0 °F at the setting for 03-01 to 03-31, so check it or set the thermostat higher.
-    No trip has enough weather for an average cost.
-
-    """
-  expect run_on(cold_march, one_cold_reading, "--away 03-01:04-10") == CommandResult { stdout }
 }
 
 test "nothing is said of costs if a leg has no safe setting" with scenarios {
