@@ -1,6 +1,6 @@
 import random
 import server/scenarios { CommandResult }
-import ./main { run_on }
+import ./main { refused, run_on }
 import ./plain
 import ./samples
 
@@ -270,4 +270,38 @@ test "of fits that are equally good, the one with the least effect of wind is us
 
     """
   expect run_on(outside, inside, "--price 0.24") == CommandResult { stdout }
+}
+
+const too_steep =
+  `r: can't fit "Porch": its readings change more with the wind than any spot could, `
+    + "so check them for a slip"
+
+test "a spot is refused if its fit is too steep only with the cap" with scenarios {
+  outside = """
+    time,outdoor_f,wind_mph
+    2024-01-15 00:00,20,0
+    2024-01-15 01:00,20,0.5
+    2024-01-15 02:00,20,20
+    """
+  inside = """
+    time,spot,indoor_f,pipe_f
+    2024-01-15 00:00,Porch,60,56
+    2024-01-15 01:00,Porch,60,20
+    2024-01-15 02:00,Porch,60,20
+    """
+  expect run_on(outside, inside) == refused(too_steep)
+}
+
+test "a spot is refused if its fit is too steep only without the cap" with scenarios {
+  outside = """
+    time,outdoor_f,wind_mph
+    2024-01-15 00:00,20,0
+    2024-01-15 01:00,20,1
+    """
+  inside = """
+    time,spot,indoor_f,pipe_f
+    2024-01-15 00:00,Porch,60,60
+    2024-01-15 01:00,Porch,60,-20
+    """
+  expect run_on(outside, inside) == refused(too_steep)
 }

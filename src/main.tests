@@ -2,7 +2,7 @@
 // report as a whole. A test of one module's rule goes beside that module, and can call `run_on`.
 import random
 import server/scenarios { CommandResult, run_command, start_command, write_file }
-import ./fixtures { readings_csv, weather_csv }
+import ./fixtures { kitchen, readings_csv, weather_csv }
 
 fn with_tool(scene: fn()) {
   scenarios.run(main, autostart: false, files: [("w", weather_csv), ("r", readings_csv)], scene)
@@ -130,6 +130,35 @@ test "mild weather needs no heat" with scenarios {
   })
 }
 
+test "a house that needs no heat gets no worst spot and no costs" with scenarios {
+  outside = """
+    time,outdoor_f,wind_mph
+    2024-01-15 00:00,40,0
+    2024-01-15 01:00,40,10
+    2024-01-15 02:00,38,5
+    """
+  inside = """
+    time,spot,indoor_f,pipe_f
+    2024-01-15 00:00,Kitchen,60,56
+    2024-01-15 01:00,Kitchen,60,52
+    2024-01-15 02:00,Kitchen,58,52
+    """
+  stdout = """
+    No heating is needed.
+    The outdoor air alone keeps every pipe above 37.0 °F in the 3 hours of weather.
+
+    Spot       Needs  Coldest at no heat  Indoor  Outdoor  Per 10 mph  Readings  Worst miss
+    Kitchen  no heat             38.0 °F   80.0%    20.0%      +20.0%         3      0.0 °F
+    In still air a spot follows the indoor and outdoor temperatures in those shares.
+    Wind adds to the outdoor share.
+
+    Weather: 2024-01-15 00:00 to 2024-01-15 02:00
+    Missing hours: 0 of 3
+
+    """
+  expect run_on(outside, inside) == CommandResult { stdout }
+}
+
 test "a Celsius thermostat gets a whole degree Celsius" with scenarios {
   with_tool(() => {
     // The kitchen is at 3 °C when the house is at 18.2.
@@ -159,6 +188,60 @@ test "--hourly uses the highest setting if none is safe" with scenarios {
     expect result.exit_code == 1
     expect result.stdout.contains("2024-01-15 03:00,10.00,8.00,0.5208,47.500,35.000\n")
   })
+}
+
+const cold_morning = """
+  time,outdoor_f,wind_mph
+  2024-01-15 05:00,0,0
+  2024-01-15 06:00,0,10
+  2024-01-15 07:00,10,5
+  2024-01-15 09:00,-6,10
+  """
+
+const morning_kitchen: Text =
+  kitchen.replace("00:00", "05:00").replace("01:00", "06:00").replace("02:00", "07:00")
+
+test "--hourly quotes a row's cells from its first negative number on" with scenarios {
+  stdout = """
+    Time,Outdoor °F,Wind mph,Cost $,Kitchen °F
+    2024-01-15 05:00,0.00,0.00,0.6600,52.800
+    2024-01-15 06:00,0.00,10.00,0.6600,39.600
+    2024-01-15 07:00,10.00,5.00,0.5600,49.200
+    2024-01-15 09:00,"-6.00","10.00","0.7200","37.200"
+
+    """
+  result = run_on(cold_morning, morning_kitchen, "--price 0.24 --hourly")
+  expect result.exit_code == 0 and result.stdout == stdout
+  expect result.stderr.starts_with("Set the thermostat to 66 °F.")
+}
+
+test "a repeated --margin keeps its last value" with scenarios {
+  stdout = """
+    No setting up to 60 °F is safe.
+    None keeps every pipe above 39.5 °F in the 4 hours of weather.
+
+    The worst spot: Kitchen
+    At 60 °F it falls to 33.6 °F on 2024-01-15 09:00,
+    with -6.0 °F outside and a wind of 10.0 mph.
+
+    Spot          Needs  Coldest at 60 °F  Indoor  Outdoor  Per 10 mph  Readings  Worst miss
+    Kitchen  over 60 °F           33.6 °F   80.0%    20.0%      +20.0%         3      0.0 °F
+    In still air a spot follows the indoor and outdoor temperatures in those shares.
+    Wind adds to the outdoor share.
+
+    Insulating Kitchen, to cut its exposure by 10%,
+    would still leave no safe setting.
+
+    Weather: 2024-01-15 05:00 to 2024-01-15 09:00
+    Missing hours: 1 of 5, in 1 gap. They weren't checked. The longest:
+      1 hour from 2024-01-15 08:00
+
+    """
+  expect run_on(
+    cold_morning,
+    morning_kitchen,
+    "--margin 0 --margin 7.5 --highest 60 --insulation 10",
+  ) == CommandResult { exit_code: 1, stdout }
 }
 
 pub fn refused(message: Str) -> CommandResult {
@@ -194,6 +277,46 @@ test "a damaged file gets a report or a refusal, and never both" (
     expect (result.exit_code == 2) == result.stdout.is_empty()
     expect (result.exit_code == 2) != result.stderr.is_empty()
   })
+}
+
+test "columns and rows can be in any order, and times can have offsets" with scenarios {
+  outside = """
+    wind_mph,station,time,outdoor_f
+    10,DLH,2024-01-15T09:00:00Z,-6
+    0,DLH,2024-01-15T05:00:00Z,0
+    10,DLH,2024-01-15T06:00:00Z,0
+    5,DLH,2024-01-15T07:00:00Z,10
+    """
+  inside = """
+    spot,pipe_f,indoor_f,time
+    Kitchen,48,60,2024-01-14 23:10-06:00
+    KITCHEN,36,60,2024-01-15 00:59-06:00
+    kitchen,45,60,2024-01-15 01:00-06:00
+    """
+  stdout = """
+    Set the thermostat to 66 °F.
+    That keeps every pipe above 37.0 °F in the 4 hours of weather.
+
+    The worst spot: Kitchen
+    At 65 °F it falls to 36.6 °F on 2024-01-15 09:00Z,
+    with -6.0 °F outside and a wind of 10.0 mph.
+
+    Spot     Needs  Coldest at 66 °F  Indoor  Outdoor  Per 10 mph  Readings  Worst miss
+    Kitchen  66 °F           37.2 °F   80.0%    20.0%      +20.0%         3      0.0 °F
+    In still air a spot follows the indoor and outdoor temperatures in those shares.
+    Wind adds to the outdoor share.
+
+    Heating to 66 °F costs $2.60 over all the weather.
+
+    Insulating Kitchen, to cut its exposure by 50%,
+    would allow 48 °F, and save $0.72 over all the weather.
+
+    Weather: 2024-01-15 05:00Z to 2024-01-15 09:00Z
+    Missing hours: 1 of 5, in 1 gap. They weren't checked. The longest:
+      1 hour from 2024-01-15 08:00Z
+
+    """
+  expect run_on(outside, inside, "--price 0.24") == CommandResult { stdout }
 }
 
 // Returns the file with one more column.

@@ -385,3 +385,51 @@ test "a day that's just cold enough, and just windy enough, gets no warning" wit
     """
   expect run_on(outside, inside) == CommandResult { stdout }
 }
+
+test "a spot's warnings come in order, and another spot gets none of them" with scenarios {
+  outside = """
+    time,outdoor_f,wind_mph
+    2024-01-15 00:00,45,2
+    2024-01-15 01:00,45,6
+    2024-01-15 02:00,0,0
+    2024-01-15 03:00,0,10
+    2024-01-15 04:00,10,5
+    """
+  inside = """
+    time,spot,indoor_f,pipe_f
+    2024-01-15 00:00,Bath,60,60
+    2024-01-15 01:00,Bath,60,63
+    2024-01-15 02:00,Kitchen,60,48
+    2024-01-15 03:00,Kitchen,60,36
+    2024-01-15 04:00,Kitchen,60,45
+    """
+  stdout = """
+    Set the thermostat to 57 °F.
+    That keeps every pipe above 34.0 °F in the 5 hours of weather.
+    Warning about Bath: it read warmer than the house and never colder, so check for swapped values.
+    Warning about Bath: two readings always fit, so take a third to check them.
+    Warning about Bath: its readings had similar winds, so take one on a calmer or windier day.
+    Warning about Bath: its readings were all in mild weather, so take one on a cold day.
+    Warning about Bath: the fit misses a reading by more than the margin, so check it or widen --margin.
+
+    The worst spot: Kitchen
+    At 56 °F it falls to 33.6 °F on 2024-01-15 03:00,
+    with 0.0 °F outside and a wind of 10.0 mph.
+
+    Spot     Needs  Coldest at 57 °F  Indoor  Outdoor  Per 10 mph  Readings  Worst miss
+    Bath     35 °F           57.0 °F  100.0%     0.0%       +0.0%         2      3.0 °F
+    Kitchen  57 °F           34.2 °F   80.0%    20.0%      +20.0%         3      0.0 °F
+    In still air a spot follows the indoor and outdoor temperatures in those shares.
+    Wind adds to the outdoor share.
+
+    Heating to 57 °F costs $1.85 over all the weather.
+
+    Insulating Kitchen, to cut its exposure by 50%,
+    would allow 43 °F, and save $0.66 over all the weather.
+
+    Weather: 2024-01-15 00:00 to 2024-01-15 04:00
+    Missing hours: 0 of 5
+
+    """
+  expect run_on(outside, inside, "--price 0.24 --margin 2") == CommandResult { stdout }
+}
