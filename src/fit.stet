@@ -34,10 +34,7 @@ pub fn Reading.pipe_at(self, setting: Setting) -> F64 {
 
 pub data Fit {
   exposure: Exposure,
-  readings: Size,
   worst_miss: F64,  // How far the fit is from its farthest reading, in degrees.
-  wind_range: F64,  // The strongest wind among the readings, less the lightest.
-  widest_gap: F64,  // The most that the house was above the outdoor air in any of them.
 }
 
 pub table Problem | message: Str {
@@ -67,13 +64,9 @@ pub fn fit(readings: [Reading]) -> Fit {
     per_wind: Share.of(F32(line.per_wind)) else fail Problem.implausible,
   }
 
-  var worst_miss = 0.0, widest_gap = 0.0
-  for reading in readings {
-    worst_miss = max(worst_miss, miss(exposure, reading))
-    widest_gap = max(widest_gap, reading.gap())
-  }
-
-  Fit { exposure, readings: readings.size, worst_miss, wind_range, widest_gap }
+  var worst_miss = 0.0
+  for reading in readings { worst_miss = max(worst_miss, miss(exposure, reading)) }
+  Fit { exposure, worst_miss }
 }
 
 // The strongest wind among the readings, less the lightest, or none if there are no readings.

@@ -9,13 +9,11 @@ fn reading(pipe: Degrees, wind: Speed) -> Reading {
   Reading { hour: 0, pipe, indoor: 60.0, outdoor: 20.0, wind }
 }
 
-expect fit([reading(50.0, 0.0), reading(40.0, 8.0)]) == Fit {
-  exposure: Exposure { calm: 0.25, per_wind: 0.03125 },
-  readings: 2,
-  worst_miss: 0.0,
-  wind_range: 8.0,
-  widest_gap: 40.0,
-}
+expect fit([reading(50.0, 0.0), reading(40.0, 8.0)])
+  == Fit { exposure: Exposure { calm: 0.25, per_wind: 0.03125 }, worst_miss: 0.0 }
+
+expect range_of_winds([reading(50.0, 0.0), reading(40.0, 8.0)]) == 8.0
+expect reading(50.0, 0.0).gap() == 40.0
 
 test "wind never warms a spot" {
   fitted = fit([reading(48.0, 0.0), reading(52.0, 20.0)])

@@ -40,7 +40,7 @@ fn house_of(take weather: Weather, zone: Zone, exposures: [Exposure], price: Pri
   spots = exposures.map(exposure => Spot {
     name: "Bath",
     readings: [],
-    fit: Fit { exposure, readings: 3, worst_miss: 0.0, wind_range: 9.0, widest_gap: 40.0 },
+    fit: Fit { exposure, worst_miss: 0.0 },
   })
 
   House(:us, zone, weather, spots, Goal { limit: 37.0, highest: 90 }, price)

@@ -73,7 +73,7 @@ fn warnings(house: House, answer: Setting?) -> Text {
 
   var text = ""
   for spot in house.spots {
-    for doubt in doubts.about(spot.fit, spot.readings, house.units, house.goal.limit) {
+    for doubt in doubts.about(spot, house.units, house.goal.limit) {
       text.add("Warning about {spot.name}: {doubt.message}.\n")
     }
 
@@ -148,7 +148,7 @@ fn spot_table(house: House, setting: Setting, spot_lows: [Lowest]) -> Text {
       percent(1.0 - F64(exposure.calm)),
       percent(F64(exposure.calm)),
       "+{percent(F64(exposure.per_wind) * 10.0)}",
-      "{spot.fit.readings}",
+      "{spot.readings.size}",
       house.degrees(F32(spot.fit.worst_miss)),
     ])
   }

@@ -1,6 +1,7 @@
 // Reasons to distrust a fit. The advice stretches a few readings to the worst night in decades, so
 // the report says when they're too thin for that. These are README.md's warnings 1 to 6.
-import ../fit { Fit, Reading, is_less }
+import ../fit { Reading, is_less }
+import ../readings { Spot }
 import ../units { Degrees, Units }
 
 // The report gives them in this order.
@@ -26,16 +27,19 @@ table enough_gap(units: Units) -> F64 {
 // Even with no margin, a miss that a thermometer couldn't show isn't worth a warning.
 const harmless_miss = 0.5
 
-pub fn about(fitted: Fit, readings: [Reading], units: Units, limit: Degrees) -> List<Doubt> {
+pub fn about(spot: Spot, units: Units, limit: Degrees) -> List<Doubt> {
   margin = F64(limit - units.freezing)
-  is_narrow = is_less(fitted.wind_range, enough_wind_range(units))
+  is_narrow = have_similar_winds(spot.readings, units)
+
+  // On a mild day, half a degree of error looks like a strong effect of the wind.
+  cold_days = spot.readings.filter(reading => not is_less(reading.gap(), enough_gap(units)))
   Doubt.all.filter(doubt => match doubt {
-    :swapped_values => was_warmer_and_never_colder(readings)
-    :two_readings => Set.of(readings.map(reading => reading.hour)).size == 2
+    :swapped_values => was_warmer_and_never_colder(spot.readings)
+    :two_readings => Set.of(spot.readings.map(reading => reading.hour)).size == 2
     :narrow_wind => is_narrow
-    :mild_weather => is_less(fitted.widest_gap, enough_gap(units))
-    :poor_fit => is_less(max(margin, harmless_miss), fitted.worst_miss)
-    :narrow_cold_wind => not is_narrow and cold_days_had_similar_winds(readings, units)
+    :mild_weather => cold_days.is_empty()
+    :poor_fit => is_less(max(margin, harmless_miss), spot.fit.worst_miss)
+    :narrow_cold_wind => not is_narrow and have_similar_winds(cold_days, units)
   })
 }
 
@@ -45,9 +49,7 @@ fn was_warmer_and_never_colder(readings: [Reading]) -> Bool {
     and not readings.any(reading => is_less(F64(reading.pipe), F64(reading.indoor)))
 }
 
-// On a mild day, half a degree of error looks like a strong effect of the wind. This is false if
-// there were no cold days.
-fn cold_days_had_similar_winds(readings: [Reading], units: Units) -> Bool {
-  cold = readings.filter(reading => not is_less(reading.gap(), enough_gap(units)))
-  fit.range_of_winds(cold) is some(range) and is_less(range, enough_wind_range(units))
+// This is false if there are no readings.
+fn have_similar_winds(readings: [Reading], units: Units) -> Bool {
+  fit.range_of_winds(readings) is some(range) and is_less(range, enough_wind_range(units))
 }

@@ -5,41 +5,44 @@ import server/scenarios { CommandResult }
 import ../csv_files { ReadingLine, WeatherLine }
 import ../fixtures { readings_csv, weather_csv }
 import ../main { run_on }
-import ../model { Exposure }
-import ../readings
-import ../weather { Hour }
+import ../units { Speed }
 import ../weather_file
 import ./survey { Taken, any_survey, pick, warnings_about }
 
-// This is just good enough in every way, for a margin of 5 °F.
-const sound = Fit {
-  exposure: Exposure { calm: 0.25, per_wind: 0.0 },
-  readings: 3,
-  worst_miss: 5.0,
-  wind_range: 5.0,
-  widest_gap: 18.0,
+fn spot_of(taken: [Reading]) -> Spot { Spot { name: "Bath", readings: taken, fit: fit.fit(taken) } }
+
+// Two calm readings, which the fit misses on either side, and then a windy one. As it stands,
+// that's just good enough in every way, for a margin of 5 °F.
+fn three_readings(miss: F32 = 5.0, wind: Speed = 5.0, outdoor: Degrees = 42.0) -> List<Reading> {
+  [
+    Reading { hour: 0, pipe: 51.0 - miss, indoor: 60.0, outdoor, wind: 0.0 },
+    Reading { hour: 1, pipe: 51.0 + miss, indoor: 60.0, outdoor, wind: 0.0 },
+    Reading { hour: 2, pipe: 51.0, indoor: 60.0, outdoor, wind },
+  ]
 }
 
-fn taken(hour: Hour, outdoor: Degrees, wind: units.Speed) -> Reading {
-  Reading { hour, pipe: 55.0, indoor: 60.0, outdoor, wind }
+test "each limit that's just missed gets its own warning" {
+  sound = three_readings()
+  expect about(spot_of(sound), :us, 37.0).is_empty()
+  expect about(spot_of(sound[1..]), :us, 37.0) == [:two_readings]
+  expect about(spot_of(sound[1..] + sound[2..]), :us, 37.0) == [:two_readings]
+  expect about(spot_of(three_readings(wind: 4.9)), :us, 37.0) == [:narrow_wind]
+  expect about(spot_of(three_readings(outdoor: 42.1)), :us, 37.0) == [:mild_weather]
+  expect about(spot_of(three_readings(miss: 5.1)), :us, 37.0) == [:poor_fit]
 }
 
-const cold_days: List<Reading> = [taken(0, 42.0, 0.0), taken(1, 42.0, 0.0), taken(2, 42.0, 5.0)]
+expect about(spot_of(three_readings(miss: 0.001)), :us, 32.0).is_empty()
+expect about(spot_of(three_readings()), :metric, 3.0) == [:narrow_wind, :poor_fit]
 
-expect about(sound, cold_days, :us, 37.0).is_empty()
-expect about(Fit { ..sound, readings: 2 }, cold_days[1..], :us, 37.0) == [:two_readings]
-expect about(sound, cold_days[1..] + cold_days[2..], :us, 37.0) == [:two_readings]
-expect about(Fit { ..sound, wind_range: 4.9 }, cold_days, :us, 37.0) == [:narrow_wind]
-expect about(Fit { ..sound, widest_gap: 17.9 }, cold_days, :us, 37.0) == [:mild_weather]
-expect about(Fit { ..sound, worst_miss: 5.1 }, cold_days, :us, 37.0) == [:poor_fit]
-expect about(Fit { ..sound, worst_miss: 0.001 }, cold_days, :us, 32.0).is_empty()
-expect about(sound, cold_days, :metric, 3.0) == [:narrow_wind, :poor_fit]
+fn with_mild_windy_day(take taken: List<Reading>) -> Spot {
+  taken[2] = Reading { ..taken[2], outdoor: 42.1 }
+  spot_of(taken)
+}
 
 test "similar winds on cold days come last, and not if all the winds were similar" {
-  readings = cold_days[..2] + [taken(2, 42.1, 5.0)]
-  expect about(Fit { ..sound, worst_miss: 5.1 }, readings, :us, 37.0)
+  expect about(with_mild_windy_day(three_readings(miss: 5.1)), :us, 37.0)
     == [:poor_fit, :narrow_cold_wind]
-  expect about(Fit { ..sound, wind_range: 4.9 }, readings, :us, 37.0) == [:narrow_wind]
+  expect about(with_mild_windy_day(three_readings(wind: 4.9)), :us, 37.0) == [:narrow_wind]
 }
 
 test "a pipe that's within a thousandth of the house is neither warmer nor colder" {
@@ -50,8 +53,8 @@ test "a pipe that's within a thousandth of the house is neither warmer nor colde
     ([59.9989, 60.0, 65.0], false),
   )
 
-  readings = List.filled_by(3, at => Reading { ..cold_days[at], pipe: F32(pipes[at]) })
-  expect about(sound, readings, :us, 37.0).has(:swapped_values) == is_swapped
+  taken = List.filled_by(3, at => Reading { ..three_readings()[at], pipe: F32(pipes[at]) })
+  expect about(spot_of(taken), :us, 37.0).has(:swapped_values) == is_swapped
 }
 
 // A reading and its weather, in hundredths, so that the test's own arithmetic is exact.
@@ -75,7 +78,7 @@ fn doubts_of(given: Units, rows: [Hundredths], margin: Int = 500) -> List<Doubt>
   parsed = readings.parse(csv_files.readings(inside, given, given))
   weather = weather_file.parse(csv_files.weather(outside, given, given), given, :unstated)
   spots = parsed.fit_spots(weather) catch _ { return none }
-  about(spots[0].fit, spots[0].readings, given, given.freezing + F32(margin) / 100.0)
+  about(spots[0], given, given.freezing + F32(margin) / 100.0)
 }
 
 // In the next four tests, a difference is either right on its limit or a hundredth on the wrong
