@@ -6,13 +6,11 @@ import ./cost { Bill }
 import ./house { House }
 import ./lows { Lowest, Trial }
 import ./model { Percent }
-import ./readings { Spot }
 import ./rules
 import ./schedule { Leg, Schedule }
 import ./trip_cost
-import ./units { Degrees, Setting, heating_off }
-import ./warnings/contradiction { Evidence }
-import ./warnings/doubts
+import ./units { Setting, heating_off }
+import ./warnings
 import ./words { counted, dollars, in_full, one_place, percent }
 
 pub fn report(house: House, advised: Advice, cut: Percent) -> Text {
@@ -44,7 +42,8 @@ fn pipes(house: House, advised: Advice) -> List<Text> {
   if is_safe != (advised.setting is not none) { panic("the harshest hours stand for them all") }
 
   var sections: List<Text> = [
-    recommendation(house, advised.setting) + warnings(house, advised.setting),
+    recommendation(house, advised.setting)
+      + warnings.about(house, :recommendation(advised.setting)),
   ]
   if advised.blame is some(blame) { sections.push(culprit(house, blame, found[spot_count])) }
   sections.push(spot_table(house, shown, found[..spot_count]))
@@ -63,39 +62,6 @@ fn recommendation(house: House, answer: Setting?) -> Text {
       "No heating is needed.\nThe outdoor air alone keeps {promise}.\n"
     some(setting) => "Set the thermostat to {house.dial(setting)}.\nThat keeps {promise}.\n"
   }
-}
-
-fn warnings(house: House, answer: Setting?) -> Text {
-  // A setting is never advised in silence if a pipe was measured too cold with the house that warm.
-  claim every spot in house.spots {
-    if is_contradicted(answer, spot, house.goal.limit) { not result.is_empty() }
-  }
-
-  var text = ""
-  for spot in house.spots {
-    for doubt in doubts.about(spot, house.units, house.goal.limit) {
-      text.add("Warning about {spot.name}: {doubt.message}.\n")
-    }
-
-    if answer is some(setting)
-        and contradiction.evidence_against(setting, spot.readings, house.goal.limit)
-          is some(evidence) {
-      text.add(cold_reading(house, spot, evidence, "this setting"))
-    }
-  }
-
-  text
-}
-
-fn cold_reading(house: House, spot: Spot, evidence: Evidence, setting: Str) -> Text {
-  (when, pipe) = (house.zone.format(evidence.hour), house.degrees(F32(evidence.pipe)))
-  "Warning about {spot.name}: its reading on {when} would be {pipe} at {setting}, "
-    + "so check it or set the thermostat higher.\n"
-}
-
-spec fn is_contradicted(answer: Setting?, spot: Spot, limit: Degrees) -> Bool {
-  answer is some(setting)
-    and any reading in spot.readings { contradiction.was_too_cold(reading, setting, limit) }
 }
 
 fn culprit(house: House, blame: Blame, low: Lowest) -> Text {
@@ -233,7 +199,7 @@ fn insulation(
   claim every other, spot in house.spots {
     if other != worst
         and insulated?.setting != today?.setting
-        and is_contradicted(insulated?.setting, spot, house.goal.limit) {
+        and warnings.is_contradicted(insulated?.setting, spot, house.goal.limit) {
       result.ends_with("set the thermostat higher.\n")
     }
   }
@@ -246,14 +212,8 @@ fn insulation(
   }
 
   // The outcome names a setting only if it's a new one.
-  if insulated?.setting is some(offered) and today?.setting != offered {
-    for other, spot in house.spots {
-      if other == worst { continue }  // Its readings are from before the insulation.
-      if contradiction.evidence_against(offered, spot.readings, house.goal.limit)
-          is some(evidence) {
-        text.add(cold_reading(house, spot, evidence, "the setting after insulating"))
-      }
-    }
+  if insulated?.setting != today?.setting {
+    text.add(warnings.about(house, :after_insulating(worst, insulated?.setting)))
   }
 
   text
@@ -298,7 +258,7 @@ fn coverage(house: House) -> Text {
 pub fn away(house: House, planned: Schedule, worst: Blame?, cut: Percent) -> Text {
   "Away {planned.trip.in_words()}\n"
     + leg_table(house, planned.legs)
-    + planned.legs.map(leg => leg_warnings(house, leg)).join("")
+    + planned.legs.map(leg => warnings.about(house, :leg(leg))).join("")
     + trip_costs(house, planned, worst, cut)
 }
 
@@ -315,31 +275,6 @@ fn leg_table(house: House, legs: [Leg]) -> Text {
   }
 
   unicode.format_table(rows, [:left, :right, :left, :right, :right])
-}
-
-fn leg_warnings(house: House, leg: Leg) -> Text {
-  // A leg's setting is never advised in silence if a reading in its window contradicts it.
-  claim every spot in house.spots {
-    every reading in spot.readings {
-      if leg.advice.setting is some(advised)
-          and leg.dates.window().has(reading.hour)
-          and contradiction.was_too_cold(reading, advised, house.goal.limit) {
-        not result.is_empty()
-      }
-    }
-  }
-
-  setting = leg.advice.setting else return ""
-  window = leg.dates.window()
-  var text = ""
-  for spot in house.spots {
-    in_window = spot.readings.filter(reading => window.has(reading.hour))
-    if contradiction.evidence_against(setting, in_window, house.goal.limit) is some(evidence) {
-      text.add(cold_reading(house, spot, evidence, "the setting for {leg.dates.in_words()}"))
-    }
-  }
-
-  text
 }
 
 fn trip_costs(house: House, planned: Schedule, worst: Blame?, cut: Percent) -> Text {
