@@ -132,8 +132,8 @@ fn needed(house: House, answer: Setting?) -> Text {
   }
 }
 
-// A safe setting, and what it costs.
-data Plan { setting: Setting, bill: Bill }
+// Advice, and what its setting costs if it has one.
+data Priced { advice: Advice, bill: Bill? } where (bill is none) == (advice.setting is none)
 
 // The sections on what the heating costs, and what insulating the worst spot would save.
 fn costs(house: House, advised: Advice, cut: Percent) -> List<Text> {
@@ -142,19 +142,19 @@ fn costs(house: House, advised: Advice, cut: Percent) -> List<Text> {
   blame = advised.blame else return []
   after = house.after_insulating(blame.spot, cut)
   (today, insulated) =
-    parallel.both_complete(() => plan(house, advised.setting), () => plan(house, after.setting))
+    parallel.both_complete(() => priced(house, advised), () => priced(house, after))
 
   var sections = List<Text>()
-  if today is some(found) {
-    sections.push(heating_cost(house, found.setting, found.bill))
+  if advised.setting is some(setting) and today.bill is some(bill) {
+    sections.push(heating_cost(house, setting, bill))
   }
 
-  sections.push(insulation(house, blame.spot, cut, today, insulated, after.blame))
+  sections.push(insulation(house, blame.spot, cut, today, insulated))
   sections
 }
 
-fn plan(house: House, answer: Setting?) -> Plan? {
-  answer.map(setting => Plan { setting, bill: house.bill(setting) })
+fn priced(house: House, advice: Advice) -> Priced {
+  Priced { advice, bill: advice.setting.map(setting => house.bill(setting)) }
 }
 
 fn heating_cost(house: House, setting: Setting, bill: Bill) -> Text {
@@ -173,50 +173,47 @@ fn heating_cost(house: House, setting: Setting, bill: Bill) -> Text {
   text
 }
 
-fn outcome(house: House, today: Plan?, insulated: Plan?) -> Text {
-  after = insulated else return "still leave no safe setting"
-  before = today else return "make {house.dial(after.setting)} safe"
-  if after.setting == before.setting { return "not allow a lower setting, or save anything" }
-  "allow {house.dial(after.setting)}, and save {saving(before.bill, after.bill)}"
+// What insulating would do, and the setting that those words name, if any.
+data Outcome { words: Text, offered: Setting? }
+
+fn outcome(house: House, today: Priced, insulated: Priced) -> Outcome {
+  after = insulated.advice.setting
+    else return Outcome { words: "still leave no safe setting", offered: none }
+  if today.advice.setting == after {
+    return Outcome { words: "not allow a lower setting, or save anything", offered: none }
+  }
+
+  words = if today.bill is some(higher) and insulated.bill is some(lower) {
+    "allow {house.dial(after)}, and save {saving(higher, lower)}"
+  } else {
+    "make {house.dial(after)} safe"
+  }
+
+  Outcome { words, offered: after }
 }
 
-fn insulation(
-  house: House,
-  worst: Size,
-  cut: Percent,
-  today: Plan?,
-  insulated: Plan?,
-  next_blame: Blame?,
-) -> Text {
+fn insulation(house: House, worst: Size, cut: Percent, today: Priced, insulated: Priced) -> Text {
   // The setting that's promised is the right one for this spot and this cut.
   proved require worst < house.spots.size
-  proved require house.is_right(
-    Advice { setting: insulated?.setting, blame: next_blame },
-    house.insulated(worst, cut),
-  )
+  proved require house.is_right(insulated.advice, house.insulated(worst, cut))
 
   // A new setting is never offered in silence if another pipe's reading contradicts it.
   claim every other, spot in house.spots {
     if other != worst
-        and insulated?.setting != today?.setting
-        and warnings.is_contradicted(insulated?.setting, spot, house.goal.limit) {
+        and insulated.advice.setting != today.advice.setting
+        and warnings.is_contradicted(insulated.advice.setting, spot, house.goal.limit) {
       result.ends_with("set the thermostat higher.\n")
     }
   }
 
   effect = outcome(house, today, insulated)
   var text =
-    "Insulating {house.spots[worst].name}, to cut its exposure by {cut}%,\nwould {effect}.\n"
-  if next_blame is some(next) and next.spot != worst {
+    "Insulating {house.spots[worst].name}, to cut its exposure by {cut}%,\nwould {effect.words}.\n"
+  if insulated.advice.blame is some(next) and next.spot != worst {
     text.add("The worst spot would then be {house.spots[next.spot].name}.\n")
   }
 
-  // The outcome names a setting only if it's a new one.
-  if insulated?.setting != today?.setting {
-    text.add(warnings.about(house, :after_insulating(worst, insulated?.setting)))
-  }
-
-  text
+  text + warnings.about(house, :after_insulating(worst, effect.offered))
 }
 
 fn saving(before: Bill, after: Bill) -> Text {

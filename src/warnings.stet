@@ -8,7 +8,7 @@ import ./units { Degrees, Setting }
 import ./warnings/contradiction { Evidence }
 import ./warnings/doubts
 
-// A place where the report gives a setting, or says that there's no safe one.
+// A place where the report may name a setting. The setting is none if it doesn't.
 pub type Occasion = recommendation(Setting?) | after_insulating(spot: Size, Setting?) | leg(Leg)
 
 fn Occasion.setting(self) -> Setting? {
