@@ -135,4 +135,9 @@ pub fn House.dial(self, setting: Setting) -> Text {
   if setting == heating_off { "no heat" } else { "{setting} {@units.degree}" }
 }
 
+// Words the answer of a search, which is none if no setting is safe.
+pub fn House.dial_or_over(self, answer: Setting?) -> Text {
+  if answer is some(setting) { @dial(setting) } else { "over {@dial(@goal.highest)}" }
+}
+
 pub fn House.degrees(self, value: F32) -> Text { "{one_place(F64(value))} {@units.degree}" }

@@ -3,6 +3,7 @@ import cli
 import io
 import system
 import ./advice { Advice }
+import ./away_report
 import ./calendar { Dates }
 import ./cost { Price }
 import ./fit
@@ -186,7 +187,7 @@ fn main() -> u8 {
   away = options.away.map(trip => schedule.plan(house, trip))
   var text = report.report(house, advised, options.insulation)
   if away is some(planned) {
-    text.add("\n" + report.away(house, planned, advised.blame, options.insulation))
+    text.add("\n" + away_report.section(house, planned, advised.blame, options.insulation))
   }
 
   is_report_lost = options.hourly and Stderr.write(text) is :failed(_)

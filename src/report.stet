@@ -7,8 +7,6 @@ import ./house { House }
 import ./lows { Lowest, Trial }
 import ./model { Percent }
 import ./rules
-import ./schedule { Leg, Schedule }
-import ./trip_cost
 import ./units { Setting, heating_off }
 import ./warnings
 import ./words { counted, dollars, in_full, one_place, percent }
@@ -109,7 +107,7 @@ fn spot_table(house: House, setting: Setting, spot_lows: [Lowest]) -> Text {
     exposure = spot.fit.exposure
     rows.push([
       spot.name,
-      needed(house, house.needs(exposure)),
+      house.dial_or_over(house.needs(exposure)),
       house.degrees(spot_lows[at].temperature),
       percent(1.0 - F64(exposure.calm)),
       percent(F64(exposure.calm)),
@@ -122,14 +120,6 @@ fn spot_table(house: House, setting: Setting, spot_lows: [Lowest]) -> Text {
   unicode.format_table(rows, [:left, :right, :right, :right, :right, :right, :right, :right])
     + "In still air a spot follows the indoor and outdoor temperatures in those shares.\n"
     + "Wind adds to the outdoor share.\n"
-}
-
-fn needed(house: House, answer: Setting?) -> Text {
-  if answer is some(setting) {
-    house.dial(setting)
-  } else {
-    "over {house.dial(house.goal.highest)}"
-  }
 }
 
 // Advice, and what its setting costs if it has one.
@@ -246,53 +236,6 @@ fn coverage(house: House) -> Text {
   windless = weather.windless_hours()
   if windless > 0 {
     text.add("Hours with no wind speed: {windless.with_commas()}. They were checked as calm.\n")
-  }
-
-  text
-}
-
-// The section that `--away` adds. `worst` is the main report's worst spot.
-pub fn away(house: House, planned: Schedule, worst: Blame?, cut: Percent) -> Text {
-  "Away {planned.trip.in_words()}\n"
-    + leg_table(house, planned.legs)
-    + planned.legs.map(leg => warnings.about(house, :leg(leg))).join("")
-    + trip_costs(house, planned, worst, cut)
-}
-
-fn leg_table(house: House, legs: [Leg]) -> Text {
-  var rows: List<List<Text>> = [["Dates", "Setting", "Worst spot", "Hours", "Missing"]]
-  for leg in legs {
-    rows.push([
-      leg.dates.in_words(),
-      needed(house, leg.advice.setting),
-      if leg.advice.blame is some(blame) { house.spots[blame.spot].name } else { "-" },
-      leg.coverage.hours.with_commas(),
-      leg.coverage.missing.with_commas(),
-    ])
-  }
-
-  unicode.format_table(rows, [:left, :right, :left, :right, :right])
-}
-
-fn trip_costs(house: House, planned: Schedule, worst: Blame?, cut: Percent) -> Text {
-  settings = planned.settings() else return ""
-  trips = trip_cost.full_trips(house.weather, planned.trip)
-    else return "No trip has enough weather for an average cost.\n"
-
-  bill = trips.bill(house, settings)
-  var text = "Over {counted(trips.years.size, "full trip")} this averages {dollars(bill.average)}, "
-  text.add("and reaches {dollars(bill.dearest.cost)} ")
-  text.add("in the trip from {planned.trip.first_date(bill.dearest.year)}.\n")
-
-  if settings.max() is some(highest) and settings.min() != highest {
-    held = trips.bill(house, List.filled(settings.size, highest))
-    text.add("Holding {house.dial(highest)} throughout would average {dollars(held.average)}.\n")
-  }
-
-  if worst is some(blame) {
-    insulated = trips.bill(house, planned.after_insulating(house, blame.spot, cut))
-    text.add("With {house.spots[blame.spot].name} insulated, ")
-    text.add("the schedule would average {dollars(insulated.average)}.\n")
   }
 
   text
