@@ -249,7 +249,7 @@ pub fn Block.parts_on(self, dates: Dates) -> List<Block> {
   spec observed = @observed()
   claim identical(weather.observed_in(result), on_dates(observed, dates))
 
-  proof is_in_order(self)
+  proof observations_ascend(self)
   spans = dates.spans_in(Span { first: @first_hour(), last: @last_hour() })
 
   var parts = List<Block>()

@@ -1,6 +1,6 @@
 // Estimates the spots' temperatures in every hour, on all cores, to find how cold each one gets.
 import parallel
-import ./block { Block, is_in_order }
+import ./block { Block }
 import ./estimate
 import ./model { Exposure }
 import ./rules

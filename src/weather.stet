@@ -1,5 +1,5 @@
 // Puts weather observations in order, one for each hour, and finds the hours that have none.
-import ./block { Block, is_in_order }
+import ./block { Block, observations_ascend }
 import ./calendar { Dates }
 import ./units { Degrees, Speed }
 
@@ -204,11 +204,10 @@ const hours_per_block = 4096
 pub fn Weather.new(take observations: List<Observation>, span: Span) -> Weather {
   require observations.all(observation => span.first <= observation.hour <= span.last)
 
-  // No hour is lost, and none is made up.
   claim result.span == span and is_ascending(result.observed())
-  claim has_same_hours(result.observed(), old observations)
 
-  // An hour that's observed more than once has its lowest temperature and its strongest wind.
+  // No hour is lost, and none is made up. One that's observed more than once has its lowest
+  // temperature and its strongest wind.
   claim is_merged_from(result.observed(), old observations)
 
   Weather.of_ordered(in_blocks(in_order(observations)), span)
@@ -225,10 +224,6 @@ fn in_blocks(ordered: [Observation]) -> List<Block> {
   }
 
   blocks
-}
-
-spec fn has_same_hours(a: [Observation], b: [Observation]) -> Bool {
-  a.all(each => has_hour(b, each.hour)) and b.all(each => has_hour(a, each.hour))
 }
 
 // The blocks may be in any order, and may overlap. This is quick if they're in order and neighbors
@@ -267,7 +262,7 @@ fn add_block(edit joined: List<Block>, take next: Block) {
     spec earlier = observed_in(joined) + previous.observed()[..last]
     spec later = next.observed()[1..]
     proof {
-      is_in_order(next)
+      observations_ascend(next)
       prove identical(observed_in(old joined), observed_in(joined) + previous.observed())
       merged_with_repeat(earlier, a, b, later, rows)
     }
@@ -314,10 +309,8 @@ pub fn Weather.with_winds(take self, winds: [LoneWind]) -> Weather {
 }
 
 // Sorts the observations, and merges those that are in one hour.
-pub fn in_order(take observations: List<Observation>) -> List<Observation> {
-  // No hour is lost, and none is made up.
+fn in_order(take observations: List<Observation>) -> List<Observation> {
   claim is_ascending(result)
-  claim every hour: Int { has_hour(result, hour) == has_hour(old observations, hour) }
   claim is_merged_from(result, old observations)
 
   observations.sort_by_int(observation => observation.hour)
@@ -329,7 +322,6 @@ fn one_for_each_hour(sorted: [Observation]) -> List<Observation> {
   proved require sorted.sorted((a, b) => a.hour < b.hour)
 
   claim is_ascending(result)
-  claim every hour: Int { has_hour(result, hour) == has_hour(sorted, hour) }
   claim is_merged_from(result, sorted)
 
   var merged = List<Observation>()

@@ -26,7 +26,7 @@ proof fn hours_rise(runs: [Run], earlier: Int, later: Int) {
   }
 }
 
-pub proof fn is_in_order(block: Block) {
+pub proof fn observations_ascend(block: Block) {
   spec observed = block.observed()
   claim observed.size > 0 and weather.is_ascending(observed)
   claim observed[0].hour == block.first_hour()

@@ -56,7 +56,7 @@ proof fn blocks_ascend(blocks: [Block], span: Span) {
   if blocks.last() is some(last) {
     earlier = blocks[..blocks.size - 1]
     blocks_ascend(earlier, span)
-    is_in_order(last)
+    observations_ascend(last)
   }
 }
 
