@@ -3,7 +3,7 @@ import ./block { Block, observations_ascend }
 import ./calendar { Dates }
 import ./units { Degrees, Speed }
 
-part proofs/weather
+part weather/terms, proofs/weather
 
 // Whole hours since 1970 began.
 pub type Hour = Int
@@ -18,129 +18,17 @@ pub data Span { first: Hour, last: Hour } where first <= last
 
 pub fn Span.size(self) -> Int { @last - @first + 1 }
 
-pub spec fn is_ascending(observations: [Observation]) -> Bool {
-  every later in 0..observations.size {
-    every earlier in 0..later { observations[earlier].hour < observations[later].hour }
-  }
-}
-
-pub spec fn has_hour(observations: [Observation], hour: Int) -> Bool {
-  any observation in observations { observation.hour == hour }
-}
-
-// Even a calm counts for more than no wind speed at all.
-pub spec fn is_as_windy(wind: Speed?, other: Speed?) -> Bool {
-  other is none or (wind is not none and (wind else 0.0) >= (other else 0.0))
-}
-
-// Whether this is the same hour, at least as cold and at least as windy.
-pub spec fn Observation.is_as_harsh(self, other: Observation) -> Bool {
-  @hour == other.hour and @outdoor <= other.outdoor and is_as_windy(@wind, other.wind)
-}
-
-// Some observation of this row's hour is at least as cold and as windy.
-pub spec fn has_as_harsh(observations: [Observation], row: Observation) -> Bool {
-  any observation in observations { observation.is_as_harsh(row) }
-}
-
-// Some row of this observation's hour has its temperature, and some row has its wind.
-pub spec fn is_drawn_from(observation: Observation, rows: [Observation]) -> Bool {
-  (any row in rows {
-    row.hour == observation.hour and row.outdoor == observation.outdoor
-  })
-    and any row in rows {
-      row.hour == observation.hour and row.wind == observation.wind
-    }
-}
-
-// No row is lost or made milder, and no hour or value is made up. So if `merged` has each hour
-// once, it has that hour's lowest temperature and strongest wind.
-pub spec fn is_merged_from(merged: [Observation], rows: [Observation]) -> Bool {
-  (every row in rows { has_as_harsh(merged, row) })
-    and every observation in merged { is_drawn_from(observation, rows) }
-}
-
-// There's only one way to merge some rows, and have each hour once and in order.
-pub proof fn merged_one_way(a: [Observation], b: [Observation], rows: [Observation]) {
-  require is_ascending(a), is_merged_from(a, rows), is_ascending(b), is_merged_from(b, rows)
-
-  claim a == b
-
-  // Each has the same hours, with the harshest values that the rows give them.
-  prove (every each in a { b.has(each) }) and every each in b { a.has(each) }
-
-  same_members_ascending(a, b)
-}
-
 pub type Weather {
   pub readonly span: Span,  // From the file's earliest row to its latest, even if those are blank.
   pub readonly blocks: List<Block>,
   starts: List<Size>,  // How many observations come before each block, and then how many in all.
 } where are_in_order(blocks, span), starts == starts_of(blocks)
 
-// The observations that the claims are about, however they're split into blocks.
-pub spec fn Weather.observed(self) -> [Observation] { observed_in(@blocks) }
-
-pub spec fn observed_in(blocks: [Block]) -> [Observation] {
-  blocks.flat_map(block => block.observed())
-}
-
-// Each hour is there at most once, in order and inside the span.
-pub proof fn is_well_ordered(weather: Weather) {
-  claim is_ascending(weather.observed()) and weather.size() == weather.observed().size
-  claim every observation in weather.observed() {
-    weather.span.first <= observation.hour <= weather.span.last
-  }
-
-  blocks_ascend(weather.blocks, weather.span)
-}
-
 // A line of the weather file.
 pub data Row { hour: Hour, outdoor: Degrees?, wind: Speed? }
 
-// A row with no temperature isn't an observation, but it may have a LoneWind.
-pub spec fn Row.observed(self) -> [Observation] {
-  if @outdoor is some(outdoor) { [Observation { hour: @hour, outdoor, wind: @wind }] } else { [] }
-}
-
-pub spec fn observed_by(rows: [Row]) -> [Observation] { rows.flat_map(row => row.observed()) }
-
 // The wind in a row that has no temperature. It counts if another row gives its hour one.
 pub data LoneWind { hour: Hour, speed: Speed }
-
-pub spec fn Row.lone_winds(self) -> [LoneWind] {
-  if @outdoor is none and @wind is some(speed) { [LoneWind { hour: @hour, speed }] } else { [] }
-}
-
-pub spec fn lone_winds_in(rows: [Row]) -> [LoneWind] { rows.flat_map(row => row.lone_winds()) }
-
-// Whether these are the earliest and the latest of the rows' hours.
-pub spec fn is_span_of(first: Int, last: Int, rows: [Row]) -> Bool {
-  (every row in rows { first <= row.hour <= last })
-    and (any row in rows { row.hour == first })
-    and any row in rows { row.hour == last }
-}
-
-// No temperature is lost or made milder, and no hour or value is made up.
-pub spec fn come_from(observations: [Observation], rows: [Row]) -> Bool {
-  (every row in rows {
-    if row.outdoor is some(outdoor) {
-      any each in observations { each.hour == row.hour and each.outdoor <= outdoor }
-    }
-  })
-    and every each in observations {
-      (any row in rows { row.hour == each.hour and row.outdoor == each.outdoor })
-        and any row in rows { row.hour == each.hour and row.wind == each.wind }
-    }
-}
-
-// What any reader has to make of the rows that it finds. Each hour that has a temperature is there,
-// with the lowest temperature and the strongest wind of all its rows.
-pub spec fn Weather.is_made_of(self, rows: [Row]) -> Bool {
-  is_span_of(@span.first, @span.last, rows) and come_from(@observed(), rows) and every row in rows {
-    every each in @observed() { each.hour != row.hour or is_as_windy(each.wind, row.wind) }
-  }
-}
 
 fn Weather.of_ordered(take blocks: List<Block>, span: Span) -> Weather {
   Weather { span, starts: starts_of(blocks), blocks }
@@ -276,21 +164,6 @@ fn add_block(edit joined: List<Block>, take next: Block) {
   }
 }
 
-// Whether `after` is the strongest of `before` and the lone winds of this hour.
-pub spec fn is_raised(after: Speed?, before: Speed?, hour: Int, winds: [LoneWind]) -> Bool {
-  is_as_windy(after, before)
-    and (every lone in winds { lone.hour != hour or is_as_windy(after, lone.speed) })
-    and (after == before or any lone in winds { lone.hour == hour and after == lone.speed })
-}
-
-pub spec fn are_raised(after: [Observation], before: [Observation], winds: [LoneWind]) -> Bool {
-  after.size == before.size and every at, each in after {
-    each.hour == before[at].hour
-      and each.outdoor == before[at].outdoor
-      and is_raised(each.wind, before[at].wind, each.hour, winds)
-  }
-}
-
 // Raises each hour's wind to the strongest of its lone winds. A missing hour stays missing.
 pub fn Weather.with_winds(take self, winds: [LoneWind]) -> Weather {
   proved require winds.sorted((a, b) => a.hour < b.hour)
@@ -362,32 +235,6 @@ pub fn Weather.missing_hours(self) -> Int {
   @span.size() - @size()
 }
 
-pub spec fn count_missing(observations: [Observation], first: Int, end: Int) -> Int {
-  range_list(first, end).count(hour => not has_hour(observations, hour))
-}
-
-// This is why `missing_hours` only has to subtract.
-pub proof fn each_observation_fills_one_hour(observations: [Observation], first: Int, end: Int) {
-  require first <= end, is_ascending(observations)
-  require every observation in observations { first <= observation.hour < end }
-  decreases end - first
-
-  claim count_missing(observations, first, end) == end - first - observations.size
-
-  // By induction on the last hour, which either has the last observation or is missing.
-  if observations.size > 0 and observations[observations.size - 1].hour == end - 1 {
-    earlier = observations[..observations.size - 1]
-    each_observation_fills_one_hour(earlier, first, end - 1)
-    count_same(
-      range_list(first, end - 1),
-      hour => not has_hour(observations, hour),
-      hour => not has_hour(earlier, hour),
-    )
-  } else if first < end {
-    each_observation_fills_one_hour(observations, first, end - 1)
-  }
-}
-
 // Calls `visit` with each run of missing hours, in order.
 inline fn Weather.each_gap(self, visit: fn(Span)) {
   var expected = @span.first
@@ -452,10 +299,6 @@ pub fn Weather.each_part(self, start: Size, end: Size, visit: fn(Block, Size, Si
   }
 }
 
-pub spec fn on_dates(observations: [Observation], dates: Dates) -> [Observation] {
-  observations.filter(each => dates.includes(each.hour))
-}
-
 // Returns just the observations on these dates, from every year. The span stays as it is.
 pub fn Weather.on(self, dates: Dates) -> Weather {
   claim result.span == @span and identical(result.observed(), on_dates(@observed(), dates))
@@ -472,13 +315,6 @@ pub fn Weather.on(self, dates: Dates) -> Weather {
 
 // How many hours have a temperature, and how many are missing.
 pub data Coverage { hours: Size, missing: Int }
-
-pub spec fn Weather.has_coverage(self, dates: Dates, coverage: Coverage) -> Bool {
-  all = range_list(@span.first, @span.last + 1)
-  coverage.hours == all.count(hour => dates.includes(hour) and has_hour(@observed(), hour))
-    and coverage.missing
-      == all.count(hour => dates.includes(hour) and not has_hour(@observed(), hour))
-}
 
 pub fn Weather.coverage(self, dates: Dates) -> Coverage {
   claim @has_coverage(dates, result)

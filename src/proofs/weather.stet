@@ -1,5 +1,49 @@
-// Lemmas about merging observations, and about their order.
+// Lemmas about merging observations, their order and how many hours they fill.
 part of weather
+
+// There's only one way to merge some rows, and have each hour once and in order.
+pub proof fn merged_one_way(a: [Observation], b: [Observation], rows: [Observation]) {
+  require is_ascending(a), is_merged_from(a, rows), is_ascending(b), is_merged_from(b, rows)
+
+  claim a == b
+
+  // Each has the same hours, with the harshest values that the rows give them.
+  prove (every each in a { b.has(each) }) and every each in b { a.has(each) }
+
+  same_members_ascending(a, b)
+}
+
+// Each hour is there at most once, in order and inside the span.
+pub proof fn is_well_ordered(weather: Weather) {
+  claim is_ascending(weather.observed()) and weather.size() == weather.observed().size
+  claim every observation in weather.observed() {
+    weather.span.first <= observation.hour <= weather.span.last
+  }
+
+  blocks_ascend(weather.blocks, weather.span)
+}
+
+// This is why `missing_hours` only has to subtract.
+pub proof fn each_observation_fills_one_hour(observations: [Observation], first: Int, end: Int) {
+  require first <= end, is_ascending(observations)
+  require every observation in observations { first <= observation.hour < end }
+  decreases end - first
+
+  claim count_missing(observations, first, end) == end - first - observations.size
+
+  // By induction on the last hour, which either has the last observation or is missing.
+  if observations.size > 0 and observations[observations.size - 1].hour == end - 1 {
+    earlier = observations[..observations.size - 1]
+    each_observation_fills_one_hour(earlier, first, end - 1)
+    count_same(
+      range_list(first, end - 1),
+      hour => not has_hour(observations, hour),
+      hour => not has_hour(earlier, hour),
+    )
+  } else if first < end {
+    each_observation_fills_one_hour(observations, first, end - 1)
+  }
+}
 
 pub proof fn merged_with_more(merged: [Observation], rows: [Observation], more: [Observation]) {
   require is_merged_from(merged, rows)
