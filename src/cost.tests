@@ -29,8 +29,9 @@ test "any stretch of scanned weather costs what the plain version says, in eithe
   price: Price,
 ) {
   text = samples.weather_text(seed, 80)
-  weather = pieces.parse(text, thermostat, :unstated, 500) else panic("the weather is good")
-  hours = weather_file.parse(text, thermostat, :unstated).observations()
+  weather =
+    pieces.parse(text, samples.conventions(thermostat), 500) else panic("the weather is good")
+  hours = weather_file.parse(text, samples.conventions(thermostat)).observations()
   start = Int(from) % hours.size
   end = hours.size - Int(seed) % (hours.size - start + 1)
   expected = hours[start..end].sum(hour => plain.cost(setting, hour.outdoor, price))
@@ -44,8 +45,9 @@ test "small hours aren't rounded away after dear ones" {
 
 test "a total doesn't depend on the blocks" (seed: u16, start: u8, setting: Setting, price: Price) {
   text = samples.weather_text(seed, 100)
-  [whole, cut] = [10_000, 150].filter_map(bytes => pieces.parse(text, :us, :unstated, bytes))
-    else panic("the weather is good")
+  [whole, cut] = [10_000, 150].filter_map(
+    bytes => pieces.parse(text, samples.conventions(:us), bytes)
+  ) else panic("the weather is good")
   (from, to) = (Int(start) % whole.size(), whole.size())
   expect total(cut, from, to, setting, price) == total(whole, from, to, setting, price)
 }

@@ -5,7 +5,7 @@ import ./samples
 import ./search { Goal }
 
 fn weather_of(text: Str) -> Weather {
-  pieces.parse(text, :us, :unstated, 300) else panic("the weather is good")
+  pieces.parse(text, samples.conventions(:us), 300) else panic("the weather is good")
 }
 
 test "each temperature keeps its strongest wind, and a windless hour isn't lost" {
@@ -35,7 +35,7 @@ test "an hour that's just on the limit is found among mild ones" {
     "{Zone.unstated.format(hour)},{if hour == cold { "37.0" } else { "37.1" }},5\n"
   })
 
-  weather = pieces.parse("time,outdoor_f,wind_mph\n{rows.join("")}", :us, :unstated)
+  weather = pieces.parse("time,outdoor_f,wind_mph\n{rows.join("")}", samples.conventions(:us))
     else panic("the weather is good")
   expect hours(weather, each(37.0, 36.9995)).outdoor.has(37.0)
 }

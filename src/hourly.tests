@@ -48,7 +48,7 @@ fn house_of(take weather: Weather, zone: Zone, exposures: [Exposure], price: Pri
 
 test "usual weather is printed as the plain version has it" (seed: u16, rows: u8, units: Units) {
   text = samples.weather_text(seed, 1 + rows / 2)
-  weather = pieces.parse(text, units, :unstated, if seed % 2 == 0 { 150 } else { 10_000 })
+  weather = pieces.parse(text, samples.conventions(units), if seed % 2 == 0 { 150 } else { 10_000 })
     else panic("the weather is good")
   expect_plain_text(house_of(weather, :unstated, samples.exposures(seed, 3), 0.31), 55)
 }

@@ -3,7 +3,7 @@ import ./pieces
 import ./samples
 
 test "each low is the first of the coldest hours" (seed: u16, rows: u8, setting: Setting) {
-  weather = pieces.parse(samples.weather_text(seed, 1 + rows / 2), :us, :unstated, 100)
+  weather = pieces.parse(samples.weather_text(seed, 1 + rows / 2), samples.conventions(:us), 100)
     else panic("the weather is good")
   observations = weather.observations()
 

@@ -18,7 +18,7 @@ import ./search { Goal }
 import ./sheet { BadInput }
 import ./units { Code, Setting }
 import ./weather { Weather }
-import ./weather_file
+import ./weather_file { Conventions }
 
 type Margin = F32 where 0.0 <= it <= 100.0, "has to be from 0 to 100 degrees"
 
@@ -50,10 +50,12 @@ const exit_no_safe_setting = 1
 const exit_bad_input = 2
 const exit_output_lost = 3
 
-// `reject_repeats` would refuse every repeated option, and with a List the help would say that this
-// one can be repeated.
+// Reads the command line, and refuses a second `--no-value`, which would silently replace the
+// first. Any other option that's repeated keeps its last value.
 fn read_options() -> Options {
   options = cli.read<Options>("thermostat")
+
+  // They're counted here because cli's `reject_repeats` would refuse every repeated option.
   args = Env.args()
   end_of_options = args.find_where(arg => arg == "--") else args.size
   if args[..end_of_options].count(arg => arg.cut('=').0 == "--no-value") > 1 {
@@ -76,24 +78,26 @@ fn read_readings(file: cli.File) -> Readings {
   readings.parse(text) catch e { fail in_file(file, e) }
 }
 
-fn parse_weather(file: cli.File, text: Str, taken: Readings, no_value: Code?) -> Weather {
-  pieces.parse(text, taken.units, taken.zone, no_value: no_value)
-    else (weather_file.parse(text, taken.units, taken.zone, no_value) catch e {
-      fail in_file(file, e)
-    })
+fn Options.conventions(self, taken: Readings) -> Conventions {
+  Conventions { units: taken.units, zone: taken.zone, no_value: @no_value }
+}
+
+fn parse_weather(file: cli.File, text: Str, conventions: Conventions) -> Weather {
+  pieces.parse(text, conventions)
+    else (weather_file.parse(text, conventions) catch e { fail in_file(file, e) })
 }
 
 fn read_files(options: Options) -> (Weather, Readings) {
   // Whichever way the weather is read, it's with the code that was named.
-  claim before pieces.read(no_value: code) { code == options.no_value }
-  claim before pieces.parse(no_value: code) { code == options.no_value }
-  claim before weather_file.parse(no_value: code) { code == options.no_value }
+  claim before pieces.read(conventions: given) { given.no_value == options.no_value }
+  claim before pieces.parse(conventions: given) { given.no_value == options.no_value }
+  claim before weather_file.parse(conventions: given) { given.no_value == options.no_value }
 
   file = options.weather
   if not pieces.is_large_file(file.path()) {
     text = read_text(file)
     taken = read_readings(options.readings)
-    return (parse_weather(file, text, taken, options.no_value), taken)
+    return (parse_weather(file, text, options.conventions(taken)), taken)
   }
 
   taken = read_readings(options.readings) catch e {
@@ -101,8 +105,9 @@ fn read_files(options: Options) -> (Weather, Readings) {
     fail e
   }
 
-  weather = pieces.read(file.path(), taken.units, taken.zone, no_value: options.no_value)
-    else parse_weather(file, read_text(file), taken, options.no_value)
+  conventions = options.conventions(taken)
+  weather =
+    pieces.read(file.path(), conventions) else parse_weather(file, read_text(file), conventions)
   (weather, taken)
 }
 

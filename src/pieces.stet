@@ -7,13 +7,11 @@ import cores
 import io
 import parallel
 import ./block { Block }
-import ./clock { Zone }
 import ./partial { Partial }
 import ./scanner
 import ./tenths { Conversion }
-import ./units { Code, Units }
 import ./weather { LoneWind, Observation, Row, Span, Weather, observed_in, spans }
-import ./weather_file
+import ./weather_file { Conventions }
 
 part proofs/pieces
 
@@ -29,28 +27,26 @@ type Declined {}
 // What a piece can't see for itself.
 data Context {
   header: Text,  // The file's first line, with its line ending.
-  units: Units,
-  zone: Zone,
-  no_value: Code?,
+  conventions: Conventions,
   conversion: Conversion?,  // None if the columns don't suit the scanner.
 }
 
-fn Context.of(start: [u8], units: Units, zone: Zone, no_value: Code?) -> Context? {
+fn Context.of(start: [u8], conventions: Conventions) -> Context? {
   header_end = try start.find('\n')
   header = try start[..header_end + 1].utf8()
-  conversion = weather_file.usual_columns(header, units) catch _ { return none }
-  Context { header, units, zone, no_value, conversion }
+  conversion = weather_file.usual_columns(header, conventions.units) catch _ { return none }
+  Context { header, conventions, conversion }
 }
 
 // Returns none if the lines are all blank.
 fn Context.parse(self, lines: [u8]) -> Partial? {
   if @conversion is some(conversion) {
-    scanned = scanner.scan(lines, conversion, @zone, @no_value)
+    scanned = scanner.scan(lines, conversion, @conventions.zone, @conventions.no_value)
     if scanned is not none { return scanned }
   }
 
   text = @header + (lines.utf8() else fail Declined {})
-  weather_file.parse_rows(text, @units, @zone, @no_value) catch _ { fail Declined {} }
+  weather_file.parse_rows(text, @conventions) catch _ { fail Declined {} }
 }
 
 // `rest` starts where a piece does. The piece has the line after each of its line feeds, so the
@@ -189,16 +185,12 @@ fn join(take pieces: List<Partial?>) -> Weather? {
 
 pub fn parse(
   text: Str,
-  units: Units,
-  zone: Zone,
+  conventions: Conventions,
   piece_bytes: PieceBytes = usual_piece_bytes,
-  no_value: Code? = none,
 ) -> Weather? {
-  tested claim if result is some(weather) {
-    weather.is_same(weather_file.parse(text, units, zone, no_value))
-  }
+  tested claim if result is some(weather) { weather.is_same(weather_file.parse(text, conventions)) }
 
-  context = try Context.of(text, units, zone, no_value)
+  context = try Context.of(text, conventions)
   pieces = parallel.filled_by(text.size.ceil_div(piece_bytes), piece => {
     context.parse(lines_of(text.bytes[piece * piece_bytes..], piece_bytes))
   }) catch _ {
@@ -218,17 +210,15 @@ pub fn is_large_file(path: Path) -> Bool {
 // claims that say so are on the header and on each piece.
 pub fn read(
   path: Path,
-  units: Units,
-  zone: Zone,
+  conventions: Conventions,
   piece_bytes: PieceBytes = usual_piece_bytes,
-  no_value: Code? = none,
 ) -> Weather? {
   claim never uses files except [files.read]
 
   file = io.open(path) catch _ { return none }
   pieces = file.fail_if_changed(() => {
     size = file.size()
-    context = Context.of_file(file, size, units, zone, no_value) else fail Declined {}
+    context = Context.of_file(file, size, conventions) else fail Declined {}
     cores.map(
       piece_starts(size, piece_bytes),
       start => context.read(file, size, start, piece_bytes),
@@ -248,20 +238,14 @@ fn piece_starts(file_size: Size, piece_bytes: PieceBytes) -> List<Int> {
   List.filled_by(file_size.ceil_div(piece_bytes), piece => piece * piece_bytes)
 }
 
-fn Context.of_file(
-  file: io.File,
-  file_size: Size,
-  units: Units,
-  zone: Zone,
-  no_value: Code?,
-) -> Context? {
+fn Context.of_file(file: io.File, file_size: Size, conventions: Conventions) -> Context? {
   claim every contents: List<u8> {
     if succeeds and io.holds(file.name, contents) and file_size == contents.size {
-      identical(result, Context.of(contents, units, zone, no_value))
+      identical(result, Context.of(contents, conventions))
     }
   }
 
-  Context.of(read_piece(file, file_size, 0, 1), units, zone, no_value)
+  Context.of(read_piece(file, file_size, 0, 1), conventions)
 }
 
 fn Context.read(

@@ -2,14 +2,16 @@ import random
 import system { FakeDisk }
 import ./samples
 import ./weather { Observation }
+import ./units
+import ./clock
 
 with Fs, Disk, FileInfo, FileControl = FakeDisk.new()
 
 fn expect_accepted(text: Str, piece_bytes: PieceBytes) {
-  whole = weather_file.parse(text, :us, :unstated)
-  expect parse(text, :us, :unstated, piece_bytes)?.is_same(whole) == true
+  whole = weather_file.parse(text, samples.conventions(:us))
+  expect parse(text, samples.conventions(:us), piece_bytes)?.is_same(whole) == true
   Fs.files["w"] = text.bytes
-  expect read("w", :us, :unstated, piece_bytes)?.is_same(whole) == true
+  expect read("w", samples.conventions(:us), piece_bytes)?.is_same(whole) == true
 }
 
 test "pieces of any size give the weather of the whole text" (seed: u16, rows: u8, size: u8) {
@@ -49,13 +51,13 @@ fn crowded_rows(edit rng: random.Rng, order: Order) -> List<Row> {
 test "an hour has the harshest values of all its rows, in any order and however they're cut" (
   seed: u16,
   order: Order,
-  units: Units,
+  units: units.Units,
 ) {
   var rng = random.new(seed), text = "time,outdoor_f,wind_mph\n"
   rows = crowded_rows(edit rng, order)
   for row in rows {
     cells = [row.outdoor.map(value => "{value}") else "", row.wind.map(value => "{value}") else ""]
-    text.add("{Zone.unstated.format(row.hour)},{cells.join(",")}\n")
+    text.add("{clock.Zone.unstated.format(row.hour)},{cells.join(",")}\n")
   }
 
   var expected = List<Observation>()
@@ -66,27 +68,27 @@ test "an hour has the harshest values of all its rows, in any order and however 
     if coldest is some(outdoor) { expected.push(Observation { hour, outdoor, wind }) }
   }
 
-  expect weather_file.parse(text, units, :unstated).observations() == expected
+  expect weather_file.parse(text, samples.conventions(units)).observations() == expected
   Fs.files["w"] = text.bytes
   for piece_bytes in [20, 30 + rng.below(400), 2000] {
-    expect parse(text, units, :unstated, piece_bytes)?.observations() == expected
-    expect read("w", units, :unstated, piece_bytes)?.observations() == expected
+    expect parse(text, samples.conventions(units), piece_bytes)?.observations() == expected
+    expect read("w", samples.conventions(units), piece_bytes)?.observations() == expected
   }
 }
 
 test "the code gives the weather that blank cells do, however the file is cut" (
   seed: u16,
   size: u8,
-  units: Units,
+  units: units.Units,
 ) {
   code = each(-99.0, 123.4, 999.9, -9999.0)
   clean = samples.weather_text(seed, 40)
   coded = clean.replace(",,", ",{code},").replace(",\n", ",{code}\n")
-  expected = weather_file.parse(clean, units, :unstated)
+  expected = weather_file.parse(clean, samples.conventions(units))
   for text in [clean, coded] {
     Fs.files["w"] = text.bytes
-    expect parse(text, units, :unstated, 20 + Int(size), code)?.is_same(expected) == true
-    expect read("w", units, :unstated, 20 + Int(size), code)?.is_same(expected) == true
+    expect parse(text, samples.conventions(units, code), 20 + Int(size))?.is_same(expected) == true
+    expect read("w", samples.conventions(units, code), 20 + Int(size))?.is_same(expected) == true
   }
 }
 
@@ -100,12 +102,13 @@ test "a line can be longer than the overlap" {
 
 test "a line in a quoted cell is never taken for a row" {
   text = "time,outdoor_f,wind_mph,note\n2024-01-15 06:00,1,2,\"a\n2024-01-15 07:00,-9,2,b\n\"\n"
-  expect parse(text, :us, :unstated, each(1..90))?.size() is none | some(1)
+  expect parse(text, samples.conventions(:us), each(1..90))?.size() is none | some(1)
 }
 
 test "bad weather is declined" {
   rows = each("", "2024-01-15 06:00,,2", "2024-01-15 06:00,1,2\n2024-01-15 07:00,cold,2")
-  expect parse("time,outdoor_f,wind_mph\n{rows}", :us, :unstated, each(1, 30, 500)) is none
+  expect parse("time,outdoor_f,wind_mph\n{rows}", samples.conventions(:us), each(1, 30, 500))
+    is none
 }
 
 const troublemakers = ["\"", "\n", "\r", "\r\n", ",", "-", "9", "Z", " ", "\u{feff}", ""]
@@ -127,15 +130,15 @@ test "a damaged file is declined, or read as the plain reader does" (
   }
 
   Fs.files["w"] = bytes
-  found = read("w", :us, :unstated, 1 + Int(size))
+  found = read("w", samples.conventions(:us), 1 + Int(size))
   text = bytes.utf8() else {
     expect found is none
     return
   }
 
-  expect found == parse(text, :us, :unstated, 1 + Int(size))
+  expect found == parse(text, samples.conventions(:us), 1 + Int(size))
   if found is some(weather) {
-    expect weather.is_same(weather_file.parse(text, :us, :unstated))
+    expect weather.is_same(weather_file.parse(text, samples.conventions(:us)))
   }
 }
 
@@ -143,15 +146,15 @@ test "a bad line in any piece of a file has it declined" {
   var lines = samples.weather_text(3, 12).lines().map(line => "{line}")
   lines[each(1..13)] += ","
   Fs.files["w"] = lines.join("\n").bytes
-  expect read("w", :us, :unstated, each(1, 26, 100)) is none
+  expect read("w", samples.conventions(:us), each(1, 26, 100)) is none
 }
 
 test "a failing disk never gives just a part of the weather" {
   text = samples.weather_text(3, 12)
   Fs.files["w"] = text.bytes
   simulate(() => {
-    if read("w", :us, :unstated, 100) is some(weather) {
-      expect weather.is_same(weather_file.parse(text, :us, :unstated))
+    if read("w", samples.conventions(:us), 100) is some(weather) {
+      expect weather.is_same(weather_file.parse(text, samples.conventions(:us)))
     }
   })
 }

@@ -35,9 +35,9 @@ pub fn parse(text: Str) -> Readings {
     row = Row {
       line,
       hour: rows.hour(time_column),
-      indoor: rows.degrees(indoor_column, thermostat)
+      indoor: rows.degrees(indoor_column, thermostat, no_value: none)
         else fail bad_line(line, "the indoor temperature is missing"),
-      pipe: rows.degrees(pipe_column, thermostat)
+      pipe: rows.degrees(pipe_column, thermostat, no_value: none)
         else fail bad_line(line, "the pipe's temperature is missing"),
     }
 

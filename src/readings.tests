@@ -1,5 +1,5 @@
 import ./model { Exposure }
-import ./weather_file
+import ./weather_file { Conventions }
 
 const weather_text = """
   time,outdoor_f,wind_mph
@@ -10,7 +10,8 @@ const weather_text = """
 
 fn spots_of(rows: Str) -> List<Spot> {
   readings = parse("time,spot,indoor_f,pipe_f\n{rows}")
-  readings.fit_spots(weather_file.parse(weather_text, readings.units, readings.zone))
+  conventions = Conventions { units: readings.units, zone: readings.zone, no_value: none }
+  readings.fit_spots(weather_file.parse(weather_text, conventions))
 }
 
 fn refusal(rows: Str) -> Text {

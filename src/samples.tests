@@ -4,6 +4,8 @@ import random
 import ./clock { Zone }
 import ./estimate { Hours }
 import ./model { Exposure }
+import ./units { Code, Units }
+import ./weather_file { Conventions }
 
 // Hours from -30 to 70 degrees, with winds up to 40.
 pub fn hours(seed: u16, size: Size) -> Hours {
@@ -38,3 +40,8 @@ pub fn weather_text(seed: u16, rows: Size) -> Text {
 }
 
 fn in_tenths(tenths: Int) -> Text { (F64(tenths) / 10.0).to_fixed(1) }
+
+// For a weather file whose times have no offset.
+pub fn conventions(units: Units, no_value: Code? = none) -> Conventions {
+  Conventions { units, zone: :unstated, no_value }
+}

@@ -1,6 +1,6 @@
 import ./samples
 import ./units { Units }
-import ./weather_file
+import ./weather_file { Conventions }
 
 const us = Conversion { outdoor: :us, wind: :us, thermostat: :us }
 
@@ -19,8 +19,8 @@ fn is_scanned(
   outdoor = if conversion.outdoor is :us { "outdoor_f" } else { "outdoor_c" }
   wind = if conversion.wind is :us { "wind_mph" } else { "wind_kmh" }
   text = "time,{outdoor},{wind}\n{lines.utf8() else panic("only text is scanned")}"
-  plain = weather_file.parse_rows(text, conversion.thermostat, zone, no_value)
-    else panic("there are rows")
+  conventions = Conventions { units: conversion.thermostat, zone, no_value }
+  plain = weather_file.parse_rows(text, conventions) else panic("there are rows")
   expect plain.weather.is_same(scanned.weather) and unused_winds(plain) == unused_winds(scanned)
   true
 }

@@ -96,7 +96,7 @@ pub spec fn Sheet.has_code(self, measure: Measure, no_value: Code?) -> Bool {
   no_value is some(code) and @cell(measure.column).to_float() == code
 }
 
-pub fn Sheet.degrees(self, measure: Measure, units: Units, no_value: Code? = none) -> Degrees? {
+pub fn Sheet.degrees(self, measure: Measure, units: Units, no_value: Code?) -> Degrees? {
   claim if @has_code(measure, no_value) { succeeds and result is none }
 
   value = try @number(measure.column, no_value)

@@ -86,7 +86,7 @@ test "it makes no difference how the rows are split into blocks" (
 
 test "the weather on some dates has their hours, and no others" (seed: u16, first: u16, days: u16) {
   text = samples.weather_text(seed, 800)
-  scanned = pieces.parse(text, :us, :unstated, 5000) else panic("the weather is good")
+  scanned = pieces.parse(text, samples.conventions(:us), 5000) else panic("the weather is good")
   dates = Dates { first: i16(first % 365), last: i16(first % 365 + days % 365) }
   expected = scanned.observations().filter(each => dates.has(each.hour))
   expect scanned.on(dates).observations() == expected

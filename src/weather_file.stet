@@ -6,16 +6,22 @@ import ./tenths { Conversion }
 import ./units { Code, Units }
 import ./weather { LoneWind, Observation, Row, Span, Weather, lone_winds_in, observed_by, spans }
 
-// Converts the weather to `units`. Its times have to be of the kind that `zone` says.
-pub fn parse(text: Str, units: Units, zone: Zone, no_value: Code? = none) -> Weather {
-  match take parse_rows(text, units, zone, no_value) {
+// What every reader of the weather has to be told, since the file doesn't say.
+pub data Conventions {
+  units: Units,  // The thermostat's, which the weather is converted to.
+  zone: Zone,    // That of the readings. The weather's times have to be of the same kind.
+  no_value: Code?,
+}
+
+pub fn parse(text: Str, conventions: Conventions) -> Weather {
+  match take parse_rows(text, conventions) {
     some(Partial { weather, .. }) if weather.size() > 0 => weather
     else => fail BadInput { message: "it has no temperatures" }
   }
 }
 
 // The same, for a piece of the file, which needn't have a temperature. It's none if it has no rows.
-pub fn parse_rows(text: Str, units: Units, zone: Zone, no_value: Code? = none) -> Partial? {
+pub fn parse_rows(text: Str, conventions: Conventions) -> Partial? {
   claim if succeeds {
     if result is some(weather) { weather.is_made_of(rows_read()) } else { rows_read().is_empty() }
   }
@@ -28,9 +34,9 @@ pub fn parse_rows(text: Str, units: Units, zone: Zone, no_value: Code? = none) -
       and read_row.calls.size == Sheet.next.calls.size - 1
   }
 
-  claim before read_row(no_value: code) { code == no_value }
+  claim before read_row(no_value: code) { code == conventions.no_value }
 
-  var rows = Sheet(text, zone)
+  var rows = Sheet(text, conventions.zone)
   columns = Columns {
     time: rows.column("time"),
     outdoor: rows.measure("outdoor_f", "outdoor_c"),
@@ -45,7 +51,7 @@ pub fn parse_rows(text: Str, units: Units, zone: Zone, no_value: Code? = none) -
     invariant spans(first, last, rows_read())
 
     spec earlier = rows_read()
-    row = read_row(edit rows, columns, units, no_value)
+    row = read_row(edit rows, columns, conventions.units, conventions.no_value)
     prove identical(rows_read(), earlier + [row])
     (first, last) = (min(first, row.hour), max(last, row.hour))
     if row.outdoor is some(outdoor) {

@@ -1,9 +1,11 @@
+import ./samples
+
 fn with_rows(rows: Str, no_value: Code? = none) -> Weather {
-  parse("time,outdoor_f,wind_mph\n{rows}", :us, :unstated, no_value)
+  parse("time,outdoor_f,wind_mph\n{rows}", samples.conventions(:us, no_value))
 }
 
 fn refusal(text: Str, no_value: Code? = none) -> Text {
-  _ = parse(text, :us, :unstated, no_value) catch e { return e.message }
+  _ = parse(text, samples.conventions(:us, no_value)) catch e { return e.message }
   "accepted"
 }
 
@@ -14,13 +16,13 @@ fn row_refusal(row: Str, no_value: Code? = none) -> Text {
 test "columns are found by name, and converted to the thermostat's units" {
   text =
     "\u{feff}Wind_kmh,station, TIME ,outdoor_c\r\n16.09344,\"Duluth, MN\",1970-01-01 03:00, -40\r\n"
-  expect parse(text, :us, :unstated).observations()
+  expect parse(text, samples.conventions(:us)).observations()
     == [Observation { hour: 3, outdoor: -40.0, wind: 10.0 }]
 }
 
 test "other columns may share a name" {
   text = "time,outdoor_f,Flag,wind_mph,flag\n1970-01-01 03:00,5,A,10,B"
-  expect parse(text, :us, :unstated).observations()
+  expect parse(text, samples.conventions(:us)).observations()
     == [Observation { hour: 3, outdoor: 5.0, wind: 10.0 }]
 }
 
@@ -75,7 +77,7 @@ test "the code is read as a blank cell is, and the rest of its row counts" {
 
 test "the code is matched exactly, and before any conversion" {
   text = "time,outdoor_c,wind_kmh\n1970-01-01 00:00,10,80.4672\n1970-01-01 01:00,50,50"
-  expect parse(text, :us, :unstated, 50.0).observations()
+  expect parse(text, samples.conventions(:us, 50.0)).observations()
     == [Observation { hour: 0, outdoor: 50.0, wind: 50.0 }]
   expect with_rows("1970-01-01 00:00,{each("-99.1", "-99.000001", "99")},", -99.0).size() == 1
 }

@@ -5,6 +5,7 @@ import server/scenarios { CommandResult }
 import ../csv_files { ReadingLine, WeatherLine }
 import ../fixtures { readings_csv, weather_csv }
 import ../main { run_on }
+import ../samples
 import ../units { Speed }
 import ../weather_file
 import ./survey { Taken, any_survey, pick, warnings_about }
@@ -76,7 +77,7 @@ fn doubts_of(given: Units, rows: [Hundredths], margin: Int = 500) -> List<Doubt>
   }
 
   parsed = readings.parse(csv_files.readings(inside, given, given))
-  weather = weather_file.parse(csv_files.weather(outside, given, given), given, :unstated)
+  weather = weather_file.parse(csv_files.weather(outside, given, given), samples.conventions(given))
   spots = parsed.fit_spots(weather) catch _ { return none }
   about(spots[0], given, given.freezing + F32(margin) / 100.0)
 }

@@ -5,6 +5,7 @@ import ../csv_files { ReadingLine, WeatherLine }
 import ../house { House }
 import ../readings
 import ../report
+import ../samples
 import ../search { Goal }
 import ../units { Setting, Units }
 import ../weather_file
@@ -71,7 +72,7 @@ fn Survey.readings_text(self) -> Text {
 
 // Returns the recommended setting and the report.
 pub fn Survey.run(self, highest: Setting = 90) -> (Setting?, Text) {
-  weather = weather_file.parse(@weather_text(), @units, :unstated)
+  weather = weather_file.parse(@weather_text(), samples.conventions(@units))
   spots = readings.parse(@readings_text()).fit_spots(weather)
   house = House(@units, :unstated, weather, spots, Goal { limit: F32(@limit), highest }, none)
   advised = house.advise()
