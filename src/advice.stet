@@ -15,6 +15,11 @@ pub data Advice {
 // The setting that the tables are for, which is the highest if none is safe.
 pub fn Advice.setting_shown(self, goal: Goal) -> Setting { @setting else goal.highest }
 
+// The next three terms have twins in rules.stet. Those are about every hour of the weather, and say
+// what the owner is promised. These are about just the `Hours` that the search is given, which are
+// the harshest. proofs/house.stet shows that the two agree. With one shared definition, the promise
+// would depend on how the hours are picked, and a slip in that would change it too.
+
 // Of the spots that tie for coldest, this is the first.
 pub spec fn is_worst(
   spot: Int,
@@ -47,13 +52,14 @@ pub spec fn ties_for_coldest(
 pub spec fn is_unbeaten(low: F32, hours: Hours, spots: [Exposure], setting: Setting) -> Bool {
   every other in 0..spots.size {
     every at in 0..hours.size() {
-      model.is_as_cold(low, hours.temperature(at, spots[other], setting))
+      model.is_colder_or_tied(low, hours.temperature(at, spots[other], setting))
     }
   }
 }
 
-// The setting is the lowest that's safe in these hours. Unless no heat is needed, the coldest spot
-// is blamed, and it's too cold one degree lower, or at the highest setting if none is safe.
+// The setting is the lowest that's safe in these hours. Unless no heat is needed, a spot is blamed.
+// It's the first that's too cold and ties for coldest, one degree lower, or at the highest setting
+// if none is safe.
 pub spec fn Advice.is_right(self, hours: Hours, spots: [Exposure], goal: Goal) -> Bool {
   search.is_lowest_safe(@setting, hours, spots, goal)
     and if @blame is some(blame) {
@@ -119,6 +125,9 @@ pub fn after_insulating(
   advise(hours, changed, goal)
 }
 
+// A spot ties for coldest if it's within this many degrees of the coldest.
+const tie_width: F32 = 0.001
+
 // Of the spots that this setting leaves too cold, returns the first that ties for coldest.
 fn worst_spot(hours: Hours, spots: [Exposure], setting: Setting, limit: Degrees) -> Size {
   proved require not keeps_safe(hours, spots, setting, limit)
@@ -132,17 +141,18 @@ fn worst_spot(hours: Hours, spots: [Exposure], setting: Setting, limit: Degrees)
   coldest = lows.min() else panic("a setting that isn't safe has some spot")
   prove every spot in 0..spots.size {
     ties_for_coldest(spots[spot], hours, spots, setting, limit)
-      == (not model.is_above(lows[spot], limit) and model.is_as_cold(lows[spot], coldest))
+      == (not model.is_above(lows[spot], limit) and model.is_colder_or_tied(lows[spot], coldest))
   } by {
     lowest_decides_a_tie(lows[spot], spots[spot], hours, spots, setting, limit)
-    prove is_unbeaten(lows[spot], hours, spots, setting) == model.is_as_cold(lows[spot], coldest)
+    prove is_unbeaten(lows[spot], hours, spots, setting)
+      == model.is_colder_or_tied(lows[spot], coldest)
   }
 
   // The coldest spot is too cold, and ties with itself, so some spot is found.
   proof model.warmer_is_above(limit)
-  proof model.colder_is_as_cold()
-  prove not model.is_above(coldest, limit) and model.is_as_cold(coldest, coldest)
-  lows.find_where(low => not model.is_above(low, limit) and low - F32(model.tolerance) <= coldest)
+  proof model.ties_keep_order()
+  prove not model.is_above(coldest, limit) and model.is_colder_or_tied(coldest, coldest)
+  lows.find_where(low => not model.is_above(low, limit) and low - tie_width <= coldest)
     else panic("a setting that isn't safe leaves the coldest spot too cold")
 }
 
@@ -160,5 +170,5 @@ proof fn lowest_decides_a_tie(
     == (not model.is_above(low, limit) and is_unbeaten(low, hours, spots, setting))
 
   model.warmer_is_above(limit)
-  model.colder_is_as_cold()
+  model.ties_keep_order()
 }

@@ -11,12 +11,15 @@ import ./weather { Hour }
 // under one mph or km/h, and a fit that divided by one would only magnify noise.
 const resolution = 1.0
 
-// Compares a measured difference with a limit. In F32s, 4.2 - 3.2 is a little under 1, so two
-// numbers that are within a thousandth count as equal.
-pub fn is_less(a: F64, b: F64) -> Bool { a < b - 0.001 }
+// In F32s, 4.2 - 3.2 is a little under 1. So measured values, in degrees or in mph or km/h, count
+// as equal if they're this close.
+const measurement_rounding = 0.001
+
+// Whether `a` is less than `b` by more than rounding could account for.
+pub fn is_clearly_less(a: F64, b: F64) -> Bool { a < b - measurement_rounding }
 
 pub fn is_heated(indoor: Degrees, outdoor: Degrees) -> Bool {
-  not is_less(F64(indoor) - F64(outdoor), resolution)
+  not is_clearly_less(F64(indoor) - F64(outdoor), resolution)
 }
 
 pub data Reading { hour: Hour, pipe: Degrees, indoor: Degrees, outdoor: Degrees, wind: Speed }
@@ -51,7 +54,7 @@ pub fn fit(readings: [Reading]) -> Fit {
   }
 
   wind_range = range_of_winds(readings) else fail Problem.one_wind
-  if is_less(wind_range, resolution) { fail Problem.one_wind }
+  if is_clearly_less(wind_range, resolution) { fail Problem.one_wind }
 
   // The cap would hide a slip that puts a pipe far below the outdoor air, so the effect of the wind
   // has to be plausible without it too.

@@ -69,8 +69,8 @@ pub fn House.exposures(self) -> List<Exposure> {
 }
 
 // The setting is the lowest that keeps these spots safe in all the weather. Unless no heat is
-// needed, the coldest spot is blamed, and it's too cold one degree lower, or at the highest setting
-// if none is safe.
+// needed, a spot is blamed. It's the first that's too cold and ties for coldest, one degree lower,
+// or at the highest setting if none is safe.
 pub spec fn House.is_right(self, advised: Advice, spots: [Exposure]) -> Bool {
   rules.is_lowest_safe(advised.setting, @weather, spots, @goal)
     and if advised.blame is some(blame) {

@@ -70,8 +70,9 @@ pub inline fn Exposure.temperature(self, setting: Setting, outdoor: Degrees, win
 // pipe that exact arithmetic would fail.
 pub inline fn is_above(estimate: F32, limit: Degrees) -> Bool { estimate - limit > F32(tolerance) }
 
-// The estimate is at most 0.001 degree above the other one.
-pub spec fn is_as_cold(estimate: F32, other: F32) -> Bool { estimate - 0.001 <= other }
+// The estimate is below the other one, or ties with it by being at most 0.001 degree above. This is
+// what the claims hold `advice.tie_width` to, so it spells the number out.
+pub spec fn is_colder_or_tied(estimate: F32, other: F32) -> Bool { estimate - 0.001 <= other }
 
 // Each step of the estimate moves just one way with the exposure, so this survives rounding.
 pub proof fn shelter_is_warmer(
@@ -121,11 +122,11 @@ pub proof fn warmer_is_above(limit: Degrees) {
   }
 }
 
-pub proof fn colder_is_as_cold() {
+pub proof fn ties_keep_order() {
   claim every colder: F32 {
     every warmer: F32 {
       if colder <= warmer {
-        is_as_cold(colder, warmer) and colder - 0.001 <= warmer - 0.001
+        is_colder_or_tied(colder, warmer) and colder - 0.001 <= warmer - 0.001
       }
     }
   } by {

@@ -1,5 +1,6 @@
 // The words that rules 1, 2 and 5 of NOTES.md are claimed in. They're about every hour of the
-// weather, and know nothing of how the search picks among those.
+// weather, and know nothing of how the search picks among those. That's why search.stet and
+// advice.stet have twins of some, for the picked hours.
 import ./model { Exposure }
 import ./search { Goal }
 import ./units { Degrees, Setting, heating_off }
@@ -73,7 +74,7 @@ pub spec fn ties_for_coldest(
 pub spec fn is_unbeaten(low: F32, weather: Weather, spots: [Exposure], setting: Setting) -> Bool {
   every other in 0..spots.size {
     every hour in weather.observed() {
-      model.is_as_cold(low, temperature(spots[other], setting, hour))
+      model.is_colder_or_tied(low, temperature(spots[other], setting, hour))
     }
   }
 }

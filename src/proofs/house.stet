@@ -116,11 +116,11 @@ proof fn low_carries_over(house: House, low: F32, spots: [Exposure], setting: Se
     == advice.is_unbeaten(low, picked, spots, setting)
 
   model.warmer_is_above(house.goal.limit)
-  model.colder_is_as_cold()
+  model.ties_keep_order()
   if advice.is_unbeaten(low, picked, spots, setting) {
     prove every other in 0..spots.size {
       every hour in house.weather.observed() {
-        model.is_as_cold(low, rules.temperature(spots[other], setting, hour))
+        model.is_colder_or_tied(low, rules.temperature(spots[other], setting, hour))
       }
     } by {
       has_a_pick(house, spots[other], setting, hour)
@@ -128,7 +128,7 @@ proof fn low_carries_over(house: House, low: F32, spots: [Exposure], setting: Se
   } else if rules.is_unbeaten(low, house.weather, spots, setting) {
     prove every other in 0..spots.size {
       every at in 0..picked.size() {
-        model.is_as_cold(low, picked.temperature(at, spots[other], setting))
+        model.is_colder_or_tied(low, picked.temperature(at, spots[other], setting))
       }
     } by {
       has_an_hour(house, spots[other], setting, at)
@@ -143,7 +143,7 @@ proof fn tie_carries_over(house: House, spot: Exposure, spots: [Exposure], setti
     == advice.ties_for_coldest(spot, picked, spots, setting, limit)
 
   model.warmer_is_above(limit)
-  model.colder_is_as_cold()
+  model.ties_keep_order()
   prove every at in 0..picked.size() {
     low = picked.temperature(at, spot, setting)
     if not model.is_above(low, limit) and advice.is_unbeaten(low, picked, spots, setting) {

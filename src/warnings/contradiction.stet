@@ -1,5 +1,5 @@
 // Finds a reading that contradicts a setting, whatever the fit says. That's README.md's warning 7.
-import ../fit { Reading, is_less }
+import ../fit { Reading, is_clearly_less }
 import ../units { Degrees, Setting }
 import ../weather { Hour }
 
@@ -20,7 +20,7 @@ pub fn evidence_against(setting: Setting, readings: [Reading], limit: Degrees) -
   // Moving a pipe that was colder than outdoors has it warm up as the house cools. That mustn't
   // hide one that was measured too cold.
   measured = readings
-    .filter(reading => not is_less(F64(reading.indoor), F64(setting)))
+    .filter(reading => not is_clearly_less(F64(reading.indoor), F64(setting)))
     .map(reading => Evidence { hour: reading.hour, pipe: F64(reading.pipe) })
   coldest_unsafe(measured, limit)
 }
@@ -36,7 +36,7 @@ fn coldest_unsafe(evidence: [Evidence], limit: Degrees) -> Evidence? {
     if each.pipe <= F64(limit) { result is not none }
   }
 
-  too_cold = evidence.filter(each => not is_less(F64(limit), each.pipe))
+  too_cold = evidence.filter(each => not is_clearly_less(F64(limit), each.pipe))
   lowest = try too_cold.map(each => each.pipe).min()
-  too_cold.first_where(each => not is_less(lowest, each.pipe))
+  too_cold.first_where(each => not is_clearly_less(lowest, each.pipe))
 }

@@ -1,6 +1,6 @@
 // Reasons to distrust a fit. The advice stretches a few readings to the worst night in decades, so
 // the report says when they're too thin for that. These are README.md's warnings 1 to 6.
-import ../fit { Reading, is_less }
+import ../fit { Reading, is_clearly_less }
 import ../readings { Spot }
 import ../units { Degrees, Units }
 
@@ -32,24 +32,24 @@ pub fn about(spot: Spot, units: Units, limit: Degrees) -> List<Doubt> {
   is_narrow = have_similar_winds(spot.readings, units)
 
   // On a mild day, half a degree of error looks like a strong effect of the wind.
-  cold_days = spot.readings.filter(reading => not is_less(reading.gap(), enough_gap(units)))
+  cold_days = spot.readings.filter(reading => not is_clearly_less(reading.gap(), enough_gap(units)))
   Doubt.all.filter(doubt => match doubt {
     :swapped_values => was_warmer_and_never_colder(spot.readings)
     :two_readings => Set.of(spot.readings.map(reading => reading.hour)).size == 2
     :narrow_wind => is_narrow
     :mild_weather => cold_days.is_empty()
-    :poor_fit => is_less(max(margin, harmless_miss), spot.fit.worst_miss)
+    :poor_fit => is_clearly_less(max(margin, harmless_miss), spot.fit.worst_miss)
     :narrow_cold_wind => not is_narrow and have_similar_winds(cold_days, units)
   })
 }
 
 // A boiler beside the pipe could do that too, so it's no reason to refuse the readings.
 fn was_warmer_and_never_colder(readings: [Reading]) -> Bool {
-  readings.any(reading => is_less(F64(reading.indoor), F64(reading.pipe)))
-    and not readings.any(reading => is_less(F64(reading.pipe), F64(reading.indoor)))
+  readings.any(reading => is_clearly_less(F64(reading.indoor), F64(reading.pipe)))
+    and not readings.any(reading => is_clearly_less(F64(reading.pipe), F64(reading.indoor)))
 }
 
 // This is false if there are no readings.
 fn have_similar_winds(readings: [Reading], units: Units) -> Bool {
-  fit.range_of_winds(readings) is some(range) and is_less(range, enough_wind_range(units))
+  fit.range_of_winds(readings) is some(range) and is_clearly_less(range, enough_wind_range(units))
 }
