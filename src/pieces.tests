@@ -1,9 +1,9 @@
 import random
 import system { FakeDisk }
+import ./clock { Zone }
 import ./samples
+import ./units { Units }
 import ./weather { Observation }
-import ./units
-import ./clock
 
 with Fs, Disk, FileInfo, FileControl = FakeDisk.new()
 
@@ -51,13 +51,13 @@ fn crowded_rows(edit rng: random.Rng, order: Order) -> List<Row> {
 test "an hour has the harshest values of all its rows, in any order and however they're cut" (
   seed: u16,
   order: Order,
-  units: units.Units,
+  units: Units,
 ) {
   var rng = random.new(seed), text = "time,outdoor_f,wind_mph\n"
   rows = crowded_rows(edit rng, order)
   for row in rows {
     cells = [row.outdoor.map(value => "{value}") else "", row.wind.map(value => "{value}") else ""]
-    text.add("{clock.Zone.unstated.format(row.hour)},{cells.join(",")}\n")
+    text.add("{Zone.unstated.format(row.hour)},{cells.join(",")}\n")
   }
 
   var expected = List<Observation>()
@@ -79,7 +79,7 @@ test "an hour has the harshest values of all its rows, in any order and however 
 test "the code gives the weather that blank cells do, however the file is cut" (
   seed: u16,
   size: u8,
-  units: units.Units,
+  units: Units,
 ) {
   code = each(-99.0, 123.4, 999.9, -9999.0)
   clean = samples.weather_text(seed, 40)
