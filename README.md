@@ -1,14 +1,19 @@
 # Empty house thermostat
 
-Finds the lowest thermostat setting that would have kept an empty house's pipes from freezing through
-past winters. It names the pipe that forces the setting up, and says what insulating it would save.
+This command is for people who leave a house empty in winter, and want to heat it as little as is safe.
+You give it years of hourly weather, and a few thermometer readings taken beside each pipe that could
+freeze. It finds the lowest thermostat setting that would have kept those pipes above freezing, with a
+margin, through all that weather. It also names the pipe that forces the setting up, and says what
+insulating it would save.
+
+To try it, run these commands from the project's folder. They need Stet and Python 3.
 
     stet build -o tmp/thermostat
     cd tmp
     python3 ../demo/make_files.py    # writes 40 made-up years of weather, and some readings
     ./thermostat weather.csv readings.csv
 
-That takes a few milliseconds, and the report includes:
+The last one prints this report:
 
     Set the thermostat to 55 °F.
     That keeps every pipe above 37.0 °F in the 345,758 hours of weather.
@@ -17,14 +22,30 @@ That takes a few milliseconds, and the report includes:
     At 54 °F it falls to 36.8 °F on 2009-02-06 05:00,
     with -6.4 °F outside and a wind of 23.6 mph.
 
+    Spot           Needs  Coldest at 55 °F  Indoor  Outdoor  Per 10 mph  Readings  Worst miss
+    Kitchen sink   55 °F           37.5 °F   84.0%    16.0%       +5.3%         5      0.5 °F
+    Basement main  45 °F           46.4 °F   88.4%    11.6%       +0.2%         5      0.5 °F
+    Upstairs bath  47 °F           44.1 °F   86.8%    13.2%       +1.7%         5      0.3 °F
+    In still air a spot follows the indoor and outdoor temperatures in those shares.
+    Wind adds to the outdoor share.
+
+    Heating to 55 °F costs $52,360.28 over all the weather.
+    Over 37 full winters it averages $1,312.41, and reaches $1,499.07 in 2020-2021.
+    That assumes $0.25 a degree-day. Give your own with --price.
+
     Insulating Kitchen sink, to cut its exposure by 50%,
     would allow 47 °F, and save $416.72 in an average winter, or $16,576.31 over all the weather.
     The worst spot would then be Upstairs bath.
 
+    Weather: 1986-07-01 00:00 to 2026-06-30 23:00
     Missing hours: 4,882 of 350,640, in 108 gaps. They weren't checked. The longest:
+      199 hours from 2004-07-10 04:00
+      199 hours from 2024-12-31 11:00
+      192 hours from 2010-09-05 13:00
 
 ## Your own files
-Both are CSV. Columns and rows may be in any order, and other columns are ignored.
+The weather and the readings are both CSV files, and each place beside a pipe is called a **spot**.
+Columns and rows may be in any order, and other columns are ignored.
 
     weather.csv                     readings.csv
     time,outdoor_f,wind_mph         time,spot,indoor_f,pipe_f
@@ -52,6 +73,8 @@ Both are CSV. Columns and rows may be in any order, and other columns are ignore
 | `--no-value NUMBER` | The archive's code for a temperature or a wind that it doesn't have, such as -99. | |
 | `--hourly` | Print each hour's temperatures and cost as CSV. The report goes to standard error. | |
 
+For example, this saves every hour's estimates, for a wider margin and your own price:
+
     ./thermostat weather.csv readings.csv --margin 8 --price 0.31 --hourly > hours.csv
 
 `--hourly` quotes a row's cells from its first negative number on, so read its output as CSV.
@@ -59,6 +82,8 @@ Both are CSV. Columns and rows may be in any order, and other columns are ignore
 The command exits with 0 for advice, 1 if no setting is safe, 2 for bad input and 3 if output was lost.
 
 ## A setting for each month away
+If you can change the setting while you're away, give the first and last days of your trip:
+
     ./thermostat weather.csv readings.csv --away 11-15:04-10
 
 The report and the exit code are still for all the weather, and a schedule follows:
@@ -86,6 +111,8 @@ The report and the exit code are still for all the weather, and a schedule follo
 - `--hourly` prints only the trip's hours, each at its leg's setting, or the highest if none is safe.
 
 ## The model
+A spot's **exposure** says how far its temperature lies from the indoor air toward the outdoor air.
+
     indoor   = max(setting, outdoor)
     exposure = min(calm + per_wind × wind, 1)
     pipe     = indoor − exposure × (indoor − outdoor)
@@ -144,116 +171,79 @@ parts of a file that have it are read the slower way.
 The search for a setting looks only at the harshest hours, which are the windiest at each outdoor
 temperature. The spots' lowest temperatures and the costs are then estimated for every hour.
 
-## What's proved, and what's tested
-The rules are numbered as in NOTES.md. The proofs are about runs that finish: that the command
-doesn't crash is only tested. `stet prove --list-claims` prints the claims. src/rules.stet and
-src/usual_row.stet define their main terms, and src/proofs/ has the lemmas.
+## What's proved, and what's only tested
+You can rely on the setting being the lowest that keeps every **modeled** pipe above the margin in the
+weather that was read. The fit is only tested, so **it isn't proved that a modeled pipe matches its
+readings.** The proofs are about runs that finish, so it's only tested that the command doesn't crash.
+All the printing is only tested too.
 
-### The advice (rules 1, 2 and 5)
-Proved, for any fitted spots and every hour of the weather that was read:
-- The recommended setting keeps every modeled pipe above the margin that was asked for, and no lower
-  whole degree does. To allow for rounding, a pipe that clears the margin by 0.002 degree or less may
-  count as too cold. An hour with no wind speed counts as calm.
-- If any setting up to the highest is safe, one is recommended. Otherwise the exit code isn't 0.
-- The blamed pipe is too cold one degree lower, or at the highest setting if none is safe. Of the pipes
-  that are too cold there, it's the first whose estimate is within 0.001 degree of the coldest.
-- The setting and the blamed pipe after insulating are right in the same way, with the other pipes as
-  they are. Insulating never raises the setting.
-- Insulating cuts the spot's `calm` and `per_wind` by the percentage in the report, to within rounding.
-  In a wind that had the spot as cold as outdoors, its exposure may fall by less, or not at all.
-- The command exits with 3 if it's told that a write of its advice failed.
+- **The setting.** It's proved that the setting is safe in every hour, and that no lower whole degree
+  is. A pipe that clears the margin by 0.002 degree or less may count as too cold, and an hour with no
+  wind speed counts as calm. If any setting up to the highest is safe you get one, and otherwise the
+  exit code isn't 0. It's 3 if the command is told that a write of its advice failed.
+- **The worst spot.** It's proved to be too cold one degree lower, or at the highest setting if none is
+  safe. Of the spots that are, it's the first in the readings within 0.001 degree of the coldest. The
+  hour that's named for it and the table of spots are only tested.
+- **Insulating.** The new setting and worst spot are proved in the same way, with the other pipes as
+  they are, and that setting is never higher. `calm` and `per_wind` are cut by the percentage, to within
+  rounding, so in a wind that had the spot as cold as outdoors its exposure may fall by less, or not at
+  all. The savings are only tested.
+- **A trip.** Each leg's setting and worst spot are proved in the same way for its window, as is each
+  insulated setting, and none is above the main recommendation. Each hour on the trip's dates, and no
+  other, is counted in exactly one leg, by its right date, under Hours if it has a temperature and
+  otherwise Missing. Reading the dates, cutting at the first of each month, refusing a leg with no
+  weather, choosing the spot to insulate and the costs are only tested.
+- **Warnings.** If a pipe was measured at or below freezing plus the margin, with the house at least as
+  warm as the setting, it's proved that some warning is written. That goes for a leg and the readings in
+  its window too, and for a new setting after insulating and the other spots. Which spot and reading it
+  names, its words and place, moving a reading to the setting, and warnings 1 to 6 are only tested.
+- **The weather.** For the rows that are read, in any order, it's proved that no hour with a temperature
+  is lost or made up. Each gets the lowest temperature and strongest wind of its own rows, even those
+  with no temperature. The missing hours are exactly the others, from the earliest row to the latest.
+  The list of gaps and the count of hours with no wind speed are only tested.
+- **The estimates.** Each hour's temperature is proved to be within 0.001 degree of plain 64-bit
+  arithmetic, and a spot's lowest to be the least of those. Each hour's cost is within 0.0001%, give or
+  take 10⁻³⁰ dollars. Adding costs up (within 0.001%), dividing them into winters and the rows of
+  `--hourly` are only tested.
+- **Bad input.** It's proved that a refused file or fit ends the command with 2 and no report, and that
+  reading doesn't stop early or pass over a line that it finds bad. A reading never gets another hour's
+  weather, and winds that span less than 1 mph or km/h, give or take 0.001, are never fitted. Which
+  other lines and readings are bad, and that every good reading goes into its spot's fit, are only
+  tested.
 
-Only tested: the fit, the table, the hour that's named as the coldest, the savings and all the
-printing. So **it isn't proved that a modeled pipe matches its readings.** For rule 8, src/fit.tests
-tries the fits of drawn readings against a grid of all the allowed exposures.
+**No one proof runs from a file's bytes to the advice.** The weather file is cut into pieces for the
+cores to share. A fast SIMD reader takes a piece that has the shape described under Speed, and a plain
+reader takes any other, or starts again on the whole file if a piece can't be read.
+- It's proved that every line below the header is in exactly one piece, as long as the file doesn't
+  change. If the fast reader accepts lines whose times have no seconds or zone, they're well formed,
+  possible, read as written, converted as the plain reader does, and free of the `--no-value` code. The
+  plain reader takes that code for no value, never refuses its cell, and reads other cells as it would
+  without the option.
+- It's only tested that the pieces reach the cores with the code, go to the right reader, come back and
+  give the plain reader's weather, and that a bad line in one gets the file refused. So are the plain
+  reader's CSV, times and numbers, the header's names, the formulas for converting units, taking seconds
+  or a zone off a time, reading `--no-value`, and that the code gives the whole output that blank cells
+  would, or changes nothing if the weather doesn't have it.
 
-### The warnings (rule 7)
-Proved: if one of a fitted spot's readings has the pipe at or below freezing plus the margin, with the
-house at least as warm as the recommended setting, some warning is written for the report. If that's so
-of a new setting after insulating, and the spot isn't the insulated one, that paragraph ends with a
-warning.
+Two things are checked on every run. The command stops if the weather's hours aren't in order, once each
+and between its earliest and latest rows, which the proofs rely on. It also stops if the estimates for
+every hour disagree with its recommendation.
 
-Only tested: which spot and reading it names, its words and its place in the report, working out what
-a reading would be at the setting, and the other six warnings.
+## For programmers
+`stet prove` checks the claims, and `stet prove --list-claims` prints them. Their main terms are in
+src/rules.stet, src/weather/terms.stet and src/usual_row.stet, and src/proofs/ has the lemmas. NOTES.md
+has the rules that must always hold.
 
-### The schedule (rules 1, 2, 3 and 7)
-Proved, for any trip and any weather:
-- A leg's setting and worst spot are right in the same sense as the advice above, for exactly the
-  supplied hours in its window. So is each setting of the insulated schedule. Neither is ever above the
-  main recommendation.
-- Each hour on the trip's dates is in exactly one leg, and no other hour is in any. From the weather's
-  earliest row to its latest, a leg's Hours are just those with a temperature, and Missing is the rest.
-- An hour is dated as the calendar has it, with 29 February as 02-28.
-- If a reading in a leg's window has the pipe at or below freezing plus the margin, with the house at
-  least as warm as the leg's setting, some warning is written for that leg.
+`stet test --scripts` runs the tests. A rule's tests go beside the module that decides it, even if they
+run the whole command, so src/warnings/ has all those of the warnings. These tests span modules:
+- src/main.tests tries the options, the exit codes and bad input, and src/no_value.tests the archive's
+  code.
+- src/plain_report.tests compares the report with a plain model, in every mix of units. The warnings
+  have such models too, apart from the one on the fit's miss.
+- test/decades.py checks 60 years of output against a separate calculation, and test/away.py does so for
+  drawn trips.
 
-Only tested: reading the trip's dates, that the cuts fall on the first of each month, refusing a leg
-with no weather, which spot is insulated, the costs, `--hourly` and all the printing.
-
-### The weather (rules 1 and 3)
-The file is cut into pieces, for the cores to share. The SIMD reader takes a piece that has the shape
-described under Speed, and the plain reader takes any other. If a piece can't be read, the plain reader
-starts again on the whole file.
-
-Proved:
-- No hour that has a temperature is lost, and none is made up. Each gets the lowest temperature and the
-  strongest wind of all its rows, including those with no temperature, and nothing from another
-  hour's. The span runs from the earliest row to the latest. That holds for the rows that either
-  reader finds, and still holds when a file's pieces are joined, whatever order the rows are in.
-- The count of missing hours is exactly the number of hours in the span that have no temperature.
-- If the SIMD reader accepts lines whose times have no seconds or zone, every one is a well-formed row
-  with a real date and possible values, and is read as it's written. Its values are converted just
-  as the plain reader's are.
-- Every line below the header is in exactly one piece. A piece that's read from disk gets just its own
-  lines, as long as the file doesn't change.
-
-Only tested:
-- The plain reader's CSV, times and numbers, the header's names, and the formulas for converting units.
-- Taking the seconds or the zone off each time, for the SIMD reader.
-- That ordinary files are read the fast way, and that the rest go to the plain reader.
-- Handing each piece to a core and collecting the results. So no one proof runs from a file's bytes to
-  the advice. The one `tested claim` is that the pieces give the plain reader's weather, and the tests
-  try that on damaged files and a failing disk too.
-- The list of gaps, and the count of hours with no wind speed.
-
-### The archive's code
-Proved:
-- In a row that the plain reader accepts, a temperature or a wind that's the `--no-value` code has no
-  value, and any other is read just as it is without the option. The code's cell is never refused.
-- If the SIMD reader accepts lines whose times have no seconds or zone, none has the code for its
-  temperature or its wind.
-
-Only tested: reading the option, handing the code to each piece, and that the whole output is what
-blank cells would give, or is unchanged for weather that doesn't have the code.
-
-### The estimates (rule 4)
-Proved:
-- Each hour's estimate of a pipe's temperature is within 0.001 degree of the model in plain F64
-  arithmetic, and a spot's lowest temperature is the least of those over all the weather.
-- Each hour's cost is within 0.0001% of plain arithmetic, give or take 10⁻³⁰ dollars.
-
-Adding the costs up (within 0.001%), dividing them into winters and the rows of `--hourly` are only
-tested.
-
-### Bad input (rule 6)
-Proved:
-- The plain reader and the readings' reader go to the end of what they're given, and pass over no line
-  that they find bad.
-- If the readings, a fit or the weather file as a whole is refused, the command ends with 2, and with
-  no report.
-- A spot whose readings' winds span less than 1 mph or km/h, give or take 0.001, is never fitted, and
-  looking up the weather for a reading never gives another hour's.
-
-Only tested: that a bad line in one piece of the weather gets the whole file refused, which other lines
-and readings count as bad, and that every good reading is accepted and goes into its spot's fit.
-
-### Checked on every run
-The command stops if the weather's hours aren't in order, once each and inside the span, which the
-proofs above rely on. It also checks the recommended setting against the estimates for every hour.
-
-### The whole command
-src/main.tests compares the report with a plain model, on generated files in every mix of units.
-src/report.tests does so for the warnings, apart from the one on the fit's miss.
-test/decades.py checks 60 years of output against a separate calculation, and that other shapes of
-that file get the same report. It also compares `--no-value` with blank cells. test/away.py compares
-`--away` with a plain model, on drawn trips, weather and readings.
+src/fit.tests tries drawn fits against a grid of all the allowed exposures. src/pieces.tests tries the
+one `tested claim`, that the pieces give the plain reader's weather, on damaged files and a failing
+disk. Tests share the files in src/fixtures.tests, and write files from drawn values with
+src/csv_files.tests.
