@@ -190,9 +190,10 @@ All the printing is only tested too.
   all. The savings are only tested.
 - **A trip.** Each leg's setting and worst spot are proved in the same way for its window, as is each
   insulated setting, and none is above the main recommendation. Each hour on the trip's dates, and no
-  other, is counted in exactly one leg, by its right date, under Hours if it has a temperature and
-  otherwise Missing. Reading the dates, cutting at the first of each month, refusing a leg with no
-  weather, choosing the spot to insulate and the costs are only tested.
+  other, is in exactly one leg, by its right date. From the weather's earliest row to its latest, it
+  counts under Hours if it has a temperature, and otherwise under Missing. Reading the dates, cutting at
+  the first of each month, refusing a leg with no weather, choosing the spot to insulate and the costs
+  are only tested.
 - **Warnings.** If a pipe was measured at or below freezing plus the margin, with the house at least as
   warm as the setting, it's proved that some warning is written. That goes for a leg and the readings in
   its window too, and for a new setting after insulating and the other spots. Which spot and reading it
